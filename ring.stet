@@ -1,0 +1,55 @@
+// A circular area of bytes, in which each new byte overwrites the oldest one.
+
+// How many bytes a ring had been given at some moment. It only grows, so unlike an offset in the
+// area, it's never used twice.
+pub type Position = Int where it >= 0
+
+pub type Capacity = Size where it >= 1
+
+// The next byte goes at `head`, which is also where the oldest one is.
+pub type Ring { area: List<u8>, head: Size, pub readonly end: Position } where head < area.size
+
+pub fn Ring.new(capacity: Capacity) -> Ring {
+  claim result.capacity() == capacity and result.end == 0
+
+  Ring { area: List.filled(capacity, u8(0)), head: 0, end: 0 }
+}
+
+pub fn Ring.capacity(self) -> Size { @area.size }
+
+// All of the area, from its oldest byte to its newest.
+pub spec fn Ring.in_order(self) -> [u8] { @area[@head..] + @area[..@head] }
+
+pub fn Ring.append(edit self, bytes: [u8]) {
+  claim @capacity() == (old self).capacity() and @end == old @end + bytes.size
+  claim @in_order() == ((old self).in_order() + bytes)[bytes.size..]
+
+  // Of more bytes than the area holds, the first would only be overwritten by the last.
+  kept = bytes.last_items(@area.size)
+  room = @area.size - @head
+  if kept.size < room {
+    @area[@head..@head + kept.size].copy_from(kept)
+    @head += kept.size
+  } else {
+    @area[@head..].copy_from(kept[..room])
+    @area[..kept.size - room].copy_from(kept[room..])
+    @head = kept.size - room
+  }
+
+  @end += bytes.size
+}
+
+// Returns the bytes that were appended after `start`, or none if any of them has been overwritten.
+pub fn Ring.since(self, start: Position) -> List<u8>? {
+  require start <= @end
+
+  claim (result is none) == (@end - start > @capacity())
+  claim if result is some(bytes) { bytes == @in_order()[@capacity() - (@end - start)..] }
+
+  size = @end - start
+  if size > @area.size { return none }
+  if size <= @head { return copy @area[@head - size..@head] }
+  var bytes = copy @area[@area.size - (size - @head)..]
+  bytes.extend(@area[..@head])
+  bytes
+}

@@ -1,0 +1,32 @@
+test "bytes can be read until the first of them is overwritten" {
+  var ring = Ring.new(4)
+  ring.append([1, 2, 3])
+  ring.append([4])
+  expect ring.since(0) == [1, 2, 3, 4]
+  ring.append([5])
+  expect ring.since(0) is none
+  expect ring.since(1) == [2, 3, 4, 5]
+  expect ring.since(5) == []
+}
+
+type SmallCapacity = Int where 1 <= it <= 12
+
+test "it agrees with a list that forgets nothing" (
+  capacity: SmallCapacity,
+  pieces: List<List<u8>>,
+) {
+  var ring = Ring.new(capacity), history = List<u8>()
+  for piece in pieces {
+    ring.append(piece)
+    history.extend(piece)
+    expect ring.end == history.size and ring.area.size == capacity
+
+    for start in max(0, history.size - capacity - 2)..=history.size {
+      if history.size - start > capacity {
+        expect ring.since(start) is none
+      } else {
+        expect ring.since(start) == copy history[start..]
+      }
+    }
+  }
+}
