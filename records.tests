@@ -1,0 +1,33 @@
+fn encoded(record: Record) -> List<u8> {
+  var bytes = List<u8>()
+  record.encode(edit bytes)
+  bytes
+}
+
+test "the format, worked by hand" {
+  expect encoded(Record { number: 300, parent: 7, kind: :folder, event: :moved_from("ab") })
+    == [5, 0xac, 0x02, 7, 2, 'a', 'b']
+  expect encoded(Record { number: 1, parent: 0, kind: :file, event: :written(0x0403_0201) })
+    == [2, 1, 0, 1, 2, 3, 4]
+}
+
+test "records are read back in order" (written: List<Record>) {
+  bytes = written.flat_map(record => encoded(record))
+  var input = cursor.new(bytes)
+  for record in written { expect decode(edit input) == record }
+  expect input.is_at_end()
+}
+
+test "a record that's cut short isn't read" (record: Record) {
+  bytes = encoded(record)
+  for size in 0..bytes.size {
+    var input = cursor.new(bytes[..size])
+    expect decode(edit input) is none
+  }
+}
+
+test "an unknown event, or a name that isn't text, isn't read" {
+  bytes: [u8; 5] = each([10, 1, 0, 1, 'a'], [0, 1, 0, 1, 0xff])
+  var input = cursor.new(bytes)
+  expect decode(edit input) is none
+}
