@@ -1,0 +1,57 @@
+// Its record takes 4 bytes, and one for each byte of the name.
+fn creation(name: Str) -> Record {
+  Record { number: 1, parent: 0, kind: :file, event: :created(name) }
+}
+
+test "a cursor is good until the first byte after it is overwritten" {
+  var journal = Journal.new(10)
+  journal.append(creation("earlier"))
+  cursor = journal.cursor()
+  expect journal.since(cursor) == []
+
+  journal.append(creation("a"))
+  var overfull = copy journal
+  journal.append(creation("b"))
+  expect journal.since(cursor) == [0, 1, 0, 1, 'a', 0, 1, 0, 1, 'b']
+  overfull.append(creation("bb"))
+  expect overfull.since(cursor) fails :overwritten
+}
+
+test "a cursor isn't revived when the area comes around to the same bytes" {
+  var journal = Journal.new(10)
+  cursor = journal.cursor()
+  for _ in 0..each(4, 6, 100) { journal.append(creation("a")) }
+  expect journal.since(cursor) fails :overwritten
+}
+
+test "a record that's larger than the area only loses the cursors before it" {
+  var journal = Journal.new(10)
+  before = journal.cursor()
+  journal.append(creation("a name that doesn't fit"))
+  after = journal.cursor()
+  journal.append(creation("a"))
+  expect journal.since(before) fails :overwritten
+  expect journal.since(after) == [0, 1, 0, 1, 'a']
+}
+
+test "a cursor from another history is refused, wherever it points" {
+  var journal = Journal.new(100), other = Journal.new(100)
+  journal.append(creation("a"))
+  journal.append(creation("b"))
+  other.append(creation(each("x", "xx", "xxxxxx", "xxxxxxx")))
+  expect journal.since(other.cursor()) fails :unknown_cursor
+}
+
+test "a cursor is read back from its text" (cursor: Cursor) {
+  expect Cursor.parse("{cursor}") == cursor
+}
+
+test Cursor.parse {
+  "12-00000000000000ff"                  => Cursor { position: 12, digest: 255 }
+  ""                                     => none
+  "12"                                   => none
+  "12-00000000000000f"                   => none
+  "12-00000000000000fg"                  => none
+  "-00000000000000ff"                    => none
+  "9223372036854775808-00000000000000ff" => none
+}
