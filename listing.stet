@@ -1,0 +1,36 @@
+// What's beneath a folder, by path.
+
+import sorted { SortedMap }
+import ./records { Number }
+import ./tree { Node, Tree }
+
+// What a listing knows of a file. The revision stands in for a time of modification: every write
+// gives the file one that's higher than any before it on the volume, and a move keeps it.
+pub data Stamp { size: Size, revision: Int }
+
+pub type Entry = file(Stamp) | folder
+
+// Its keys are paths from the listed folder, such as "lib/util.js". That folder itself isn't in it.
+pub type Listing = SortedMap<Text, Entry>
+
+pub fn entry_of(node: Node) -> Entry {
+  match node.body {
+    :file(file) => :file(Stamp { size: file.contents.size, revision: file.revision })
+    :folder(_) => :folder
+  }
+}
+
+// Lists all that's beneath a node, which for a file is nothing.
+pub fn beneath(tree: Tree, top: Number) -> Listing {
+  var listing = Listing.new(), pending: List<(Number, Text)> = [(top, "")]
+  while pending.pop() is some((folder, prefix)) {
+    children = tree.children(folder) else continue
+    for name, child in children {
+      entry = entry_of(tree.node(child))
+      if entry is :folder { pending.push((child, "{prefix}{name}/")) }
+      _ = listing.put("{prefix}{name}", entry)
+    }
+  }
+
+  listing
+}

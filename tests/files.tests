@@ -1,0 +1,55 @@
+// The volume as a file system.
+import whatchanged { Refused, Stamp, Volume }
+
+fn sample() -> Volume {
+  var volume = Volume.new(1024)
+  volume.make_folders("src/lib")
+  volume.make_folders("empty")
+  volume.write("src/app.js", "app")
+  volume.write("src/lib/util.js", "util")
+  volume
+}
+
+fn stamp(volume: Volume, path: Str) -> Stamp {
+  some(:file(found)) = volume.entry(path) else panic("{path} isn't a file")
+  found
+}
+
+test "a scan lists all that's beneath a folder, by paths from that folder" {
+  volume = sample()
+  expect volume.scan("src").listing.keys() == ["app.js", "lib", "lib/util.js"]
+  expect volume.scan("").listing.keys()
+    == ["empty", "src", "src/app.js", "src/lib", "src/lib/util.js"]
+  expect volume.scan(each("empty", "nowhere", "src/app.js", "src/app.js/x")).listing.is_empty()
+}
+
+test "a write replaces the contents, and raises the revision even if they're the same" {
+  var volume = sample()
+  contents = each("app", "", "longer")
+  before = stamp(volume, "src/app.js")
+  volume.write("src/app.js", contents)
+  expect volume.read("src/app.js") == contents.bytes
+  after = stamp(volume, "src/app.js")
+  expect after.size == contents.size and after.revision > before.revision
+}
+
+test "a path can be spelled in several ways, but not with .." {
+  volume = sample()
+  expect volume.read(each("/src/app.js", "./src//app.js", "src/./app.js")) == "app".bytes
+  expect volume.entry(each("", "/", ".", "src/")) == :folder
+  expect volume.entry("src/nothing") is none
+  expect volume.scan("src/..") fails Refused { reason: :parent_in_path, .. }
+}
+
+test "a refusal gives its reason and the path" {
+  var volume = sample()
+  expect volume.read("src/x") fails Refused { reason: :missing, path: "src/x" }
+  expect volume.read(each("", "src")) fails Refused { reason: :is_a_folder, .. }
+  expect volume.write(each("", "src"), "") fails Refused { reason: :is_a_folder, .. }
+  expect volume.write("x/y", "") fails Refused { reason: :missing, .. }
+  expect volume.write("src/app.js/x", "") fails Refused { reason: :not_a_folder, .. }
+  expect volume.make_folders("src/app.js") fails Refused { reason: :not_a_folder, .. }
+  expect volume.make_folders("new/..") fails Refused { reason: :parent_in_path, .. }
+  expect volume.cursor() == sample().cursor()
+  expect "{Refused { reason: :missing, path: "a/b" }}" == "a/b: no such file or folder"
+}
