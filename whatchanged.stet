@@ -41,6 +41,10 @@ Refused is Shown {
 pub data Snapshot { listing: Listing, cursor: Cursor }
 
 pub type Volume { tree: Tree, journal: Journal }
+  // The change record never grows, and its position never goes back.
+  claim every pub method {
+    @capacity() == (old self).capacity() and @journal.ring.end >= old @journal.ring.end
+  }
 
 // Makes an empty volume, whose change record has `capacity` bytes.
 pub fn Volume.new(capacity: Capacity) -> Volume {
@@ -85,7 +89,7 @@ pub fn Volume.write(edit self, path: Str, contents: [u8]) fails Refused {
   if found is some(other) and @is_folder(other) { fail Refused { reason: :is_a_folder, path } }
 
   number = found else @create(parent, name, :file(File { contents: [], revision: 0 }))
-  @record(number, :written(crc.crc32(0, contents)))
+  @journal.append(record(@tree, number, :written(crc.crc32(0, contents))))
   @tree.set_file(number, File { contents, revision: @journal.ring.end })
 }
 
@@ -104,19 +108,73 @@ pub fn Volume.make_folders(edit self, path: Str) fails Refused {
   for name in names[found..] { parent = @create(parent, name, :folder(Map())) }
 }
 
+// Moves or renames a file or a folder, as POSIX's rename does. A file replaces a file that's at
+// `to`, and a folder replaces an empty folder.
+pub fn Volume.move(edit self, from: Str, to: Str) fails Refused {
+  claim if fails { identical(self, old self) }
+
+  number = @removable(from)
+  (parent, name) = @place_of(to) else fail Refused { reason: :is_the_root, path: to }
+  if @tree.is_within(parent, number) { fail Refused { reason: :into_itself, path: to } }
+  if @tree.child(parent, name) is some(other) {
+    if other == number { return }
+    if @refusal_to_replace(other, number) is some(reason) { fail Refused { reason, path: to } }
+    @delete(other)
+  }
+
+  @journal.append(record(@tree, number, :moved_from(@tree.node(number).name)))
+  @tree.move(number, parent, name)
+  @journal.append(record(@tree, number, :moved_to(name)))
+}
+
+// Removes a file or an empty folder.
+pub fn Volume.remove(edit self, path: Str) fails Refused {
+  claim if fails { identical(self, old self) }
+
+  number = @removable(path)
+  if @has_children(number) { fail Refused { reason: :not_empty, path } }
+  @delete(number)
+}
+
+// Removes a file, or a folder and all that's beneath it.
+pub fn Volume.remove_all(edit self, path: Str) fails Refused {
+  claim if fails { identical(self, old self) }
+
+  doomed = @tree.subtree(@removable(path))
+  for number in reverse doomed { @delete(number) }
+}
+
+fn Volume.refusal_to_replace(self, target: Number, source: Number) -> Reason? {
+  match (@is_folder(target), @is_folder(source)) {
+    (false, false) => none
+    (false, true) => :not_a_folder
+    (true, false) => :is_a_folder
+    (true, true) => if @has_children(target) { :not_empty } else { none }
+  }
+}
+
 fn Volume.create(edit self, parent: Number, name: Str, take body: Body) -> Number {
   number = @tree.add(parent, name, body)
-  @record(number, :created(name))
+  @journal.append(record(@tree, number, :created(name)))
   number
 }
 
-// Appends a record about a node, with the parent that it has at this moment.
-fn Volume.record(edit self, number: Number, event: Event) {
-  node = @tree.node(number)
-  @journal.append(Record { number, parent: node.parent, kind: node.kind(), event })
+fn Volume.delete(edit self, number: Number) {
+  @journal.append(record(@tree, number, :deleted(@tree.node(number).name)))
+  @tree.remove(number)
+}
+
+// Makes a record about a node, with the parent that it has at this moment.
+fn record(files: Tree, number: Number, event: Event) -> Record {
+  node = files.node(number)
+  Record { number, parent: node.parent, kind: node.kind(), event }
 }
 
 fn Volume.is_folder(self, number: Number) -> Bool { @tree.node(number).kind() == :folder }
+
+fn Volume.has_children(self, number: Number) -> Bool {
+  @tree.children(number) is some(children) and not children.is_empty()
+}
 
 fn Volume.find(self, names: [Str]) -> Number? {
   var at = root
@@ -127,6 +185,12 @@ fn Volume.find(self, names: [Str]) -> Number? {
 fn Volume.existing(self, path: Str) -> Number fails Refused {
   (parent, name) = @place_of(path) else return root
   @tree.child(parent, name) else fail Refused { reason: :missing, path }
+}
+
+fn Volume.removable(self, path: Str) -> Number fails Refused {
+  number = @existing(path)
+  if number == root { fail Refused { reason: :is_the_root, path } }
+  number
 }
 
 // Returns the folder that would hold the path, and its last name, or none for the root.

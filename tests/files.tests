@@ -53,3 +53,28 @@ test "a refusal gives its reason and the path" {
   expect volume.cursor() == sample().cursor()
   expect "{Refused { reason: :missing, path: "a/b" }}" == "a/b: no such file or folder"
 }
+
+test "a move keeps a file's stamp, and replaces what was there" {
+  var volume = sample()
+  before = stamp(volume, "src/lib/util.js")
+  volume.move("src/lib/util.js", "src/app.js")
+  volume.move("src", "empty")
+  expect volume.scan("").listing.keys() == ["empty", "empty/app.js", "empty/lib"]
+  expect stamp(volume, "empty/app.js") == before
+}
+
+test "moves and removals that are refused, or do nothing, leave no record" {
+  var volume = sample()
+  expect volume.move("x", "y") fails Refused { reason: :missing, path: "x" }
+  expect volume.move("src", "x/y") fails Refused { reason: :missing, path: "x/y" }
+  expect volume.move("src", each("src/x", "/src/lib/x")) fails Refused { reason: :into_itself, .. }
+  expect volume.move("empty", "src") fails Refused { reason: :not_empty, .. }
+  expect volume.move("empty", "src/app.js") fails Refused { reason: :not_a_folder, .. }
+  expect volume.move("src/app.js", "empty") fails Refused { reason: :is_a_folder, .. }
+  expect volume.move("", "x") fails Refused { reason: :is_the_root, .. }
+  expect volume.move("empty", "") fails Refused { reason: :is_the_root, .. }
+  expect volume.remove("src") fails Refused { reason: :not_empty, .. }
+  expect volume.remove_all("/") fails Refused { reason: :is_the_root, .. }
+  volume.move("src", "./src")
+  expect volume.cursor() == sample().cursor()
+}
