@@ -6,15 +6,18 @@
 pub module
 
 import crc
+import ./change
 import ./journal { Journal }
 import ./listing
 import ./records { Event, Number, Record, root }
 import ./ring
 import ./tree { Body, File, Tree }
 
+pub type Mismatch = change.Mismatch
 pub type Position = ring.Position
 
 pub type Capacity = ring.Capacity
+pub type Change = change.Change
 pub type Cursor = journal.Cursor
 pub type Entry = listing.Entry
 pub type Listing = listing.Listing
@@ -66,6 +69,12 @@ pub fn Volume.scan(self, folder: Str) -> Snapshot fails Refused {
     listing: if found is some(top) { listing.beneath(@tree, top) } else { Listing.new() },
     cursor: @cursor(),
   }
+}
+
+// Brings a listing up to date with the changes from one poll. If they turn out to be for some other
+// listing, it fails and leaves this one as it was.
+pub fn apply(edit entries: Listing, changes: [Change]) fails Mismatch {
+  change.apply(edit entries, changes)
 }
 
 // Says what's at a path, if anything is.
