@@ -29,14 +29,16 @@ pub fn Cursor.parse(text: Str) -> Cursor? {
   Cursor { position: try position.parse_digits(10), digest: try digest.parse_digits_u64(16) }
 }
 
-// Why the changes since a cursor can't be known.
-pub type Rescan = overwritten | unknown_cursor
+// Why the changes since a cursor can't be known. `damaged` means that the records match their
+// digest and still make no sense, which takes a cursor or an image that was forged.
+pub type Rescan = overwritten | unknown_cursor | damaged
 
 Rescan is Shown {
   fn text(self) -> Text {
     match self {
       :overwritten => "the records since the cursor have been overwritten"
       :unknown_cursor => "the cursor isn't from this volume's history"
+      :damaged => "the records since the cursor are damaged"
     }
   }
 }

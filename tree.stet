@@ -22,6 +22,8 @@ pub fn Tree.new() -> Tree {
   Tree { nodes: [Node { parent: root, name: "", body: :folder(Map()) }] }
 }
 
+pub fn Tree.row_count(self) -> Size { @nodes.size }
+
 pub fn Tree.get(self, number: Number) -> read Node? { try @nodes.get(number) }
 
 pub fn Tree.node(self, number: Number) -> read Node {
