@@ -7,6 +7,7 @@ pub module
 
 import crc
 import ./change
+import ./fold
 import ./journal { Journal }
 import ./listing
 import ./records { Event, Number, Record, root }
@@ -21,6 +22,7 @@ pub type Change = change.Change
 pub type Cursor = journal.Cursor
 pub type Entry = listing.Entry
 pub type Listing = listing.Listing
+pub type Rescan = journal.Rescan
 pub type Stamp = listing.Stamp
 
 pub table Reason | message: Str {
@@ -42,6 +44,9 @@ Refused is Shown {
 
 // A folder's listing, and the moment at which it was true.
 pub data Snapshot { listing: Listing, cursor: Cursor }
+
+// Either the net changes, with the cursor for the next poll, or the reason why they can't be known.
+pub type Poll = changes(List<Change>, Cursor) | rescan(Rescan)
 
 pub type Volume { tree: Tree, journal: Journal }
   // The change record never grows, and its position never goes back.
@@ -69,6 +74,24 @@ pub fn Volume.scan(self, folder: Str) -> Snapshot fails Refused {
     listing: if found is some(top) { listing.beneath(@tree, top) } else { Listing.new() },
     cursor: @cursor(),
   }
+}
+
+// Returns the net changes beneath a folder since the cursor. They turn what `scan` would have
+// listed then into what it would list now. Deletions come first, then moves, creations and edits,
+// and each sort is in the order of its paths.
+pub fn Volume.changes_since(self, cursor: Cursor, folder: Str) -> Poll fails Refused {
+  // A cursor is told that it's overwritten exactly when more has been recorded since than fits.
+  claim if succeeds {
+    (result is :rescan(:overwritten)) == (@cursor().position - cursor.position > @capacity())
+  }
+
+  // It only fails for a path that it doesn't accept.
+  claim fails == folder.split('/').has("..")
+
+  names = names_in(folder)
+  recorded = @journal.since(cursor) catch reason { return :rescan(reason) }
+  changes = fold.net_changes(@tree, recorded, names) catch _ { return :rescan(:damaged) }
+  :changes(changes, @cursor())
 }
 
 // Brings a listing up to date with the changes from one poll. If they turn out to be for some other

@@ -1,0 +1,146 @@
+// What a poll says, in cases that were worked out by hand.
+import whatchanged { Refused, Volume }
+
+// Runs commands such as "write a; mv a b".
+fn run(edit volume: Volume, script: Str) {
+  for command in script.split(';') {
+    match command.words().list() {
+      ["write", path] => volume.write(path, command)
+      ["mkdir", path] => volume.make_folders(path)
+      ["mv", from, to] => volume.move(from, to)
+      ["rm", path] => volume.remove_all(path)
+      else => panic("not a command: {command}")
+    }
+  }
+}
+
+const project = "mkdir p/src/lib; write p/src/app; write p/src/main; write p/src/lib/util; "
+  + "mkdir out/kit/bin; write out/kit/bin/tool; write out/note"
+
+// Runs the script between two polls of p/src, and checks that the changes are exact.
+fn reported(script: Str) -> Text {
+  var volume = Volume.new(4096)
+  run(edit volume, project)
+  var seen = volume.scan("p/src")
+  run(edit volume, script)
+
+  :changes(changes, next) = volume.changes_since(seen.cursor, "p/src") else panic("a rescan")
+  whatchanged.apply(edit seen.listing, changes)
+  expect seen.listing == volume.scan("p/src").listing
+  expect volume.changes_since(next, "p/src") == :changes([], next)
+  changes.map(change => "{change}").join(", ")
+}
+
+test "files are created, edited, moved and deleted" {
+  expect reported("write p/src/new; write p/src/new") == "created new"
+  expect reported("write p/src/app; write p/src/app") == "edited app"
+  expect reported("mv p/src/app p/src/x; mv p/src/x p/src/lib/y") == "moved app -> lib/y"
+  expect reported("write p/src/app; mv p/src/app p/src/x") == "moved app -> x, edited x"
+  expect reported("write p/src/app; mv p/src/app p/src/x; rm p/src/x") == "deleted app"
+  expect reported("write p/src/x; mv p/src/x p/src/y") == "created y"
+}
+
+test "what came and went, or happened elsewhere, isn't reported" {
+  expect reported("write p/src/x; rm p/src/x") == ""
+  expect reported("mkdir p/src/d/e; write p/src/d/e/x; mv p/src/d p/src/f; rm p/src/f") == ""
+  expect reported("mv p/src/lib out/lib; mv out/lib p/src/lib") == ""
+  expect reported("mv out/kit p/src/kit; mv p/src/kit out/kit") == ""
+  expect reported("write out/note; write p/beside; mkdir p/src2; rm out/kit") == ""
+}
+
+test "a new file that gets a deleted one's number isn't taken for a move" {
+  expect reported("rm p/src/app; write p/src/new") == "deleted app, created new"
+  expect reported("rm p/src/lib; mkdir p/src/new") == "deleted lib, created new/"
+}
+
+test "a save through a temporary file is one edit" {
+  script = each(
+    "write p/src/app.tmp; mv p/src/app.tmp p/src/app",
+    "write out/tmp; mv out/tmp p/src/app",
+    "mv p/src/app p/src/app~; write p/src/app; rm p/src/app~",
+    "write p/src/t; mv p/src/app p/src/old; mv p/src/t p/src/app; rm p/src/old",
+    "write p/src/t; rm p/src/app; mv p/src/t p/src/app",
+    "rm p/src/app; write p/src/app",
+    "write p/src/t; mv p/src/t p/src/app; write p/src/t; mv p/src/t p/src/app",
+  )
+
+  expect reported(script) == "edited app"
+}
+
+test "a save is still an edit if it leaves a backup, or the last poll saw its temporary file" {
+  expect reported("mv p/src/app p/src/app~; write p/src/app") == "created app~, edited app"
+  expect reported("mv p/src/main p/src/app") == "deleted main, edited app"
+}
+
+test "a save is still an edit if its folder is renamed" {
+  expect reported("write p/src/lib/t; mv p/src/lib p/src/x; mv p/src/x/t p/src/x/util")
+    == "moved lib -> x, edited x/util"
+}
+
+test "a folder that's moved or deleted is one change" {
+  expect reported("mv p/src/lib p/src/x") == "moved lib -> x"
+  expect reported(each("rm p/src/lib", "mv p/src/lib out/lib")) == "deleted lib"
+  expect reported("write p/src/lib/util; mv p/src/lib out/lib") == "deleted lib"
+}
+
+test "an old path goes by the old names of its folders" {
+  expect reported("mv p/src/lib p/src/x; rm p/src/x/util") == "deleted lib/util, moved lib -> x"
+  expect reported("mv p/src/lib/util p/src/util; rm p/src/lib")
+    == "deleted lib, moved lib/util -> util"
+}
+
+test "all that's in a folder from outside is created, except what was here already" {
+  expect reported("mv p/src/app out/kit/app; mv out/kit p/src/kit")
+    == "moved app -> kit/app, created kit/, created kit/bin/, created kit/bin/tool"
+}
+
+test "a folder that's wiped and built again is compared by name" {
+  expect reported("rm p/src/lib; mkdir p/src/lib; write p/src/lib/util; write p/src/lib/new")
+    == "created lib/new, edited lib/util"
+}
+
+test "a file and a folder don't match each other" {
+  expect reported("rm p/src/app; mkdir p/src/app") == "deleted app, created app/"
+  expect reported("rm p/src/lib; write p/src/lib") == "deleted lib, created lib"
+}
+
+test "a file that stays while its folder moves away is moved to its own path" {
+  expect reported("mv p/src/lib p/src/x; mkdir p/src/lib; mv p/src/x/util p/src/lib/util")
+    == "moved lib -> x, moved lib/util -> lib/util, created lib/"
+}
+
+test "the watch stays with its path" {
+  gone = "deleted app, deleted lib, deleted main"
+  expect reported(each("rm p", "mv p q", "mv p/src p/x", "rm p/src; write p/src")) == gone
+  expect reported("mv p q; mkdir p; mv q/src p/src") == ""
+  expect reported("mv p/src p/x; mv out/kit p/src") == "{gone}, created bin/, created bin/tool"
+  expect reported("mv p/src p/x; mv p/x/lib p/src") == "{gone}, moved lib/util -> util"
+  expect reported("mv p/src p/x; mkdir p/src; mv p/x p/src/x")
+    == "moved app -> x/app, moved lib -> x/lib, moved main -> x/main, created x/"
+}
+
+test "a folder can be watched before it exists" {
+  var volume = Volume.new(4096)
+  cursor = volume.cursor()
+  run(edit volume, "mkdir dist/js")
+  expect volume.changes_since(cursor, "dist")
+    == :changes([:created("js", :folder)], volume.cursor())
+  expect volume.changes_since(cursor, "dist/..") fails Refused { reason: :parent_in_path, .. }
+}
+
+test "changes anywhere on the volume can overwrite a cursor's records" {
+  var volume = Volume.new(64)
+  run(edit volume, project)
+  cursor = volume.cursor()
+  for _ in 0..9 { volume.write("out/note", "") }  // Each record takes 7 bytes.
+  expect volume.changes_since(cursor, "p/src") == :changes([], volume.cursor())
+  volume.write("out/note", "")
+  expect volume.changes_since(cursor, "p/src") == :rescan(:overwritten)
+}
+
+test "a cursor from a volume that differs only in a file's contents gets a rescan" {
+  var volume = Volume.new(64), other = Volume.new(64)
+  volume.write("a", "one")
+  other.write("a", "two")
+  expect volume.changes_since(other.cursor(), "") == :rescan(:unknown_cursor)
+}
