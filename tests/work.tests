@@ -1,0 +1,41 @@
+// What a poll allocates is exactly repeatable, so it stands in for work here. test/scale.stet times
+// polls on full-size trees.
+import sim
+import whatchanged { Poll, Volume }
+import ./steps { Step, perform }
+
+// The bytes that a poll of "app" allocates after the steps, if each folder has that many files.
+fn poll_cost(files_per_folder: Int, steps: [Step]) -> Int {
+  var volume = Volume.new(1024)
+  folders: List<Text> = ["app", "app/src", "app/lib", "outside"]
+  for folder in folders { volume.make_folders(folder) }
+
+  // In this order, what the steps name has numbers of the same length in both trees, and so the
+  // records are the same size.
+  for n in 0..files_per_folder {
+    for folder in folders { volume.write("{folder}/{n}", "") }
+  }
+
+  cursor = volume.cursor()
+  for step in steps { expect perform(edit volume, step) }
+  var poll: Poll? = none
+  cost = sim.bytes_allocated(() => { poll = volume.changes_since(cursor, "app") })
+  expect poll is some(:changes(_, _))
+  cost
+}
+
+test "a poll allocates no more on a large tree than on a small one" {
+  steps: List<Step> = each(
+    [],
+    [:write("app/src/0", "")],
+    [:write("app/src/tmp", ""), :move("app/src/tmp", "app/src/0")],
+    [:move("app/src", "app/lib/src"), :remove("app/lib/src/0")],
+    [:move("app/src", "outside/src")],
+    [:move("app/src", "app/old"), :make_folders("app/src")],
+    [:move("app/src", "app/x"), :move("app/lib", "app/src"), :move("app/x", "app/lib")],
+    [:move("app", "away"), :move("away", "app")],
+    [:move("outside", "elsewhere")],
+  )
+
+  expect poll_cost(2000, steps) == poll_cost(200, steps)
+}
