@@ -44,13 +44,15 @@ Rescan is Shown {
 }
 
 // Each record is encoded in `scratch`, so that appending one doesn't allocate.
-pub type Journal { pub readonly ring: Ring, digest: u64 = 0, scratch: List<u8> = [] }
+pub type Journal { pub readonly ring: Ring, pub readonly digest: u64 = 0, scratch: List<u8> = [] }
 
 pub fn Journal.new(capacity: Capacity) -> Journal {
   claim result.ring.capacity() == capacity
 
   Journal { ring: Ring.new(capacity) }
 }
+
+pub fn Journal.restore(take ring: Ring, digest: u64) -> Journal { Journal { ring, digest } }
 
 pub fn Journal.cursor(self) -> Cursor { Cursor { position: @ring.end, digest: @digest } }
 

@@ -15,6 +15,22 @@ pub fn Ring.new(capacity: Capacity) -> Ring {
   Ring { area: List.filled(capacity, u8(0)), head: 0, end: 0 }
 }
 
+// Takes up an area that `save_area` wrote.
+pub fn Ring.restore(area: [u8], end: Position) -> Ring {
+  require area.size >= 1
+
+  claim result.in_order() == area and result.end == end
+
+  Ring { area, head: 0, end }
+}
+
+pub fn Ring.save_area(self, edit out: List<u8>) {
+  claim out == old out + @in_order()
+
+  out.extend(@area[@head..])
+  out.extend(@area[..@head])
+}
+
 pub fn Ring.capacity(self) -> Size { @area.size }
 
 // All of the area, from its oldest byte to its newest.

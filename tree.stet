@@ -22,6 +22,31 @@ pub fn Tree.new() -> Tree {
   Tree { nodes: [Node { parent: root, name: "", body: :folder(Map()) }] }
 }
 
+// Builds a table from rows whose folders are all still empty. Returns none unless they make one
+// tree, in which every node has a path.
+pub fn Tree.restore(take rows: List<Node?>) -> Tree? {
+  var tree = Tree { nodes: rows }
+  top = try tree.get(root)
+  if top.kind() != :folder or top.parent != root or top.name != "" { return none }
+
+  for number in 1..tree.nodes.size {
+    node = tree.get(number) else {
+      tree.vacant.push(number)
+      continue
+    }
+
+    (parent, name) = (node.parent, copy node.name)
+    if not is_name(name) or (try tree.children(parent)).has(name) { return none }
+    tree.link(number, parent, name)
+  }
+
+  // Folders that hold each other in a loop can't be reached from the root.
+  if tree.subtree(root).size + tree.vacant.size != tree.nodes.size { return none }
+  tree
+}
+
+fn is_name(name: Str) -> Bool { name is not "" | "." | ".." and not name.has('/') }
+
 pub fn Tree.row_count(self) -> Size { @nodes.size }
 
 pub fn Tree.get(self, number: Number) -> read Node? { try @nodes.get(number) }

@@ -8,6 +8,7 @@ pub module
 import crc
 import ./change
 import ./fold
+import ./image
 import ./journal { Journal }
 import ./listing
 import ./records { Event, Number, Record, root }
@@ -17,6 +18,7 @@ import ./tree { Body, File, Tree }
 pub type Mismatch = change.Mismatch
 pub type Position = ring.Position
 
+pub type BadImage = image.BadImage
 pub type Capacity = ring.Capacity
 pub type Change = change.Change
 pub type Cursor = journal.Cursor
@@ -60,6 +62,16 @@ pub fn Volume.new(capacity: Capacity) -> Volume {
 
   Volume { tree: Tree.new(), journal: Journal.new(capacity) }
 }
+
+// Mounts what `to_image` wrote. The cursors from before then are as good as they were, and one from
+// a later moment that the image doesn't have gets a rescan.
+pub fn Volume.from_image(bytes: [u8]) -> Volume fails BadImage {
+  (files, changes) = image.decode(bytes)
+  Volume { tree: files, journal: changes }
+}
+
+// Returns the whole volume, with its change record, as bytes to keep in a file.
+pub fn Volume.to_image(self) -> List<u8> { image.encode(@tree, @journal) }
 
 // The size of the change record, in bytes.
 pub fn Volume.capacity(self) -> Size { @journal.ring.capacity() }

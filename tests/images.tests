@@ -1,0 +1,96 @@
+// Volumes that are saved and mounted again.
+import crc
+import random
+import whatchanged { BadImage, Cursor, Volume }
+import ./steps { perform, random_step }
+
+fn sample() -> Volume {
+  var volume = Volume.new(32)
+  volume.make_folders("src/lib")
+  volume.write("gone", "")
+  volume.write("src/lib/é", "contents")
+  volume.remove("gone")
+  volume
+}
+
+test "mounting between any two steps changes no file, and no poll" (seed: Int) {
+  var rng = random.new(seed), volume = Volume.new(rng.between(1, 200))
+  for _ in 0..30 {
+    seen = volume.scan("")
+    for _ in 0..3 {
+      _ = perform(edit volume, random_step(edit rng, seen.listing.keys()))
+    }
+
+    mounted = Volume.from_image(volume.to_image())
+    saved = Cursor.parse("{seen.cursor}") else panic("a cursor's text")
+    expect mounted.changes_since(saved, "") == volume.changes_since(seen.cursor, "")
+    expect mounted.scan("") == volume.scan("") and mounted.capacity() == volume.capacity()
+    for (path, entry) in volume.scan("").listing.pairs() {
+      if entry is :file(_) { expect mounted.read(path) == volume.read(path) }
+    }
+
+    volume = mounted
+  }
+}
+
+test "a cursor from after the image gets a rescan, even once the volume has caught up" {
+  var lost = sample()
+  image = lost.to_image()
+  shared_past = lost.cursor()
+  lost.write("a", "lost")
+
+  var restored = Volume.from_image(image)
+  expect restored.changes_since(lost.cursor(), "") == :rescan(:unknown_cursor)
+  for contents in ["kept", "more"] {
+    restored.write("a", contents)
+    expect restored.changes_since(lost.cursor(), "") == :rescan(:unknown_cursor)
+  }
+
+  expect restored.changes_since(shared_past, "") is :changes([:created("a", _)], _)
+}
+
+test "an image that's cut short, or has a bit flipped, is refused" {
+  image = sample().to_image()
+  bit: u8 = each(0x01, 0x80)
+  for at in 0..image.size {
+    var flipped = copy image
+    flipped[at] ^= bit
+    problem: BadImage = if at < 4 { :not_an_image } else { :damaged }
+    expect Volume.from_image(flipped) fails problem
+    expect Volume.from_image(image[..at]) fails problem
+  }
+}
+
+// An image with a good checksum, a position of 5 and these rows.
+fn forged(rows: [u8], area: [u8] = [0]) -> List<u8> {
+  var image = concat(["WCV1", [5], [0; 8], [u8(area.size)], area, rows])
+  image.put_le32(crc.crc32(0, image))
+  image
+}
+
+test "the format, worked by hand" {
+  image = forged([2, 0, 0, 0, 1, 3, 1, 'f', 5, 2, 'h', 'i', 2, 0, 1, 'd'])
+  volume = Volume.from_image(image)
+  expect volume.read("d/f") == "hi".bytes and volume.cursor().position == 5
+  expect volume.to_image() == image
+}
+
+test "an image with a good checksum is refused if it isn't a volume" {
+  rows: List<u8> = each(
+    [],                                           // There's no root.
+    [1, 0, 0, 0, 0],                              // The root is a file.
+    [2, 0, 0, 3],                                 // A row is of no known sort.
+    [2, 0, 0, 2, 0],                              // A row is cut short.
+    [2, 0, 0, 2, 9, 1, 'a'],                      // A parent doesn't exist.
+    [2, 0, 0, 1, 0, 1, 'a', 0, 0, 2, 1, 1, 'b'],  // A parent is a file.
+    [2, 0, 0, 2, 0, 1, 'a', 2, 0, 1, 'a'],        // A name is used twice.
+    [2, 0, 0, 2, 2, 1, 'a', 2, 1, 1, 'b'],        // Two folders hold each other.
+    [2, 0, 0, 2, 0, 1, '/'],                      // No path has this name,
+    [2, 0, 0, 2, 0, 1, '.'],                      // or this one,
+    [2, 0, 0, 2, 0, 1, 0xff],                     // or this one.
+    [2, 0, 0, 1, 0, 1, 'a', 6, 0],                // A file is from the future.
+  )
+
+  expect Volume.from_image(forged(rows)) fails :damaged
+  expect Volume.from_image(forged([2, 0, 0], area: [])) fails :damaged
+}
