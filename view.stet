@@ -28,7 +28,12 @@ pub fn View.present(tree: Tree) -> View { View { tree } }
 // Returns the view from just before the records in `bytes`, which have to run up to the present.
 pub fn View.before(tree: Tree, bytes: [u8]) -> View fails Rescan {
   var view = View { tree }, input = cursor.new(bytes)
-  while not input.is_at_end() { view.note(records.decode(edit input) else fail :damaged) }
+  while not input.is_at_end() {
+    record = records.decode(edit input) else fail :damaged
+    if record.number == root { fail :damaged }
+    view.note(record)
+  }
+
   view
 }
 
