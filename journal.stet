@@ -68,6 +68,7 @@ pub fn Journal.append(edit self, record: Record) {
 // Returns the bytes of the records that were appended after the cursor.
 pub fn Journal.since(self, cursor: Cursor) -> List<u8> fails Rescan {
   claim (fails Rescan.overwritten) == (@ring.end - cursor.position > @ring.capacity())
+  claim if succeeds { @ring.since(cursor.position) == result }
 
   if cursor.position > @ring.end { fail :unknown_cursor }
   bytes = @ring.since(cursor.position) else fail :overwritten

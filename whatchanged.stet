@@ -77,7 +77,11 @@ pub fn Volume.to_image(self) -> List<u8> { image.encode(@tree, @journal) }
 pub fn Volume.capacity(self) -> Size { @journal.ring.capacity() }
 
 // Marks the present moment.
-pub fn Volume.cursor(self) -> Cursor { @journal.cursor() }
+pub fn Volume.cursor(self) -> Cursor {
+  claim result.position == @journal.ring.end
+
+  @journal.cursor()
+}
 
 // Lists everything beneath a folder. If there's no folder at that path, the listing is empty.
 pub fn Volume.scan(self, folder: Str) -> Snapshot fails Refused {
@@ -127,6 +131,9 @@ pub fn Volume.read(self, path: Str) -> [u8] fails Refused {
 // Creates a file or replaces its contents. Its folder has to exist.
 pub fn Volume.write(edit self, path: Str, contents: [u8]) fails Refused {
   claim if fails { identical(self, old self) }
+
+  // Every write leaves a record, even one of the same contents.
+  claim if succeeds { @journal.ring.end > old @journal.ring.end }
 
   (parent, name) = @place_of(path) else fail Refused { reason: :is_a_folder, path }
   found = @tree.child(parent, name)
