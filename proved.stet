@@ -10,6 +10,8 @@ pub fn append_then_read(edit ring: Ring, pieces: [List<u8>]) -> Bool {
   var appended = List<u8>()
   for piece in pieces {
     invariant ring.capacity() == (old ring).capacity() and ring.end == start + appended.size
+
+    // The area is a window that slides over all that has ever been appended.
     invariant ring.in_order() == ((old ring).in_order() + appended)[appended.size..]
 
     ring.append(piece)
