@@ -19,3 +19,20 @@
 5. A poll costs the same on a huge tree as on a small one, for the same changes.
 6. The change record never takes more room than it was given.
 7. A call that's refused changes nothing.
+
+## Other rules that a user would notice
+- A watched path with no folder at it has an empty listing. So a folder can be watched before it
+  exists, and when it goes, what it held is reported as deleted.
+- Every write is an edit, even of the same contents.
+- A file that takes another's place is an edit there, and never a move. So moving `a` over `b` is
+  "deleted a, edited b", two files that swap names are two edits, and a backup that a save leaves
+  behind is a creation.
+- A file that's moved and written is reported as moved, and as edited at its new path.
+- A folder that's deleted or moved out, and replaced by a new one of the same name, isn't reported
+  itself. What the two hold is compared by name, and each difference is a change.
+- If a folder moves away, and something in it is put back at its old path, that's reported as a move
+  to the same path, since it would otherwise go along with the folder.
+- A poll lists deletions, then moves, creations and edits, each in the byte order of their paths.
+- Names are compared byte for byte, and have no limit on size. There are no links. In a path, empty
+  names and `.` are skipped, and `..` is refused.
+- A record that's larger than the whole area is allowed. Every earlier cursor then gets a rescan.
