@@ -1,15 +1,5 @@
 # Notes
 
-## Open questions about the spec
-- **What does "on-disk" mean for a simulated volume?** Taken as: the records are bytes in an area of
-  fixed size, and the whole volume can be written as an image and mounted again. The package touches
-  no real disk.
-- **What is "the work" when one event brings in a whole folder?** An exact listing needs every path
-  in a folder that's moved in from outside, so each of them counts as a change. A folder that's
-  renamed within the watched one, or moved out of it, is one change, whatever it holds.
-- **Is the watched folder a path, or one particular folder?** Taken as a path, since build tools
-  often replace a folder with a new one of the same name.
-
 ## Rules that must always hold
 1. Applying the reported changes to my old listing gives exactly the current listing.
 2. I'm never told about a file that was created and deleted between two polls.
@@ -21,6 +11,13 @@
 7. A call that's refused changes nothing.
 
 ## Other rules that a user would notice
+- "On-disk" means that the records are bytes in an area of fixed size, and that the whole volume can
+  be written as an image and mounted again. The package touches no real disk.
+- Each path in a folder that's moved in from outside counts as a change, since an exact listing needs
+  them all. A folder that's renamed within the watched one, or moved out of it, is one change,
+  whatever it holds.
+- The watched folder is a path, and not one particular folder, since build tools often replace a
+  folder with a new one of the same name.
 - A watched path with no folder at it has an empty listing. So a folder can be watched before it
   exists, and when it goes, what it held is reported as deleted.
 - Every write is an edit, even of the same contents.
