@@ -17,18 +17,32 @@ fn run(edit volume: Volume, script: Str) {
 const project = "mkdir p/src/lib; write p/src/app; write p/src/main; write p/src/lib/util; "
   + "mkdir out/kit/bin; write out/kit/bin/tool; write out/note"
 
-// Runs the script between two polls of p/src, and checks that the changes are exact.
-fn reported(script: Str) -> Text {
+// Runs the script between two polls of the folder, and checks that the changes are exact.
+fn reported_in(folder: Str, setup: Str, script: Str) -> Text {
   var volume = Volume.new(4096)
-  run(edit volume, project)
-  var seen = volume.scan("p/src")
+  run(edit volume, setup)
+  var seen = volume.scan(folder)
   run(edit volume, script)
 
-  :changes(changes, next) = volume.changes_since(seen.cursor, "p/src") else panic("a rescan")
+  :changes(changes, next) = volume.changes_since(seen.cursor, folder) else panic("a rescan")
   whatchanged.apply(edit seen.listing, changes)
-  expect seen.listing == volume.scan("p/src").listing
-  expect volume.changes_since(next, "p/src") == :changes([], next)
+  expect seen.listing == volume.scan(folder).listing
+  expect volume.changes_since(next, folder) == :changes([], next)
   changes.map(change => "{change}").join(", ")
+}
+
+fn reported(script: Str) -> Text { reported_in("p/src", project, script) }
+
+// The script's names are within app, unless they begin with a slash.
+fn reported_in_app(script: Str) -> Text {
+  commands = script.split(';').map(command => {
+    words = command.words().list()
+    paths = words[1..].map(name => if name.starts_with("/") { "{name}" } else { "app/{name}" })
+    "{words[0]} {paths.join(" ")}"
+  })
+
+  setup = "mkdir app/lib; write app/a.js; write app/c.js; write x.js"
+  reported_in("app", setup, commands.join(";"))
 }
 
 test "files are created, edited, moved and deleted" {
@@ -75,6 +89,37 @@ test "a save is still an edit if it leaves a backup, or the last poll saw its te
 test "a save is still an edit if its folder is renamed" {
   expect reported("write p/src/lib/t; mv p/src/lib p/src/x; mv p/src/x/t p/src/x/util")
     == "moved lib -> x, edited x/util"
+}
+
+test "a file that's moved and saved, in either order, is moved and edited" {
+  expect reported_in_app("mv a.js b.js; write b.js.tmp; mv b.js.tmp b.js")
+    == "moved a.js -> b.js, edited b.js"
+  expect reported_in_app("write a.js.tmp; mv a.js.tmp a.js; mv a.js lib/b.js")
+    == "moved a.js -> lib/b.js, edited lib/b.js"
+}
+
+test "a moved file is followed through saves that move it aside" {
+  first = "mv b.js b.js~; write b.js; rm b.js~"
+  second = "write b.js.tmp; mv b.js b.js~; mv b.js.tmp b.js; rm b.js~"
+  expect reported_in_app("mv a.js b.js; {first}; {second}") == "moved a.js -> b.js, edited b.js"
+}
+
+test "saves that share a temporary name aren't mixed up" {
+  saves = "write /tmp; mv /tmp a.js; write /tmp; mv /tmp c.js; write /tmp; mv /tmp a.js"
+  expect reported_in_app("{saves}; mv a.js y.js; mv c.js x.js")
+    == "moved a.js -> y.js, moved c.js -> x.js, edited x.js, edited y.js"
+}
+
+test "a saved file is still deleted if it's removed, and created if it came from outside" {
+  expect reported_in_app("mv a.js b.js; write b.js.tmp; mv b.js.tmp b.js; rm b.js")
+    == "deleted a.js"
+  expect reported_in_app("mv /x.js x.js; write x.js.tmp; mv x.js.tmp x.js") == "created x.js"
+}
+
+test "a new file is no save if it has another name, or the file that it follows is still there" {
+  expect reported_in_app("rm a.js; write b.js") == "deleted a.js, created b.js"
+  expect reported_in_app("mv a.js b.js; mv b.js b.js~; write b.js")
+    == "moved a.js -> b.js~, created b.js"
 }
 
 test "a folder that's moved or deleted is one change" {
