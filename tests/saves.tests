@@ -1,0 +1,116 @@
+// Takes two volumes through one random history. Files are written directly on one, and saved as an
+// editor would on the other, and no poll may tell them apart.
+import random { Rng }
+import whatchanged { Cursor, Volume }
+import ./steps { Step, perform, random_step }
+
+type Way = move_over | aside_and_write | aside_and_move | remove_and_write | remove_and_move
+
+fn Way.steps(self, path: Str, contents: Str, temporary: Str, aside: Str) -> List<Step> {
+  match self {
+    :move_over => [:write(temporary, contents), :move(temporary, path)]
+    :aside_and_write => [:move(path, aside), :write(path, contents), :remove(aside)]
+    :aside_and_move => [
+      :write(temporary, contents),
+      :move(path, aside),
+      :move(temporary, path),
+      :remove(aside),
+    ]
+    :remove_and_write => [:remove(path), :write(path, contents)]
+    :remove_and_move => [:write(temporary, contents), :remove(path), :move(temporary, path)]
+  }
+}
+
+type Twins { direct: Volume, saved: Volume }
+
+fn Twins.new() -> Twins {
+  Twins { direct: Volume.new(1 << 14), saved: Volume.new(1 << 14) }
+}
+
+fn Twins.paths(self) -> List<Text> { @direct.scan("").listing.keys() }
+
+fn Twins.is_file(self, path: Str) -> Bool { @direct.entry(path) is some(:file(_)) }
+
+fn Twins.random_folder(self, edit rng: Rng) -> Text {
+  if rng.chance(0.5) { return "" }
+  rng.choice(@paths().filter(path => not @is_file(path))) else ""
+}
+
+fn Twins.perform(edit self, step: Step) {
+  expect perform(edit @direct, step) == perform(edit @saved, step)
+}
+
+// Writes some file again with the same contents. All saves share two names, in any folder, and what
+// one uses for its temporary file another may use for the file that it moves aside.
+fn Twins.save_any(edit self, edit rng: Rng, ways: [Way]) {
+  path = rng.choice(@paths().filter(path => @is_file(path))) else return
+  contents = @direct.read(path).utf8_lossy()
+  @direct.write(path, contents)
+
+  spare = rng.sample([0, 1], 2).map(n => "{@random_folder(edit rng)}/spare{n}")
+  for step in ways[rng.below(ways.size)].steps(path, contents, spare[0], spare[1]) {
+    expect perform(edit @saved, step)
+  }
+}
+
+// Both have to say the same, except for the revisions in their stamps.
+fn Twins.expect_same_polls(self, earlier: Twins, folder: Str) {
+  expect described(@saved, earlier.saved.cursor(), folder)
+    == described(@direct, earlier.direct.cursor(), folder)
+}
+
+fn described(volume: Volume, cursor: Cursor, folder: Str) -> List<Text> {
+  :changes(changes, _) = volume.changes_since(cursor, folder) else panic("a rescan")
+  changes.map(change => "{change}")
+}
+
+// A random step that gives a file a name that none has had, and contents that no other has.
+fn Twins.step_to_new_name(self, edit rng: Rng, turn: Int) -> Step {
+  step = random_step(edit rng, @paths())
+  match step {
+    :write(path, _) => :write("{path}.{turn}", "{turn}")
+    :move(from, to) if @is_file(from) => :move(from, "{to}.{turn}")
+    else => step
+  }
+}
+
+test "a save reads as a direct write, and a move is always of the same file" (seed: Int) {
+  var rng = random.new(seed), twins = Twins.new()
+  for turn in 0..20 { twins.perform(twins.step_to_new_name(edit rng, turn)) }
+  earlier = copy twins
+  folder = twins.random_folder(edit rng)
+
+  for turn in 20..60 {
+    twins.perform(twins.step_to_new_name(edit rng, turn))
+    while rng.chance(0.5) { twins.save_any(edit rng, Way.all) }
+    twins.expect_same_polls(earlier, folder)
+
+    :changes(changes, _) =
+      twins.saved.changes_since(earlier.saved.cursor(), "") else panic("a rescan")
+    for change in changes {
+      if change is :moved(from, to) and earlier.is_file(from) {
+        expect twins.saved.read(to) == earlier.saved.read(from)
+      }
+    }
+  }
+}
+
+// Once names are reused, a removal may just as well be the end of a save that moved the file aside.
+// So the ways that begin with one are left to the test above.
+test "a save that doesn't begin by removing reads as a direct write, whoever reuses names" (
+  seed: Int,
+) {
+  var rng = random.new(seed), twins = Twins.new()
+  for _ in 0..20 { twins.perform(random_step(edit rng, twins.paths())) }
+  earlier = copy twins
+  folder = twins.random_folder(edit rng)
+
+  for _ in 0..40 {
+    twins.perform(random_step(edit rng, twins.paths()))
+    while rng.chance(0.5) {
+      twins.save_any(edit rng, [:move_over, :aside_and_write, :aside_and_move])
+    }
+
+    twins.expect_same_polls(earlier, folder)
+  }
+}
