@@ -8,13 +8,15 @@
 //    it holds that no record mentions is unchanged, and is never looked at.
 // 2. Any other node matches the one of its kind that had its name in the matching folder. That's
 //    what makes a save through a temporary file an edit, whichever steps the editor took.
-// 3. A file that's still unmatched, both times, matches itself, and so was moved.
+// 3. A file that's still unmatched, both times, matches itself, and so was moved. A file is still
+//    itself after a save, though it has another number, as saves.stet works out.
 
 import ./change { Change, order }
 import ./journal { Rescan }
 import ./listing { entry_of }
 import ./records { Number }
 import ./region { Region }
+import ./saves
 import ./tree { Tree }
 import ./view { View }
 
@@ -42,7 +44,7 @@ pub fn net_changes(tree: Tree, records: [u8], folder: [Str]) -> List<Change> fai
 
   fold.visit_touched()
   fold.visit_pairs()
-  fold.settle_arrivals()
+  fold.settle_arrivals(records)
   fold.settle_departures()
   fold.changes.sort_by(order)
   take fold.changes
@@ -107,7 +109,7 @@ fn Fold.visit_new_file(edit self, number: Number, previous: Number?) {
 fn Fold.visit_new_folder(edit self, number: Number, previous: Number?) {
   if @is_kept(number) {
     @matched.add(number)
-    if previous != number { @report_moved(number) }
+    if previous != number { @report_moved(number, number) }
   } else if previous is some(replaced) and not @is_kept(replaced) {
     @matched.add(replaced)
     @pending.push(Pair { before: replaced, after: number })
@@ -117,11 +119,17 @@ fn Fold.visit_new_folder(edit self, number: Number, previous: Number?) {
   }
 }
 
-fn Fold.settle_arrivals(edit self) {
+fn Fold.settle_arrivals(edit self, records: [u8]) {
+  // Following saves takes another pass, and can only pair a new file with one that seems deleted.
+  may_pair = @arrivals.any(number => not @before.view.survives(number))
+    and @departures.any(number => not @matched.has(number))
+  originals = if may_pair { saves.originals(records) } else { Map() }
+
   for number in @arrivals.take() {
-    if @before.view.survives(number) and @before.has(number) and not @matched.has(number) {
-      @matched.add(number)
-      @report_moved(number)
+    previous = if @before.view.survives(number) { number } else { originals.get(number) }
+    if previous is some(original) and @before.has(original) and not @matched.has(original) {
+      @matched.add(original)
+      @report_moved(original, number)
       if not @before.view.survives_unwritten(number) { @report_edited(number) }
     } else {
       @report_created(number)
@@ -135,8 +143,8 @@ fn Fold.settle_departures(edit self) {
   }
 }
 
-fn Fold.report_moved(edit self, number: Number) {
-  @changes.push(:moved(@before.path(number), @after.path(number)))
+fn Fold.report_moved(edit self, original: Number, number: Number) {
+  @changes.push(:moved(@before.path(original), @after.path(number)))
 }
 
 fn Fold.report_created(edit self, number: Number) {

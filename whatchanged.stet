@@ -167,13 +167,14 @@ pub fn Volume.move(edit self, from: Str, to: Str) fails Refused {
   number = @removable(from)
   (parent, name) = @place_of(to) else fail Refused { reason: :is_the_root, path: to }
   if @tree.is_within(parent, number) { fail Refused { reason: :into_itself, path: to } }
-  if @tree.child(parent, name) is some(other) {
+  replaced = @tree.child(parent, name)
+  if replaced is some(other) {
     if other == number { return }
     if @refusal_to_replace(other, number) is some(reason) { fail Refused { reason, path: to } }
-    @delete(other)
   }
 
   @journal.append(record(@tree, number, :moved_from(@tree.node(number).name)))
+  if replaced is some(other) { @delete(other) }
   @tree.move(number, parent, name)
   @journal.append(record(@tree, number, :moved_to(name)))
 }
