@@ -122,6 +122,57 @@ test "a new file is no save if it has another name, or the file that it follows 
     == "moved a.js -> b.js~, created b.js"
 }
 
+test "the steps of saves may be mixed with moves, and with those of other saves" {
+  script = each(
+    "mv a.js x; mv x x~; write x; mv x b.js; rm x~",
+    "mv a.js b.js; mv b.js 1; write b.js; mv 1 /trash; rm /trash",
+    "mv a.js b.js; mv b.js 1; write b.js; mv b.js 2; write b.js; rm 1; rm 2",
+    "mv a.js b.js; mv b.js 1; write b.js; mv b.js 2; write b.js; rm 2; rm 1",
+    "mv a.js b.js; mv b.js 1; write b.js; mv b.js 1; write b.js; rm 1",
+    "mv a.js b.js; mv b.js 1; write b.js; rm b.js; write b.js; rm 1",
+    "write /t; mv a.js b.js; rm b.js; write /u; rm /u; mv /t b.js",
+  )
+
+  expect reported_in_app(script) == "moved a.js -> b.js, edited b.js"
+  both = "mv a.js x; mv c.js y; mv x x~; mv y y~; write y; write x; rm x~; rm y~"
+  expect reported_in_app(both) == "moved a.js -> x, moved c.js -> y, edited x, edited y"
+}
+
+test "a file is followed through a save outside the watched folder, or in one that moves" {
+  expect reported_in_app("mv a.js /away; write /t; mv /t /away; mv /away b.js")
+    == "moved a.js -> b.js, edited b.js"
+  expect reported_in_app("mv a.js lib/b.js; rm lib/b.js; mv lib x; write x/b.js")
+    == "moved a.js -> x/b.js, moved lib -> x, edited x/b.js"
+}
+
+test "a file that was here already is no save of the one that it replaces" {
+  expect reported_in_app("mv a.js b.js; mv c.js b.js") == "deleted a.js, moved c.js -> b.js"
+  expect reported_in_app("mv a.js b.js; write t; mv t c.js; mv c.js b.js")
+    == "deleted a.js, moved c.js -> b.js, edited b.js"
+  expect reported_in_app("mv a.js b.js; rm b.js; mv c.js b.js; mv b.js d.js; write b.js")
+    == "deleted a.js, moved c.js -> d.js, created b.js"
+}
+
+test "a removed file is only saved at its last name, in that very folder" {
+  expect reported_in_app("mv a.js b.js; mv b.js d.js; rm d.js; write b.js")
+    == "deleted a.js, created b.js"
+
+  // The new folder gets the old one's number.
+  expect reported_in_app("mv a.js lib/b.js; rm lib; mkdir x; write x/b.js")
+    == "deleted a.js, deleted lib, created x/, created x/b.js"
+}
+
+test "a new file at a name that a file has left is its save, once that file is removed" {
+  reused = "mv a.js b.js; mv b.js d.js; write b.js"
+  expect reported_in_app("{reused}; rm d.js") == "moved a.js -> b.js, edited b.js"
+  expect reported_in_app("{reused}; rm d.js; write d.js")
+    == "moved a.js -> b.js, created d.js, edited b.js"
+  expect reported_in_app("{reused}; write t; mv t d.js")
+    == "moved a.js -> d.js, created b.js, edited d.js"
+  expect reported_in_app("{reused}; rm b.js; rm d.js; write d.js")
+    == "moved a.js -> d.js, edited d.js"
+}
+
 test "a folder that's moved or deleted is one change" {
   expect reported("mv p/src/lib p/src/x") == "moved lib -> x"
   expect reported(each("rm p/src/lib", "mv p/src/lib out/lib")) == "deleted lib"

@@ -1,4 +1,5 @@
 // Volumes that are saved and mounted again.
+import codec
 import crc
 import random
 import whatchanged { BadImage, Cursor, Volume }
@@ -73,6 +74,15 @@ test "the format, worked by hand" {
   volume = Volume.from_image(image)
   expect volume.read("d/f") == "hi".bytes and volume.cursor().position == 5
   expect volume.to_image() == image
+}
+
+test "a save is recognized in an image whose moves record what they replace first" {
+  // Since the cursor, a was moved to b, and t was written and moved over b.
+  hex = "5743563131fc10c34761d3e21a3001000161020100f1866c7a04010001610601000162000200017402020066"
+    + "8aca110801000162040200017406020001620200000001000162220374776fb400905e"
+  volume = Volume.from_image(codec.from_hex(hex) else panic("hex"))
+  cursor = Cursor.parse("12-d474874e9368ba1d") else panic("a cursor's text")
+  expect volume.changes_since(cursor, "") is :changes([:moved("a", "b"), :edited("b", _)], _)
 }
 
 test "an image with a good checksum is refused if it isn't a volume" {
