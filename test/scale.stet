@@ -26,6 +26,7 @@ table Workload    | change_count: Int {
   idle            | 0
   one_save        | 1
   hundred_saves   | 100
+  renamed_saves   | 200
   temporaries     | 0
   folder_rename   | 1
   folder_move_out | 1
@@ -41,6 +42,10 @@ fn Workload.run(self, edit volume: Volume) {
     :idle => {}
     :one_save => save(edit volume, "app/assets/0.png")
     :hundred_saves => for n in 0..100 { save(edit volume, source_path(n)) }
+    :renamed_saves => for n in 0..100 {
+      volume.move(source_path(n), "{source_path(n)}x")
+      save(edit volume, "{source_path(n)}x")
+    }
     :temporaries => for n in 0..1000 {
       volume.write("app/assets/{n}.tmp", "scratch")
       volume.remove("app/assets/{n}.tmp")

@@ -29,6 +29,7 @@ test "a poll allocates no more on a large tree than on a small one" {
     [],
     [:write("app/src/0", "")],
     [:write("app/src/tmp", ""), :move("app/src/tmp", "app/src/0")],
+    [:move("app/src/0", "app/x"), :write("outside/tmp", ""), :move("outside/tmp", "app/x")],
     [:move("app/src", "app/lib/src"), :remove("app/lib/src/0")],
     [:move("app/src", "outside/src")],
     [:move("app/src", "app/old"), :make_folders("app/src")],
