@@ -5,7 +5,8 @@
 2. I'm never told about a file that was created and deleted between two polls.
 3. If my cursor's records have been overwritten, I'm always asked to rescan. If they're all still
    there, I never am.
-4. A save that goes through a temporary file is reported as an edit of the file that was saved.
+4. A save that goes through a temporary file reads just as a direct write of the saved file would,
+   however often that file is saved or moved between two polls. README.md says what counts as one.
 5. A poll costs the same on a huge tree as on a small one, for the same changes.
 6. The change record never takes more room than it was given.
 7. A call that's refused changes nothing.
@@ -21,9 +22,9 @@
 - A watched path with no folder at it has an empty listing. So a folder can be watched before it
   exists, and when it goes, what it held is reported as deleted.
 - Every write is an edit, even of the same contents.
-- A file that takes another's place is an edit there, and never a move. So moving `a` over `b` is
-  "deleted a, edited b", two files that swap names are two edits, and a backup that a save leaves
-  behind is a creation.
+- A file that ends up where another was at the cursor is an edit there, and never a move. So moving
+  `a` over `b` is "deleted a, edited b", two files that swap names are two edits, and a backup that's
+  left by a save of a file that hasn't moved is a creation.
 - A file that's moved and written is reported as moved, and as edited at its new path.
 - A folder that's deleted or moved out, and replaced by a new one of the same name, isn't reported
   itself. What the two hold is compared by name, and each difference is a change.

@@ -58,6 +58,31 @@ A rescan's reason is `:overwritten` if more was recorded since the cursor than t
 mounted. `:damaged` takes a forged cursor or image. The whole volume shares the area. Allow about 55
 bytes for each save through a temporary file, and 25 for each new file, if names are short.
 
+## Saves
+A save reads as a direct write would, however often the file is saved or moved between two polls. So
+renaming `a.js` and saving it is "moved a.js -> b.js, edited b.js". A save puts a file that's new
+since the cursor in the saved one's place, from anywhere on the volume, in one of these ways:
+- The new file is moved over the saved one.
+- The saved one is removed, and the new one is written at its name or moved there.
+- The saved one is moved aside, the new one is written at its name or moved there, and the one aside
+  is removed. If it's still there at the poll, it's the old file and the other is a new one.
+
+The steps can't always tell a save from an unrelated file that reuses a name, so the rule is that
+**a new file that's the next to take a name which a file has left counts as its save, once that file
+is removed.** If several have by then, and are still there, the latest counts. If none has, only the
+name that it was removed from can still be taken. A file that has become one file's save is that
+file from then on, and a name belongs to its folder, not to a later folder at the same path.
+
+The limit is that contents and time aren't looked at, so an unrelated file can be taken for a save:
+
+| Steps | Answer |
+|-|-|
+| Move `a` to `b`, remove `b`, and write an unrelated `b`. | moved a -> b, edited b |
+| Move `a` to `b` and on to `c`, write an unrelated `b`, and remove `c`. | moved a -> b, edited b |
+| The same, and then write `c`, meaning to save it. | moved a -> b, created c, edited b |
+
+The changes still give exactly the current listing.
+
 ## Speed
 A poll's work depends on the records since the cursor, the changes that it reports, and the depth of
 their paths. Only a folder that arrives from outside, or is replaced by a new one, is looked through.
@@ -67,6 +92,7 @@ their paths. Only a folder that arrives from outside, or is replaced by a new on
 |-|-:|-:|-:|
 | One save through a temporary file | 0.4 µs | 0.3 µs | 0.2 µs |
 | 100 such saves | 39 µs | 24 µs | 25 µs |
+| 100 files renamed and then saved | 65 µs | 67 µs | 62 µs |
 | 1,000 files created and deleted | 15 µs | 15 µs | 15 µs |
 | A rename of the folder that has half the files | 0.2 µs | 0.2 µs | 0.2 µs |
 | For comparison, a full scan | 0.2 ms | 19 ms | 256 ms |
@@ -84,7 +110,9 @@ their paths. Only a folder that arrives from outside, or is replaced by a new on
 - **That the changes are exact.** Polls are compared with whole listings after random histories, and
   after every history of up to four steps in one small tree. That also checks that each change is
   needed.
-- That files which come and go aren't reported, and that saves are recognized.
+- That files which come and go aren't reported.
+- That saves are recognized. Random histories are run with saves and with direct writes, and the
+  polls have to agree. Saves that begin with a removal are only drawn where no file reuses a name.
 - That a poll's time and memory don't grow with the tree.
 - The file operations, against a plain map of paths, and `apply`, against a plain version.
 - Images, and that damaged or forged ones cause no panic.

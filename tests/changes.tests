@@ -163,6 +163,8 @@ test "a removed file is only saved at its last name, in that very folder" {
 }
 
 test "a new file at a name that a file has left is its save, once that file is removed" {
+  expect reported_in_app("mv a.js b.js; rm b.js; write b.js") == "moved a.js -> b.js, edited b.js"
+
   reused = "mv a.js b.js; mv b.js d.js; write b.js"
   expect reported_in_app("{reused}; rm d.js") == "moved a.js -> b.js, edited b.js"
   expect reported_in_app("{reused}; rm d.js; write d.js")
