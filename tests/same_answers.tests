@@ -42,7 +42,11 @@ fn Both.perform(edit self, step: Step) {
 fn Both.paths(self) -> List<Text> { @slow.scan("").listing.keys() }
 
 fn Both.watch(edit self, folder: Str) {
-  seen = @fast.scan(folder)
+  seen = @fast.scan(folder) catch refused {
+    expect @slow.scan(folder) fails refused
+    return
+  }
+
   expect seen == @slow.scan(folder)
   @watches.push(Watch { folder, cursor: seen.cursor, listing: seen.listing })
 }
