@@ -3,6 +3,7 @@
 import sorted { SortedMap }
 import ./records { Number }
 import ./tree { Node, Tree }
+import ./walk { Line }
 
 // What a listing knows of a file. The revision stands in for a time of modification: every write
 // gives the file one that's higher than any before it on the volume, and a move keeps it.
@@ -22,15 +23,18 @@ pub fn entry_of(node: Node) -> Entry {
 
 // Lists all that's beneath a node, which for a file is nothing.
 pub fn beneath(tree: Tree, top: Number) -> Listing {
-  var listing = Listing.new(), pending: List<(Number, Text)> = [(top, "")]
-  while pending.pop() is some((folder, prefix)) {
-    children = tree.children(folder) else continue
-    for name, child in children {
-      entry = entry_of(tree.node(child))
-      if entry is :folder { pending.push((child, "{prefix}{name}/")) }
-      _ = listing.put("{prefix}{name}", entry)
-    }
-  }
+  var listing = Listing.new()
+  walk.in_order(
+    top,
+    (folder, edit lines) => {
+      children = tree.children(folder) else return
+      for name, child in children {
+        lines.push(Line { name, id: child })
+        if tree.node(child).kind() == :folder { lines.push(Line { name, id: child, opens: true }) }
+      }
+    },
+    (path, number) => { _ = listing.put(path, entry_of(tree.node(number))) },
+  )
 
   listing
 }
