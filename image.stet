@@ -33,10 +33,11 @@ BadImage is Shown {
 
 pub fn encode(tree: Tree, journal: Journal) -> List<u8> {
   var out = copy magic.bytes
-  leb128.put(edit out, u64(journal.ring.end))
-  out.put_le64(journal.digest)
+  leb128.put(edit out, u64(journal.position()))
+  out.put_le64(journal.whole_digest())
   leb128.put(edit out, u64(journal.ring.capacity()))
-  journal.ring.save_area(edit out)
+  area = journal.area()
+  for piece in [area.older, area.newer, area.pending] { out.extend(piece) }
   for number in 0..tree.row_count() {
     if tree.get(number) is some(node) { encode_node(node, edit out) } else { out.push(0) }
   }

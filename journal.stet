@@ -43,8 +43,16 @@ Rescan is Shown {
   }
 }
 
-// Each record is encoded in `scratch`, so that appending one doesn't allocate.
-pub type Journal { pub readonly ring: Ring, pub readonly digest: u64 = 0, scratch: List<u8> = [] }
+// The checksum and the copy into the area cost far less for this many bytes at once than for each
+// record by itself.
+const batch_size = 1024
+
+// The newest records wait in `pending` until there's a batch of them. They count against the area's
+// capacity as if they were in it. `digest` covers all that came before them.
+pub type Journal { pub readonly ring: Ring, digest: u64 = 0, pub readonly pending: List<u8> = [] }
+
+// The records since a cursor, in three pieces. A record may be split between the first two.
+pub data Recorded { older: [u8], newer: [u8], pending: [u8] }
 
 pub fn Journal.new(capacity: Capacity) -> Journal {
   claim result.ring.capacity() == capacity
@@ -54,24 +62,53 @@ pub fn Journal.new(capacity: Capacity) -> Journal {
 
 pub fn Journal.restore(take ring: Ring, digest: u64) -> Journal { Journal { ring, digest } }
 
-pub fn Journal.cursor(self) -> Cursor { Cursor { position: @ring.end, digest: @digest } }
+pub fn Journal.position(self) -> Position { @ring.end + @pending.size }
 
-pub fn Journal.append(edit self, record: Record) {
-  claim @ring.capacity() == (old @ring).capacity() and @ring.end > old @ring.end
+pub fn Journal.whole_digest(self) -> u64 { crc.crc64(@digest, @pending) }
 
-  @scratch.clear()
-  record.encode(edit @scratch)
-  @ring.append(@scratch)
-  @digest = crc.crc64(@digest, @scratch)
+pub fn Journal.cursor(self) -> Cursor { Cursor { position: @position(), digest: @whole_digest() } }
+
+pub inline fn Journal.append(edit self, record: Record) {
+  tested claim @ring.capacity() == (old @ring).capacity() and @position() > (old self).position()
+
+  record.encode(edit @pending)
+  if @pending.size >= min(batch_size, @ring.capacity()) { @flush() }
+}
+
+fn Journal.flush(edit self) {
+  tested claim @ring.capacity() == (old @ring).capacity() and @position() == (old self).position()
+
+  @ring.append(@pending)
+  @digest = @whole_digest()
+  @pending.clear()
+}
+
+// Returns as many of the newest bytes as the area holds.
+pub fn Journal.area(self) -> Recorded {
+  (older, newer) = @ring.last(@ring.capacity() - @pending.size)
+  Recorded { older, newer, pending: @pending }
 }
 
 // Returns the bytes of the records that were appended after the cursor.
-pub fn Journal.since(self, cursor: Cursor) -> List<u8> fails Rescan {
-  claim (fails Rescan.overwritten) == (@ring.end - cursor.position > @ring.capacity())
-  claim if succeeds { @ring.since(cursor.position) == result }
+pub fn Journal.since(self, cursor: Cursor) -> Recorded fails Rescan {
+  tested claim (fails Rescan.overwritten) == (@position() - cursor.position > @ring.capacity())
+  tested claim if succeeds {
+    result.older + result.newer + result.pending
+      == (@ring.in_order() + @pending).last_items(@position() - cursor.position)
+  }
 
-  if cursor.position > @ring.end { fail :unknown_cursor }
-  bytes = @ring.since(cursor.position) else fail :overwritten
-  if crc.crc64(cursor.digest, bytes) != @digest { fail :unknown_cursor }
-  bytes
+  if cursor.position > @position() { fail :unknown_cursor }
+  if @position() - cursor.position > @ring.capacity() { fail :overwritten }
+
+  // The same bytes never take two digests to one. So the cursor leads to the present digest exactly
+  // when it agrees with the one at the start of the batch.
+  if cursor.position >= @ring.end {
+    seen = cursor.position - @ring.end
+    if crc.crc64(@digest, @pending[..seen]) != cursor.digest { fail :unknown_cursor }
+    return Recorded { older: @pending[..0], newer: @pending[..0], pending: @pending[seen..] }
+  }
+
+  (older, newer) = @ring.since(cursor.position) else fail :overwritten
+  if crc.crc64(crc.crc64(cursor.digest, older), newer) != @digest { fail :unknown_cursor }
+  Recorded { older, newer, pending: @pending }
 }

@@ -3,16 +3,21 @@ fn creation(name: Str) -> Record {
   Record { number: 1, parent: 0, kind: :file, event: :created(name) }
 }
 
+fn Journal.bytes_since(self, cursor: Cursor) -> List<u8> {
+  recorded = @since(cursor)
+  concat([recorded.older, recorded.newer, recorded.pending])
+}
+
 test "a cursor is good until the first byte after it is overwritten" {
   var journal = Journal.new(10)
   journal.append(creation("earlier"))
   cursor = journal.cursor()
-  expect journal.since(cursor) == []
+  expect journal.bytes_since(cursor) == []
 
   journal.append(creation("a"))
   var overfull = copy journal
   journal.append(creation("b"))
-  expect journal.since(cursor) == [0, 1, 0, 1, 'a', 0, 1, 0, 1, 'b']
+  expect journal.bytes_since(cursor) == [0, 1, 0, 1, 'a', 0, 1, 0, 1, 'b']
   overfull.append(creation("bb"))
   expect overfull.since(cursor) fails :overwritten
 }
@@ -31,7 +36,7 @@ test "a record that's larger than the area only loses the cursors before it" {
   after = journal.cursor()
   journal.append(creation("a"))
   expect journal.since(before) fails :overwritten
-  expect journal.since(after) == [0, 1, 0, 1, 'a']
+  expect journal.bytes_since(after) == [0, 1, 0, 1, 'a']
 }
 
 test "a cursor from another history is refused, wherever it points" {
@@ -40,6 +45,25 @@ test "a cursor from another history is refused, wherever it points" {
   journal.append(creation("b"))
   other.append(creation(each("x", "xx", "xxxxxx", "xxxxxxx")))
   expect journal.since(other.cursor()) fails :unknown_cursor
+}
+
+test "a cursor is checked and followed whether its records are in the area or still pending" {
+  var journal = Journal.new(3000), history = List<u8>(), cursors = List<Cursor>()
+  for n in 0..each(50, 200, 700) {
+    cursors.push(journal.cursor())
+    journal.append(creation("{n}"))
+    creation("{n}").encode(edit history)
+  }
+
+  expect journal.cursor() == Cursor { position: history.size, digest: crc.crc64(0, history) }
+  for cursor in cursors {
+    if history.size - cursor.position > 3000 {
+      expect journal.since(cursor) fails :overwritten
+    } else {
+      expect journal.bytes_since(cursor) == history[cursor.position..]
+      expect journal.since(Cursor { ..cursor, digest: cursor.digest ^ 1 }) fails :unknown_cursor
+    }
+  }
 }
 
 test "a cursor is read back from its text" (cursor: Cursor) {

@@ -21,6 +21,6 @@ pub fn append_then_read(edit ring: Ring, pieces: [List<u8>]) -> Bool {
   if appended.size > ring.capacity() {
     ring.since(start) is none
   } else {
-    ring.since(start) == appended
+    ring.since(start) is some((older, newer)) and older + newer == appended
   }
 }

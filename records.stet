@@ -24,18 +24,52 @@ pub type Event = created(Str) | written(u32) | moved_from(Str) | moved_to(Str) |
 
 pub data Record { number: Number, parent: Number, kind: Kind, event: Event }
 
-pub fn Record.encode(self, edit out: List<u8>) {
-  claim out.size > old out.size
+pub inline fn Record.encode(self, edit out: List<u8>) {
+  tested claim out.size > old out.size
 
-  out.push(2 * code(@event) + u8(Int(@kind)))
-  leb128.put(edit out, u64(@number))
-  leb128.put(edit out, u64(@parent))
+  put_head(edit out, 2 * code(@event) + u8(Int(@kind)), @number, @parent)
   match @event {
     :written(checksum) => out.put_le32(checksum)
-    :created(name) | :moved_from(name) | :moved_to(name) | :deleted(name) => {
-      cursor.put_length_prefixed(edit out, name)
-    }
+    :created(name) | :moved_from(name) | :moved_to(name) | :deleted(name) =>
+      put_sized(edit out, name)
   }
+}
+
+// A number whose varint has at most three bytes.
+type Short = Int where 0 <= it < 1 << 21
+
+// Appends a byte and two varints, as one word if they fit.
+pub inline fn put_head(edit out: List<u8>, tag: u8, first: Size, second: Size) {
+  tested claim out.size > old out.size
+
+  if first >= 1 << 21 or second >= 1 << 21 {
+    out.push(tag)
+    leb128.put(edit out, u64(first))
+    leb128.put(edit out, u64(second))
+    return
+  }
+
+  (first_bytes, first_size) = short_varint(first)
+  (second_bytes, second_size) = short_varint(second)
+  start = out.size
+  out.put_le64(u64(tag) | (first_bytes << 8) | (second_bytes << (8 + 8 * first_size)))
+  out.truncate(start + 1 + first_size + second_size)
+}
+
+// Returns a varint's bytes, with the first one lowest, and how many they are.
+inline fn short_varint(number: Short) -> (u64, Size) {
+  bits = u64(number)
+  (has_second, has_third) = (bits >= 1 << 7, bits >= 1 << 14)
+  digits = (bits & 0x7f) | ((bits & 0x3f80) << 1) | ((bits & 0x1f_c000) << 2)
+  (digits | (u64(has_second) << 7) | (u64(has_third) << 15), 1 + Int(has_second) + Int(has_third))
+}
+
+// Appends bytes after a varint of their size.
+pub inline fn put_sized(edit out: List<u8>, bytes: [u8]) {
+  tested claim out.size > old out.size
+
+  if bytes.size < 0x80 { out.push(u8(bytes.size)) } else { leb128.put(edit out, u64(bytes.size)) }
+  out.extend(bytes)
 }
 
 table code(event: Event) -> u8 {

@@ -11,6 +11,19 @@ test "the format, worked by hand" {
     == [2, 1, 0, 1, 2, 3, 4]
 }
 
+test "numbers are written as varints, on both sides of each change in size" {
+  number = (1 << each(7, 14, 21, 28, 55)) - each(0, 1)
+  parent = (1 << each(0, 7, 14, 21, 28)) - each(0, 1)
+  var expected: List<u8> = [2]
+  for n in [number, parent] { leb128.put(edit expected, u64(n)) }
+  expected.put_le32(0)
+
+  record = Record { number, parent, kind: :file, event: :written(0) }
+  expect encoded(record) == expected
+  var input = cursor.new(expected)
+  expect decode(edit input) == record
+}
+
 test "records are read back in order" (written: List<Record>) {
   bytes = written.flat_map(record => encoded(record))
   var input = cursor.new(bytes)

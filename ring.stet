@@ -15,20 +15,13 @@ pub fn Ring.new(capacity: Capacity) -> Ring {
   Ring { area: List.filled(capacity, u8(0)), head: 0, end: 0 }
 }
 
-// Takes up an area that `save_area` wrote.
+// Takes up an area that's in order, from its oldest byte.
 pub fn Ring.restore(area: [u8], end: Position) -> Ring {
   require area.size >= 1
 
   claim result.in_order() == area and result.end == end
 
   Ring { area, head: 0, end }
-}
-
-pub fn Ring.save_area(self, edit out: List<u8>) {
-  claim out == old out + @in_order()
-
-  out.extend(@area[@head..])
-  out.extend(@area[..@head])
 }
 
 pub fn Ring.capacity(self) -> Size { @area.size }
@@ -55,17 +48,24 @@ pub fn Ring.append(edit self, bytes: [u8]) {
   @end += bytes.size
 }
 
+// Returns the newest bytes, in two pieces. The first is empty unless they wrap around the end.
+pub fn Ring.last(self, size: Size) -> ([u8], [u8]) {
+  require size <= @capacity()
+
+  claim result.0 + result.1 == @in_order()[@capacity() - size..]
+
+  if size <= @head { return (@area[..0], @area[@head - size..@head]) }
+  (@area[@area.size - (size - @head)..], @area[..@head])
+}
+
 // Returns the bytes that were appended after `start`, or none if any of them has been overwritten.
-pub fn Ring.since(self, start: Position) -> List<u8>? {
+pub fn Ring.since(self, start: Position) -> ([u8], [u8])? {
   require start <= @end
 
   claim (result is none) == (@end - start > @capacity())
-  claim if result is some(bytes) { bytes == @in_order()[@capacity() - (@end - start)..] }
+  claim if result is some((older, newer)) {
+    older + newer == @in_order()[@capacity() - (@end - start)..]
+  }
 
-  size = @end - start
-  if size > @area.size { return none }
-  if size <= @head { return copy @area[@head - size..@head] }
-  var bytes = copy @area[@area.size - (size - @head)..]
-  bytes.extend(@area[..@head])
-  bytes
+  if @end - start > @area.size { none } else { @last(@end - start) }
 }

@@ -1,12 +1,17 @@
+fn Ring.joined_since(self, start: Position) -> List<u8>? {
+  (older, newer) = try @since(start)
+  concat([older, newer])
+}
+
 test "bytes can be read until the first of them is overwritten" {
   var ring = Ring.new(4)
   ring.append([1, 2, 3])
   ring.append([4])
-  expect ring.since(0) == [1, 2, 3, 4]
+  expect ring.joined_since(0) == [1, 2, 3, 4]
   ring.append([5])
-  expect ring.since(0) is none
-  expect ring.since(1) == [2, 3, 4, 5]
-  expect ring.since(5) == []
+  expect ring.joined_since(0) is none
+  expect ring.joined_since(1) == [2, 3, 4, 5]
+  expect ring.joined_since(5) == []
 }
 
 type SmallCapacity = Int where 1 <= it <= 12
@@ -23,9 +28,9 @@ test "it agrees with a list that forgets nothing" (
 
     for start in max(0, history.size - capacity - 2)..=history.size {
       if history.size - start > capacity {
-        expect ring.since(start) is none
+        expect ring.joined_since(start) is none
       } else {
-        expect ring.since(start) == copy history[start..]
+        expect ring.joined_since(start) == copy history[start..]
       }
     }
   }

@@ -53,12 +53,12 @@ pub type Poll = changes(List<Change>, Cursor) | rescan(Rescan)
 pub type Volume { tree: Tree, journal: Journal }
   // The change record never grows, and its position never goes back.
   claim every pub method {
-    @capacity() == (old self).capacity() and @journal.ring.end >= old @journal.ring.end
+    @capacity() == (old self).capacity() and @journal.position() >= (old @journal).position()
   }
 
 // Makes an empty volume, whose change record has `capacity` bytes.
 pub fn Volume.new(capacity: Capacity) -> Volume {
-  claim result.capacity() == capacity
+  tested claim result.capacity() == capacity
 
   Volume { tree: Tree.new(), journal: Journal.new(capacity) }
 }
@@ -78,7 +78,7 @@ pub fn Volume.capacity(self) -> Size { @journal.ring.capacity() }
 
 // Marks the present moment.
 pub fn Volume.cursor(self) -> Cursor {
-  claim result.position == @journal.ring.end
+  tested claim result.position == @journal.position()
 
   @journal.cursor()
 }
@@ -97,16 +97,17 @@ pub fn Volume.scan(self, folder: Str) -> Snapshot fails Refused {
 // and each sort is in the order of its paths.
 pub fn Volume.changes_since(self, cursor: Cursor, folder: Str) -> Poll fails Refused {
   // A cursor is told that it's overwritten exactly when more has been recorded since than fits.
-  claim if succeeds {
+  tested claim if succeeds {
     (result is :rescan(:overwritten)) == (@cursor().position - cursor.position > @capacity())
   }
 
   // It only fails for a path that it doesn't accept.
-  claim fails == folder.split('/').has("..")
+  tested claim fails == folder.split('/').has("..")
 
   names = names_in(folder)
   recorded = @journal.since(cursor) catch reason { return :rescan(reason) }
-  changes = fold.net_changes(@tree, recorded, names) catch _ { return :rescan(:damaged) }
+  bytes = concat([recorded.older, recorded.newer, recorded.pending])
+  changes = fold.net_changes(@tree, bytes, names) catch _ { return :rescan(:damaged) }
   :changes(changes, @cursor())
 }
 
@@ -130,10 +131,10 @@ pub fn Volume.read(self, path: Str) -> [u8] fails Refused {
 
 // Creates a file or replaces its contents. Its folder has to exist.
 pub fn Volume.write(edit self, path: Str, contents: [u8]) fails Refused {
-  claim if fails { identical(self, old self) }
+  tested claim if fails { identical(self, old self) }
 
   // Every write leaves a record, even one of the same contents.
-  claim if succeeds { @journal.ring.end > old @journal.ring.end }
+  tested claim if succeeds { @journal.position() > (old @journal).position() }
 
   (parent, name) = @place_of(path) else fail Refused { reason: :is_a_folder, path }
   found = @tree.child(parent, name)
@@ -141,12 +142,12 @@ pub fn Volume.write(edit self, path: Str, contents: [u8]) fails Refused {
 
   number = found else @create(parent, name, :file(File { contents: [], revision: 0 }))
   @journal.append(record(@tree, number, :written(crc.crc32(0, contents))))
-  @tree.set_file(number, File { contents, revision: @journal.ring.end })
+  @tree.set_file(number, File { contents, revision: @journal.position() })
 }
 
 // Makes a folder and any that are missing above it. It may exist already.
 pub fn Volume.make_folders(edit self, path: Str) fails Refused {
-  claim if fails { identical(self, old self) }
+  tested claim if fails { identical(self, old self) }
 
   names = names_in(path)
   var parent = root, found = 0
@@ -162,7 +163,7 @@ pub fn Volume.make_folders(edit self, path: Str) fails Refused {
 // Moves or renames a file or a folder, as POSIX's rename does. A file replaces a file that's at
 // `to`, and a folder replaces an empty folder.
 pub fn Volume.move(edit self, from: Str, to: Str) fails Refused {
-  claim if fails { identical(self, old self) }
+  tested claim if fails { identical(self, old self) }
 
   number = @removable(from)
   (parent, name) = @place_of(to) else fail Refused { reason: :is_the_root, path: to }
@@ -181,7 +182,7 @@ pub fn Volume.move(edit self, from: Str, to: Str) fails Refused {
 
 // Removes a file or an empty folder.
 pub fn Volume.remove(edit self, path: Str) fails Refused {
-  claim if fails { identical(self, old self) }
+  tested claim if fails { identical(self, old self) }
 
   number = @removable(path)
   if @has_children(number) { fail Refused { reason: :not_empty, path } }
@@ -190,7 +191,7 @@ pub fn Volume.remove(edit self, path: Str) fails Refused {
 
 // Removes a file, or a folder and all that's beneath it.
 pub fn Volume.remove_all(edit self, path: Str) fails Refused {
-  claim if fails { identical(self, old self) }
+  tested claim if fails { identical(self, old self) }
 
   doomed = @tree.subtree(@removable(path))
   for number in reverse doomed { @delete(number) }
