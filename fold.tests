@@ -2,14 +2,13 @@
 // to be one.
 import random
 import ./records { Event, Record, root }
-import ./tree { File }
 
 // a (1) holds a/b (2), which holds the file a/b/f (3).
 fn sample() -> Tree {
   var tree = Tree.new()
-  outer = tree.add(root, "a", :folder(Map()))
-  inner = tree.add(outer, "b", :folder(Map()))
-  _ = tree.add(inner, "f", :file(File { contents: [], revision: 0 }))
+  outer = tree.add(root, "a", :folder)
+  inner = tree.add(outer, "b", :folder)
+  _ = tree.add(inner, "f", :file)
   tree
 }
 

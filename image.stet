@@ -16,7 +16,8 @@ import cursor
 import leb128
 import ./journal { Journal }
 import ./ring { Ring }
-import ./tree { File, Node, Tree }
+import ./records { Number, put_sized }
+import ./tree { Loader, Tree, lookahead }
 
 const magic = "WCV1"
 
@@ -39,20 +40,22 @@ pub fn encode(tree: Tree, journal: Journal) -> List<u8> {
   area = journal.area()
   for piece in [area.older, area.newer, area.pending] { out.extend(piece) }
   for number in 0..tree.row_count() {
-    if tree.get(number) is some(node) { encode_node(node, edit out) } else { out.push(0) }
+    tree.prefetch_contents(number + lookahead)
+    encode_row(tree, number, edit out)
   }
 
   out.put_le32(crc.crc32(0, out))
   out
 }
 
-fn encode_node(node: Node, edit out: List<u8>) {
-  out.push(if node.body is :file(_) { 1 } else { 2 })
+inline fn encode_row(tree: Tree, number: Number, edit out: List<u8>) {
+  node = tree.get(number) else return out.push(0)
+  out.push(if node.use == :file { 1 } else { 2 })
   leb128.put(edit out, u64(node.parent))
-  cursor.put_length_prefixed(edit out, node.name)
-  if node.body is :file(file) {
-    leb128.put(edit out, u64(file.revision))
-    cursor.put_length_prefixed(edit out, file.contents)
+  put_sized(edit out, tree.name(number))
+  if node.use == :file {
+    leb128.put(edit out, u64(node.revision))
+    put_sized(edit out, tree.read(number))
   }
 }
 
@@ -70,23 +73,23 @@ fn decode_parts(bytes: [u8]) -> (Tree, Journal) {
   area = input.length_prefixed()
   if area.is_empty() { fail BadImage.damaged }
 
-  var rows = List<Node?>()
-  while not input.is_at_end() { rows.push(decode_row(edit input, position)) }
-  tree = Tree.restore(rows) else fail BadImage.damaged
+  var rows = Loader.new(input.remaining())
+  while not input.is_at_end() { decode_row(edit input, position, edit rows) }
+  tree = rows.finish() else fail BadImage.damaged
   (tree, Journal.restore(Ring.restore(area, position), digest))
 }
 
-fn decode_row(edit input: cursor.Cursor, position: Size) -> Node? {
+inline fn decode_row(edit input: cursor.Cursor, position: Size, edit rows: Loader) {
   tag = input.u8()
-  if tag == 0 { return none }
+  if tag == 0 { return rows.add_vacant() }
   if tag > 2 { fail BadImage.damaged }
 
   parent = input.varint_size()
   name = input.length_prefixed().utf8() else fail BadImage.damaged
-  if tag == 2 { return Node { parent, name, body: :folder(Map()) } }
+  if tag == 2 { return rows.add_folder(parent, name) }
 
   // A revision from the future could be given again by a later write.
   revision = input.varint_size()
   if revision > position { fail BadImage.damaged }
-  Node { parent, name, body: :file(File { contents: input.length_prefixed(), revision }) }
+  rows.add_file(parent, name, input.length_prefixed(), revision)
 }

@@ -14,10 +14,11 @@ pub type Entry = file(Stamp) | folder
 // Its keys are paths from the listed folder, such as "lib/util.js". That folder itself isn't in it.
 pub type Listing = SortedMap<Text, Entry>
 
-pub fn entry_of(node: Node) -> Entry {
-  match node.body {
-    :file(file) => :file(Stamp { size: file.contents.size, revision: file.revision })
-    :folder(_) => :folder
+pub inline fn entry_of(node: Node) -> Entry {
+  if node.use == :file {
+    :file(Stamp { size: node.size(), revision: node.revision })
+  } else {
+    :folder
   }
 }
 
@@ -28,7 +29,9 @@ pub fn beneath(tree: Tree, top: Number) -> Listing {
     top,
     (folder, edit lines) => {
       children = tree.children(folder) else return
-      for name, child in children {
+      for position in 0..children.size() {
+        child = children.number_at(position)
+        name = tree.name(child)
         lines.push(Line { name, id: child })
         if tree.node(child).kind() == :folder { lines.push(Line { name, id: child, opens: true }) }
       }

@@ -1,70 +1,111 @@
 // The volume's file table, as it is now. It works by number, and records nothing.
 
+import hint
+import ./children { Children }
+import ./contents { Contents, Extent }
+import ./index { hash_of }
 import ./records { Kind, Number, root }
 
-// A file's revision is the journal's position just after its last write, so no two files, and no
-// two writes of one file, have the same one.
-pub data File { contents: List<u8>, revision: Int }
+// This makes a row 64 bytes, which is one line of a processor's cache.
+const max_letters = 30
+const row_size = 64
 
-pub type Body = file(File) | folder(Map<Text, Number>)
+// The `name_size` of a name that's too long for its row, or isn't ASCII.
+const kept_apart = 255
+
+pub type Use = vacant | file | folder
 
 // The root is its own parent, and has an empty name.
-pub data Node { parent: Number, name: Text, body: Body }
+//
+// A file's revision is the journal's position just after its last write, so no two files, and no
+// two writes of one file, have the same one. A folder's extent is empty, and is at its position in
+// the tree's `folders`.
+pub type Node {
+  pub readonly parent: Number = root,
+  pub readonly revision: Int = 0,
+  extent: Extent = Extent {},
+  pub readonly use: Use = :vacant,
+  name_size: u8 = 0,
+  letters: [Ascii; max_letters] = [0; max_letters],
+}
 
 pub fn Node.kind(self) -> Kind {
-  if @body is :file(_) { :file } else { :folder }
+  if @use == :file { :file } else { :folder }
 }
 
-// `vacant` lists the rows that are none.
-pub type Tree { nodes: List<Node?>, vacant: List<Number> = [] }
+pub fn Node.size(self) -> Size { @extent.size }
+
+type Folder { children: Children = Children.new() }
+
+// `vacant` and `vacant_folders` list the positions that aren't in use.
+pub type Tree {
+  nodes: List<Node> = [],
+  vacant: List<Number> = [],
+  folders: List<Folder> = [],
+  vacant_folders: List<Size> = [],
+  names_apart: Map<Number, Text> = Map(),
+  contents: Contents = Contents.new(),
+}
 
 pub fn Tree.new() -> Tree {
-  Tree { nodes: [Node { parent: root, name: "", body: :folder(Map()) }] }
-}
-
-// Builds a table from rows whose folders are all still empty. Returns none unless they make one
-// tree, in which every node has a path.
-pub fn Tree.restore(take rows: List<Node?>) -> Tree? {
-  var tree = Tree { nodes: rows }
-  top = try tree.get(root)
-  if top.kind() != :folder or top.parent != root or top.name != "" { return none }
-
-  for number in 1..tree.nodes.size {
-    node = tree.get(number) else {
-      tree.vacant.push(number)
-      continue
-    }
-
-    (parent, name) = (node.parent, copy node.name)
-    if not is_name(name) or (try tree.children(parent)).has(name) { return none }
-    tree.link(number, parent, name)
-  }
-
-  // Folders that hold each other in a loop can't be reached from the root.
-  if tree.subtree(root).size + tree.vacant.size != tree.nodes.size { return none }
+  var tree = Tree { nodes: [Node {}] }
+  tree.fill_row(root, root, "", :folder)
   tree
 }
 
-fn is_name(name: Str) -> Bool { name is not "" | "." | ".." and not name.has('/') }
-
 pub fn Tree.row_count(self) -> Size { @nodes.size }
 
-pub fn Tree.get(self, number: Number) -> read Node? { try @nodes.get(number) }
+pub inline fn Tree.get(self, number: Number) -> read Node? {
+  node = try @nodes.get(number)
+  if node.use == :vacant { none } else { node }
+}
 
-pub fn Tree.node(self, number: Number) -> read Node {
+pub inline fn Tree.node(self, number: Number) -> read Node {
   @get(number) else panic("the number is in use")
 }
 
-fn Tree.row(self, number: Number) -> edit Node { @nodes[number] else panic("the number is in use") }
+// Asks for a row that will soon be needed.
+pub inline fn Tree.prefetch(self, number: Number) { @nodes.prefetch(number) }
+
+pub inline fn Tree.name(self, number: Number) -> Str {
+  node = @nodes[number]
+  if node.name_size == kept_apart {
+    @name_apart(number)
+  } else {
+    node.letters[..node.name_size].as_str()
+  }
+}
+
+fn Tree.name_apart(self, number: Number) -> Str {
+  hint.no_inline()
+  @names_apart[number]
+}
+
+pub inline fn Tree.read(self, number: Number) -> [u8] { @contents.get(@nodes[number].extent) }
+
+pub inline fn Tree.prefetch_contents(self, number: Number) {
+  if @nodes.get(number) is some(node) { @contents.prefetch(node.extent) }
+}
 
 // Returns none unless the number is a folder's.
-pub fn Tree.children(self, number: Number) -> read Map<Text, Number>? {
-  :folder(children) = (try @get(number)).body else return none
-  children
+pub inline fn Tree.children(self, number: Number) -> read Children? {
+  node = try @nodes.get(number)
+  if node.use == :folder { @folders[node.extent.at].children } else { none }
+}
+
+inline fn Tree.folder(self, number: Number) -> edit Folder {
+  if @nodes[number].use != :folder { panic("the number is a folder's") }
+  @folders[@nodes[number].extent.at]
+}
+
+// Returns the position of a name among some folder's children.
+pub inline fn Tree.position(self, children: Children, name: Str) -> Size? {
+  children.find(hash_of(name), number => @name(number) == name)
 }
 
 pub fn Tree.child(self, parent: Number, name: Str) -> Number? {
-  try (try @children(parent)).get(name)
+  children = try @children(parent)
+  children.number_at(try @position(children, name))
 }
 
 // Whether the node is that folder, or anywhere beneath it.
@@ -74,12 +115,16 @@ pub fn Tree.is_within(self, number: Number, folder: Number) -> Bool {
   at == folder
 }
 
+// How many rows ahead a long walk asks for them.
+pub const lookahead = 16
+
 // Returns the node and all that's beneath it, with each folder before what it holds.
 pub fn Tree.subtree(self, top: Number) -> List<Number> {
   var found: List<Number> = [top], done = 0
   while done < found.size {
+    if found.get(done + lookahead) is some(later) { @prefetch(later) }
     if @children(found[done]) is some(children) {
-      for _, child in children { found.push(child) }
+      for position in 0..children.size() { found.push(children.number_at(position)) }
     }
 
     done += 1
@@ -88,43 +133,177 @@ pub fn Tree.subtree(self, top: Number) -> List<Number> {
   found
 }
 
-pub fn Tree.add(edit self, parent: Number, name: Str, take body: Body) -> Number {
+// Adds an empty file or folder.
+pub fn Tree.add(edit self, parent: Number, name: Str, kind: Kind) -> Number {
   number = @vacant.pop() else @add_row()
-  @nodes[number] = Node { parent, name, body }
-  @link(number, parent, name)
+  if @vacant.get(@vacant.size - 4) is some(later) { @prefetch(later) }
+  @fill_row(number, parent, name, kind)
+  @folder(parent).children.add(hash_of(name), number)
   number
 }
 
-fn Tree.add_row(edit self) -> Number {
-  @nodes.push(none)
+inline fn Tree.add_row(edit self) -> Number {
+  @nodes.push(Node {})
   @nodes.size - 1
 }
 
-pub fn Tree.set_file(edit self, number: Number, take file: File) { @row(number).body = :file(file) }
-
-pub fn Tree.move(edit self, number: Number, parent: Number, name: Str) {
-  var node = @detach(number)
-  node.parent = parent
-  node.name = name
-  @nodes[number] = node
-  @link(number, parent, name)
+inline fn Tree.fill_row(edit self, number: Number, parent: Number, name: Str, kind: Kind) {
+  @nodes[number].use = if kind == :file { :file } else { :folder }
+  @nodes[number].extent = if kind == :file { Extent {} } else { Extent { at: @add_folder() } }
+  @set_place(number, parent, name)
 }
 
-// Removes a file or an empty folder.
-pub fn Tree.remove(edit self, number: Number) {
-  _ = @detach(number)
+fn Tree.add_folder(edit self) -> Size {
+  if @vacant_folders.pop() is some(position) { return position }
+  @folders.push(Folder {})
+  @folders.size - 1
+}
+
+inline fn Tree.set_place(edit self, number: Number, parent: Number, name: Str) {
+  edit node = @nodes[number]
+  node.parent = parent
+  if name.size <= max_letters and name.bytes.ascii() is some(letters) {
+    node.name_size = u8(letters.size)
+    node.letters[..letters.size].copy_from(letters)
+  } else {
+    node.name_size = kept_apart
+    @names_apart[number] = name
+  }
+}
+
+pub inline fn Tree.set_file(edit self, number: Number, bytes: [u8], revision: Int) {
+  @contents.remove(replace(edit @nodes[number].extent, Extent {}))
+  if @contents.should_compact(bytes.size, row_size * @nodes.size) { @compact() }
+  @nodes[number].extent = @contents.add(bytes)
+  @nodes[number].revision = revision
+}
+
+fn Tree.compact(edit self) {
+  hint.no_inline()
+  @contents.compact(
+    edit @nodes,
+    node => if node.use == :file { node.extent } else { Extent {} },
+    (edit node, extent) => {
+      if node.use == :file { node.extent = extent }
+    },
+  )
+}
+
+pub fn Tree.move(edit self, number: Number, parent: Number, name: Str) {
+  @unlink(number)
+  @forget_name(number)
+  @set_place(number, parent, name)
+  @folder(parent).children.add(hash_of(name), number)
+}
+
+// Removes a file or a folder and all that's beneath it, last first. `before` is told of each.
+pub inline fn Tree.remove(edit self, top: Number, before: fn(Tree, Number)) {
+  @unlink(top)
+  if @nodes[top].use == :file {
+    before(self, top)
+    return @vacate(top)
+  }
+
+  doomed = @subtree(top)
+  for at, number in reverse doomed {
+    if doomed.get(at - lookahead) is some(later) { @prefetch(later) }
+    before(self, number)
+    @vacate(number)
+  }
+}
+
+fn Tree.unlink(edit self, number: Number) {
+  hash = hash_of(@name(number))
+  @folder(@nodes[number].parent).children.remove(hash, number)
+}
+
+inline fn Tree.forget_name(edit self, number: Number) {
+  if @nodes[number].name_size == kept_apart { @names_apart.swap_remove(number) }
+}
+
+inline fn Tree.vacate(edit self, number: Number) {
+  extent = @nodes[number].extent
+  if @nodes[number].use == :file {
+    @contents.remove(extent)
+  } else {
+    @folders[extent.at] = Folder {}
+    @vacant_folders.push(extent.at)
+  }
+
+  @forget_name(number)
+  @nodes[number].use = :vacant
   @vacant.push(number)
 }
 
-fn Tree.link(edit self, number: Number, parent: Number, name: Str) {
-  :folder(children) = edit @row(parent).body else panic("a parent is a folder")
-  children[name] = number
+// Takes the rows of a table in order, in which a node may come before its parent.
+pub type Loader { tree: Tree }
+
+// `size` is about how many bytes of contents are coming.
+pub fn Loader.new(size: Size) -> Loader {
+  var tree = Tree {}
+  tree.contents.reserve(size)
+  Loader { tree }
 }
 
-// Takes a node out of its row and out of its folder.
-fn Tree.detach(edit self, number: Number) -> Node {
-  node = @nodes[number].take() else panic("the number is in use")
-  :folder(children) = edit @row(node.parent).body else panic("a parent is a folder")
-  children.swap_remove(node.name)
-  node
+pub fn Loader.add_vacant(edit self) { @tree.vacant.push(@tree.add_row()) }
+
+pub fn Loader.add_folder(edit self, parent: Number, name: Str) {
+  @tree.fill_row(@tree.add_row(), parent, name, :folder)
+}
+
+pub inline fn Loader.add_file(edit self, parent: Number, name: Str, bytes: [u8], revision: Int) {
+  number = @tree.add_row()
+  @tree.fill_row(number, parent, name, :file)
+  @tree.set_file(number, bytes, revision)
+}
+
+// Returns none unless the rows make one tree, in which every node has a path.
+pub fn Loader.finish(take self) -> Tree? {
+  var tree = take @tree
+  top = try tree.get(root)
+  if top.use != :folder or top.parent != root or tree.name(root) != "" { return none }
+
+  var counts = List.filled(tree.folders.size, 0), folders = List<Number>()
+  for number in 1..tree.nodes.size {
+    node = tree.get(number) else continue
+    parent = try tree.get(node.parent)
+    if parent.use != :folder { return none }
+    counts[parent.extent.at] += 1
+    if node.use == :folder { folders.push(number) }
+  }
+
+  for at, count in counts { tree.folders[at].children.reserve(count) }
+  for number in 1..tree.nodes.size {
+    parent = (tree.get(number) else continue).parent
+    name = tree.name(number)
+    hash = hash_of(name)
+    if not is_name(name) { return none }
+    if tree.folder(parent).children.find(hash, other => tree.name(other) == name) is not none {
+      return none
+    }
+
+    tree.folder(parent).children.add(hash, number)
+  }
+
+  if tree.has_loop(folders) { none } else { tree }
+}
+
+inline fn is_name(name: Str) -> Bool { name is not "" | "." | ".." and not name.has('/') }
+
+// Whether any of the folders hold each other, and so can't be reached from the root.
+fn Tree.has_loop(self, folders: [Number]) -> Bool {
+  // For each folder, the one whose climb toward the root first went through it.
+  var climbers = List.filled(@folders.size, root)
+  for start in folders {
+    var at = start
+    while at != root {
+      edit climber = climbers[@nodes[at].extent.at]
+      if climber == start { return true }
+      if climber != root { break }
+      climber = start
+      at = @nodes[at].parent
+    }
+  }
+
+  false
 }

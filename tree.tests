@@ -1,10 +1,8 @@
-fn empty_file() -> Body { :file(File { contents: [], revision: 0 }) }
-
 test "a folder takes what it holds along when it moves" {
   var tree = Tree.new()
-  outer = tree.add(root, "outer", :folder(Map()))
-  inner = tree.add(root, "inner", :folder(Map()))
-  file = tree.add(inner, "file", empty_file())
+  outer = tree.add(root, "outer", :folder)
+  inner = tree.add(root, "inner", :folder)
+  file = tree.add(inner, "file", :file)
   expect not tree.is_within(file, outer)
 
   tree.move(inner, outer, "moved")
@@ -15,12 +13,55 @@ test "a folder takes what it holds along when it moves" {
 
 test "a steady turnover of files needs no more rows" {
   var tree = Tree.new()
-  for n in 0..100 { tree.remove(tree.add(root, "{n}", empty_file())) }
+  for n in 0..100 {
+    tree.remove(tree.add(root, "{n}", :file), (_, _) => {})
+  }
+
   expect tree.nodes.size == 2 and tree.subtree(root) == [root]
 }
 
 test "only a folder has children" {
   var tree = Tree.new()
-  file = tree.add(root, "file", empty_file())
+  file = tree.add(root, "file", :file)
   expect tree.child(each(file, 99), "file") is none
+}
+
+test "names that fit in a row and names that don't are found, and are forgotten" {
+  names: List<Text> = ["a", "x".repeat(max_letters), "x".repeat(max_letters + 1), "é"]
+  (first, second) = (names[each(0..4)], names[each(0..4)])
+  var tree = Tree.new()
+  file = tree.add(root, first, :file)
+  expect tree.name(file) == first and tree.child(root, first) == file
+  tree.move(file, root, second)
+  expect tree.name(file) == second and (tree.child(root, first) is none) == (first != second)
+  tree.remove(file, (_, _) => {})
+  expect tree.names_apart.is_empty()
+}
+
+test "a crowded folder keeps its children in a Map's order, as they come and go" {
+  var tree = Tree.new(), expected = Map<Text, Number>()
+  for turn in 0..600 {
+    name = "{turn * turn % 199}"
+    expect tree.child(root, name) == expected.get(name)
+    if expected.swap_remove(name) is some(number) {
+      tree.remove(number, (_, _) => {})
+    } else {
+      expected[name] = tree.add(root, name, :file)
+    }
+
+    expect tree.subtree(root)[1..] == expected.values()
+  }
+}
+
+test "files that keep growing don't pile up the room that they've left" {
+  var tree = Tree.new()
+  folder = tree.add(root, "folder", :folder)
+  files = ["a", "b"].map(name => tree.add(folder, name, :file))
+  for size in 1..2000 by 7 {
+    for file in files { tree.set_file(file, "{file}".repeat(size), size) }
+    for file in files { expect tree.read(file) == "{file}".repeat(size).bytes }
+    expect tree.contents.small_size() <= 6 * size + 400
+  }
+
+  expect tree.subtree(root) == [root, folder, files[0], files[1]]
 }

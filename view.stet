@@ -80,7 +80,7 @@ pub fn View.kind(self, number: Number) -> Kind {
 pub fn View.place(self, number: Number) -> Place fails Rescan {
   if @fates.get(number)?.origin is some(origin) { return origin }
   node = @tree.get(number) else fail :damaged
-  Place { parent: node.parent, name: node.name }
+  Place { parent: node.parent, name: @tree.name(number) }
 }
 
 pub fn View.child(self, parent: Number, name: Str) -> Number? {
@@ -92,7 +92,8 @@ pub fn View.child(self, parent: Number, name: Str) -> Number? {
 pub fn View.children(self, parent: Number) -> List<Number> {
   var found = @departed.get(parent)?.values() else []
   if @tree.children(parent) is some(children) {
-    for _, number in children {
+    for position in 0..children.size() {
+      number = children.number_at(position)
       if @has_stayed(number) { found.push(number) }
     }
   }

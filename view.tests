@@ -1,7 +1,3 @@
-import ./tree { Body, File }
-
-fn empty_file() -> Body { :file(File { contents: [], revision: 0 }) }
-
 fn encoded(history: [Record]) -> List<u8> {
   var bytes = List<u8>()
   for record in history { record.encode(edit bytes) }
@@ -10,8 +6,8 @@ fn encoded(history: [Record]) -> List<u8> {
 
 test "a node that was moved twice is seen in its first place, with what it held" {
   var tree = Tree.new()
-  folder = tree.add(root, "third", :folder(Map()))
-  file = tree.add(folder, "file", empty_file())
+  folder = tree.add(root, "third", :folder)
+  file = tree.add(folder, "file", :file)
   bytes = encoded([
     Record { number: folder, parent: root, kind: :folder, event: :moved_from("first") },
     Record { number: folder, parent: root, kind: :folder, event: :moved_to("second") },
@@ -29,8 +25,8 @@ test "a node that was moved twice is seen in its first place, with what it held"
 
 test "a number that was used again means the node that had it first" {
   var tree = Tree.new()
-  reused = tree.add(root, "new", empty_file())
-  fresh = tree.add(root, "fresh", empty_file())
+  reused = tree.add(root, "new", :file)
+  fresh = tree.add(root, "fresh", :file)
   bytes = encoded([
     Record { number: reused, parent: root, kind: :folder, event: :deleted("old") },
     Record { number: reused, parent: root, kind: :file, event: :created("new") },

@@ -47,7 +47,7 @@ pub inline fn in_order(top: Size, list: fn(Size, edit List<Line>), visit: fn(tak
 // Fills `order` with the lines' positions, from the first in byte order to the last.
 fn sort(lines: [Line], edit order: [u64]) {
   for index in 0..order.size { order[index] = u64(index) }
-  if order.size > 1 { sort_from(lines, edit order, 0, 0) }
+  if order.size > 1 { sort_from(lines, edit order, 0, max_rounds) }
 }
 
 // Names that still tie after this many rounds of sorting by a few bytes are compared whole.
@@ -55,8 +55,8 @@ const max_rounds = 6
 
 // Sorts positions whose lines are the same for `skipped` bytes. Each is packed into one number with
 // as many of its next bytes as fit, since numbers can be sorted without a branch for each pair.
-fn sort_from(lines: [Line], edit order: [u64], skipped: Size, round: Int) {
-  if round == max_rounds {
+fn sort_from(lines: [Line], edit order: [u64], skipped: Size, rounds: Size) {
+  if rounds == 0 {
     order.sort_by(index => lines[Int(index)].text())
     return
   }
@@ -77,7 +77,7 @@ fn sort_from(lines: [Line], edit order: [u64], skipped: Size, round: Int) {
     }
 
     if end - start > 1 {
-      sort_from(lines, edit order[start..end], skipped + 8 - index_size, round + 1)
+      sort_from(lines, edit order[start..end], skipped + 8 - index_size, rounds - 1)
     }
 
     start = end

@@ -11,9 +11,9 @@ import ./fold
 import ./image
 import ./journal { Journal }
 import ./listing
-import ./records { Event, Number, Record, root }
+import ./records { Event, Kind, Number, Record, root }
 import ./ring
-import ./tree { Body, File, Tree }
+import ./tree { Tree }
 
 pub type Mismatch = change.Mismatch
 pub type Position = ring.Position
@@ -125,8 +125,9 @@ pub fn Volume.entry(self, path: Str) -> Entry? fails Refused {
 pub fn Volume.read(self, path: Str) -> [u8] fails Refused {
   from self
 
-  :file(file) = @tree.node(@existing(path)).body else fail Refused { reason: :is_a_folder, path }
-  file.contents
+  number = @existing(path)
+  if @is_folder(number) { fail Refused { reason: :is_a_folder, path } }
+  @tree.read(number)
 }
 
 // Creates a file or replaces its contents. Its folder has to exist.
@@ -140,9 +141,9 @@ pub fn Volume.write(edit self, path: Str, contents: [u8]) fails Refused {
   found = @tree.child(parent, name)
   if found is some(other) and @is_folder(other) { fail Refused { reason: :is_a_folder, path } }
 
-  number = found else @create(parent, name, :file(File { contents: [], revision: 0 }))
+  number = found else @create(parent, name, :file)
   @journal.append(record(@tree, number, :written(crc.crc32(0, contents))))
-  @tree.set_file(number, File { contents, revision: @journal.position() })
+  @tree.set_file(number, contents, @journal.position())
 }
 
 // Makes a folder and any that are missing above it. It may exist already.
@@ -157,7 +158,7 @@ pub fn Volume.make_folders(edit self, path: Str) fails Refused {
     found += 1
   }
 
-  for name in names[found..] { parent = @create(parent, name, :folder(Map())) }
+  for name in names[found..] { parent = @create(parent, name, :folder) }
 }
 
 // Moves or renames a file or a folder, as POSIX's rename does. A file replaces a file that's at
@@ -174,7 +175,7 @@ pub fn Volume.move(edit self, from: Str, to: Str) fails Refused {
     if @refusal_to_replace(other, number) is some(reason) { fail Refused { reason, path: to } }
   }
 
-  @journal.append(record(@tree, number, :moved_from(@tree.node(number).name)))
+  @journal.append(record(@tree, number, :moved_from(@tree.name(number))))
   if replaced is some(other) { @delete(other) }
   @tree.move(number, parent, name)
   @journal.append(record(@tree, number, :moved_to(name)))
@@ -193,8 +194,7 @@ pub fn Volume.remove(edit self, path: Str) fails Refused {
 pub fn Volume.remove_all(edit self, path: Str) fails Refused {
   tested claim if fails { identical(self, old self) }
 
-  doomed = @tree.subtree(@removable(path))
-  for number in reverse doomed { @delete(number) }
+  @delete(@removable(path))
 }
 
 fn Volume.refusal_to_replace(self, target: Number, source: Number) -> Reason? {
@@ -206,19 +206,21 @@ fn Volume.refusal_to_replace(self, target: Number, source: Number) -> Reason? {
   }
 }
 
-fn Volume.create(edit self, parent: Number, name: Str, take body: Body) -> Number {
-  number = @tree.add(parent, name, body)
+fn Volume.create(edit self, parent: Number, name: Str, kind: Kind) -> Number {
+  number = @tree.add(parent, name, kind)
   @journal.append(record(@tree, number, :created(name)))
   number
 }
 
-fn Volume.delete(edit self, number: Number) {
-  @journal.append(record(@tree, number, :deleted(@tree.node(number).name)))
-  @tree.remove(number)
+// Deletes a node and all that's beneath it.
+fn Volume.delete(edit self, top: Number) {
+  @tree.remove(top, (files, number) => {
+    @journal.append(record(files, number, :deleted(files.name(number))))
+  })
 }
 
 // Makes a record about a node, with the parent that it has at this moment.
-fn record(files: Tree, number: Number, event: Event) -> Record {
+inline fn record(files: Tree, number: Number, event: Event) -> Record {
   node = files.node(number)
   Record { number, parent: node.parent, kind: node.kind(), event }
 }
@@ -226,7 +228,7 @@ fn record(files: Tree, number: Number, event: Event) -> Record {
 fn Volume.is_folder(self, number: Number) -> Bool { @tree.node(number).kind() == :folder }
 
 fn Volume.has_children(self, number: Number) -> Bool {
-  @tree.children(number) is some(children) and not children.is_empty()
+  @tree.children(number) is some(children) and children.size() > 0
 }
 
 fn Volume.find(self, names: [Str]) -> Number? {
