@@ -288,7 +288,7 @@ pub fn Loader.finish(take self) -> Tree? {
   if tree.has_loop(folders) { none } else { tree }
 }
 
-inline fn is_name(name: Str) -> Bool { name is not "" | "." | ".." and not name.has('/') }
+pub inline fn is_name(name: Str) -> Bool { name is not "" | "." | ".." and not name.has('/') }
 
 // Whether any of the folders hold each other, and so can't be reached from the root.
 fn Tree.has_loop(self, folders: [Number]) -> Bool {

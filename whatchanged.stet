@@ -13,7 +13,7 @@ import ./journal { Journal }
 import ./listing
 import ./records { Event, Kind, Number, Record, root }
 import ./ring
-import ./tree { Tree }
+import ./tree { Tree, is_name }
 
 pub type Mismatch = change.Mismatch
 pub type Position = ring.Position
@@ -50,7 +50,14 @@ pub data Snapshot { listing: Listing, cursor: Cursor }
 // Either the net changes, with the cursor for the next poll, or the reason why they can't be known.
 pub type Poll = changes(List<Change>, Cursor) | rescan(Rescan)
 
-pub type Volume { tree: Tree, journal: Journal }
+// Calls tend to come in runs about one folder. This is the folder of the last change, and a way to
+// spell its path, with a slash on the end unless it's empty.
+type Recent { prefix: Text = "", folder: Number = root }
+
+// A name in a folder, which may or may not be there, and what came before it in its path.
+data Place { prefix: Str, folder: Number, name: Str }
+
+pub type Volume { tree: Tree, journal: Journal, recent: Recent = Recent {} }
   // The change record never grows, and its position never goes back.
   claim every pub method {
     @capacity() == (old self).capacity() and @journal.position() >= (old @journal).position()
@@ -85,7 +92,7 @@ pub fn Volume.cursor(self) -> Cursor {
 
 // Lists everything beneath a folder. If there's no folder at that path, the listing is empty.
 pub fn Volume.scan(self, folder: Str) -> Snapshot fails Refused {
-  found = @find(names_in(folder))
+  found = @find(folder)
   Snapshot {
     listing: if found is some(top) { listing.beneath(@tree, top) } else { Listing.new() },
     cursor: @cursor(),
@@ -119,13 +126,13 @@ pub fn apply(edit entries: Listing, changes: [Change]) fails Mismatch {
 
 // Says what's at a path, if anything is.
 pub fn Volume.entry(self, path: Str) -> Entry? fails Refused {
-  listing.entry_of(@tree.node(try @find(names_in(path))))
+  listing.entry_of(@tree.node(try @find(path)))
 }
 
 pub fn Volume.read(self, path: Str) -> [u8] fails Refused {
   from self
 
-  number = @existing(path)
+  number = @node_at(@place_of(path) else fail Refused { reason: :is_a_folder, path }, path)
   if @is_folder(number) { fail Refused { reason: :is_a_folder, path } }
   @tree.read(number)
 }
@@ -137,11 +144,12 @@ pub fn Volume.write(edit self, path: Str, contents: [u8]) fails Refused {
   // Every write leaves a record, even one of the same contents.
   tested claim if succeeds { @journal.position() > (old @journal).position() }
 
-  (parent, name) = @place_of(path) else fail Refused { reason: :is_a_folder, path }
-  found = @tree.child(parent, name)
+  place = @place_of(path) else fail Refused { reason: :is_a_folder, path }
+  found = @tree.child(place.folder, place.name)
   if found is some(other) and @is_folder(other) { fail Refused { reason: :is_a_folder, path } }
 
-  number = found else @create(parent, name, :file)
+  @remember(place)
+  number = found else @create(place.folder, place.name, :file)
   @journal.append(record(@tree, number, :written(crc.crc32(0, contents))))
   @tree.set_file(number, contents, @journal.position())
 }
@@ -159,6 +167,8 @@ pub fn Volume.make_folders(edit self, path: Str) fails Refused {
   }
 
   for name in names[found..] { parent = @create(parent, name, :folder) }
+  @remember(Place { prefix: path, folder: parent, name: "" })
+  @recent.prefix.push('/')
 }
 
 // Moves or renames a file or a folder, as POSIX's rename does. A file replaces a file that's at
@@ -166,27 +176,33 @@ pub fn Volume.make_folders(edit self, path: Str) fails Refused {
 pub fn Volume.move(edit self, from: Str, to: Str) fails Refused {
   tested claim if fails { identical(self, old self) }
 
-  number = @removable(from)
-  (parent, name) = @place_of(to) else fail Refused { reason: :is_the_root, path: to }
-  if @tree.is_within(parent, number) { fail Refused { reason: :into_itself, path: to } }
-  replaced = @tree.child(parent, name)
+  (source, number) = @removable(from)
+  target = @place_near(source.prefix, source.folder, to)
+    else fail Refused { reason: :is_the_root, path: to }
+  if @is_folder(number) and @tree.is_within(target.folder, number) {
+    fail Refused { reason: :into_itself, path: to }
+  }
+
+  replaced = @tree.child(target.folder, target.name)
   if replaced is some(other) {
     if other == number { return }
     if @refusal_to_replace(other, number) is some(reason) { fail Refused { reason, path: to } }
   }
 
+  @remember(target)
   @journal.append(record(@tree, number, :moved_from(@tree.name(number))))
   if replaced is some(other) { @delete(other) }
-  @tree.move(number, parent, name)
-  @journal.append(record(@tree, number, :moved_to(name)))
+  @tree.move(number, target.folder, target.name)
+  @journal.append(record(@tree, number, :moved_to(target.name)))
 }
 
 // Removes a file or an empty folder.
 pub fn Volume.remove(edit self, path: Str) fails Refused {
   tested claim if fails { identical(self, old self) }
 
-  number = @removable(path)
+  (place, number) = @removable(path)
   if @has_children(number) { fail Refused { reason: :not_empty, path } }
+  @remember(place)
   @delete(number)
 }
 
@@ -194,7 +210,9 @@ pub fn Volume.remove(edit self, path: Str) fails Refused {
 pub fn Volume.remove_all(edit self, path: Str) fails Refused {
   tested claim if fails { identical(self, old self) }
 
-  @delete(@removable(path))
+  (place, number) = @removable(path)
+  @remember(place)
+  @delete(number)
 }
 
 fn Volume.refusal_to_replace(self, target: Number, source: Number) -> Reason? {
@@ -206,7 +224,7 @@ fn Volume.refusal_to_replace(self, target: Number, source: Number) -> Reason? {
   }
 }
 
-fn Volume.create(edit self, parent: Number, name: Str, kind: Kind) -> Number {
+inline fn Volume.create(edit self, parent: Number, name: Str, kind: Kind) -> Number {
   number = @tree.add(parent, name, kind)
   @journal.append(record(@tree, number, :created(name)))
   number
@@ -231,35 +249,75 @@ fn Volume.has_children(self, number: Number) -> Bool {
   @tree.children(number) is some(children) and children.size() > 0
 }
 
-fn Volume.find(self, names: [Str]) -> Number? {
+// Every call that changes the tree says where. The folder that a change is made in is neither moved
+// nor removed by it, so what's remembered is always true.
+inline fn Volume.remember(edit self, place: Place) {
+  if place.folder == @recent.folder and place.prefix == @recent.prefix { return }
+  @recent.folder = place.folder
+  @recent.prefix.clear()
+  @recent.prefix.add(place.prefix)
+}
+
+fn Volume.find(self, path: Str) -> Number? fails Refused {
   var at = root
-  for name in names { at = try @tree.child(at, name) }
+  for name in names_in(path) { at = try @tree.child(at, name) }
   at
 }
 
-fn Volume.existing(self, path: Str) -> Number fails Refused {
-  (parent, name) = @place_of(path) else return root
-  @tree.child(parent, name) else fail Refused { reason: :missing, path }
+inline fn Volume.node_at(self, place: Place, path: Str) -> Number fails Refused {
+  @tree.child(place.folder, place.name) else fail Refused { reason: :missing, path }
 }
 
-fn Volume.removable(self, path: Str) -> Number fails Refused {
-  number = @existing(path)
-  if number == root { fail Refused { reason: :is_the_root, path } }
-  number
-}
-
-// Returns the folder that would hold the path, and its last name, or none for the root.
-fn Volume.place_of(self, path: Str) -> (Number, Str)? fails Refused {
+inline fn Volume.removable(self, path: Str) -> (Place, Number) fails Refused {
   from path
 
-  var names = names_in(path), parent = root
-  last = try names.pop()
-  for name in names {
-    parent = @tree.child(parent, name) else fail Refused { reason: :missing, path }
-    if not @is_folder(parent) { fail Refused { reason: :not_a_folder, path } }
+  place = @place_of(path) else fail Refused { reason: :is_the_root, path }
+  (place, @node_at(place, path))
+}
+
+// Returns none for the root.
+inline fn Volume.place_of(self, path: Str) -> Place? fails Refused {
+  from path
+
+  @place_near(@recent.prefix, @recent.folder, path)
+}
+
+// `prefix` is known to lead to `folder`, which saves the walk if the path only adds a name to it.
+inline fn Volume.place_near(self, prefix: Str, folder: Number, path: Str) -> Place? fails Refused {
+  from path
+
+  if path.strip_prefix(prefix) is some(name) and is_name(name) {
+    return Place { prefix: path[..prefix.size], folder, name }
   }
 
-  (parent, last)
+  @walk_to(path)
+}
+
+fn Volume.walk_to(self, path: Str) -> Place? fails Refused {
+  from path
+
+  var place: Place? = none, at = 0
+  for name in path.split('/') {
+    if name == ".." { fail Refused { reason: :parent_in_path, path } }
+    if name != "" and name != "." {
+      var folder = root
+      if place is some(above) {
+        folder = @tree.child(above.folder, above.name) else fail refusal(:missing, path)
+        if not @is_folder(folder) { fail refusal(:not_a_folder, path) }
+      }
+
+      place = Place { prefix: path[..at], folder, name }
+    }
+
+    at += name.size + 1
+  }
+
+  place
+}
+
+// A ".." anywhere in a path comes before any other reason.
+fn refusal(reason: Reason, path: Str) -> Refused {
+  Refused { reason: if path.split('/').has("..") { :parent_in_path } else { reason }, path }
 }
 
 fn names_in(path: Str) -> List<Str> fails Refused {

@@ -78,3 +78,17 @@ test "moves and removals that are refused, or do nothing, leave no record" {
   volume.move("src", "./src")
   expect volume.cursor() == sample().cursor()
 }
+
+test "a path means what's there now, though the last write went by the same one" {
+  var volume = sample()
+  volume.write("src/lib/a", "")
+  if each(false, true) { volume.move("src", "moved") } else { volume.remove_all("src") }
+  expect volume.write("src/lib/b", "") fails Refused { reason: :missing, .. }
+
+  volume.make_folders("src/lib")
+  expect volume.write("src/lib/..", "") fails Refused { reason: :parent_in_path, .. }
+  expect volume.write("src/lib/.", "") fails Refused { reason: :is_a_folder, .. }
+  volume.write("src/library", "")
+  volume.write("src/lib/b", "")
+  expect volume.scan("src").listing.keys() == ["lib", "lib/b", "library"]
+}
