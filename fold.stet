@@ -16,7 +16,7 @@ import ./journal { Rescan }
 import ./listing { entry_of }
 import ./records { Number }
 import ./region { Region }
-import ./saves
+import ./saves { Saves }
 import ./tree { Tree }
 import ./view { View }
 
@@ -123,10 +123,13 @@ fn Fold.settle_arrivals(edit self, records: [u8]) {
   // Following saves takes another pass, and can only pair a new file with one that seems deleted.
   may_pair = @arrivals.any(number => not @before.view.survives(number))
     and @departures.any(number => not @matched.has(number))
-  originals = if may_pair { saves.originals(records) } else { Map() }
+  saves = Saves.follow(
+    if may_pair { [records] } else { [] },
+    if may_pair { @before.view.touched().size } else { 0 },
+  )
 
   for number in @arrivals.take() {
-    previous = if @before.view.survives(number) { number } else { originals.get(number) }
+    previous = if @before.view.survives(number) { number } else { saves.original_of(number) }
     if previous is some(original) and @before.has(original) and not @matched.has(original) {
       @matched.add(original)
       @report_moved(original, number)

@@ -1,7 +1,14 @@
+import cursor
+
 fn encoded(record: Record) -> List<u8> {
   var bytes = List<u8>()
   record.encode(edit bytes)
   bytes
+}
+
+fn first_in(bytes: [u8]) -> Record? {
+  var at: Size = 0
+  decode(bytes, edit at)
 }
 
 test "the format, worked by hand" {
@@ -20,27 +27,34 @@ test "numbers are written as varints, on both sides of each change in size" {
 
   record = Record { number, parent, kind: :file, event: :written(0) }
   expect encoded(record) == expected
-  var input = cursor.new(expected)
-  expect decode(edit input) == record
+  expect first_in(expected) == record
 }
 
 test "records are read back in order" (written: List<Record>) {
   bytes = written.flat_map(record => encoded(record))
-  var input = cursor.new(bytes)
-  for record in written { expect decode(edit input) == record }
-  expect input.is_at_end()
+  var at: Size = 0
+  for record in written { expect decode(bytes, edit at) == record }
+  expect at == bytes.size
 }
 
 test "a record that's cut short isn't read" (record: Record) {
   bytes = encoded(record)
-  for size in 0..bytes.size {
-    var input = cursor.new(bytes[..size])
-    expect decode(edit input) is none
-  }
+  for size in 0..bytes.size { expect first_in(bytes[..size]) is none }
 }
 
 test "an unknown event, or a name that isn't text, isn't read" {
   bytes: [u8; 5] = each([10, 1, 0, 1, 'a'], [0, 1, 0, 1, 0xff])
-  var input = cursor.new(bytes)
-  expect decode(edit input) is none
+  expect first_in(bytes) is none
+}
+
+test "a varint is read as std reads it, even if it's padded, too large or cut short" {
+  var bytes = List.filled(each(0..11), each(u8(0x80), 0xff))
+  bytes.extend(each("", "\0", "\u{1}", "\u{2}", "\u{7f}abc"))
+  var input = cursor.new(bytes), at: Size = 0
+  expected = input.varint_size() catch _ {
+    expect read_size(bytes, edit at) is none
+    return
+  }
+
+  expect read_size(bytes, edit at) == expected and at == input.position()
 }

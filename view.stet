@@ -3,7 +3,6 @@
 // A view keeps what the records since then say of each number that they mention, and reads every
 // other number from the file table. A number in a view means the node that had it at that moment.
 
-import cursor
 import ./journal { Rescan }
 import ./records { Kind, Number, Record, root }
 import ./tree { Tree }
@@ -27,9 +26,9 @@ pub fn View.present(tree: Tree) -> View { View { tree } }
 
 // Returns the view from just before the records in `bytes`, which have to run up to the present.
 pub fn View.before(tree: Tree, bytes: [u8]) -> View fails Rescan {
-  var view = View { tree }, input = cursor.new(bytes)
-  while not input.is_at_end() {
-    record = records.decode(edit input) else fail :damaged
+  var view = View { tree }, at: Size = 0
+  while at < bytes.size {
+    record = records.decode(bytes, edit at) else fail :damaged
     if record.number == root { fail :damaged }
     view.note(record)
   }
