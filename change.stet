@@ -21,16 +21,6 @@ Change is Shown {
   }
 }
 
-// A poll's changes are sorted by this.
-pub fn order(change: Change) -> (Int, Str) {
-  match change {
-    :deleted(path) => (0, path)
-    :moved(from, _) => (1, from)
-    :created(path, _) => (2, path)
-    :edited(path, _) => (3, path)
-  }
-}
-
 // The changes were for some other listing, as was noticed at this path.
 pub data Mismatch { path: Text }
 

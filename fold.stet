@@ -11,13 +11,14 @@
 // 3. A file that's still unmatched, both times, matches itself, and so was moved. A file is still
 //    itself after a save, though it has another number, as saves.stet works out.
 
-import ./change { Change, order }
+import ./by_number { Id }
+import ./change { Change }
 import ./journal { Rescan }
-import ./listing { entry_of }
+import ./listing { entry_of, stamp_of }
 import ./records { Number }
-import ./region { Region }
+import ./region { Region, Wanted }
 import ./saves { Saves }
-import ./tree { Tree }
+import ./tree { Tree, lookahead }
 import ./view { View }
 
 // A folder that isn't kept, whose children all have to be looked at, and its match if it has one.
@@ -26,42 +27,59 @@ data Pair { before: Number?, after: Number? }
 type Fold {
   before: Region,
   after: Region,
+  // The last answer of `is_kept`, since the next question is mostly about the same folder.
+  last_kept: (Number, Bool)? = none,
   pending: List<Pair> = [],
-  // Old nodes that have been visited through their match.
-  matched: Set<Number> = Set(),
   // Old nodes that were deleted, unless they turn out to be matched.
-  departures: List<Number> = [],
+  departures: List<Id> = [],
   // New files that rule 2 found no match for.
   arrivals: List<Number> = [],
-  changes: List<Change> = [],
+  // Each has the old path and the new one.
+  moved: List<(Text, Text)> = [],
+  created: List<Wanted> = [],
+  edited: List<Wanted> = [],
 }
 
-pub fn net_changes(tree: Tree, records: [u8], folder: [Str]) -> List<Change> fails Rescan {
+// Each of the `pieces` holds whole records.
+pub fn net_changes(tree: Tree, pieces: [[u8]], folder: Str) -> List<Change> fails Rescan {
   var fold = Fold {
-    before: Region.new(View.before(tree, records), folder),
+    before: Region.new(View.before(tree, pieces), folder),
     after: Region.new(View.present(tree), folder),
   }
 
   fold.visit_touched()
   fold.visit_pairs()
-  fold.settle_arrivals(records)
-  fold.settle_departures()
-  fold.changes.sort_by(order)
-  take fold.changes
+  fold.settle_arrivals(pieces)
+  fold.changes()
 }
 
-// Visits the nodes in kept folders that the records mention.
+// Visits the nodes in kept folders that the records mention. The old ones go first, to take their
+// matches.
 fn Fold.visit_touched(edit self) {
-  for number in @before.view.touched() {
-    if @before.view.has(number) {
-      parent = @before.view.place(number).parent
-      if @is_kept(parent) { @departures.push(number) }
+  tree = @after.view.tree
+  for id in 0..@before.view.touched_count {
+    if @before.view.fate(id).state == :absent { continue }
+    parent = @before.view.place_by_id(id).parent
+    if not @is_kept(parent) { continue }
+
+    var successor: Number? = @before.view.number(id)
+    if @before.view.fate(id).has_left {
+      successor = tree.child(parent, @before.view.place_by_id(id).name)
     }
 
-    if @after.view.has(number) {
-      parent = @after.view.place(number).parent
-      if @is_kept(parent) { @visit_new(number, parent) }
+    if @visit_old(id, successor) is some(number) {
+      @before.view.fate(@before.view.id(number)).new_is_matched = true
     }
+  }
+
+  for id in 0..@before.view.touched_count {
+    if id + lookahead < @before.view.touched_count {
+      tree.prefetch(@before.view.number(id + lookahead))
+    }
+
+    if @before.view.fate(id).new_is_matched { continue }
+    number = @before.view.number(id)
+    if tree.get(number) is some(node) and @is_kept(node.parent) { @visit_unmatched(number) }
   }
 }
 
@@ -71,90 +89,145 @@ fn Fold.visit_pairs(edit self) {
     @pending.push(Pair { before: @before.top, after: @after.top })
   }
 
+  tree = @after.view.tree
+  var olds = List<Id>(), is_matched = List<Bool>()
   while @pending.pop() is some(pair) {
-    if pair.before is some(folder) { @departures.append(@before.view.children(folder)) }
-    if pair.after is some(folder) {
-      for number in @after.view.children(folder) { @visit_new(number, pair.before) }
+    olds.clear()
+    if pair.before is some(folder) { @before.view.list_children(folder, edit olds) }
+    children = pair.after.map(
+      folder => tree.children(folder) else panic("a pair is of folders")
+    ) else {
+      @departures.extend(olds)
+      continue
+    }
+
+    for position in 0..children.size() { tree.prefetch(children.number_at(position)) }
+    is_matched.clear()
+    is_matched.grow_to(children.size(), false)
+    for id in olds {
+      if tree.position(children, @before.view.place_by_id(id).name) is some(position) {
+        if @visit_old(id, children.number_at(position)) is not none { is_matched[position] = true }
+      } else {
+        _ = @visit_old(id, none)
+      }
+    }
+
+    for position, has_match in is_matched {
+      if not has_match { @visit_unmatched(children.number_at(position)) }
     }
   }
 }
 
 // Whether a folder's number is the same folder both times, and is watched both times.
-fn Fold.is_kept(edit self, folder: Number) -> Bool {
-  if not @before.view.survives(folder) { return false }
+inline fn Fold.is_kept(edit self, folder: Number) -> Bool {
+  if @last_kept is some((number, answer)) and number == folder { return answer }
+  answer = @before.view.survives(folder) and @stays_watched(folder)
+  @last_kept = (folder, answer)
+  answer
+}
+
+fn Fold.stays_watched(edit self, folder: Number) -> Bool {
   (@before.top == folder and @after.top == folder) or (@before.has(folder) and @after.has(folder))
 }
 
-// `old_parent` is the match of the folder that the node is in.
-fn Fold.visit_new(edit self, number: Number, old_parent: Number?) {
-  previous = @predecessor(number, old_parent)
-  match @after.view.kind(number) {
-    :file => @visit_new_file(number, previous)
-    :folder => @visit_new_folder(number, previous)
+// `successor` is what has the old node's name now, in the match of its folder. It's returned if
+// the two are a match.
+inline fn Fold.visit_old(edit self, id: Id, successor: Number?) -> Number? {
+  tree = @after.view.tree
+  (number, kind) = (@before.view.number(id), @before.view.fate(id).kind)
+  if kind == :folder and @is_kept(number) {
+    return if successor == number { number } else { none }
   }
+
+  if successor is some(next)
+      and tree.node(next).kind() == kind
+      and (kind == :file or not @is_kept(next)) {
+    @before.view.fate(id).old_is_matched = true
+    if kind == :folder {
+      @pending.push(Pair { before: number, after: next })
+    } else if next != number or @before.view.fate(id).state != :unwritten {
+      @edited.push(wanted(tree, next))
+    }
+
+    return next
+  }
+
+  @departures.push(id)
+  none
 }
 
-// Returns the old node of the same kind that had a new node's name, if there was one.
-fn Fold.predecessor(self, number: Number, old_parent: Number?) -> Number? {
-  previous = try @before.view.child(try old_parent, @after.view.place(number).name)
-  if @before.view.kind(previous) == @after.view.kind(number) { previous } else { none }
-}
-
-fn Fold.visit_new_file(edit self, number: Number, previous: Number?) {
-  replaced = previous else return @arrivals.push(number)
-  @matched.add(replaced)
-  if replaced != number or not @before.view.survives_unwritten(number) { @report_edited(number) }
-}
-
-fn Fold.visit_new_folder(edit self, number: Number, previous: Number?) {
-  if @is_kept(number) {
-    @matched.add(number)
-    if previous != number { @report_moved(number, number) }
-  } else if previous is some(replaced) and not @is_kept(replaced) {
-    @matched.add(replaced)
-    @pending.push(Pair { before: replaced, after: number })
+// Visits a new node that hasn't been matched by its name.
+fn Fold.visit_unmatched(edit self, number: Number) {
+  if @after.view.tree.node(number).kind() == :file {
+    @arrivals.push(number)
+  } else if @is_kept(number) {
+    @report_moved(number, number)
   } else {
-    @report_created(number)
+    @created.push(wanted(@after.view.tree, number))
     @pending.push(Pair { before: none, after: number })
   }
 }
 
-fn Fold.settle_arrivals(edit self, records: [u8]) {
+fn Fold.settle_arrivals(edit self, pieces: [[u8]]) {
+  if @arrivals.is_empty() { return }
+
   // Following saves takes another pass, and can only pair a new file with one that seems deleted.
-  may_pair = @arrivals.any(number => not @before.view.survives(number))
-    and @departures.any(number => not @matched.has(number))
-  saves = Saves.follow(
-    if may_pair { [records] } else { [] },
-    if may_pair { @before.view.touched().size } else { 0 },
-  )
+  // If nothing has moved, a save is at the saved file's path, where rule 2 has found it.
+  may_pair = @before.view.has_moves
+    and not @departures.is_empty()
+    and @arrivals.any(number => not @before.view.survives(number))
+  saves: Saves? = if may_pair { Saves.follow(pieces, @before.view.touched_count) } else { none }
 
   for number in @arrivals.take() {
-    previous = if @before.view.survives(number) { number } else { saves.original_of(number) }
-    if previous is some(original) and @before.has(original) and not @matched.has(original) {
-      @matched.add(original)
+    previous = if @before.view.survives(number) { number } else { saves?.original_of(number) }
+    if previous is some(original) and @before.has(original) and @take_as_match(original) {
       @report_moved(original, number)
-      if not @before.view.survives_unwritten(number) { @report_edited(number) }
+      if @before.view.state(number) != :unwritten { @edited.push(wanted(@after.view.tree, number)) }
     } else {
-      @report_created(number)
+      @created.push(wanted(@after.view.tree, number))
     }
   }
 }
 
-fn Fold.settle_departures(edit self) {
-  for number in @departures {
-    if not @matched.has(number) { @changes.push(:deleted(@before.path(number))) }
-  }
+// Returns false if the old node has a match already.
+fn Fold.take_as_match(edit self, original: Number) -> Bool {
+  id = @before.view.id(original)
+  not replace(edit @before.view.fate(id).old_is_matched, true)
 }
 
 fn Fold.report_moved(edit self, original: Number, number: Number) {
-  @changes.push(:moved(@before.path(original), @after.path(number)))
+  (from, to) = (@before.view.place(original), @after.view.place(number))
+  @moved.push((@before.path(from.parent, from.name), @after.path(to.parent, to.name)))
 }
 
-fn Fold.report_created(edit self, number: Number) {
-  @changes.push(:created(@after.path(number), entry_of(@after.view.tree.node(number))))
+inline fn wanted(tree: Tree, number: Number) -> Wanted {
+  Wanted { number, parent: tree.node(number).parent, name: tree.name(number) }
 }
 
-fn Fold.report_edited(edit self, number: Number) {
-  :file(stamp) = entry_of(@after.view.tree.node(number)) else panic("only a file is edited")
-  @changes.push(:edited(@after.path(number), stamp))
+// Lists the deletions, moves, creations and edits, each in the order of their paths.
+fn Fold.changes(edit self) -> List<Change> {
+  var deleted = List<Wanted>(), changes = List<Change>()
+  for id in @departures {
+    if @before.view.fate(id).old_is_matched { continue }
+    place = @before.view.place_by_id(id)
+    deleted.push(Wanted { number: @before.view.number(id), parent: place.parent, name: place.name })
+  }
+
+  count = deleted.size + @moved.size + @created.size + @edited.size
+  if count == 0 { return changes }
+  changes.reserve_exact(count)
+
+  tree = @after.view.tree
+  @before.each_path(deleted, (path, _) => changes.push(:deleted(path)))
+  @moved.sort_by(paths => paths.0[..])
+  for (from, to) in @moved.take() { changes.push(:moved(from, to)) }
+  @after.each_path(
+    @created,
+    (path, number) => changes.push(:created(path, entry_of(tree.node(number)))),
+  )
+  @after.each_path(
+    @edited,
+    (path, number) => changes.push(:edited(path, stamp_of(tree.node(number)))),
+  )
+  changes
 }

@@ -26,7 +26,7 @@ test "records that can't be true are damaged" {
     Record { number: root, parent: 0, kind: :folder, event: :moved_from("the root") },
   )
 
-  expect net_changes(sample(), encoded([record]), []) fails :damaged
+  expect net_changes(sample(), [encoded([record])[..]], "") fails :damaged
 }
 
 test "no records make a poll panic or hang" (seed: Int) {
@@ -49,8 +49,8 @@ test "no records make a poll panic or hang" (seed: Int) {
       event: events[rng.below(events.size)],
     })
 
-    folder = ["a", "b"][..rng.below(3)]
-    _ = net_changes(tree, encoded(history), folder) catch reason {
+    folder = ["", "a", "a/b"][rng.below(3)]
+    _ = net_changes(tree, [encoded(history)[..]], folder) catch reason {
       expect reason == :damaged
       continue
     }

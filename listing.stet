@@ -14,12 +14,10 @@ pub type Entry = file(Stamp) | folder
 // Its keys are paths from the listed folder, such as "lib/util.js". That folder itself isn't in it.
 pub type Listing = SortedMap<Text, Entry>
 
+pub inline fn stamp_of(file: Node) -> Stamp { Stamp { size: file.size(), revision: file.revision } }
+
 pub inline fn entry_of(node: Node) -> Entry {
-  if node.use == :file {
-    :file(Stamp { size: node.size(), revision: node.revision })
-  } else {
-    :folder
-  }
+  if node.use == :file { :file(stamp_of(node)) } else { :folder }
 }
 
 // Lists all that's beneath a node, which for a file is nothing.

@@ -1,19 +1,23 @@
 // The part of a view that's beneath the watched folder, and the paths within it.
 
+import ./by_number { ByNumber }
 import ./journal { Rescan }
 import ./records { Number, root }
 import ./view { View }
+import ./walk { Line }
 
-// `top` is none if the watched path wasn't a folder. `known` says of each folder that has been
-// climbed through whether it's beneath the top, so that none is climbed through twice.
+// A climb of more steps than this is remembered, so that a deep tree isn't climbed again and again.
+const short_climb = 8
+
+// `top` is none if the watched path wasn't a folder. `known` says of each folder on a long climb
+// whether it's beneath the top.
 pub type Region {
-  pub readonly view: View,
+  pub view: View,
   pub readonly top: Number?,
-  known: Map<Number, Bool> = Map(),
-  climbed: List<Number> = [],
+  known: ByNumber<Bool> = ByNumber.new(),
 }
 
-pub fn Region.new(take view: View, folder: [Str]) -> Region {
+pub fn Region.new(take view: View, folder: Str) -> Region {
   from view
 
   top = view.folder_at(folder)
@@ -25,29 +29,126 @@ pub fn Region.has(edit self, number: Number) -> Bool fails Rescan {
   top = @top else return false
   if number == root { return false }
 
-  @climbed.clear()
-  var at = @view.place(number).parent
-  while at != top and at != root and not @known.has(at) {
+  start = @view.place(number).parent
+  var at = start, steps = 0
+  while at != top and at != root and @known.find(at) is none {
     // Only a loop of folders, which forged records could describe, is this long.
-    if @climbed.size > @view.tree.row_count() { fail :damaged }
-    @climbed.push(at)
+    if steps > @view.tree.row_count() { fail :damaged }
     at = @view.place(at).parent
+    steps += 1
   }
 
-  is_beneath = at == top or @known.get(at) == true
-  for folder in @climbed { @known[folder] = is_beneath }
+  is_beneath = at == top or (@known.find(at) is some(id) and @known.at(id))
+  if steps > short_climb {
+    at = start
+    for _ in 0..steps {
+      _ = @known.add(at, is_beneath)
+      at = @view.place(at).parent
+    }
+  }
+
   is_beneath
 }
 
-// Returns the path from the top to a node that's beneath it.
-pub fn Region.path(self, number: Number) -> Text fails Rescan {
-  var names = List<Str>(), at = number
+// Returns the path from the top to a name in a folder, which is the top or is beneath it.
+pub fn Region.path(self, folder: Number, name: Str) -> Text fails Rescan {
+  var size = name.size, at = folder
   while @top != at {
     place = @view.place(at)
-    names.push(place.name)
+    size += place.name.size + 1
     at = place.parent
   }
 
-  names.reverse()
-  names.join("/")
+  var bytes = List.filled(size, u8('/')), start = size - name.size
+  bytes[start..].copy_from(name)
+  at = folder
+  while @top != at {
+    place = @view.place(at)
+    start -= place.name.size + 1
+    bytes[start..start + place.name.size].copy_from(place.name)
+    at = place.parent
+  }
+
+  bytes.into_text() else panic("names and slashes are text")
+}
+
+// A node whose path is wanted.
+pub data Wanted { number: Number, parent: Number, name: Str }
+
+// Up to this many paths are quicker to make one by one.
+const few = 6
+
+// Calls `visit` with the path and the number of each node, in the order of their paths.
+pub inline fn Region.each_path(self, nodes: [Wanted], visit: fn(take Text, Number)) fails Rescan {
+  if nodes.size <= few {
+    if nodes is [only] { return visit(@path(only.parent, only.name), only.number) }
+    var paths = nodes.map(node => (@path(node.parent, node.name), node.number))
+    paths.sort_by(pair => pair.0[..])
+    for (path, number) in take paths { visit(path, number) }
+    return
+  }
+
+  outline = @outline(nodes)
+  walk.in_order(outline.top, (folder, edit lines) => outline.list(nodes, folder, edit lines), visit)
+}
+
+// Some wanted nodes and the folders above them, as a tree of their own.
+type Outline { top: Size = 0, folders: ByNumber<Branch> = ByNumber.new(), runs: List<Run> = [] }
+
+// Its runs, and the branches in it, are each linked from the last one to the first.
+type Branch {
+  name: Str = "",
+  last_run: Size? = none,
+  last_child: Size? = none,
+  sibling: Size? = none,
+}
+
+// Nodes that are in one folder often come together. These are those from `start` to `end`.
+data Run { start: Size, end: Size, before: Size? }
+
+fn Region.outline(self, nodes: [Wanted]) -> Outline fails Rescan {
+  var outline = Outline {}, start = 0
+  outline.top = outline.branch(@top else panic("a region with nodes has a top"))
+  while start < nodes.size {
+    var end = start + 1
+    while end < nodes.size and nodes[end].parent == nodes[start].parent { end += 1 }
+    edit branch = outline.folders.at(outline.branch(nodes[start].parent))
+    outline.runs.push(Run { start, end, before: replace(edit branch.last_run, outline.runs.size) })
+    start = end
+  }
+
+  // This adds to the folders as it goes, until all lead to the top.
+  var id = outline.top + 1
+  while id < outline.folders.size() {
+    place = @view.place(outline.folders.number(id))
+    parent = outline.branch(place.parent)
+    sibling = replace(edit outline.folders.at(parent).last_child, id)
+    outline.folders.at(id).sibling = sibling
+    outline.folders.at(id).name = place.name
+    id += 1
+  }
+
+  outline
+}
+
+inline fn Outline.branch(edit self, folder: Number) -> Size {
+  @folders.find(folder) else @folders.add(folder, Branch {})
+}
+
+inline fn Outline.list(self, nodes: [Wanted], folder: Size, edit lines: List<Line>) {
+  from self, nodes
+
+  var run = @folders.at(folder).last_run, child = @folders.at(folder).last_child
+  while run is some(at) {
+    for node in nodes[@runs[at].start..@runs[at].end] {
+      lines.push(Line { name: node.name, id: node.number })
+    }
+
+    run = @runs[at].before
+  }
+
+  while child is some(id) {
+    lines.push(Line { name: @folders.at(id).name, id, opens: true })
+    child = @folders.at(id).sibling
+  }
 }

@@ -3,112 +3,174 @@
 // A view keeps what the records since then say of each number that they mention, and reads every
 // other number from the file table. A number in a view means the node that had it at that moment.
 
+import ./by_number { ByNumber, Id }
 import ./journal { Rescan }
 import ./records { Kind, Number, Record, root }
 import ./tree { Tree }
 
 pub data Place { parent: Number, name: Str }
 
-// What has become of a node. `origin` is where it was, if it has since been moved or deleted.
-type Fate { kind: Kind, state: State, origin: Place? = none }
-
 // `absent` is for a number that wasn't in use.
-type State = absent | unwritten | written | deleted
+pub type State = absent | unwritten | written | deleted
 
-// `departed` finds the nodes that have an origin, by its parent and then by its name.
-pub type View {
-  pub readonly tree: read Tree,
-  fates: Map<Number, Fate> = Map(),
-  departed: Map<Number, Map<Str, Number>> = Map(),
+const no_id = -1
+
+// What has become of a node.
+pub type Fate {
+  // Where it was, if it `has_left`, by being moved or deleted.
+  origin: Place = Place { parent: root, name: "" },
+  // Links the nodes that have left one folder.
+  left_before: Int = no_id,
+  pub readonly has_left: Bool = false,
+  pub readonly kind: Kind,
+  pub readonly state: State,
+  // These are the fold's, to say that the old node, or the one that has its number now, has a
+  // match.
+  pub old_is_matched: Bool = false,
+  pub new_is_matched: Bool = false,
 }
 
-pub fn View.present(tree: Tree) -> View { View { tree } }
+pub type View {
+  pub readonly tree: read Tree,
+  fates: ByNumber<Fate>,
+  // For each folder, the id of the last node that left it.
+  last_to_leave: ByNumber<Int> = ByNumber.new(),
+  // The numbers that the records mention have the ids below this.
+  pub readonly touched_count: Size = 0,
+  pub readonly has_moves: Bool = false,
+}
 
-// Returns the view from just before the records in `bytes`, which have to run up to the present.
-pub fn View.before(tree: Tree, bytes: [u8]) -> View fails Rescan {
-  var view = View { tree }, at: Size = 0
-  while at < bytes.size {
-    record = records.decode(bytes, edit at) else fail :damaged
-    if record.number == root { fail :damaged }
-    view.note(record)
+pub fn View.present(tree: Tree) -> View { View { tree, fates: ByNumber.new() } }
+
+// A file that's replaced takes about this many bytes of records.
+const bytes_per_number = 48
+
+// Returns the view from just before the records in `pieces`, which have to run up to the present.
+pub fn View.before(tree: Tree, pieces: [[u8]]) -> View fails Rescan {
+  expected = pieces.sum(bytes => bytes.size) / bytes_per_number
+  var view = View { tree, fates: ByNumber.new(expected) }
+  for bytes in pieces {
+    var at: Size = 0
+    while at < bytes.size {
+      record = records.decode(bytes, edit at) else fail :damaged
+      if record.number == root { fail :damaged }
+      view.note(record)
+    }
   }
 
+  view.touched_count = view.fates.size()
   view
 }
 
-fn View.note(edit self, record: Record) {
+inline fn View.note(edit self, record: Record) {
   from record
 
-  first_state: State = if record.event is :created(_) { :absent } else { :unwritten }
-  edit fate = @fates.get_or_insert(record.number, Fate { kind: record.kind, state: first_state })
+  Record { number, parent, kind, event } = record
+  id = @fates.find(number) else @fates.add(number, Fate {
+    kind,
+    state: if event is :created(_) { :absent } else { :unwritten },
+  })
+
+  edit fate = @fates.at(id)
+  if event is :moved_from(_) { @has_moves = true }
 
   // Any further record is about a newer node that was given the same number.
   if fate.state is :absent | :deleted { return }
 
-  match record.event {
+  match event {
     :created(_) | :moved_to(_) => {}
     :written(_) => fate.state = :written
     :moved_from(name) | :deleted(name) => {
-      if record.event is :deleted(_) { fate.state = :deleted }
-      if fate.origin is none {
-        fate.origin = Place { parent: record.parent, name }
-        @departed.get_or_insert(record.parent, Map())[name] = record.number
-      }
+      if event is :deleted(_) { fate.state = :deleted }
+      if fate.has_left { return }
+      folder = @last_to_leave.find(parent) else @last_to_leave.add(parent, no_id)
+      fate.has_left = true
+      fate.origin = Place { parent, name }
+      fate.left_before = replace(edit @last_to_leave.at(folder), id)
     }
   }
 }
 
-// The numbers that the records mention.
-pub fn View.touched(self) -> List<Number> { @fates.keys() }
+pub inline fn View.number(self, id: Id) -> Number { @fates.number(id) }
 
-fn View.state(self, number: Number) -> State {
-  @fates.get(number)?.state else if @tree.get(number) is none { :absent } else { :unwritten }
+pub inline fn View.fate(self, id: Id) -> edit Fate { @fates.at(id) }
+
+// A number that no record mentions is given an id here. It has to be in use.
+pub inline fn View.id(edit self, number: Number) -> Id {
+  @fates.find(number)
+    else @fates.add(number, Fate { kind: @tree.node(number).kind(), state: :unwritten })
 }
 
-pub fn View.has(self, number: Number) -> Bool { @state(number) != :absent }
+pub inline fn View.state(self, number: Number) -> State {
+  if @fates.find(number) is some(id) { return @fates.at(id).state }
+  if @tree.get(number) is none { :absent } else { :unwritten }
+}
 
 // Whether the number means the same node now as it did then.
-pub fn View.survives(self, number: Number) -> Bool { @state(number) is :unwritten | :written }
-
-pub fn View.survives_unwritten(self, number: Number) -> Bool { @state(number) == :unwritten }
-
-pub fn View.kind(self, number: Number) -> Kind {
-  @fates.get(number)?.kind else @tree.node(number).kind()
+pub inline fn View.survives(self, number: Number) -> Bool {
+  @state(number) is :unwritten | :written
 }
 
-pub fn View.place(self, number: Number) -> Place fails Rescan {
-  if @fates.get(number)?.origin is some(origin) { return origin }
+pub inline fn View.place(self, number: Number) -> Place fails Rescan {
+  if @fates.find(number) is some(id) { @place_by_id(id) } else { @present_place(number) }
+}
+
+pub inline fn View.place_by_id(self, id: Id) -> Place fails Rescan {
+  if @fates.at(id).has_left { @fates.at(id).origin } else { @present_place(@number(id)) }
+}
+
+inline fn View.present_place(self, number: Number) -> Place fails Rescan {
   node = @tree.get(number) else fail :damaged
   Place { parent: node.parent, name: @tree.name(number) }
 }
 
-pub fn View.child(self, parent: Number, name: Str) -> Number? {
-  if @departed.get(parent)?.get(name) is some(number) { return number }
-  number = try @tree.child(parent, name)
-  if @has_stayed(number) { number } else { none }
-}
-
-pub fn View.children(self, parent: Number) -> List<Number> {
-  var found = @departed.get(parent)?.values() else []
-  if @tree.children(parent) is some(children) {
-    for position in 0..children.size() {
-      number = children.number_at(position)
-      if @has_stayed(number) { found.push(number) }
-    }
+// Adds the ids of the nodes that a folder held.
+pub fn View.list_children(edit self, parent: Number, edit ids: List<Id>) {
+  var id = @last_id_to_leave(parent)
+  while id >= 0 {
+    ids.push(id)
+    id = @fates.at(id).left_before
   }
 
-  found
+  if not @survives(parent) { return }
+  children = @tree.children(parent) else return
+  for position in 0..children.size() {
+    number = children.number_at(position)
+    if @has_stayed(number) { ids.push(@id(number)) }
+  }
+}
+
+fn View.last_id_to_leave(self, parent: Number) -> Int {
+  if @last_to_leave.find(parent) is some(folder) { @last_to_leave.at(folder) } else { no_id }
 }
 
 // Whether a node of the present was already in its present place.
 fn View.has_stayed(self, number: Number) -> Bool {
-  fate = @fates.get(number) else return true
-  fate.state != :absent and fate.origin is none
+  fate = @fates.at(@fates.find(number) else return true)
+  fate.state != :absent and not fate.has_left
 }
 
 // Returns the folder that had this path, if one did.
-pub fn View.folder_at(self, names: [Str]) -> Number? {
+pub fn View.folder_at(self, path: Str) -> Number? {
   var at = root
-  for name in names { at = try @child(at, name) }
-  if @kind(at) == :folder { at } else { none }
+  for name in path.split('/') {
+    if name != "" and name != "." { at = try @folder_in(at, name) }
+  }
+
+  at
+}
+
+fn View.folder_in(self, parent: Number, name: Str) -> Number? {
+  if @tree.child(parent, name) is some(number) and @has_stayed(number) {
+    return if @tree.node(number).kind() == :folder { number } else { none }
+  }
+
+  var id = @last_id_to_leave(parent)
+  while id >= 0 {
+    fate = @fates.at(id)
+    if fate.kind == :folder and fate.origin.name == name { return @number(id) }
+    id = fate.left_before
+  }
+
+  none
 }

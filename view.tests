@@ -1,3 +1,9 @@
+fn View.children(edit self, parent: Number) -> List<Number> {
+  var ids = List<Id>()
+  @list_children(parent, edit ids)
+  ids.map(id => @number(id))
+}
+
 fn encoded(history: [Record]) -> List<u8> {
   var bytes = List<u8>()
   for record in history { record.encode(edit bytes) }
@@ -15,12 +21,12 @@ test "a node that was moved twice is seen in its first place, with what it held"
     Record { number: folder, parent: root, kind: :folder, event: :moved_to("third") },
   ])
 
-  view = View.before(tree, bytes)
-  expect view.folder_at(["first"]) == folder and view.folder_at([each("second", "third")]) is none
+  var view = View.before(tree, [bytes[..]])
+  expect view.folder_at("first") == folder and view.folder_at(each("second", "third")) is none
   expect view.place(folder) == Place { parent: root, name: "first" }
   expect view.children(root) == [folder] and view.children(folder) == [file]
-  expect view.touched() == [folder] and view.survives_unwritten(file)
-  expect View.present(tree).folder_at(["third"]) == folder
+  expect view.touched_count == 1 and view.number(0) == folder and view.state(file) == :unwritten
+  expect View.present(tree).folder_at("third") == folder
 }
 
 test "a number that was used again means the node that had it first" {
@@ -34,13 +40,13 @@ test "a number that was used again means the node that had it first" {
     Record { number: fresh, parent: root, kind: :file, event: :created("fresh") },
   ])
 
-  view = View.before(tree, bytes)
-  expect view.folder_at(["old"]) == reused and view.children(root) == [reused]
-  expect view.has(reused) and not view.survives(reused)
-  expect not view.has(fresh) and view.child(root, each("new", "fresh")) is none
+  var view = View.before(tree, [bytes[..]])
+  expect view.folder_at("old") == reused and view.children(root) == [reused]
+  expect view.state(reused) == :deleted and not view.survives(reused)
+  expect view.state(fresh) == :absent and view.folder_at(each("new", "fresh")) is none
 }
 
 test "bytes that aren't records are damaged" {
   tree = Tree.new()
-  expect View.before(tree, [0, 1]) fails :damaged
+  expect View.before(tree, [[u8(0), 1][..]]) fails :damaged
 }

@@ -55,7 +55,10 @@ const max_rounds = 6
 
 // Sorts positions whose lines are the same for `skipped` bytes. Each is packed into one number with
 // as many of its next bytes as fit, since numbers can be sorted without a branch for each pair.
+// allow(deep-input): it goes no deeper than `max_rounds`.
 fn sort_from(lines: [Line], edit order: [u64], skipped: Size, rounds: Size) {
+  decreases rounds
+
   if rounds == 0 {
     order.sort_by(index => lines[Int(index)].text())
     return

@@ -111,10 +111,18 @@ pub fn Volume.changes_since(self, cursor: Cursor, folder: Str) -> Poll fails Ref
   // It only fails for a path that it doesn't accept.
   tested claim fails == folder.split('/').has("..")
 
-  names = names_in(folder)
+  if folder.split('/').has("..") { fail Refused { reason: :parent_in_path, path: folder } }
   recorded = @journal.since(cursor) catch reason { return :rescan(reason) }
-  bytes = concat([recorded.older, recorded.newer, recorded.pending])
-  changes = fold.net_changes(@tree, bytes, names) catch _ { return :rescan(:damaged) }
+
+  // A record may be cut in two where the area wraps around.
+  joined = if recorded.older.is_empty() {
+    List<u8>()
+  } else {
+    concat([recorded.older, recorded.newer])
+  }
+
+  pieces = [if joined.is_empty() { recorded.newer } else { joined[..] }, recorded.pending]
+  changes = fold.net_changes(@tree, pieces, folder) catch _ { return :rescan(:damaged) }
   :changes(changes, @cursor())
 }
 

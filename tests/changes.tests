@@ -242,3 +242,10 @@ test "a cursor from a volume that differs only in a file's contents gets a resca
   other.write("a", "two")
   expect volume.changes_since(other.cursor(), "") == :rescan(:unknown_cursor)
 }
+
+test "changes far down a deep tree are found, and those beside it aren't" {
+  deep = "d/".repeat(30)
+  setup = "mkdir p/{deep}a; mkdir p/{deep}b; mkdir q/{deep}a; mkdir q/{deep}b"
+  script = ["p", "q"].map(top => "write {top}/{deep}a/x; write {top}/{deep}b/y").join(";")
+  expect reported_in("p", setup, script) == "created {deep}a/x, created {deep}b/y"
+}

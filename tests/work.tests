@@ -16,6 +16,8 @@ fn poll_cost(files_per_folder: Int, steps: [Step]) -> Int {
     for folder in folders { volume.write("{folder}/{n}", "") }
   }
 
+  // Records are copied if they wrap around the area's end. Mounting starts both areas afresh.
+  volume = Volume.from_image(volume.to_image())
   cursor = volume.cursor()
   for step in steps { expect perform(edit volume, step) }
   var poll: Poll? = none
