@@ -35,7 +35,9 @@ pub fn Node.kind(self) -> Kind {
 
 pub fn Node.size(self) -> Size { @extent.size }
 
-type Folder { children: Children = Children.new() }
+// The journal's positions just after the last change anywhere beneath it, and just after it came to
+// be where it is. Both are 0 if that was before the volume was mounted.
+type Folder { children: Children = Children.new(), changed_at: Int = 0, placed_at: Int = 0 }
 
 // `vacant` and `vacant_folders` list the positions that aren't in use.
 pub type Tree {
@@ -113,6 +115,34 @@ pub fn Tree.is_within(self, number: Number, folder: Number) -> Bool {
   var at = number
   while at != folder and at != root { at = @node(at).parent }
   at == folder
+}
+
+// Notes that something in a folder has changed.
+pub inline fn Tree.mark_changed(edit self, folder: Number, position: Int) {
+  var at = folder
+  loop {
+    @folder(at).changed_at = position
+    if at == root { return }
+    at = @nodes[at].parent
+  }
+}
+
+// Notes that a folder has been made or moved.
+pub fn Tree.mark_placed(edit self, folder: Number, position: Int) {
+  @folder(folder).placed_at = position
+}
+
+// Whether a path has led to the same folder ever since a position, and nothing beneath that has
+// changed. The position can't be from before the volume was mounted.
+pub fn Tree.is_quiet_since(self, path: Str, position: Int) -> Bool {
+  var at = root
+  for name in path.split('/') {
+    if name == "" or name == "." { continue }
+    at = @child(at, name) else return false
+    if @nodes[at].use != :folder or @folder(at).placed_at > position { return false }
+  }
+
+  @folder(at).changed_at <= position
 }
 
 // How many rows ahead a long walk asks for them.

@@ -57,7 +57,12 @@ type Recent { prefix: Text = "", folder: Number = root }
 // A name in a folder, which may or may not be there, and what came before it in its path.
 data Place { prefix: Str, folder: Number, name: Str }
 
-pub type Volume { tree: Tree, journal: Journal, recent: Recent = Recent {} }
+pub type Volume {
+  tree: Tree,
+  journal: Journal,
+  mounted_at: Position = 0,
+  recent: Recent = Recent {},
+}
   // The change record never grows, and its position never goes back.
   claim every pub method {
     @capacity() == (old self).capacity() and @journal.position() >= (old @journal).position()
@@ -74,7 +79,7 @@ pub fn Volume.new(capacity: Capacity) -> Volume {
 // a later moment that the image doesn't have gets a rescan.
 pub fn Volume.from_image(bytes: [u8]) -> Volume fails BadImage {
   (files, changes) = image.decode(bytes)
-  Volume { tree: files, journal: changes }
+  Volume { tree: files, mounted_at: changes.position(), journal: changes }
 }
 
 // Returns the whole volume, with its change record, as bytes to keep in a file.
@@ -113,6 +118,10 @@ pub fn Volume.changes_since(self, cursor: Cursor, folder: Str) -> Poll fails Ref
 
   if folder.split('/').has("..") { fail Refused { reason: :parent_in_path, path: folder } }
   recorded = @journal.since(cursor) catch reason { return :rescan(reason) }
+  if cursor.position == @journal.position() { return :changes([], cursor) }
+  if cursor.position >= @mounted_at and @tree.is_quiet_since(folder, cursor.position) {
+    return :changes([], @cursor())
+  }
 
   // A record may be cut in two where the area wraps around.
   joined = if recorded.older.is_empty() {
@@ -156,10 +165,10 @@ pub fn Volume.write(edit self, path: Str, contents: [u8]) fails Refused {
   found = @tree.child(place.folder, place.name)
   if found is some(other) and @is_folder(other) { fail Refused { reason: :is_a_folder, path } }
 
-  @remember(place)
   number = found else @create(place.folder, place.name, :file)
   @journal.append(record(@tree, number, :written(crc.crc32(0, contents))))
   @tree.set_file(number, contents, @journal.position())
+  @note_change(place)
 }
 
 // Makes a folder and any that are missing above it. It may exist already.
@@ -174,8 +183,13 @@ pub fn Volume.make_folders(edit self, path: Str) fails Refused {
     found += 1
   }
 
-  for name in names[found..] { parent = @create(parent, name, :folder) }
-  @remember(Place { prefix: path, folder: parent, name: "" })
+  if found == names.size { return }
+  for name in names[found..] {
+    parent = @create(parent, name, :folder)
+    @tree.mark_placed(parent, @journal.position())
+  }
+
+  @note_change(Place { prefix: path, folder: parent, name: "" })
   @recent.prefix.push('/')
 }
 
@@ -197,11 +211,13 @@ pub fn Volume.move(edit self, from: Str, to: Str) fails Refused {
     if @refusal_to_replace(other, number) is some(reason) { fail Refused { reason, path: to } }
   }
 
-  @remember(target)
   @journal.append(record(@tree, number, :moved_from(@tree.name(number))))
   if replaced is some(other) { @delete(other) }
   @tree.move(number, target.folder, target.name)
   @journal.append(record(@tree, number, :moved_to(target.name)))
+  if @is_folder(number) { @tree.mark_placed(number, @journal.position()) }
+  if source.folder != target.folder { @tree.mark_changed(source.folder, @journal.position()) }
+  @note_change(target)
 }
 
 // Removes a file or an empty folder.
@@ -210,8 +226,8 @@ pub fn Volume.remove(edit self, path: Str) fails Refused {
 
   (place, number) = @removable(path)
   if @has_children(number) { fail Refused { reason: :not_empty, path } }
-  @remember(place)
   @delete(number)
+  @note_change(place)
 }
 
 // Removes a file, or a folder and all that's beneath it.
@@ -219,8 +235,8 @@ pub fn Volume.remove_all(edit self, path: Str) fails Refused {
   tested claim if fails { identical(self, old self) }
 
   (place, number) = @removable(path)
-  @remember(place)
   @delete(number)
+  @note_change(place)
 }
 
 fn Volume.refusal_to_replace(self, target: Number, source: Number) -> Reason? {
@@ -257,9 +273,10 @@ fn Volume.has_children(self, number: Number) -> Bool {
   @tree.children(number) is some(children) and children.size() > 0
 }
 
-// Every call that changes the tree says where. The folder that a change is made in is neither moved
-// nor removed by it, so what's remembered is always true.
-inline fn Volume.remember(edit self, place: Place) {
+// Every call that changes the tree ends with this. The folder that a change is made in is neither
+// moved nor removed by it, so `recent` is always true.
+inline fn Volume.note_change(edit self, place: Place) {
+  @tree.mark_changed(place.folder, @journal.position())
   if place.folder == @recent.folder and place.prefix == @recent.prefix { return }
   @recent.folder = place.folder
   @recent.prefix.clear()

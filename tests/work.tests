@@ -42,3 +42,8 @@ test "a poll allocates no more on a large tree than on a small one" {
 
   expect poll_cost(2000, steps) == poll_cost(200, steps)
 }
+
+test "changes elsewhere on the volume aren't folded at all" {
+  steps: List<Step> = [:write("outside/new", ""), :remove("outside/0"), :move("outside", "far")]
+  expect poll_cost(200, steps) == poll_cost(200, [])
+}
