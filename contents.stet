@@ -34,8 +34,8 @@ pub fn Contents.prefetch(self, extent: Extent) {
   for line in 0..3 { @small.prefetch(extent.at + 64 * line) }
 }
 
-// How many bytes the small contents take, with the gaps between them.
-pub fn Contents.small_size(self) -> Size { @small.size }
+// How many bytes are taken up, with the gaps between the small contents.
+pub fn Contents.size(self) -> Size { @small.size + @large.sum(bytes => bytes.size) }
 
 // Makes room for this many more bytes of small contents.
 pub fn Contents.reserve(edit self, size: Size) { @small.reserve_exact(size) }

@@ -101,7 +101,7 @@ fn Fold.visit_pairs(edit self) {
       continue
     }
 
-    for position in 0..children.size() { tree.prefetch(children.number_at(position)) }
+    tree.prefetch_children(children)
     is_matched.clear()
     is_matched.grow_to(children.size(), false)
     for id in olds {

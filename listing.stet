@@ -27,6 +27,7 @@ pub fn beneath(tree: Tree, top: Number) -> Listing {
     top,
     (folder, edit lines) => {
       children = tree.children(folder) else return
+      tree.prefetch_children(children)
       for position in 0..children.size() {
         child = children.number_at(position)
         name = tree.name(child)

@@ -16,10 +16,10 @@ pub fn Ring.new(capacity: Capacity) -> Ring {
 }
 
 // Takes up an area that's in order, from its oldest byte.
-pub fn Ring.restore(area: [u8], end: Position) -> Ring {
+pub fn Ring.restore(take area: List<u8>, end: Position) -> Ring {
   require area.size >= 1
 
-  claim result.in_order() == area and result.end == end
+  claim result.in_order() == old area and result.end == end
 
   Ring { area, head: 0, end }
 }

@@ -57,6 +57,13 @@ pub fn Tree.new() -> Tree {
 
 pub fn Tree.row_count(self) -> Size { @nodes.size }
 
+// The names and contents have no more bytes than this.
+pub fn Tree.max_text_size(self) -> Size {
+  var size = max_letters * @nodes.size + @contents.size()
+  for _, name in @names_apart { size += name.size }
+  size
+}
+
 pub inline fn Tree.get(self, number: Number) -> read Node? {
   node = try @nodes.get(number)
   if node.use == :vacant { none } else { node }
@@ -68,6 +75,10 @@ pub inline fn Tree.node(self, number: Number) -> read Node {
 
 // Asks for a row that will soon be needed.
 pub inline fn Tree.prefetch(self, number: Number) { @nodes.prefetch(number) }
+
+pub inline fn Tree.prefetch_children(self, children: Children) {
+  for position in 0..children.size() { @prefetch(children.number_at(position)) }
+}
 
 pub inline fn Tree.name(self, number: Number) -> Str {
   node = @nodes[number]

@@ -60,7 +60,7 @@ test "files that keep growing don't pile up the room that they've left" {
   for size in 1..2000 by 7 {
     for file in files { tree.set_file(file, "{file}".repeat(size), size) }
     for file in files { expect tree.read(file) == "{file}".repeat(size).bytes }
-    expect tree.contents.small_size() <= 6 * size + 400
+    expect tree.contents.size() <= 6 * size + 400
   }
 
   expect tree.subtree(root) == [root, folder, files[0], files[1]]

@@ -263,3 +263,18 @@ test "long lists of changes, close together or far apart, and perhaps with a mis
   changes.insert(rng.below(changes.size + 1), misfits[rng.below(3)])
   _ = compare_applying(listing, changes)
 }
+
+test "an image that's summed in many pieces" {
+  var both = Both.new(150_000), rng = random.new(1)
+  for n in 0..60 {
+    both.perform(:write("{n}", "{n % 10}".repeat(rng.below(2) * 1500 + n * n)))
+  }
+
+  both.watch("")
+  both.restart()
+  both.restart()
+
+  var image = both.fast.to_image()
+  image[image.size / 8 * each(1, 4, 5, 7)] ^= 1
+  expect Volume.from_image(image) fails :damaged
+}
