@@ -58,13 +58,15 @@ pub fn net_changes(tree: Tree, pieces: [[u8]], folder: Str) -> List<Change> fail
 fn Fold.visit_touched(edit self) {
   tree = @after.view.tree
   for id in 0..@before.view.touched_count {
+    @prefetch_beyond(id)
     if @before.view.fate(id).state == :absent { continue }
-    parent = @before.view.place_by_id(id).parent
-    if not @is_kept(parent) { continue }
+    place = @before.view.place_by_id(id)
+    if not @is_kept(place.parent) { continue }
 
     var successor: Number? = @before.view.number(id)
-    if @before.view.fate(id).has_left {
-      successor = tree.child(parent, @before.view.place_by_id(id).name)
+    if @before.view.fate(id).has_left
+        and not tree.is_at(@before.view.number(id), place.parent, place.name) {
+      successor = tree.child(place.parent, place.name)
     }
 
     if @visit_old(id, successor) is some(number) {
@@ -73,14 +75,16 @@ fn Fold.visit_touched(edit self) {
   }
 
   for id in 0..@before.view.touched_count {
-    if id + lookahead < @before.view.touched_count {
-      tree.prefetch(@before.view.number(id + lookahead))
-    }
-
+    @prefetch_beyond(id)
     if @before.view.fate(id).new_is_matched { continue }
     number = @before.view.number(id)
     if tree.get(number) is some(node) and @is_kept(node.parent) { @visit_unmatched(number) }
   }
+}
+
+inline fn Fold.prefetch_beyond(self, id: Id) {
+  later = id + lookahead
+  if later < @before.view.touched_count { @after.view.tree.prefetch(@before.view.number(later)) }
 }
 
 // Visits the nodes in all the other folders, except those that one deletion covers.

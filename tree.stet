@@ -121,6 +121,10 @@ pub fn Tree.child(self, parent: Number, name: Str) -> Number? {
   children.number_at(try @position(children, name))
 }
 
+pub inline fn Tree.is_at(self, number: Number, parent: Number, name: Str) -> Bool {
+  @get(number)?.parent == parent and @name(number) == name
+}
+
 // Whether the node is that folder, or anywhere beneath it.
 pub fn Tree.is_within(self, number: Number, folder: Number) -> Bool {
   var at = number
