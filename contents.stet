@@ -40,6 +40,11 @@ pub fn Contents.size(self) -> Size { @small.size + @large.sum(bytes => bytes.siz
 // Makes room for this many more bytes of small contents.
 pub fn Contents.reserve(edit self, size: Size) { @small.reserve_exact(size) }
 
+// Gives back what was reserved, if the files turned out to be mostly large ones.
+pub fn Contents.trim(edit self) {
+  if @size() > 2 * @small.size { @small.shrink_to_fit() }
+}
+
 pub inline fn Contents.add(edit self, bytes: [u8]) -> Extent {
   size = bytes.size
   if size == 0 { return Extent {} }

@@ -305,6 +305,7 @@ pub inline fn Loader.add_file(edit self, parent: Number, name: Str, bytes: [u8],
 // Returns none unless the rows make one tree, in which every node has a path.
 pub fn Loader.finish(take self) -> Tree? {
   var tree = take @tree
+  tree.contents.trim()
   top = try tree.get(root)
   if top.use != :folder or top.parent != root or tree.name(root) != "" { return none }
 
