@@ -69,14 +69,19 @@ pub fn Journal.whole_digest(self) -> u64 { crc.crc64(@digest, @pending) }
 pub fn Journal.cursor(self) -> Cursor { Cursor { position: @position(), digest: @whole_digest() } }
 
 pub inline fn Journal.append(edit self, record: Record) {
-  tested claim @ring.capacity() == (old @ring).capacity() and @position() > (old self).position()
+  claim @ring.capacity() == (old @ring).capacity() and @position() > (old self).position()
+  claim @pending.size < min(batch_size, @ring.capacity())
 
   record.encode(edit @pending)
   if @pending.size >= min(batch_size, @ring.capacity()) { @flush() }
 }
 
 fn Journal.flush(edit self) {
-  tested claim @ring.capacity() == (old @ring).capacity() and @position() == (old self).position()
+  claim @ring.capacity() == (old @ring).capacity() and @position() == (old self).position()
+
+  // The area gets the batch, and drops just as many of its oldest bytes.
+  claim @ring.in_order() == ((old @ring).in_order() + old @pending)[(old @pending).size..]
+  claim @pending.is_empty()
 
   @ring.append(@pending)
   @digest = @whole_digest()
@@ -91,8 +96,8 @@ pub fn Journal.area(self) -> Recorded {
 
 // Returns the bytes of the records that were appended after the cursor.
 pub fn Journal.since(self, cursor: Cursor) -> Recorded fails Rescan {
-  tested claim (fails Rescan.overwritten) == (@position() - cursor.position > @ring.capacity())
-  tested claim if succeeds {
+  claim (fails Rescan.overwritten) == (@position() - cursor.position > @ring.capacity())
+  claim if succeeds {
     result.older + result.newer + result.pending
       == (@ring.in_order() + @pending).last_items(@position() - cursor.position)
   }

@@ -25,7 +25,7 @@ pub type Event = created(Str) | written(u32) | moved_from(Str) | moved_to(Str) |
 pub data Record { number: Number, parent: Number, kind: Kind, event: Event }
 
 pub inline fn Record.encode(self, edit out: List<u8>) {
-  tested claim out.size > old out.size
+  claim out.size > old out.size
 
   put_head(edit out, 2 * code(@event) + u8(Int(@kind)), @number, @parent)
   match @event {
@@ -40,7 +40,7 @@ type Short = Int where 0 <= it < 1 << 21
 
 // Appends a byte and two varints, as one word if they fit.
 pub inline fn put_head(edit out: List<u8>, tag: u8, first: Size, second: Size) {
-  tested claim out.size > old out.size
+  claim out.size > old out.size
 
   if first >= 1 << 21 or second >= 1 << 21 {
     out.push(tag)
@@ -66,7 +66,7 @@ inline fn short_varint(number: Short) -> (u64, Size) {
 
 // Appends bytes after a varint of their size.
 pub inline fn put_sized(edit out: List<u8>, bytes: [u8]) {
-  tested claim out.size > old out.size
+  claim out.size > old out.size
 
   if bytes.size < 0x80 { out.push(u8(bytes.size)) } else { leb128.put(edit out, u64(bytes.size)) }
   out.extend(bytes)
@@ -84,8 +84,8 @@ table code(event: Event) -> u8 {
 // inline because a call for each record would add a third to the time that a poll takes to read
 // them.
 pub inline fn decode(bytes: [u8], edit at: Size) -> Record? {
-  tested claim never panics
-  tested claim if result is not none { at > old at }
+  claim never panics
+  claim if result is not none { at > old at }
 
   tag = try bytes.get(at)
   at += 1
@@ -113,7 +113,7 @@ pub inline fn decode(bytes: [u8], edit at: Size) -> Record? {
 // Reads a varint that's a Size. It has no loop for one of up to four bytes, unless that's at the
 // end.
 pub inline fn read_size(bytes: [u8], edit at: Size) -> Size? {
-  tested claim at >= old at
+  claim at >= old at
 
   if bytes.le32(at) is some(word) and word & 0x8080_8080 != 0x8080_8080 {
     var size = Int(word & 0x7f)
@@ -134,7 +134,7 @@ pub inline fn read_size(bytes: [u8], edit at: Size) -> Size? {
 
 // Returns the number, and where it ends.
 fn read_long_size(bytes: [u8], start: Size) -> (Size, Size)? {
-  tested claim if result is some((_, end)) { end >= start }
+  claim if result is some((_, end)) { end >= start }
 
   hint.no_inline()
   var at: Int = start
@@ -144,7 +144,7 @@ fn read_long_size(bytes: [u8], start: Size) -> (Size, Size)? {
 
 // Reads what `put_sized` wrote.
 pub inline fn read_sized(bytes: [u8], edit at: Size) -> [u8]? {
-  tested claim at >= old at
+  claim at >= old at
 
   size = try read_size(bytes, edit at)
   if size > bytes.size - at { return none }

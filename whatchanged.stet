@@ -70,7 +70,7 @@ pub type Volume {
 
 // Makes an empty volume, whose change record has `capacity` bytes.
 pub fn Volume.new(capacity: Capacity) -> Volume {
-  tested claim result.capacity() == capacity
+  claim result.capacity() == capacity
 
   Volume { tree: Tree.new(), journal: Journal.new(capacity) }
 }
@@ -90,7 +90,7 @@ pub fn Volume.capacity(self) -> Size { @journal.ring.capacity() }
 
 // Marks the present moment.
 pub fn Volume.cursor(self) -> Cursor {
-  tested claim result.position == @journal.position()
+  claim result.position == @journal.position()
 
   @journal.cursor()
 }
@@ -109,12 +109,12 @@ pub fn Volume.scan(self, folder: Str) -> Snapshot fails Refused {
 // and each sort is in the order of its paths.
 pub fn Volume.changes_since(self, cursor: Cursor, folder: Str) -> Poll fails Refused {
   // A cursor is told that it's overwritten exactly when more has been recorded since than fits.
-  tested claim if succeeds {
+  claim if succeeds {
     (result is :rescan(:overwritten)) == (@cursor().position - cursor.position > @capacity())
   }
 
   // It only fails for a path that it doesn't accept.
-  tested claim fails == folder.split('/').has("..")
+  claim fails == folder.split('/').has("..")
 
   if folder.split('/').has("..") { fail Refused { reason: :parent_in_path, path: folder } }
   recorded = @journal.since(cursor) catch reason { return :rescan(reason) }
@@ -156,10 +156,10 @@ pub fn Volume.read(self, path: Str) -> [u8] fails Refused {
 
 // Creates a file or replaces its contents. Its folder has to exist.
 pub fn Volume.write(edit self, path: Str, contents: [u8]) fails Refused {
-  tested claim if fails { identical(self, old self) }
+  claim if fails { identical(self, old self) }
 
   // Every write leaves a record, even one of the same contents.
-  tested claim if succeeds { @journal.position() > (old @journal).position() }
+  claim if succeeds { @journal.position() > (old @journal).position() }
 
   place = @place_of(path) else fail Refused { reason: :is_a_folder, path }
   found = @tree.child(place.folder, place.name)
@@ -173,7 +173,7 @@ pub fn Volume.write(edit self, path: Str, contents: [u8]) fails Refused {
 
 // Makes a folder and any that are missing above it. It may exist already.
 pub fn Volume.make_folders(edit self, path: Str) fails Refused {
-  tested claim if fails { identical(self, old self) }
+  claim if fails { identical(self, old self) }
 
   names = names_in(path)
   var parent = root, found = 0
@@ -196,7 +196,7 @@ pub fn Volume.make_folders(edit self, path: Str) fails Refused {
 // Moves or renames a file or a folder, as POSIX's rename does. A file replaces a file that's at
 // `to`, and a folder replaces an empty folder.
 pub fn Volume.move(edit self, from: Str, to: Str) fails Refused {
-  tested claim if fails { identical(self, old self) }
+  claim if fails { identical(self, old self) }
 
   (source, number) = @removable(from)
   target = @place_near(source.prefix, source.folder, to)
@@ -222,7 +222,7 @@ pub fn Volume.move(edit self, from: Str, to: Str) fails Refused {
 
 // Removes a file or an empty folder.
 pub fn Volume.remove(edit self, path: Str) fails Refused {
-  tested claim if fails { identical(self, old self) }
+  claim if fails { identical(self, old self) }
 
   (place, number) = @removable(path)
   if @has_children(number) { fail Refused { reason: :not_empty, path } }
@@ -232,7 +232,7 @@ pub fn Volume.remove(edit self, path: Str) fails Refused {
 
 // Removes a file, or a folder and all that's beneath it.
 pub fn Volume.remove_all(edit self, path: Str) fails Refused {
-  tested claim if fails { identical(self, old self) }
+  claim if fails { identical(self, old self) }
 
   (place, number) = @removable(path)
   @delete(number)
