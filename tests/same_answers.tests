@@ -1,5 +1,6 @@
 // Takes the volume and its plain version through the same calls. Every answer has to be the same,
 // down to the revisions, the cursors and the bytes of an image.
+import crc
 import random { Rng }
 import whatchanged { Change, Cursor, Entry, Listing, Mismatch, Refused, Stamp, Volume }
 import ./plain/listing as plain_listing
@@ -277,4 +278,43 @@ test "an image that's summed in many pieces" {
   var image = both.fast.to_image()
   image[image.size / 8 * each(1, 4, 5, 7)] ^= 1
   expect Volume.from_image(image) fails :damaged
+}
+
+test "a creation that's listed already stops a long run of them, wherever it is" {
+  var listing = Listing.new(), changes = List<Change>()
+  for n in 100..400 { changes.push(:created("{n}", :folder)) }
+  taken = each("100", "250", "399")
+  for path in ["0", "150x", taken, "9"] {
+    _ = listing.put(path, :file(Stamp { size: 0, revision: 0 }))
+  }
+
+  expect compare_applying(listing, changes) == Mismatch { path: taken }
+}
+
+test "a small folder leaves a large listing" {
+  var listing = Listing.new()
+  for n in 0..9000 { _ = listing.put("{n}", :folder) }
+  for path in ["5/a", "5/a/b"] { _ = listing.put(path, :folder) }
+  change: Change = each(:deleted("5"), :moved("5", "x"))
+  expect compare_applying(listing, [change]) is none
+}
+
+test "an image that's altered, and given a good checksum, is refused or read alike" (seed: Int) {
+  var rng = random.new(seed), both = Both.new(1)
+  for _ in 0..20 { both.perform(random_step(edit rng, both.paths())) }
+  for _ in 0..30 {
+    var image = both.slow.to_image()
+    image.truncate(image.size - 4)
+    bytes: [u8; 8] = [0, 1, 2, 3, '.', '/', 'a', 0x80]
+    image[rng.between(4, image.size - 1)] = bytes[rng.below(bytes.size)]
+    image.put_le32(crc.crc32(0, image))
+
+    slow = plain.Volume.from_image(image) catch problem {
+      expect Volume.from_image(image) fails problem
+      continue
+    }
+
+    fast = Volume.from_image(image)
+    expect fast.scan("") == slow.scan("") and fast.to_image() == slow.to_image()
+  }
 }
