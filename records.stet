@@ -7,7 +7,6 @@
 //
 // No record holds a path, so moving a folder takes two records, however much is beneath it.
 
-import hint
 import leb128
 
 // A row of the volume's file table. Folders have numbers too, and a deleted one's is used again.
@@ -136,7 +135,6 @@ pub inline fn read_size(bytes: [u8], edit at: Size) -> Size? {
 fn read_long_size(bytes: [u8], start: Size) -> (Size, Size)? {
   claim if result is some((_, end)) { end >= start }
 
-  hint.no_inline()
   var at: Int = start
   size = try Size.of(try leb128.read(bytes, edit at))
   (size, at)

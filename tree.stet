@@ -1,6 +1,5 @@
 // The volume's file table, as it is now. It works by number, and records nothing.
 
-import hint
 import ./children { Children }
 import ./contents { Contents, Extent }
 import ./index { hash_of }
@@ -83,15 +82,10 @@ pub inline fn Tree.prefetch_children(self, children: Children) {
 pub inline fn Tree.name(self, number: Number) -> Str {
   node = @nodes[number]
   if node.name_size == kept_apart {
-    @name_apart(number)
+    @names_apart[number]
   } else {
     node.letters[..node.name_size].as_str()
   }
-}
-
-fn Tree.name_apart(self, number: Number) -> Str {
-  hint.no_inline()
-  @names_apart[number]
 }
 
 pub inline fn Tree.read(self, number: Number) -> [u8] { @contents.get(@nodes[number].extent) }
@@ -224,7 +218,6 @@ pub inline fn Tree.set_file(edit self, number: Number, bytes: [u8], revision: In
 }
 
 fn Tree.compact(edit self) {
-  hint.no_inline()
   @contents.compact(
     edit @nodes,
     node => if node.use == :file { node.extent } else { Extent {} },
