@@ -12,10 +12,11 @@
 // and names and contents come after a varint of their size.
 
 import crc
+import cursor
 import leb128
 import ./journal { Journal }
 import ./ring { Ring }
-import ./records { Number, put_head, put_sized, read_size, read_sized }
+import ./records { Number, put_head, put_sized }
 import ./tree { Loader, Tree, lookahead }
 
 const magic = "WCV1"
@@ -88,52 +89,50 @@ pub fn decode(bytes: [u8]) -> (Tree, Journal) fails BadImage {
   if not bytes.starts_with(magic) { fail :not_an_image }
   end = bytes.size - 4
   if end < magic.size { fail :damaged }
-  decode_parts(bytes[..end], bytes.load_le32(end)) else fail :damaged
+  decode_parts(bytes[..end], bytes.load_le32(end)) catch cursor.Error(_) { fail :damaged }
 }
 
-fn decode_parts(bytes: [u8], checksum: u32) -> (Tree, Journal)? {
-  var at: Size = magic.size, sum = Sum {}
-  position = try read_size(bytes, edit at)
-  digest = try bytes.le64(at)
-  at += 8
-  saved_area = try read_sized(bytes, edit at)
-  if saved_area.is_empty() { return none }
+fn decode_parts(bytes: [u8], checksum: u32) -> (Tree, Journal) {
+  var input = cursor.new(bytes), sum = Sum {}
+  _ = input.bytes(magic.size)
+  position = input.varint_size()
+  digest = input.le64()
+  saved_area = input.length_prefixed()
+  if saved_area.is_empty() { fail BadImage.damaged }
 
   var area = List<u8>()
   area.reserve_exact(saved_area.size)
   for piece in saved_area.chunks(piece_size) {
     area.extend(piece)
-    sum.extend_to(bytes, at - saved_area.size + area.size)
+    sum.extend_to(bytes, input.position() - saved_area.size + area.size)
   }
 
-  var rows = Loader.new(bytes.size - at)
-  while at < bytes.size {
-    if at >= sum.size { sum.extend_to(bytes, min(at + piece_size, bytes.size)) }
-    if not decode_row(bytes, edit at, position, edit rows) { return none }
+  var rows = Loader.new(input.remaining())
+  while not input.is_at_end() {
+    if input.position() >= sum.size {
+      sum.extend_to(bytes, min(input.position() + piece_size, bytes.size))
+    }
+
+    decode_row(edit input, position, edit rows)
   }
 
   sum.extend_to(bytes, bytes.size)
-  if sum.value != checksum { return none }
-  (try rows.finish(), Journal.restore(Ring.restore(area, position), digest))
+  if sum.value != checksum { fail BadImage.damaged }
+  tree = rows.finish() else fail BadImage.damaged
+  (tree, Journal.restore(Ring.restore(area, position), digest))
 }
 
-// Returns false if the bytes aren't a row.
-inline fn decode_row(bytes: [u8], edit at: Size, position: Size, edit rows: Loader) -> Bool {
-  tag = bytes[at]
-  at += 1
-  if tag == 0 {
-    rows.add_vacant()
-    return true
-  }
+inline fn decode_row(edit input: cursor.Cursor, position: Size, edit rows: Loader) {
+  tag = input.u8()
+  if tag == 0 { return rows.add_vacant() }
+  if tag > 2 { fail BadImage.damaged }
 
-  parent = read_size(bytes, edit at) else return false
-  name = read_sized(bytes, edit at)?.utf8() else return false
-  if tag == 2 { rows.add_folder(parent, name) }
-  if tag != 1 { return tag == 2 }
+  parent = input.varint_size()
+  name = input.length_prefixed().utf8() else fail BadImage.damaged
+  if tag == 2 { return rows.add_folder(parent, name) }
 
   // A revision from the future could be given again by a later write.
-  revision = read_size(bytes, edit at) else return false
-  if revision > position { return false }
-  rows.add_file(parent, name, read_sized(bytes, edit at) else return false, revision)
-  true
+  revision = input.varint_size()
+  if revision > position { fail BadImage.damaged }
+  rows.add_file(parent, name, input.length_prefixed(), revision)
 }

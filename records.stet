@@ -7,6 +7,7 @@
 //
 // No record holds a path, so moving a folder takes two records, however much is beneath it.
 
+import cursor
 import leb128
 
 // A row of the volume's file table. Folders have numbers too, and a deleted one's is used again.
@@ -79,73 +80,27 @@ table code(event: Event) -> u8 {
   :deleted(_)    => 4
 }
 
-// Reads the record at `at`, and moves past it, or returns none if the bytes there aren't one. It's
-// inline because a call for each record would add a third to the time that a poll takes to read
-// them.
-pub inline fn decode(bytes: [u8], edit at: Size) -> Record? {
+// Reads the next record, or returns none if the bytes aren't one. It's inline because a call for
+// each record would add a third to the time that a poll takes to read them.
+pub inline fn decode(edit input: cursor.Cursor) -> Record? {
   claim never panics
-  claim if result is not none { at > old at }
+  claim if result is not none { input.rest.size < old input.rest.size }
 
-  tag = try bytes.get(at)
-  at += 1
-  number = try read_size(bytes, edit at)
-  parent = try read_size(bytes, edit at)
-  kind: Kind = if tag % 2 == 0 { :file } else { :folder }
-  if tag / 2 == 1 {
-    checksum = try bytes.le32(at)
-    at += 4
-    return Record { number, parent, kind, event: :written(checksum) }
-  }
-
-  name = try (try read_sized(bytes, edit at)).utf8()
-  event: Event = match tag / 2 {
-    0 => :created(name)
-    2 => :moved_from(name)
-    3 => :moved_to(name)
-    4 => :deleted(name)
-    else => return none
-  }
-
-  Record { number, parent, kind, event }
-}
-
-// Reads a varint that's a Size. It has no loop for one of up to four bytes, unless that's at the
-// end.
-pub inline fn read_size(bytes: [u8], edit at: Size) -> Size? {
-  claim at >= old at
-
-  if bytes.le32(at) is some(word) and word & 0x8080_8080 != 0x8080_8080 {
-    var size = Int(word & 0x7f)
-    at += 1
-    for more in 1..4 {
-      if word & (u32(0x80) << (8 * more - 8)) == 0 { break }
-      size |= Int((word >> (8 * more)) & 0x7f) << (7 * more)
-      at += 1
+  {
+    tag = input.u8()
+    number = input.varint_size()
+    parent = input.varint_size()
+    event: Event = match tag / 2 {
+      0 => :created(try input.length_prefixed().utf8())
+      1 => :written(input.le32())
+      2 => :moved_from(try input.length_prefixed().utf8())
+      3 => :moved_to(try input.length_prefixed().utf8())
+      4 => :deleted(try input.length_prefixed().utf8())
+      else => return none
     }
 
-    return size
+    Record { number, parent, kind: if tag % 2 == 0 { :file } else { :folder }, event }
+  } catch cursor.Error(_) {
+    none
   }
-
-  (size, end) = try read_long_size(bytes, at)
-  at = end
-  size
-}
-
-// Returns the number, and where it ends.
-fn read_long_size(bytes: [u8], start: Size) -> (Size, Size)? {
-  claim if result is some((_, end)) { end >= start }
-
-  var at: Int = start
-  size = try Size.of(try leb128.read(bytes, edit at))
-  (size, at)
-}
-
-// Reads what `put_sized` wrote.
-pub inline fn read_sized(bytes: [u8], edit at: Size) -> [u8]? {
-  claim at >= old at
-
-  size = try read_size(bytes, edit at)
-  if size > bytes.size - at { return none }
-  at += size
-  bytes[at - size..at]
 }

@@ -1,5 +1,3 @@
-import cursor
-
 fn encoded(record: Record) -> List<u8> {
   var bytes = List<u8>()
   record.encode(edit bytes)
@@ -7,8 +5,8 @@ fn encoded(record: Record) -> List<u8> {
 }
 
 fn first_in(bytes: [u8]) -> Record? {
-  var at: Size = 0
-  decode(bytes, edit at)
+  var input = cursor.new(bytes)
+  decode(edit input)
 }
 
 test "the format, worked by hand" {
@@ -32,9 +30,9 @@ test "numbers are written as varints, on both sides of each change in size" {
 
 test "records are read back in order" (written: List<Record>) {
   bytes = written.flat_map(record => encoded(record))
-  var at: Size = 0
-  for record in written { expect decode(bytes, edit at) == record }
-  expect at == bytes.size
+  var input = cursor.new(bytes)
+  for record in written { expect decode(edit input) == record }
+  expect input.is_at_end()
 }
 
 test "a record that's cut short isn't read" (record: Record) {
@@ -45,16 +43,4 @@ test "a record that's cut short isn't read" (record: Record) {
 test "an unknown event, or a name that isn't text, isn't read" {
   bytes: [u8; 5] = each([10, 1, 0, 1, 'a'], [0, 1, 0, 1, 0xff])
   expect first_in(bytes) is none
-}
-
-test "a varint is read as std reads it, even if it's padded, too large or cut short" {
-  var bytes = List.filled(each(0..11), each(u8(0x80), 0xff))
-  bytes.extend(each("", "\0", "\u{1}", "\u{2}", "\u{7f}abc"))
-  var input = cursor.new(bytes), at: Size = 0
-  expected = input.varint_size() catch _ {
-    expect read_size(bytes, edit at) is none
-    return
-  }
-
-  expect read_size(bytes, edit at) == expected and at == input.position()
 }

@@ -5,6 +5,7 @@
 // So the head is the old file while that exists, and afterward whatever it was saved as. A head
 // never joins another line, but the rest may, since they could be another save's temporary files.
 
+import cursor
 import ./by_number { ByNumber, Id }
 import ./index { Index, hash_of, mix }
 import ./journal { Rescan }
@@ -43,10 +44,8 @@ pub fn Saves.follow(pieces: [[u8]], expected: Size) -> Saves fails Rescan {
   var saves = Saves { mentions: ByNumber.new(expected) }
   saves.index.reserve(expected)
   for bytes in pieces {
-    var at: Size = 0
-    while at < bytes.size {
-      saves.note(records.decode(bytes, edit at) else fail :damaged)
-    }
+    var input = cursor.new(bytes)
+    while not input.is_at_end() { saves.note(records.decode(edit input) else fail :damaged) }
   }
 
   saves

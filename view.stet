@@ -3,6 +3,7 @@
 // A view keeps what the records since then say of each number that they mention, and reads every
 // other number from the file table. A number in a view means the node that had it at that moment.
 
+import cursor
 import ./by_number { ByNumber, Id }
 import ./journal { Rescan }
 import ./records { Kind, Number, Record, root }
@@ -49,12 +50,19 @@ const bytes_per_number = 48
 pub fn View.before(tree: Tree, pieces: [[u8]]) -> View fails Rescan {
   expected = pieces.sum(bytes => bytes.size) / bytes_per_number
   var view = View { tree, fates: ByNumber.new(expected) }
+  var superseded = root
   for bytes in pieces {
-    var at: Size = 0
-    while at < bytes.size {
-      record = records.decode(bytes, edit at) else fail :damaged
+    var input = cursor.new(bytes)
+    while not input.is_at_end() {
+      record = records.decode(edit input) else fail :damaged
       if record.number == root { fail :damaged }
-      view.note(record)
+      if record.event is :moved_from(_) { view.has_moves = true }
+
+      // A new node's records tend to come together, and only its first can matter.
+      if record.number != superseded {
+        view.note(record)
+        if record.event is :created(_) { superseded = record.number }
+      }
     }
   }
 
@@ -72,7 +80,6 @@ inline fn View.note(edit self, record: Record) {
   })
 
   edit fate = @fates.at(id)
-  if event is :moved_from(_) { @has_moves = true }
 
   // Any further record is about a newer node that was given the same number.
   if fate.state is :absent | :deleted { return }
