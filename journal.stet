@@ -44,8 +44,8 @@ Rescan is Shown {
 }
 
 // The checksum and the copy into the area cost far less for this many bytes at once than for each
-// record by itself.
-const batch_size = 1024
+// record by itself. It's no larger because each poll has to checksum the batch, even an idle one.
+const batch_size = 256
 
 // The newest records wait in `pending` until there's a batch of them. They count against the area's
 // capacity as if they were in it. `digest` covers all that came before them.
