@@ -13,7 +13,8 @@
 
 ## Other rules that a user would notice
 - "On-disk" means that the records are bytes in an area of fixed size, and that the whole volume can
-  be written as an image and mounted again. The package touches no real disk.
+  be written as an image and mounted again. The package touches no real disk. Up to 255 bytes of
+  the newest records wait in a buffer on their way to the area, and count as being in it.
 - Each path in a folder that's moved in from outside counts as a change, since an exact listing needs
   them all. A folder that's renamed within the watched one, or moved out of it, is one change,
   whatever it holds.
@@ -34,3 +35,5 @@
 - Names are compared byte for byte, and have no limit on size. There are no links. In a path, empty
   names and `.` are skipped, and `..` is refused.
 - A record that's larger than the whole area is allowed. Every earlier cursor then gets a rescan.
+- A cursor that's forged to point inside a record may get `:damaged` or a wrong answer. If nothing
+  beneath the watched folder has changed since, it may just be told so.

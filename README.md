@@ -86,22 +86,30 @@ The changes still give exactly the current listing.
 ## Speed
 A poll's work depends on the records since the cursor, the changes that it reports, and the depth of
 their paths. Only a folder that arrives from outside, or is replaced by a new one, is looked through.
+If nothing beneath the watched folder has changed, the records are checksummed but not folded.
 `apply` takes time for each path that it changes. These polls were timed by test/scale.stet:
 
 | Since the cursor | 1,000 files | 100,000 files | 1,000,000 files |
 |-|-:|-:|-:|
-| One save through a temporary file | 0.4 µs | 0.3 µs | 0.2 µs |
-| 100 such saves | 39 µs | 24 µs | 25 µs |
-| 100 files renamed and then saved | 65 µs | 67 µs | 62 µs |
-| 1,000 files created and deleted | 15 µs | 15 µs | 15 µs |
+| One save through a temporary file | 0.2 µs | 0.2 µs | 0.2 µs |
+| 100 such saves | 13 µs | 14 µs | 14 µs |
+| 100 files renamed and then saved | 33 µs | 33 µs | 33 µs |
+| 1,000 files created and deleted | 10 µs | 10 µs | 10 µs |
 | A rename of the folder that has half the files | 0.2 µs | 0.2 µs | 0.2 µs |
-| For comparison, a full scan | 0.2 ms | 19 ms | 256 ms |
+| For comparison, a full scan | 0.1 ms | 8 ms | 93 ms |
+
+bench/days.stet times working days in a project of 100,000 small files that three tools watch, with
+saves, branch switches, builds, an install and a restart. A day takes about 130 ms. Memory peaks at
+about 165 MB in the restart, when the benchmark holds two volumes and the image. Build it with
+`stet build bench/days.stet -o tmp/days`.
 
 ## What's proved
 - A poll answers `:rescan(:overwritten)` exactly when more bytes have been recorded since its cursor
   than the area holds. It fails only if the folder's path has `..` in it.
 - Reading the circular area from a position gives exactly the bytes that were appended since, or
   nothing if they didn't all fit (proved.stet).
+- New records wait in a batch, which is under 256 bytes after each one is added, and then go into the
+  area unchanged. They count against its size while they wait.
 - The area never changes size, and each write of a file adds to the record.
 - A write, move, removal or `make_folders` that's refused leaves the volume as it was.
 - No input makes `Cursor.parse`, or the reader of one record, panic.
@@ -113,6 +121,8 @@ their paths. Only a folder that arrives from outside, or is replaced by a new on
 - That files which come and go aren't reported.
 - That saves are recognized. Random histories are run with saves and with direct writes, and the
   polls have to agree. Saves that begin with a removal are only drawn where no file reuses a name.
+- That answers, cursors and images are the same as from the untuned version in tests/plain, on random
+  histories and over three of the benchmark's days.
 - That a poll's time and memory don't grow with the tree.
 - The file operations, against a plain map of paths, and `apply`, against a plain version.
 - Images, and that damaged or forged ones cause no panic.
