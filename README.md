@@ -108,8 +108,8 @@ about 165 MB in the restart, when the benchmark holds two volumes and the image.
   than the area holds. It fails only if the folder's path has `..` in it.
 - Reading the circular area from a position gives exactly the bytes that were appended since, or
   nothing if they didn't all fit (proved.stet).
-- New records wait in a batch, which is under 256 bytes after each one is added, and then go into the
-  area unchanged. They count against its size while they wait.
+- New records wait in a small batch, and count against the area's size while they do. Moving a batch
+  into the area changes none of its bytes.
 - The area never changes size, and each write of a file adds to the record.
 - A write, move, removal or `make_folders` that's refused leaves the volume as it was.
 - No input makes `Cursor.parse`, or the reader of one record, panic.
