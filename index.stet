@@ -8,8 +8,12 @@ const vacant = u64.max_value()
 
 pub type Position = Size where it < position_mask
 
-// At most half of the slots are in use. A slot goes in the first free place from its home.
-pub type Index { slots: List<u64> = [], count: Size = 0 }
+// At most half of the slots are in use. A slot goes in the first free place from its home, which is
+// never more than `reach` places on.
+pub type Index { slots: List<u64> = [], count: Size = 0, reach: Size = 0 }
+
+// Chance seldom takes a slot this far from its home, even among a million.
+const max_reach = 64
 
 pub fn Index.new() -> Index { Index {} }
 
@@ -41,12 +45,15 @@ inline fn Index.after(self, at: Size) -> Size {
   if at + 1 == @slots.size { 0 } else { at + 1 }
 }
 
-pub fn Index.is_empty(self) -> Bool { @count == 0 }
+// The hash has no seed, so keys can be chosen to share a part of the table. It then still gives the
+// right answers, but ever more slowly, and its owner should use something else.
+pub fn Index.is_crowded(self) -> Bool { @reach > max_reach }
 
 pub inline fn Index.find(self, hash: u64, is_it: fn(Size) -> Bool) -> Size? {
   if @count == 0 { return none }
   var at = @home(hash)
-  while @slots[at] != vacant {
+  for _ in 0..=@reach {
+    if @slots[at] == vacant { break }
     if has_hash(@slots[at], hash) and is_it(position_in(@slots[at])) {
       return position_in(@slots[at])
     }
@@ -72,9 +79,10 @@ pub inline fn Index.add(edit self, hash: u64, position: Position) {
 }
 
 inline fn Index.place(edit self, slot: u64) {
-  var at = @home(slot)
-  while @slots[at] != vacant { at = @after(at) }
+  var at = @home(slot), steps = 0
+  while @slots[at] != vacant { (at, steps) = (@after(at), steps + 1) }
   @slots[at] = slot
+  @reach = max(@reach, steps)
 }
 
 inline fn Index.locate(self, slot: u64) -> Size {
@@ -94,7 +102,7 @@ pub fn Index.renumber(edit self, hash: u64, from: Position, to: Position) {
 
 pub fn Index.remove(edit self, hash: u64, position: Position) {
   var gap = @locate(slot_of(hash, position))
-  var at = @after(gap)
+  var at = @after(gap), steps = 0
 
   // A later slot fills the gap, unless its home is between the two.
   while @slots[at] != vacant {
@@ -105,9 +113,12 @@ pub fn Index.remove(edit self, hash: u64, position: Position) {
       gap = at
     }
 
-    at = @after(at)
+    (at, steps) = (@after(at), steps + 1)
   }
 
   @slots[gap] = vacant
   @count -= 1
+
+  // A long run makes removals slow, even if each of its slots is at home.
+  @reach = max(@reach, steps)
 }

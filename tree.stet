@@ -107,7 +107,7 @@ inline fn Tree.folder(self, number: Number) -> edit Folder {
 
 // Returns the position of a name among some folder's children.
 pub inline fn Tree.position(self, children: Children, name: Str) -> Size? {
-  children.find(hash_of(name), number => @name(number) == name)
+  children.find(name, number => @name(number) == name)
 }
 
 pub fn Tree.child(self, parent: Number, name: Str) -> Number? {
@@ -177,7 +177,7 @@ pub fn Tree.add(edit self, parent: Number, name: Str, kind: Kind) -> Number {
   number = @vacant.pop() else @add_row()
   if @vacant.get(@vacant.size - 4) is some(later) { @prefetch(later) }
   @fill_row(number, parent, name, kind)
-  @folder(parent).children.add(hash_of(name), number)
+  @link(number, parent, hash_of(name))
   number
 }
 
@@ -231,7 +231,7 @@ pub fn Tree.move(edit self, number: Number, parent: Number, name: Str) {
   @unlink(number)
   @forget_name(number)
   @set_place(number, parent, name)
-  @folder(parent).children.add(hash_of(name), number)
+  @link(number, parent, hash_of(name))
 }
 
 // Removes a file or a folder and all that's beneath it, last first. `before` is told of each.
@@ -250,9 +250,26 @@ pub inline fn Tree.remove(edit self, top: Number, before: fn(Tree, Number)) {
   }
 }
 
+inline fn Tree.link(edit self, number: Number, parent: Number, hash: u64) {
+  edit children = @folder(parent).children
+  children.add(hash, number)
+  if children.unnamed() is not none { @name_children(parent) }
+}
+
 fn Tree.unlink(edit self, number: Number) {
-  hash = hash_of(@name(number))
-  @folder(@nodes[number].parent).children.remove(hash, number)
+  parent = @nodes[number].parent
+  position = @folder(parent).children.find(@name(number), other => other == number)
+    else panic("a node is among its parent's children")
+  edit children = @folder(parent).children
+  children.remove(position)
+  if children.unnamed() is not none { @name_children(parent) }
+}
+
+fn Tree.name_children(edit self, parent: Number) {
+  while @folder(parent).children.unnamed() is some(child) {
+    name = @name(child).text()
+    @folder(parent).children.add_name(name)
+  }
 }
 
 inline fn Tree.forget_name(edit self, number: Number) {
@@ -315,13 +332,9 @@ pub fn Loader.finish(take self) -> Tree? {
   for number in 1..tree.nodes.size {
     parent = (tree.get(number) else continue).parent
     name = tree.name(number)
+    if not is_name(name) or tree.child(parent, name) is not none { return none }
     hash = hash_of(name)
-    if not is_name(name) { return none }
-    if tree.folder(parent).children.find(hash, other => tree.name(other) == name) is not none {
-      return none
-    }
-
-    tree.folder(parent).children.add(hash, number)
+    tree.link(number, parent, hash)
   }
 
   if tree.has_loop(folders) { none } else { tree }

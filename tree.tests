@@ -39,9 +39,12 @@ test "names that fit in a row and names that don't are found, and are forgotten"
 }
 
 test "a crowded folder keeps its children in a Map's order, as they come and go" {
+  // With 6 bits of zeros, the names' hashes crowd the index too.
+  zeros = each(0, 6)
+  names = List.filled_by(20_000, n => "{n}").filter(name => hash_of(name).leading_zeros() >= zeros)
   var tree = Tree.new(), expected = Map<Text, Number>()
   for turn in 0..600 {
-    name = "{turn * turn % 199}"
+    name = names[turn * turn % 199]
     expect tree.child(root, name) == expected.get(name)
     if expected.swap_remove(name) is some(number) {
       tree.remove(number, (_, _) => {})
