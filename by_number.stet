@@ -15,8 +15,16 @@ const few = 8
 // `next` is the entry before it in its bucket.
 type Entry<T> { number: Number, next: Int, value: T }
 
-// There are 2 ** `bits` buckets, if there are any.
-pub type ByNumber<T> { entries: List<Entry<T>> = [], buckets: List<Int> = [], bits: Bits = 0 }
+// A large tree has enough numbers to fill any one bucket, so a bucket takes no more than this.
+const bucket_size = 8
+
+// There are 2 ** `bits` buckets, if there are any. `spilled` has the entries whose bucket was full.
+pub type ByNumber<T> {
+  entries: List<Entry<T>> = [],
+  buckets: List<Int> = [],
+  bits: Bits = 0,
+  spilled: Map<Number, Id>? = none,
+}
 
 type Bits = Int where 0 <= it < 63
 
@@ -49,7 +57,7 @@ pub inline fn ByNumber.find(self, number: Number) -> Id? {
     id = @entries[id].next
   }
 
-  none
+  try (try @spilled).get(number)
 }
 
 // The number mustn't have an entry yet.
@@ -57,16 +65,36 @@ pub inline fn ByNumber.add(edit self, number: Number, take value: T) -> Id {
   if @entries.size >= max(few, @buckets.size) { @spread(4 * @entries.size) }
   if @entries.is_empty() { @entries.reserve(few) }
   id = @entries.size
-  next = if @buckets.is_empty() { no_entry } else { replace(edit @buckets[@bucket(number)], id) }
-  @entries.push(Entry { number, next, value })
+  @entries.push(Entry { number, next: no_entry, value })
+  if not @buckets.is_empty() { @link(id) }
   id
+}
+
+inline fn ByNumber.link(edit self, id: Id) {
+  bucket = @bucket(@entries[id].number)
+  var other = @buckets[bucket]
+  for _ in 0..bucket_size {
+    if other < 0 {
+      @entries[id].next = replace(edit @buckets[bucket], id)
+      return
+    }
+
+    other = @entries[other].next
+  }
+
+  @spill(id)
+}
+
+fn ByNumber.spill(edit self, id: Id) {
+  var spilled = @spilled.take() else Map<Number, Id>()
+  spilled[@entries[id].number] = id
+  @spilled = spilled
 }
 
 fn ByNumber.spread(edit self, count: Size) {
   @bits = u64(count - 1).bit_width()
   @buckets = List.filled(1 << @bits, no_entry)
   @entries.reserve(count - @entries.size)
-  for id in 0..@entries.size {
-    @entries[id].next = replace(edit @buckets[@bucket(@entries[id].number)], id)
-  }
+  @spilled = none
+  for id in 0..@entries.size { @link(id) }
 }
