@@ -1,6 +1,7 @@
 // Times polls on trees of a thousand files and of a hundred thousand, or of the size that's given
 // as an argument. It fails if the same changes take much longer to poll on the large one.
-import whatchanged { Cursor, Volume }
+import random { Rng }
+import whatchanged { Cursor, Refused, Volume }
 
 const small_size = 1000
 
@@ -17,7 +18,13 @@ fn project(file_count: Int) -> Volume {
     volume.write(source_path(n), "source")
   }
 
+  for folder in ["app/dist", "kit", "staged"] { build(edit volume, folder) }
   volume
+}
+
+fn build(edit volume: Volume, folder: Str) {
+  volume.make_folders("{folder}/js")
+  volume.write("{folder}/js/main.js", "output")
 }
 
 fn source_path(n: Int) -> Text { "app/modules/package{n % 100}/src/{n}.js" }
@@ -28,6 +35,13 @@ table Workload    | change_count: Int {
   hundred_saves   | 100
   renamed_saves   | 200
   temporaries     | 0
+  folder_made     | 3
+  folder_move_in  | 3
+  folder_rebuilt  | 1
+  folder_swapped  | 1
+  folder_wrapped  | 2
+  folder_put_back | 2
+  watch_replaced  | 2
   folder_rename   | 1
   folder_move_out | 1
 }
@@ -50,18 +64,44 @@ fn Workload.run(self, edit volume: Volume) {
       volume.write("app/assets/{n}.tmp", "scratch")
       volume.remove("app/assets/{n}.tmp")
     }
+    :folder_made => build(edit volume, "app/assets/new")
+    :folder_move_in => volume.move("kit", "app/assets/kit")
+    :folder_rebuilt => {
+      volume.remove_all("app/dist")
+      build(edit volume, "app/dist")
+    }
+    :folder_swapped => {
+      volume.move("app/dist", "previous")
+      volume.move("staged", "app/dist")
+    }
+    // Half the files leave, and come back inside a folder from outside.
+    :folder_wrapped => {
+      volume.make_folders("wrapper")
+      volume.move("app/modules", "wrapper/modules")
+      volume.move("wrapper", "app/wrapper")
+    }
+    :folder_put_back => {
+      volume.move("app/wrapper/modules", "app/modules")
+      volume.remove("app/wrapper")
+    }
+    :watch_replaced => {
+      volume.move("app", "former")
+      build(edit volume, "app/dist")
+      for name in ["assets", "modules"] { volume.move("former/{name}", "app/{name}") }
+      volume.write("app/new.js", "source")
+    }
     :folder_rename => volume.move("app/modules", "app/vendor")
     :folder_move_out => volume.move("app/assets", "assets")
   }
 }
 
 // The best of several rounds, so that a busy machine doesn't decide the result.
-fn nanoseconds_per_poll(volume: Volume, cursor: Cursor, change_count: Int) -> Int {
+fn nanoseconds_per_poll(volume: Volume, cursor: Cursor, folder: Str, change_count: Int) -> Int {
   var best = Int.max_value()
   for _ in 0..10 {
     start = Clock.monotonic()
     for _ in 0..100 {
-      :changes(changes, _) = volume.changes_since(cursor, "app") else panic("a rescan")
+      :changes(changes, _) = volume.changes_since(cursor, folder) else panic("a rescan")
       if changes.size != change_count { panic("{changes.size} changes, not {change_count}") }
     }
 
@@ -84,7 +124,7 @@ fn measure(file_count: Int) -> List<Int> {
   var times = List<Int>()
   for workload in Workload.all {
     workload.run(edit volume)
-    times.push(nanoseconds_per_poll(volume, seen.cursor, workload.change_count))
+    times.push(nanoseconds_per_poll(volume, seen.cursor, "app", workload.change_count))
 
     :changes(changes, next) = volume.changes_since(seen.cursor, "app") else panic("a rescan")
     whatchanged.apply(edit seen.listing, changes)
@@ -94,6 +134,46 @@ fn measure(file_count: Int) -> List<Int> {
 
   times
 }
+
+// Names in the root and in the largest folder, few enough that steps often meet.
+fn random_path(edit rng: Rng) -> Text {
+  var path: Text = if rng.chance(0.7) { "app/assets" } else { "" }
+  for _ in 0..rng.between(1, 3) {
+    path.add(if rng.chance(0.5) { "/a" } else { "/b" })
+  }
+
+  path
+}
+
+fn random_step(edit volume: Volume, edit rng: Rng) {
+  (path, other) = (random_path(edit rng), random_path(edit rng))
+  match rng.below(10) {
+    0..=2 => volume.write(path, "")
+    3..=4 => volume.make_folders(path)
+    5..=8 => volume.move(path, other)
+    else => volume.remove_all(path)
+  }
+}
+
+// Times polls after short random histories, which take the paths that no workload was written for.
+fn measure_histories(file_count: Int) -> List<Int> {
+  var volume = project(file_count), rng = random.new(1), times = List<Int>()
+  for _ in 0..300 {
+    cursor = volume.cursor()
+    folder = if rng.chance(0.5) { "app/assets".text() } else { random_path(edit rng) }
+    for _ in 0..rng.between(1, 40) {
+      random_step(edit volume, edit rng) catch Refused(_) {}
+    }
+
+    :changes(changes, _) = volume.changes_since(cursor, folder) else panic("a rescan")
+    times.push(nanoseconds_per_poll(volume, cursor, folder, changes.size))
+  }
+
+  times
+}
+
+// The microsecond allows for polls that are too quick for the clock.
+fn has_grown(small: Int, large: Int) -> Bool { large > allowed_ratio * small + 1000 }
 
 fn main() -> u8 {
   large_size = match Env.args() {
@@ -111,9 +191,15 @@ fn main() -> u8 {
   var is_flat = true
   for index, workload in Workload.all {
     Console.print("{workload.name.pad_end(16)} {small[index]} ns, and then {large[index]} ns")
+    if has_grown(small[index], large[index]) { is_flat = false }
+  }
 
-    // The microsecond allows for polls that are too quick for the clock.
-    if large[index] > allowed_ratio * small[index] + 1000 { is_flat = false }
+  later = measure_histories(large_size)
+  for index, time in measure_histories(small_size) {
+    if has_grown(time, later[index]) {
+      Console.print("history {index}: {time} ns, and then {later[index]} ns")
+      is_flat = false
+    }
   }
 
   if is_flat { 0 } else { 1 }
