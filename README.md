@@ -71,7 +71,8 @@ The steps can't always tell a save from an unrelated file that reuses a name, so
 **a new file that's the next to take a name which a file has left counts as its save, once that file
 is removed.** If several have by then, and are still there, the latest counts. If none has, only the
 name that it was removed from can still be taken. A file that has become one file's save is that
-file from then on, and a name belongs to its folder, not to a later folder at the same path.
+file from then on. The names that it left before it took any of that file's, such as a temporary one,
+don't count as that file's. A name belongs to its folder, not to a later folder at the same path.
 
 The limit is that contents and time aren't looked at, so an unrelated file can be taken for a save:
 

@@ -1,48 +1,61 @@
-// Follows old files through saves, each of which puts a new file in a saved one's place.
+// Follows files through saves, by the rule under "Saves" in README.md.
 //
-// Each old file heads a *line*. A new file joins the end of it by being the next to take a name
-// that someone in the line has left. When one in the line is removed, the last takes its position.
-// So the head is the old file while that exists, and afterward whatever it was saved as. A head
-// never joins another line, but the rest may, since they could be another save's temporary files.
+// A `File` here is one in that rule's sense: it outlives a save, though it then has another number.
+// Each keeps the *takings* of the names that it has left. When it's removed, the latest taker
+// that's new and still there becomes it.
 
 import cursor
 import ./by_number { ByNumber, Id }
-import ./index { Index, hash_of, mix }
 import ./journal { Rescan }
 import ./records { Number, Record }
 
-// Where a file stands in the line of an old file.
-data Standing { original: Id, position: Size }
+// A position in `Saves.files`.
+type FileId = Size
 
-// A number that the records have mentioned.
-type Mention {
-  // For the file that has it now, unless that's in no line.
-  standing: Standing? = none,
-  // The line of the old file that had it, apart from the head, which saves most lines a list.
-  head: Id? = none,
-  followers: List<Id> = [],
-  // How many records had been read when the last folder to have it was removed.
-  removed_at: Size = 0,
+// How many records had been read.
+type Time = Size
+
+type File {
+  // The number that it had at the cursor, unless it's new.
+  original: Number?,
+  // The mention of the number that it has now, unless it's gone.
+  holder: Id?,
+  // The file that it has become the save of, and when it first took one of that file's names.
+  became: (FileId, Time)? = none,
+  // The takings of its names.
+  takings: Heap<Taking> = Heap(),
+  // Its own takings, and those that were passed over while it was gone, in case it's saved.
+  taken: List<Taking> = [],
+  passed_over: List<Taking> = [],
 }
 
-// A name that was left by a file in the line of `original`, once `left_at` records had been read.
-// That's none if the name has been taken since.
-data Vacancy { parent: Number, name: Str, original: Id, was_removed: Bool, left_at: Size? }
+data Leaving { file: FileId, at: Time }
+
+data Taking { left: Leaving, taker: FileId, at: Time }
+
+fn is_later(a: Taking, b: Taking) -> Bool { a.at > b.at }
+
+// A name that nobody has taken since a file left it.
+data Vacancy { left: Leaving, was_removed: Bool }
+
+// What has a number now, and when the last folder to have it was removed.
+type Mention { file: FileId? = none, removed_at: Time = 0 }
 
 pub type Saves {
   mentions: ByNumber<Mention>,
-  vacancies: List<Vacancy> = [],
-  // Finds a vacancy by its parent and its name.
-  index: Index = Index.new(),
+  files: List<File> = [],
+  // By the folder and the name.
+  vacancies: Map<(Number, Str), Vacancy> = Map(),
   // The file that's between its `moved_from` and its `moved_to`.
-  moving: Id? = none,
-  read_count: Size = 0,
+  moving: FileId? = none,
+  now: Time = 0,
 }
 
 // `expected` is about how many numbers the records mention.
 pub fn Saves.follow(pieces: [[u8]], expected: Size) -> Saves fails Rescan {
   var saves = Saves { mentions: ByNumber.new(expected) }
-  saves.index.reserve(expected)
+  saves.files.reserve(2 * expected)
+  saves.vacancies.reserve(2 * expected)
   for bytes in pieces {
     var input = cursor.new(bytes)
     while not input.is_at_end() { saves.note(records.decode(edit input) else fail :damaged) }
@@ -53,50 +66,40 @@ pub fn Saves.follow(pieces: [[u8]], expected: Size) -> Saves fails Rescan {
 
 // Returns the old number of a file that the records moved or saved.
 pub fn Saves.original_of(self, number: Number) -> Number? {
-  standing = try @mentions.at(try @mentions.find(number)).standing
-  if standing.position == 0 { @mentions.number(standing.original) } else { none }
+  @files[try @mentions.at(try @mentions.find(number)).file].original
 }
 
 inline fn Saves.note(edit self, record: Record) {
   from record
 
   Record { number, parent, kind, event } = record
-  @read_count += 1
+  @now += 1
   if kind == :folder {
     // Its number may be given to another folder, where the same names are other places.
-    if event is :deleted(_) { @mentions.at(@mention(number)).removed_at = @read_count }
+    if event is :deleted(_) { @mentions.at(@mention(number)).removed_at = @now }
     return
   }
 
   match event {
     :written(_) => {}
-    :created(name) => {
-      file = @mention(number)
-      @leave_line(file)
-      @arrive(file, parent, name)
-    }
+    :created(name) => @arrive(@add_file(@mention(number), none), parent, name)
     :moved_from(name) => {
-      file = @old_unless_mentioned(number)
+      file = @file_with(number)
       @moving = file
-      if @mentions.at(file).standing is some(standing) {
-        @vacate(parent, name, standing.original, false)
-      }
+      @vacancies[(parent, name)] = Vacancy { left: Leaving { file, at: @now }, was_removed: false }
     }
     :moved_to(name) => {
       @moving = none
-      @arrive(@mention(number), parent, name)
+      @arrive(@file_with(number), parent, name)
     }
     :deleted(name) => {
-      file = @old_unless_mentioned(number)
-      original = @mentions.at(file).standing?.original else return
-      if @moving is some(replacement) { @join(replacement, original) }
-
-      // If there's nobody behind it to take its position, the new file may be yet to come.
-      if @mentions.at(file).standing?.position == @mentions.at(original).followers.size {
-        @vacate(parent, name, original, true)
-      }
-
-      @leave_line(file)
+      file = @file_with(number)
+      left = Leaving { file, at: @now }
+      @mentions.at(@mention(number)).file = none
+      @files[file].holder = none
+      if @moving is some(mover) and @may_be_save(mover) { return @become(mover, file) }
+      if @latest_taker(file) is some(taker) { return @become(taker, file) }
+      @vacancies[(parent, name)] = Vacancy { left, was_removed: true }
     }
   }
 }
@@ -105,69 +108,96 @@ inline fn Saves.mention(edit self, number: Number) -> Id {
   @mentions.find(number) else @mentions.add(number, Mention {})
 }
 
-// A file that's mentioned without being created is old, and starts a line.
-inline fn Saves.old_unless_mentioned(edit self, number: Number) -> Id {
-  id = @mentions.size()
-  @mentions.find(number) else @mentions.add(number, Mention {
-    standing: Standing { original: id, position: 0 },
-    head: id,
-  })
+// A file that's mentioned without being created is old.
+inline fn Saves.file_with(edit self, number: Number) -> FileId {
+  id = @mention(number)
+  @mentions.at(id).file else @add_file(id, number)
 }
 
-inline fn hash_of_place(parent: Number, name: Str) -> u64 { mix(hash_of(name) ^ u64(parent)) }
-
-inline fn Saves.find_vacancy(self, hash: u64, parent: Number, name: Str) -> Size? {
-  @index.find(hash, at => @vacancies[at].parent == parent and @vacancies[at].name == name)
+inline fn Saves.add_file(edit self, holder: Id, original: Number?) -> FileId {
+  file = @files.size
+  @files.push(File { original, holder })
+  @mentions.at(holder).file = file
+  file
 }
 
-fn Saves.vacate(edit self, parent: Number, name: Str, original: Id, was_removed: Bool) {
+fn Saves.may_be_save(self, file: FileId) -> Bool {
+  @files[file].original is none and @files[file].holder is not none
+}
+
+fn Saves.arrive(edit self, taker: FileId, parent: Number, name: Str) {
   from name
 
-  vacancy = Vacancy { parent, name, original, was_removed, left_at: @read_count }
-  hash = hash_of_place(parent, name)
-  if @find_vacancy(hash, parent, name) is some(at) {
-    @vacancies[at] = vacancy
-  } else {
-    @index.add(hash, @vacancies.size)
-    @vacancies.push(vacancy)
-  }
-}
-
-fn Saves.arrive(edit self, file: Id, parent: Number, name: Str) {
-  at = @find_vacancy(hash_of_place(parent, name), parent, name) else return
-  left_at = @vacancies[at].left_at.take() else return
-  if @mentions.find(parent) is some(folder) and @mentions.at(folder).removed_at > left_at { return }
+  Vacancy { left, was_removed } = @vacancies.swap_remove((parent, name)) else return
+  if @mentions.find(parent) is some(folder) and @mentions.at(folder).removed_at > left.at { return }
+  leaver = @leaver(left) else return
+  if not @may_be_save(taker) { return }
 
   // A file that was moved and then removed isn't brought back by one at its earlier name.
-  original = @vacancies[at].original
-  if @vacancies[at].was_removed or @mentions.at(original).head is not none { @join(file, original) }
+  if @files[leaver].holder is not none {
+    taking = Taking { left, taker, at: @now }
+    @files[leaver].takings.push(taking, is_later)
+    @files[taker].taken.push(taking)
+  } else if was_removed {
+    @become(taker, leaver)
+  }
 }
 
-fn Saves.join(edit self, file: Id, original: Id) {
-  if @mentions.at(file).standing?.position == 0 { return }
-  @leave_line(file)
+// Returns the file that's to be a removed one's save.
+fn Saves.latest_taker(edit self, removed: FileId) -> FileId? {
+  while @files[removed].takings.pop(is_later) is some(taking) {
+    (taker, _) = @current(taking.taker)
+    if taker == removed or @files[taker].original is not none { continue }
+    if @leaver(taking.left) is none { continue }
+    if @may_be_save(taker) { return taker }
+    @files[taker].passed_over.push(taking)
+  }
 
-  edit line = @mentions.at(original)
-  if line.head is none { line.head = file } else { line.followers.push(file) }
-  position = line.followers.size
-  @mentions.at(file).standing = Standing { original, position }
+  none
 }
 
-// The last in the line takes the position of the file that leaves.
-inline fn Saves.leave_line(edit self, file: Id) {
-  standing = @mentions.at(file).standing.take() else return
-  edit line = @mentions.at(standing.original)
-  last = line.followers.pop() else {
-    line.head = none
-    return
+fn Saves.become(edit self, save: FileId, saved: FileId) {
+  var taken_at = @now
+  for taking in @files[save].taken.take() {
+    leaver = @leaver(taking.left) else continue
+    if leaver == saved {
+      taken_at = min(taken_at, taking.at)
+    } else if @files[saved].original is none {
+      @files[saved].taken.push(taking)
+    }
   }
 
-  if last == file { return }
-  if standing.position == 0 {
-    line.head = last
-  } else {
-    line.followers[standing.position - 1] = last
+  holder = @files[save].holder.take() else panic("a save is still there")
+  @files[save].became = (saved, taken_at)
+  @files[saved].holder = holder
+  @mentions.at(holder).file = saved
+
+  // The smaller heap goes into the larger, so that no taking is moved many times.
+  var takings = replace(edit @files[save].takings, Heap())
+  if takings.size > @files[saved].takings.size { swap(edit takings, edit @files[saved].takings) }
+  for taking in takings.unordered() { @files[saved].takings.push(taking, is_later) }
+
+  for taking in @files[saved].passed_over.take() {
+    if @leaver(taking.left) is some(file) { @files[file].takings.push(taking, is_later) }
+  }
+}
+
+// Returns the file that a name counts as being left by. That's none for a save's temporary name.
+fn Saves.leaver(edit self, left: Leaving) -> FileId? {
+  (file, since) = @current(left.file)
+  if left.at > since { file } else { none }
+}
+
+// Returns the file that one has become, and the time from which its steps count as that one's.
+fn Saves.current(edit self, file: FileId) -> (FileId, Time) {
+  var at = file, since: Time = 0
+  while @files[at].became is some((next, taken_at)) {
+    // Each search halves the way for the next one.
+    var step = (next, taken_at)
+    if @files[next].became is some((further, later)) { step = (further, max(taken_at, later)) }
+    @files[at].became = step
+    (at, since) = (step.0, max(since, step.1))
   }
 
-  @mentions.at(last).standing = standing
+  (at, since)
 }

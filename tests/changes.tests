@@ -175,6 +175,27 @@ test "a new file at a name that a file has left is its save, once that file is r
     == "moved a.js -> d.js, edited d.js"
 }
 
+test "a new file that has taken the names of two files is the save of the first to be removed" {
+  both = "mv a.js x; mv c.js y; mv x x~; mv y z; write x; mv x y"
+  expect reported_in_app("{both}; rm x~") == "moved a.js -> y, moved c.js -> z, edited y"
+  expect reported_in_app("{both}; rm z; rm x~") == "deleted a.js, moved c.js -> y, edited y"
+}
+
+test "of several new files that have taken a file's names, the latest that's still there counts" {
+  three = "mv a.js 1; mv 1 2; mv 2 3; mv 3 4; write 1; write 2; write 3"
+  expect reported_in_app("{three}; rm 1; rm 4") == "moved a.js -> 3, created 2, edited 3"
+  expect reported_in_app("{three}; rm 3; rm 4") == "moved a.js -> 2, created 1, edited 2"
+}
+
+test "a removed file isn't brought back at the name of a new one that had gone before it" {
+  expect reported_in_app("mv a.js b.js; mv b.js d.js; write b.js; rm b.js; rm d.js; write b.js")
+    == "deleted a.js, created b.js"
+}
+
+test "a save's temporary name isn't one that the saved file has left" {
+  expect reported_in_app("write t; mv t a.js; write t; rm a.js") == "deleted a.js, created t"
+}
+
 test "a folder that's moved or deleted is one change" {
   expect reported("mv p/src/lib p/src/x") == "moved lib -> x"
   expect reported(each("rm p/src/lib", "mv p/src/lib out/lib")) == "deleted lib"

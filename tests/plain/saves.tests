@@ -1,26 +1,28 @@
-// Follows old files through saves, each of which puts a new file in a saved one's place.
-//
-// Each old file heads a *line*. A new file joins the end of it by being the next to take a name
-// that someone in the line has left. When one in the line is removed, the last takes its position.
-// So the head is the old file while that exists, and afterward whatever it was saved as. A head
-// never joins another line, but the rest may, since they could be another save's temporary files.
+// Follows files through saves, by keeping every name that was left and searching them all.
 
 import cursor
 import whatchanged { Rescan }
 import ./records { Number, Record }
 
-// A name that was left by a file in the line of `original`.
-data Vacancy { original: Number, was_removed: Bool }
+// A file is itself after a save. `number` is none while it's gone.
+data File { original: Number?, number: Number? }
+
+// `name` is none once it's taken, or its folder has gone. `taker` has a file and a time.
+data Leaving {
+  parent: Number,
+  name: Str?,
+  file: Size?,
+  at: Int,
+  was_removed: Bool,
+  taker: (Size, Int)? = none,
+}
 
 type Saves {
-  // For each file that has been mentioned and still exists, the old file whose line it's in.
-  originals: Map<Number, Number?> = Map(),
-  // By the old file's number. A Set's `swap_remove` is what moves the last one up.
-  lines: Map<Number, Set<Number>> = Map(),
-  // By folder and then by name.
-  vacancies: Map<Number, Map<Str, Vacancy>> = Map(),
+  files: List<File> = [],
+  leavings: List<Leaving> = [],
   // The file that's between its `moved_from` and its `moved_to`.
-  moving: Number? = none,
+  moving: Size? = none,
+  now: Int = 0,
 }
 
 // Returns the old number of each file that the records moved or saved, by the number that it has
@@ -28,8 +30,8 @@ type Saves {
 pub fn originals(bytes: [u8]) -> Map<Number, Number> fails Rescan {
   var saves = Saves {}, input = cursor.new(bytes), found = Map<Number, Number>()
   while not input.is_at_end() { saves.note(records.decode(edit input) else fail :damaged) }
-  for original, line in saves.lines {
-    if not line.is_empty() { found[line.key_at(0)] = original }
+  for file in saves.files {
+    if file.original is some(original) and file.number is some(number) { found[number] = original }
   }
 
   found
@@ -39,66 +41,68 @@ fn Saves.note(edit self, record: Record) {
   from record
 
   Record { number, parent, kind, event } = record
+  @now += 1
   if kind == :folder {
     // Its number may be given to another folder, where the same names are other places.
-    if event is :deleted(_) { @vacancies.swap_remove(number) }
+    if event is :deleted(_) {
+      @leavings.retain(left => left.parent != number or left.name is none)
+    }
+
     return
+  }
+
+  // A file that's mentioned without being created is old.
+  file = @files.find_where(file => file.number == number) else @files.size
+  if file == @files.size {
+    @files.push(File { original: if event is :created(_) { none } else { number }, number })
   }
 
   match event {
     :written(_) => {}
-    :created(name) => {
-      @originals[number] = none
-      @arrive(number, parent, name)
+    :created(name) | :moved_to(name) => {
+      @moving = none
+      @arrive(file, parent, name)
     }
     :moved_from(name) => {
-      @moving = number
-      original = @original(number) else return
-      @vacancies.get_or_insert(parent, Map())[name] = Vacancy { original, was_removed: false }
-    }
-    :moved_to(name) => {
-      @moving = none
-      @arrive(number, parent, name)
+      @moving = file
+      @leavings.push(Leaving { parent, name, file, at: @now, was_removed: false })
     }
     :deleted(name) => {
-      original = @original(number) else return
-      if @moving is some(replacement) { @join(replacement, original) }
-
-      // If there's nobody behind it to take its position, the new file may be yet to come.
-      if @lines[original].position(number) == @lines[original].size - 1 {
-        @vacancies.get_or_insert(parent, Map())[name] = Vacancy { original, was_removed: true }
+      @files[file].number = none
+      if @moving is some(mover) and @may_be_save(mover) { return @become(mover, file) }
+      takers = @leavings.filter_map(left => if left.file == file { left.taker } else { none })
+      if takers.filter(taker => @may_be_save(taker.0)).max_by(taker => taker.1) is some(latest) {
+        @become(latest.0, file)
+      } else {
+        @leavings.push(Leaving { parent, name, file, at: @now, was_removed: true })
       }
-
-      @lines[original].swap_remove(number)
-      @originals[number] = none
     }
   }
 }
 
-// Returns the old file whose line a file is in. One that's mentioned without being created is old.
-fn Saves.original(edit self, number: Number) -> Number? {
-  @originals.get_or_insert_by(number, () => {
-    @lines[number] = Set.of([number])
-    number
-  })
+fn Saves.may_be_save(self, file: Size) -> Bool {
+  @files[file].original is none and @files[file].number is not none
 }
 
-fn Saves.arrive(edit self, number: Number, parent: Number, name: Str) {
-  edit names = @vacancies.get(parent) else return
-  vacancy = names.swap_remove(name) else return
-
-  // A file that was moved and then removed isn't brought back by one at its earlier name.
-  if vacancy.was_removed or not @lines[vacancy.original].is_empty() {
-    @join(number, vacancy.original)
+fn Saves.arrive(edit self, file: Size, parent: Number, name: Str) {
+  at = @leavings.find_where(left => left.parent == parent and left.name == name) else return
+  @leavings[at].name = none
+  leaver = @leavings[at].file else return
+  if @files[leaver].number is not none {
+    @leavings[at].taker = (file, @now)
+  } else if @leavings[at].was_removed and @may_be_save(file) {
+    @become(file, leaver)
   }
 }
 
-fn Saves.join(edit self, number: Number, original: Number) {
-  if @originals.get(number) is some(some(other)) {
-    if @lines[other].position(number) == 0 { return }
-    @lines[other].swap_remove(number)
+fn Saves.become(edit self, save: Size, saved: Size) {
+  takers = @leavings.filter_map(left => if left.file == saved { left.taker } else { none })
+  taken_at = takers.filter(taker => taker.0 == save).map(taker => taker.1).min() else @now
+  @files[saved].number = @files[save].number.take()
+  for edit left in @leavings {
+    if left.taker is some((taker, at)) and taker == save { left.taker = (saved, at) }
+    if left.file == save {
+      left.file = if left.at > taken_at { saved } else { none }
+    }
   }
-
-  @lines[original].add(number)
-  @originals[number] = original
 }

@@ -1,0 +1,15 @@
+import random
+import ./records { Event }
+
+test "no records make it panic or hang, though they can't be true" (seed: Int) {
+  var rng = random.new(seed), bytes = List<u8>()
+  for _ in 0..200 {
+    name = ["a", "b", "c"][rng.below(3)]
+    events: List<Event> = [:created(name), :moved_from(name), :moved_to(name), :deleted(name)]
+    kind: records.Kind = if rng.chance(0.95) { :file } else { :folder }
+    Record { number: rng.below(6), parent: 0, kind, event: events[rng.below(4)] }.encode(edit bytes)
+  }
+
+  saves = Saves.follow([bytes[..]], 0)
+  for number in 0..7 { expect (saves.original_of(number) else 0) < 6 }
+}
