@@ -1,6 +1,7 @@
 // The volume's change record, and the cursors that mark a moment in it.
 
 import crc
+import ./proofs/sums { sum_in_pieces, sums_stay_apart }
 import ./records { Record }
 import ./ring { Capacity, Position, Ring }
 
@@ -62,17 +63,55 @@ pub fn Journal.new(capacity: Capacity) -> Journal {
 
 pub fn Journal.restore(take ring: Ring, digest: u64) -> Journal { Journal { ring, digest } }
 
+// As many of the newest bytes as the area holds, whether or not they have reached it.
+pub spec fn Journal.newest(self) -> [u8] { (@ring.in_order() + @pending)[@pending.size..] }
+
+// The digest of every record so far.
+pub spec fn Journal.sum(self) -> u64 { crc.crc64_of(@digest, @pending) }
+
+pub spec fn Journal.end(self) -> Int { @ring.end + @pending.size }
+
+// Whether this is what the earlier journal becomes when it's given these bytes.
+pub spec fn Journal.follows(self, earlier: Journal, added: [u8]) -> Bool {
+  @ring.capacity() == earlier.ring.capacity()
+    and @end() == earlier.end() + added.size
+    and @newest() == (earlier.newest() + added)[added.size..]
+    and @sum() == crc.crc64_of(earlier.sum(), added)
+}
+
+// Whether the bytes since a cursor are all there, and lead from its digest to the present one.
+pub spec fn Journal.accepts(self, cursor: Cursor) -> Bool {
+  0 <= @end() - cursor.position <= @ring.capacity()
+    and crc.crc64_of(cursor.digest, @after(cursor)) == @sum()
+}
+
+pub spec fn Journal.after(self, cursor: Cursor) -> [u8] {
+  @newest()[max(0, @ring.capacity() - max(0, @end() - cursor.position))..]
+}
+
+pub spec fn Journal.is_at(self, cursor: Cursor) -> Bool {
+  cursor.position == @end() and cursor.digest == @sum()
+}
+
 pub fn Journal.position(self) -> Position { @ring.end + @pending.size }
 
 pub fn Journal.whole_digest(self) -> u64 { crc.crc64(@digest, @pending) }
 
-pub fn Journal.cursor(self) -> Cursor { Cursor { position: @position(), digest: @whole_digest() } }
+pub fn Journal.cursor(self) -> Cursor {
+  claim @is_at(result)
+
+  Cursor { position: @position(), digest: @whole_digest() }
+}
 
 pub inline fn Journal.append(edit self, record: Record) {
   claim @ring.capacity() == (old @ring).capacity() and @position() > (old self).position()
   claim @pending.size < min(batch_size, @ring.capacity())
 
+  // It adds the record's bytes, and only drops as many of the oldest.
+  claim @follows(old self, record.bytes())
+
   record.encode(edit @pending)
+  proof sum_in_pieces(@digest, old @pending, record.bytes())
   if @pending.size >= min(batch_size, @ring.capacity()) { @flush() }
 }
 
@@ -81,15 +120,28 @@ fn Journal.flush(edit self) {
 
   // The area gets the batch, and drops just as many of its oldest bytes.
   claim @ring.in_order() == ((old @ring).in_order() + old @pending)[(old @pending).size..]
-  claim @pending.is_empty()
+  claim @pending.is_empty() and @sum() == (old self).sum()
 
   @ring.append(@pending)
   @digest = @whole_digest()
   @pending.clear()
 }
 
+// A cursor that's accepted stays so until it's overwritten.
+pub proof fn stays_accepted(earlier: Journal, later: Journal, added: [u8], cursor: Cursor) {
+  require later.follows(earlier, added), earlier.accepts(cursor)
+  require later.end() - cursor.position <= later.ring.capacity()
+
+  claim later.accepts(cursor) and later.after(cursor) == earlier.after(cursor) + added
+
+  sum_in_pieces(cursor.digest, earlier.after(cursor), added)
+  prove later.after(cursor) == earlier.after(cursor) + added
+}
+
 // Returns as many of the newest bytes as the area holds.
 pub fn Journal.area(self) -> Recorded {
+  claim result.older + result.newer + result.pending == @newest()
+
   (older, newer) = @ring.last(@ring.capacity() - @pending.size)
   Recorded { older, newer, pending: @pending }
 }
@@ -97,6 +149,12 @@ pub fn Journal.area(self) -> Recorded {
 // Returns the bytes of the records that were appended after the cursor.
 pub fn Journal.since(self, cursor: Cursor) -> Recorded fails Rescan {
   claim (fails Rescan.overwritten) == (@position() - cursor.position > @ring.capacity())
+  claim succeeds == @accepts(cursor)
+  claim never fails Rescan.damaged
+  claim if succeeds {
+    result.older + result.newer + result.pending == @after(cursor)
+  }
+
   claim if succeeds {
     result.older + result.newer + result.pending
       == (@ring.in_order() + @pending).last_items(@position() - cursor.position)
@@ -109,11 +167,22 @@ pub fn Journal.since(self, cursor: Cursor) -> Recorded fails Rescan {
   // when it agrees with the one at the start of the batch.
   if cursor.position >= @ring.end {
     seen = cursor.position - @ring.end
+    proof {
+      sum_in_pieces(@digest, @pending[..seen], @pending[seen..])
+      sums_stay_apart(crc.crc64_of(@digest, @pending[..seen]), cursor.digest, @pending[seen..])
+    }
+
     if crc.crc64(@digest, @pending[..seen]) != cursor.digest { fail :unknown_cursor }
     return Recorded { older: @pending[..0], newer: @pending[..0], pending: @pending[seen..] }
   }
 
   (older, newer) = @ring.since(cursor.position) else fail :overwritten
+  proof {
+    sum_in_pieces(cursor.digest, older, newer)
+    sum_in_pieces(cursor.digest, older + newer, @pending)
+    sums_stay_apart(crc.crc64_of(cursor.digest, older + newer), @digest, @pending)
+  }
+
   if crc.crc64(crc.crc64(cursor.digest, older), newer) != @digest { fail :unknown_cursor }
   Recorded { older, newer, pending: @pending }
 }

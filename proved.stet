@@ -1,4 +1,6 @@
 // Laws about several calls. This file is only here for its proofs.
+import ./journal { Journal }
+import ./records { Record }
 import ./ring { Ring }
 
 // A reader is never given bytes that have been overwritten, or that are out of order. It gets all
@@ -23,4 +25,34 @@ pub fn append_then_read(edit ring: Ring, pieces: [List<u8>]) -> Bool {
   } else {
     ring.since(start) is some((older, newer)) and older + newer == appended
   }
+}
+
+// The same holds through the journal's batch. A cursor gets just the records that came after it, or
+// `:overwritten` if they're more than the area holds, and is never unknown.
+pub fn record_then_read(edit log: Journal, added: [Record]) -> ProofOnly<Bool> {
+  claim result
+
+  cursor = log.cursor()
+  for done, record in added {
+    spec bytes = added[..done].flat_map(each => each.bytes())
+
+    invariant log.ring.capacity() == (old log).ring.capacity()
+    invariant log.end() == cursor.position + bytes.size
+    invariant if bytes.size <= log.ring.capacity() {
+      log.accepts(cursor) and log.after(cursor) == bytes
+    }
+
+    spec before = log
+    log.append(record)
+    proof if log.end() - cursor.position <= log.ring.capacity() {
+      journal.stays_accepted(before, log, record.bytes(), cursor)
+    }
+  }
+
+  spec all = added.flat_map(each => each.bytes())
+  read = log.since(cursor) catch reason {
+    return proof_only(reason == :overwritten and all.size > log.ring.capacity())
+  }
+
+  proof_only(read.older + read.newer + read.pending == all)
 }

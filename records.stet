@@ -24,8 +24,33 @@ pub type Event = created(Str) | written(u32) | moved_from(Str) | moved_to(Str) |
 
 pub data Record { number: Number, parent: Number, kind: Kind, event: Event }
 
+// The format that's described at the top.
+pub spec fn Record.bytes(self) -> [u8] {
+  opaque
+
+  claim result.size > 0
+
+  head_bytes(2 * code(@event) + (if @kind == :folder { 1 } else { 0 }), @number, @parent)
+    + match @event {
+      :written(checksum) => [
+        u8.wrap(checksum),
+        u8.wrap(checksum >> 8),
+        u8.wrap(checksum >> 16),
+        u8.wrap(checksum >> 24),
+      ]
+      :created(name) | :moved_from(name) | :moved_to(name) | :deleted(name) => sized_bytes(name)
+    }
+}
+
+pub spec fn head_bytes(tag: u8, first: Size, second: Size) -> [u8] {
+  [tag] + leb128.encoding(first) + leb128.encoding(second)
+}
+
+pub spec fn sized_bytes(bytes: [u8]) -> [u8] { leb128.encoding(bytes.size) + bytes }
+
 pub inline fn Record.encode(self, edit out: List<u8>) {
   claim out.size > old out.size
+  claim out == old out + @bytes()
 
   put_head(edit out, 2 * code(@event) + u8(Int(@kind)), @number, @parent)
   match @event {
@@ -41,6 +66,7 @@ type Short = Int where 0 <= it < 1 << 21
 // Appends a byte and two varints, as one word if they fit.
 pub inline fn put_head(edit out: List<u8>, tag: u8, first: Size, second: Size) {
   claim out.size > old out.size
+  claim out == old out + head_bytes(tag, first, second)
 
   if first >= 1 << 21 or second >= 1 << 21 {
     out.push(tag)
@@ -58,6 +84,10 @@ pub inline fn put_head(edit out: List<u8>, tag: u8, first: Size, second: Size) {
 
 // Returns a varint's bytes, with the first one lowest, and how many they are.
 inline fn short_varint(number: Short) -> (u64, Size) {
+  claim 1 <= result.1 <= 3 and result.0 >> (8 * result.1) == 0
+  claim leb128.encoding(number)
+    == [u8.wrap(result.0), u8.wrap(result.0 >> 8), u8.wrap(result.0 >> 16)][..result.1]
+
   bits = u64(number)
   (has_second, has_third) = (bits >= 1 << 7, bits >= 1 << 14)
   digits = (bits & 0x7f) | ((bits & 0x3f80) << 1) | ((bits & 0x1f_c000) << 2)
@@ -67,6 +97,7 @@ inline fn short_varint(number: Short) -> (u64, Size) {
 // Appends bytes after a varint of their size.
 pub inline fn put_sized(edit out: List<u8>, bytes: [u8]) {
   claim out.size > old out.size
+  claim out == old out + sized_bytes(bytes)
 
   if bytes.size < 0x80 { out.push(u8(bytes.size)) } else { leb128.put(edit out, u64(bytes.size)) }
   out.extend(bytes)
@@ -85,6 +116,13 @@ table code(event: Event) -> u8 {
 pub inline fn decode(edit input: cursor.Cursor) -> Record? {
   claim never panics
   claim if result is not none { input.rest.size < old input.rest.size }
+
+  // It reads back whatever record was written.
+  claim every record: Record {
+    if record.bytes().is_prefix_of(old input.rest) {
+      result == record and old input.rest == record.bytes() + input.rest
+    }
+  }
 
   {
     tag = input.u8()
