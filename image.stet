@@ -46,7 +46,19 @@ fn Sum.extend_to(edit self, image: [u8], size: Size) {
 // A row has a byte and up to four varints, beside its name and contents. So has all the rest.
 const framing_size = 1 + 4 * leb128.max_size
 
+// All that comes before the rows.
+pub spec fn head_of(journal: Journal) -> [u8] {
+  magic.bytes
+    + leb128.encoding(journal.end())
+    + journal.sum().le_bytes()
+    + leb128.encoding(journal.ring.capacity())
+    + journal.newest()
+}
+
 pub fn encode(tree: Tree, journal: Journal) -> List<u8> {
+  // The image has the area's bytes in order, with the batch on their end.
+  claim head_of(journal).is_prefix_of(result[..result.size - 4])
+
   var out = List<u8>(), sum = Sum {}
   out.reserve_exact(
     journal.ring.capacity() + tree.max_text_size() + framing_size * (tree.row_count() + 1)
@@ -56,14 +68,14 @@ pub fn encode(tree: Tree, journal: Journal) -> List<u8> {
   out.put_le64(journal.whole_digest())
   leb128.put(edit out, u64(journal.ring.capacity()))
   area = journal.area()
-  for part in [area.older, area.newer, area.pending] {
-    for piece in part.chunks(piece_size) {
-      out.extend(piece)
-      sum.extend_to(out, out.size)
-    }
-  }
+  put_summed(edit out, area.older, edit sum)
+  put_summed(edit out, area.newer, edit sum)
+  put_summed(edit out, area.pending, edit sum)
+  prove out == head_of(journal)
 
   for number in 0..tree.row_count() {
+    invariant head_of(journal).is_prefix_of(out)
+
     tree.prefetch_contents(number + lookahead)
     encode_row(tree, number, edit out)
     if out.size - sum.size >= piece_size { sum.extend_to(out, out.size) }
@@ -74,7 +86,23 @@ pub fn encode(tree: Tree, journal: Journal) -> List<u8> {
   out
 }
 
+fn put_summed(edit out: List<u8>, bytes: [u8], edit sum: Sum) {
+  claim out == old out + bytes
+
+  var done = 0
+  while done < bytes.size {
+    invariant done <= bytes.size and out == old out + bytes[..done]
+
+    end = min(done + piece_size, bytes.size)
+    out.extend(bytes[done..end])
+    sum.extend_to(out, out.size)
+    done = end
+  }
+}
+
 inline fn encode_row(tree: Tree, number: Number, edit out: List<u8>) {
+  claim (old out).is_prefix_of(out)
+
   node = tree.get(number) else return out.push(0)
   name = tree.name(number)
   put_head(edit out, if node.use == :file { 1 } else { 2 }, node.parent, name.size)
@@ -86,6 +114,12 @@ inline fn encode_row(tree: Tree, number: Number, edit out: List<u8>) {
 }
 
 pub fn decode(bytes: [u8]) -> (Tree, Journal) fails BadImage {
+  claim every saved: Journal {
+    if succeeds and head_of(saved).is_prefix_of(bytes[..bytes.size - 4]) {
+      result.1.follows(saved, [])
+    }
+  }
+
   if not bytes.starts_with(magic) { fail :not_an_image }
   end = bytes.size - 4
   if end < magic.size { fail :damaged }
@@ -93,6 +127,10 @@ pub fn decode(bytes: [u8]) -> (Tree, Journal) fails BadImage {
 }
 
 fn decode_parts(bytes: [u8], checksum: u32) -> (Tree, Journal) {
+  claim every saved: Journal {
+    if succeeds and head_of(saved).is_prefix_of(bytes) { result.1.follows(saved, []) }
+  }
+
   var input = cursor.new(bytes), sum = Sum {}
   _ = input.bytes(magic.size)
   position = input.varint_size()
@@ -102,11 +140,14 @@ fn decode_parts(bytes: [u8], checksum: u32) -> (Tree, Journal) {
 
   var area = List<u8>()
   area.reserve_exact(saved_area.size)
-  for piece in saved_area.chunks(piece_size) {
-    area.extend(piece)
+  while area.size < saved_area.size {
+    invariant area.is_prefix_of(saved_area)
+
+    area.extend(saved_area[area.size..].first_items(piece_size))
     sum.extend_to(bytes, input.position() - saved_area.size + area.size)
   }
 
+  prove area == saved_area
   var rows = Loader.new(input.remaining())
   while not input.is_at_end() {
     if input.position() >= sum.size {

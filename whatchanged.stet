@@ -85,6 +85,13 @@ pub fn Volume.from_image(bytes: [u8]) -> Volume fails BadImage {
 // Returns the whole volume, with its change record, as bytes to keep in a file.
 pub fn Volume.to_image(self) -> List<u8> { image.encode(@tree, @journal) }
 
+// A volume that's mounted from an image has the same change record as the one that wrote it.
+pub proof fn mounting_keeps_the_record(volume: Volume) {
+  claim if Volume.from_image(volume.to_image()) returns mounted {
+    mounted.journal.follows(volume.journal, [])
+  }
+}
+
 // The size of the change record, in bytes.
 pub fn Volume.capacity(self) -> Size { @journal.ring.capacity() }
 
