@@ -28,19 +28,19 @@ Mismatch is Shown {
   fn text(self) -> Text { "the changes don't fit the listing at {@path}" }
 }
 
-// A path that has been taken out of the listing. It's `from` and then `rest`.
-data Departure { from: Str, to: Str?, rest: Text, entry: Entry }
+// A path that has been taken out of the listing. `to` is what its first `from_size` bytes become.
+data Departure { path: Text, from_size: Size, to: Str?, entry: Entry }
 
 // A path that's to be put in. It's `to` and then `rest`.
 data Arrival { to: Str, rest: Str, entry: Entry }
 
-// Once an edit is made, it holds the stamp that it replaced.
-data Edit { path: Str, stamp: Stamp }
+// `gap` is how many listed paths lie between it and the edit before it, if those are few.
+data Edit { path: Str, stamp: Stamp, gap: u8? = none }
 
 pub fn apply(edit listing: Listing, changes: [Change]) fails Mismatch {
   match changes {
     [] => {}
-    [:edited(path, stamp)] => _ = swap_stamp(edit listing, path, stamp) else fail Mismatch { path }
+    [:edited(path, stamp)] => if not set_stamp(edit listing, path, stamp) { fail Mismatch { path } }
     else => apply_all(edit listing, changes)
   }
 }
@@ -72,49 +72,54 @@ fn apply_all(edit listing: Listing, changes: [Change]) fails Mismatch {
 
   for departure in departures {
     if departure.to is some(to) {
-      arrivals.push(Arrival { to, rest: departure.rest, entry: departure.entry })
+      arrivals.push(Arrival {
+        to,
+        rest: departure.path[departure.from_size..],
+        entry: departure.entry,
+      })
     }
   }
 
   arrived = put_in(edit listing, arrivals)
-  edited = if arrived == arrivals.size { make_edits(edit listing, edit edits) } else { 0 }
-  if arrived == arrivals.size and edited == edits.size { return }
+  misfit = if arrived < arrivals.size {
+    arrivals[arrived].path()
+  } else {
+    // Edits can't be undone, so none is made until all are known to fit.
+    at = find_edits(listing, edit edits) else return make_edits(edit listing, edits)
+    edits[at].path.text()
+  }
 
-  for undone in reverse edits[..edited] { _ = swap_stamp(edit listing, undone.path, undone.stamp) }
   for arrival in arrivals[..arrived] { _ = listing.remove(arrival.path()) }
   put_back(edit listing, departures)
-  if arrived < arrivals.size { fail Mismatch { path: arrivals[arrived].path() } }
-  fail Mismatch { path: edits[edited].path }
+  fail Mismatch { path: misfit }
 }
 
 // Takes out a path and all that's listed beneath it. Returns false if the path itself isn't there.
 fn take_out(edit listing: Listing, from: Str, to: Str?, edit departures: List<Departure>) -> Bool {
-  from from, to
+  from to
 
   entry = listing.remove(from) else return false
 
   // '0' is the byte after '/'.
   (low, start) = ("{from}/", departures.size)
-  for (path, held) in listing.iter().at_least(low).pairs() {
-    if not path.starts_with(low) { break }
-    departures.push(Departure { from, to, rest: path[from.size..], entry: held })
+  for held in listing.iter().at_least(low) {
+    if not held.key.starts_with(low) { break }
+    departures.push(Departure { path: held.key, from_size: from.size, to, entry: held.value })
   }
 
   // Removing a range takes a little time for every few hundred paths in the whole listing.
   if (departures.size - start) * 4096 > listing.size {
     listing.remove_range(low, "{from}0")
   } else {
-    for departure in reverse departures[start..] { _ = listing.remove("{from}{departure.rest}") }
+    for departure in reverse departures[start..] { _ = listing.remove(departure.path) }
   }
 
-  departures.push(Departure { from, to, rest: "", entry })
+  departures.push(Departure { path: from, from_size: from.size, to, entry })
   true
 }
 
 fn put_back(edit listing: Listing, departures: [Departure]) {
-  for departure in departures {
-    _ = listing.put("{departure.from}{departure.rest}", departure.entry)
-  }
+  for departure in departures { _ = listing.put(departure.path, departure.entry) }
 }
 
 fn Arrival.path(self) -> Text { "{@to}{@rest}" }
@@ -163,46 +168,59 @@ fn merge_in(edit listing: Listing, arrivals: [Arrival]) -> Size {
   done
 }
 
-// Gives a file a stamp, and returns the one that it had, or none if no file is listed there.
-fn swap_stamp(edit listing: Listing, path: Str, stamp: Stamp) -> Stamp? {
-  :file(listed) = edit (try listing.get(path)) else return none
-  replace(edit listed, stamp)
+// Returns false if no file is listed there.
+fn set_stamp(edit listing: Listing, path: Str, stamp: Stamp) -> Bool {
+  :file(listed) = edit (listing.get(path) else return false) else return false
+  listed = stamp
+  true
 }
 
-// Returns how many were made before one that has no file.
-fn make_edits(edit listing: Listing, edit edits: [Edit]) -> Size {
+// Passing over this many paths takes about as long as the searches that start a new walk.
+const widest_gap = 64
+
+// A poll's edits are in the listing's order, so this walks on from each for as long as the next may
+// be near, and notes the gaps. It returns the position of the first edit that has no file.
+fn find_edits(listing: Listing, edit edits: [Edit]) -> Size? {
   var done = 0
   while done < edits.size {
-    swept = if edits.size - done > 2 { sweep(edit listing, edit edits[done..]) } else { 0 }
-    if swept == 0 {
-      edits[done].stamp = swap_stamp(edit listing, edits[done].path, edits[done].stamp) else break
+    start = done
+    var gap: u8 = 0
+    for listed in listing.iter().at_least(edits[start].path) {
+      if listed.key == edits[done].path and listed.value is :file(_) {
+        if done > start { edits[done].gap = gap }
+        (done, gap) = (done + 1, 0)
+        if done == edits.size or edits.size - start <= 2 { break }
+      } else {
+        if done == start or gap == widest_gap { break }
+        gap += 1
+      }
     }
 
-    done += max(swept, 1)
+    if done == start { return start }
   }
 
-  done
+  none
 }
 
-// Passing over this many paths takes about as long as searching for one.
-const widest_gap = 32
-
-type GapTooWide {}
-
-// A poll's edits are in the listing's order, so this walks the listing from the first one's path,
-// and makes them for as long as the next is near. It returns how many it made.
-fn sweep(edit listing: Listing, edit edits: [Edit]) -> Size {
-  (first, last) = (edits[0].path, edits[edits.size - 1].path)
-  var done = 0, gap = 0
-  listing.update_range(first, last, (path, edit entry) => {
-    if path == edits[done].path and edit entry is :file(listed) {
-      swap(edit listed, edit edits[done].stamp)
-      (done, gap) = (done + 1, 0)
-    } else {
-      gap += 1
-      if gap > widest_gap { fail GapTooWide {} }
+// Makes each run of near edits in one walk, which goes by their gaps and compares no paths.
+fn make_edits(edit listing: Listing, edits: [Edit]) {
+  var done = 0
+  while done < edits.size {
+    var last = done, to_skip = 0
+    while edits.get(last + 1)?.gap is not none { last += 1 }
+    if last > done {
+      listing.update_range(edits[done].path, edits[last].path, (_, edit entry) => {
+        if to_skip > 0 {
+          to_skip -= 1
+        } else {
+          entry = :file(edits[done].stamp)
+          done += 1
+          to_skip = edits[done].gap else panic("a run's edits have gaps")
+        }
+      })
     }
-  }) catch _ {}
 
-  done
+    if not set_stamp(edit listing, edits[last].path, edits[last].stamp) { panic("it was found") }
+    done = last + 1
+  }
 }
