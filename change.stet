@@ -3,7 +3,9 @@
 // The changes in a list happen all at once, since no order would do for two folders that swapped
 // names. Each path that's deleted or moved from is an old one, and each other path is a new one.
 
+import sorted
 import ./listing { Entry, Listing, Stamp }
+import ./proofs/listings { end_is_split_off, gap_is_empty, range_is_removed }
 
 // `deleted` and `moved` cover all that was beneath a folder, apart from what has a `deleted` or a
 // `moved` of its own. `created` covers one path. A file that was moved and written has two changes.
@@ -37,7 +39,14 @@ data Arrival { to: Str, rest: Str, entry: Entry }
 // `gap` is how many listed paths lie between it and the edit before it, if those are few.
 data Edit { path: Str, stamp: Stamp, gap: u8? = none }
 
+// Whether two listings have the same paths, with the same entries.
+pub spec fn lists_the_same(a: Listing, b: Listing) -> Bool {
+  a.is_valid() and every path: Text { a.value_of(path) == b.value_of(path) }
+}
+
 pub fn apply(edit listing: Listing, changes: [Change]) fails Mismatch {
+  claim if fails and (old listing).is_valid() { lists_the_same(listing, old listing) }
+
   match changes {
     [] => {}
     [:edited(path, stamp)] => if not set_stamp(edit listing, path, stamp) { fail Mismatch { path } }
@@ -46,6 +55,8 @@ pub fn apply(edit listing: Listing, changes: [Change]) fails Mismatch {
 }
 
 fn apply_all(edit listing: Listing, changes: [Change]) fails Mismatch {
+  claim if fails and (old listing).is_valid() { lists_the_same(listing, old listing) }
+
   // Each has an old path and, unless it was deleted, a new one.
   var leaving = List<(Str, Str?)>(), arrivals = List<Arrival>(), edits = List<Edit>()
   for index, change in changes {
@@ -64,6 +75,8 @@ fn apply_all(edit listing: Listing, changes: [Change]) fails Mismatch {
   leaving.sort_by(pair => pair.0)
   var departures = List<Departure>()
   for (from, to) in reverse leaving {
+    invariant if (old listing).is_valid() { lacks_only(listing, old listing, departures) }
+
     if not take_out(edit listing, from, to, edit departures) {
       put_back(edit listing, departures)
       fail Mismatch { path: from }
@@ -89,45 +102,168 @@ fn apply_all(edit listing: Listing, changes: [Change]) fails Mismatch {
     edits[at].path.text()
   }
 
-  for arrival in arrivals[..arrived] { _ = listing.remove(arrival.path()) }
+  take_back(edit listing, arrivals[..arrived])
   put_back(edit listing, departures)
   fail Mismatch { path: misfit }
 }
+
+// Whether the departures are from the original, and the listing is otherwise the same.
+spec fn lacks_only(listing: Listing, original: Listing, departures: [Departure]) -> Bool {
+  listing.is_valid()
+    and (every departure in departures { original.value_of(departure.path) == departure.entry })
+    and every path: Text {
+      listing.value_of(path) == original.value_of(path)
+        or (listing.value_of(path) is none and any gone in departures { gone.path == path })
+    }
+}
+
+// Whether the arrivals' paths were free in the original, and the listing is otherwise the same.
+spec fn gained_only(listing: Listing, original: Listing, arrivals: [Arrival]) -> Bool {
+  listing.is_valid() and every path: Text {
+    if any arrival in arrivals { arrival.is_at(path) } {
+      original.value_of(path) is none
+    } else {
+      listing.value_of(path) == original.value_of(path)
+    }
+  }
+}
+
+spec fn Arrival.is_at(self, path: Str) -> Bool { path == @to + @rest }
 
 // Takes out a path and all that's listed beneath it. Returns false if the path itself isn't there.
 fn take_out(edit listing: Listing, from: Str, to: Str?, edit departures: List<Departure>) -> Bool {
   from to
 
+  claim every original: Listing {
+    if lacks_only(old listing, original, old departures) {
+      lacks_only(listing, original, departures)
+    }
+  }
+
   entry = listing.remove(from) else return false
-
-  // '0' is the byte after '/'.
-  (low, start) = ("{from}/", departures.size)
-  for held in listing.iter().at_least(low) {
-    if not held.key.starts_with(low) { break }
-    departures.push(Departure { path: held.key, from_size: from.size, to, entry: held.value })
-  }
-
-  // Removing a range takes a little time for every few hundred paths in the whole listing.
-  if (departures.size - start) * 4096 > listing.size {
-    listing.remove_range(low, "{from}0")
-  } else {
-    for departure in reverse departures[start..] { _ = listing.remove(departure.path) }
-  }
-
+  take_beneath(edit listing, from, to, edit departures)
   departures.push(Departure { path: from, from_size: from.size, to, entry })
   true
 }
 
-fn put_back(edit listing: Listing, departures: [Departure]) {
-  for departure in departures { _ = listing.put(departure.path, departure.entry) }
+fn take_beneath(edit listing: Listing, from: Str, to: Str?, edit departures: List<Departure>) {
+  from to
+
+  claim (old departures).is_prefix_of(departures)
+  claim if (old listing).is_valid() {
+    lacks_only(listing, old listing, departures[old departures.size..])
+  }
+
+  // '0' is the byte after '/'.
+  (low, high, start) = ("{from}/", "{from}0", departures.size)
+  later = listing.iter().at_least(low)
+  proof if listing.is_valid() { later.is_ascending_when_valid() }
+  for held in later {
+    spec count = departures.size - start
+
+    invariant (old departures).is_prefix_of(departures)
+    invariant if listing.is_valid() {
+      _rest.is_valid()
+        and not _rest.is_reversed()
+        and count <= later.entries().size
+        and identical(_rest.entries(), later.entries()[count..])
+        and (every at in start..departures.size {
+          listing.value_of(departures[at].path) == departures[at].entry
+        })
+        and every at in 0..count { later.entries()[at].key == departures[start + at].path }
+    }
+
+    if held.key >= high { break }
+    departures.push(Departure { path: held.key, from_size: from.size, to, entry: held.value })
+  }
+
+  spec gone = departures[start..]
+  prove if listing.is_valid() {
+    every departure in gone { listing.value_of(departure.path) == departure.entry }
+  }
+
+  prove if listing.is_valid() {
+    every at, entry in later.entries() {
+      if entry.key < high { at < gone.size and gone[at].path == entry.key }
+    }
+  }
+
+  prove if listing.is_valid() {
+    every entry in listing.entries() {
+      if low <= entry.key < high {
+        any departure in gone { departure.path == entry.key }
+      }
+    }
+  }
+
+  // Removing a range takes a little time for every few hundred paths in the whole listing.
+  if (departures.size - start) * 4096 > listing.size {
+    listing.remove_range(low, high)
+    proof if (old listing).is_valid() { range_is_removed(old listing, listing, low, high) }
+  } else {
+    for departure in reverse departures[start..] {
+      invariant if (old listing).is_valid() { lacks_only(listing, old listing, gone) }
+
+      _ = listing.remove(departure.path)
+    }
+  }
 }
 
-fn Arrival.path(self) -> Text { "{@to}{@rest}" }
+fn put_back(edit listing: Listing, departures: [Departure]) {
+  claim every original: Listing {
+    if lacks_only(old listing, original, departures) { lists_the_same(listing, original) }
+  }
+
+  for done, departure in departures {
+    invariant every original: Listing {
+      if lacks_only(old listing, original, departures) {
+        listing.is_valid() and every path: Text {
+          listing.value_of(path) == original.value_of(path)
+            or any later in done..departures.size { departures[later].path == path }
+        }
+      }
+    }
+
+    _ = listing.put(departure.path, departure.entry)
+  }
+}
+
+fn take_back(edit listing: Listing, arrivals: [Arrival]) {
+  claim every original: Listing {
+    if gained_only(old listing, original, arrivals) { lists_the_same(listing, original) }
+  }
+
+  for done, arrival in arrivals {
+    invariant if (old listing).is_valid() {
+      listing.is_valid() and every path: Text {
+        listing.value_of(path)
+          == if any at in 0..done { arrivals[at].is_at(path) } {
+            none
+          } else {
+            (old listing).value_of(path)
+          }
+      }
+    }
+
+    _ = listing.remove(arrival.path())
+  }
+}
+
+fn Arrival.path(self) -> Text {
+  claim @is_at(result)
+
+  "{@to}{@rest}"
+}
 
 // Returns how many were put in before one whose path was taken.
 fn put_in(edit listing: Listing, arrivals: [Arrival]) -> Size {
+  claim result <= arrivals.size
+  claim if (old listing).is_valid() { gained_only(listing, old listing, arrivals[..result]) }
+
   merged = merge_in(edit listing, arrivals)
   for index in merged..arrivals.size {
+    invariant if (old listing).is_valid() { gained_only(listing, old listing, arrivals[..index]) }
+
     if listing.put(arrivals[index].path(), arrivals[index].entry) is some(held) {
       _ = listing.put(arrivals[index].path(), held)
       return index
@@ -141,8 +277,16 @@ fn put_in(edit listing: Listing, arrivals: [Arrival]) -> Size {
 // arrivals is in order, and few paths come after its first, this writes the end again. It returns
 // how many it put in.
 fn merge_in(edit listing: Listing, arrivals: [Arrival]) -> Size {
+  claim result <= arrivals.size
+  claim if (old listing).is_valid() { gained_only(listing, old listing, arrivals[..result]) }
+
   var count = 0
   while count < arrivals.size and arrivals[count].rest == "" {
+    invariant count <= arrivals.size and every at in 0..count { arrivals[at].rest == "" }
+    invariant every at in 1..count {
+      arrivals[at - 1].to < arrivals[at].to and arrivals[0].to < arrivals[at].to
+    }
+
     if count > 0 and arrivals[count - 1].to >= arrivals[count].to { break }
     count += 1
   }
@@ -150,26 +294,74 @@ fn merge_in(edit listing: Listing, arrivals: [Arrival]) -> Size {
   if count < 256 or listing.size > 4096 * count { return 0 }
   if listing.iter().at_least(arrivals[0].to).count() > 2 * count { return 0 }
 
-  later = listing.split_off(arrivals[0].to)
+  run = arrivals[..count]
+  later = listing.split_off(run[0].to)
+  spec valid = (old listing).is_valid()
+  proof if valid {
+    end_is_split_off(old listing, listing, later, run[0].to)
+    later.is_ascending_when_valid()
+  }
+
   var done = 0
-  for (path, entry) in later.pairs() {
-    while done < count and arrivals[done].to <= path {
-      if arrivals[done].to == path {
+  spec var seen = 0
+  for held in later.iter() {
+    invariant done <= count <= run.size and 0 <= seen
+    invariant if valid {
+      _rest.is_valid()
+        and not _rest.is_reversed()
+        and seen <= later.entries().size
+        and identical(_rest.entries(), later.entries()[seen..])
+        and is_merged(listing, old listing, run[..done], later, seen)
+        and (done == count or seen == 0 or later.entries()[seen - 1].key < run[done].to)
+    }
+
+    prove if valid { identical(held, later.entries()[seen]) }
+    while done < count and run[done].to <= held.key {
+      invariant done <= count <= run.size
+      invariant if valid {
+        is_merged(listing, old listing, run[..done], later, seen)
+          and (done == count or seen == 0 or later.entries()[seen - 1].key < run[done].to)
+      }
+
+      if run[done].to == held.key {
         count = done
       } else {
-        _ = listing.put(arrivals[done].to, arrivals[done].entry)
+        proof if valid { gap_is_empty(later, seen, run[done].to) }
+        prove if valid { (old listing).value_of(run[done].to) is none }
+        _ = listing.put(run[done].to, run[done].entry)
         done += 1
       }
     }
 
-    _ = listing.put(path, entry)
+    _ = listing.put(held.key, held.value)
+    spec seen += 1
   }
 
   done
 }
 
+// Whether the listing has gained the arrivals, and has the end back as far as `seen`.
+spec fn is_merged(
+  listing: Listing,
+  original: Listing,
+  arrivals: [Arrival],
+  end: Listing,
+  seen: Int,
+) -> Bool {
+  listing.is_valid() and every path: Text {
+    if any arrival in arrivals { arrival.to == path } {
+      original.value_of(path) is none
+    } else {
+      listing.value_of(path) == original.value_of(path)
+        or sorted.index_of(end.entries(), path) >= seen
+    }
+  }
+}
+
 // Returns false if no file is listed there.
 fn set_stamp(edit listing: Listing, path: Str, stamp: Stamp) -> Bool {
+  claim result or identical(listing, old listing)
+
   :file(listed) = edit (listing.get(path) else return false) else return false
   listed = stamp
   true

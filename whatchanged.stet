@@ -145,6 +145,9 @@ pub fn Volume.changes_since(self, cursor: Cursor, folder: Str) -> Poll fails Ref
 // Brings a listing up to date with the changes from one poll. If they turn out to be for some other
 // listing, it fails and leaves this one as it was.
 pub fn apply(edit entries: Listing, changes: [Change]) fails Mismatch {
+  // SortedMap's claims are about a map that `is_valid`, as any is that its calls have made.
+  claim if fails and (old entries).is_valid() { change.lists_the_same(entries, old entries) }
+
   change.apply(edit entries, changes)
 }
 
