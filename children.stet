@@ -21,6 +21,16 @@ pub fn Children.size(self) -> Size { @entries.size }
 
 pub inline fn Children.number_at(self, position: Size) -> Number { position_in(@entries[position]) }
 
+// How many times a number is among them.
+pub spec fn Children.count(self, number: Number) -> Int {
+  opaque
+
+  claim 0 <= result <= @size()
+  claim (result > 0) == any position in 0..@size() { @number_at(position) == number }
+
+  @entries.count(entry => position_in(entry) == number)
+}
+
 // Returns the position of the child that may have this name and is accepted.
 pub inline fn Children.find(self, name: Str, is_it: fn(Number) -> Bool) -> Size? {
   hash = hash_of(name)
@@ -36,12 +46,19 @@ pub inline fn Children.find(self, name: Str, is_it: fn(Number) -> Bool) -> Size?
 
 // Makes room for this many in all.
 pub fn Children.reserve(edit self, count: Size) {
+  claim every number: Number { @count(number) == (old self).count(number) }
+  claim @size() == (old self).size()
+
   @entries.reserve_exact(count - @entries.size)
   if count > few and @lookup is :scan { @build_index(count) }
 }
 
 // The children don't have the names, so this or `remove` may leave some `unnamed`.
 pub inline fn Children.add(edit self, hash: u64, number: Number) {
+  claim every other: Number {
+    @count(other) == (old self).count(other) + Int(other == number)
+  }
+
   if @entries.is_empty() { @entries.reserve(8) }
   @entries.push(slot_of(hash, number))
   if edit @lookup is :hashes(index) {
@@ -60,6 +77,11 @@ fn Children.build_index(edit self, room: Size) {
 }
 
 pub fn Children.remove(edit self, position: Size) {
+  claim position < (old self).size()
+  claim every number: Number {
+    @count(number) == (old self).count(number) - Int(number == (old self).number_at(position))
+  }
+
   last = @entries.size - 1
   if edit @lookup is :hashes(index) {
     index.remove(@entries[position], position)
@@ -79,6 +101,8 @@ pub inline fn Children.unnamed(self) -> Number? {
 }
 
 pub fn Children.add_name(edit self, take name: Text) {
+  claim every number: Number { @count(number) == (old self).count(number) }
+
   :names(names) = edit @lookup else panic("a child is unnamed")
   if not names.put(name) { panic("no two children have one name") }
 }

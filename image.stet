@@ -114,6 +114,8 @@ inline fn encode_row(tree: Tree, number: Number, edit out: List<u8>) {
 }
 
 pub fn decode(bytes: [u8]) -> (Tree, Journal) fails BadImage {
+  claim if succeeds { result.0.is_sound() }
+
   claim every saved: Journal {
     if succeeds and head_of(saved).is_prefix_of(bytes[..bytes.size - 4]) {
       result.1.follows(saved, [])
@@ -127,6 +129,8 @@ pub fn decode(bytes: [u8]) -> (Tree, Journal) fails BadImage {
 }
 
 fn decode_parts(bytes: [u8], checksum: u32) -> (Tree, Journal) {
+  claim if succeeds { result.0.is_sound() }
+
   claim every saved: Journal {
     if succeeds and head_of(saved).is_prefix_of(bytes) { result.1.follows(saved, []) }
   }

@@ -1,5 +1,7 @@
 // The volume's file table, as it is now. It works by number, and records nothing.
 
+part rows
+
 import ./children { Children }
 import ./contents { Contents, Extent }
 import ./index { hash_of }
@@ -49,6 +51,8 @@ pub type Tree {
 }
 
 pub fn Tree.new() -> Tree {
+  claim result.is_sound()
+
   var tree = Tree { nodes: [Node {}] }
   tree.fill_row(root, root, "", :folder)
   tree
@@ -111,6 +115,9 @@ pub inline fn Tree.position(self, children: Children, name: Str) -> Size? {
 }
 
 pub fn Tree.child(self, parent: Number, name: Str) -> Number? {
+  claim if result is some(number) { @listed(number, parent) > 0 and @is_folder(parent) }
+  claim if result is some(number) and @has(number) { @row(number).name == name.bytes }
+
   children = try @children(parent)
   children.number_at(try @position(children, name))
 }
@@ -128,8 +135,13 @@ pub fn Tree.is_within(self, number: Number, folder: Number) -> Bool {
 
 // Notes that something in a folder has changed.
 pub inline fn Tree.mark_changed(edit self, folder: Number, position: Int) {
+  proved require @is_tidy()
+  claim @is_tidy() and @has_rows_of(old self) and @has_children_of(old self)
+
   var at = folder
   loop {
+    invariant @is_tidy() and @has_rows_of(old self) and @has_children_of(old self)
+
     @folder(at).changed_at = position
     if at == root { return }
     at = @nodes[at].parent
@@ -138,6 +150,9 @@ pub inline fn Tree.mark_changed(edit self, folder: Number, position: Int) {
 
 // Notes that a folder has been made or moved.
 pub fn Tree.mark_placed(edit self, folder: Number, position: Int) {
+  proved require @is_tidy()
+  claim @is_tidy() and @has_rows_of(old self) and @has_children_of(old self)
+
   @folder(folder).placed_at = position
 }
 
@@ -159,11 +174,32 @@ pub const lookahead = 16
 
 // Returns the node and all that's beneath it, with each folder before what it holds.
 pub fn Tree.subtree(self, top: Number) -> List<Number> {
+  claim result.has(top)
+  claim every number in result {
+    number == top or any folder in result { @listed(number, folder) > 0 }
+  }
+
+  claim every folder in result {
+    every number: Number {
+      if @listed(number, folder) > 0 { result.has(number) }
+    }
+  }
+
   var found: List<Number> = [top], done = 0
   while done < found.size {
+    invariant 0 <= done <= found.size and @is_gathered(found, top, done)
+
     if found.get(done + lookahead) is some(later) { @prefetch(later) }
     if @children(found[done]) is some(children) {
-      for position in 0..children.size() { found.push(children.number_at(position)) }
+      spec folder = found[done]
+      for position in 0..children.size() {
+        invariant 0 <= done < found.size
+          and found[done] == folder
+          and @is_gathered(found, top, done)
+        invariant every at in 0..position { found.has(children.number_at(at)) }
+
+        found.push(children.number_at(position))
+      }
     }
 
     done += 1
@@ -172,8 +208,27 @@ pub fn Tree.subtree(self, top: Number) -> List<Number> {
   found
 }
 
+// Whether the nodes are all from beneath the top, and include the children of the first `done`.
+spec fn Tree.is_gathered(self, found: [Number], top: Number, done: Int) -> Bool {
+  found.has(top)
+    and (every number in found {
+      number == top or any folder in found { @listed(number, folder) > 0 }
+    })
+    and every at, folder in found {
+      every number: Number {
+        if at < done and @listed(number, folder) > 0 { found.has(number) }
+      }
+    }
+}
+
 // Adds an empty file or folder.
 pub fn Tree.add(edit self, parent: Number, name: Str, kind: Kind) -> Number {
+  proved require @is_sound()
+  claim @is_sound() and @differs_only_at(old self, result)
+  claim not (old self).has(result)
+    and @is_in(result, parent)
+    and @is_folder(result) == (kind == :folder)
+
   number = @vacant.pop() else @add_row()
   if @vacant.get(@vacant.size - 4) is some(later) { @prefetch(later) }
   @fill_row(number, parent, name, kind)
@@ -182,11 +237,19 @@ pub fn Tree.add(edit self, parent: Number, name: Str, kind: Kind) -> Number {
 }
 
 inline fn Tree.add_row(edit self) -> Number {
+  proved require @is_tidy()
+  claim @is_tidy() and @has_rows_of(old self) and @has_children_of(old self)
+  claim not @has(result) and not @vacant.has(result) and result == @nodes.size - 1
+
   @nodes.push(Node {})
   @nodes.size - 1
 }
 
 inline fn Tree.fill_row(edit self, number: Number, parent: Number, name: Str, kind: Kind) {
+  proved require @is_tidy() and not @has(number) and not @vacant.has(number)
+  claim @is_tidy() and @differs_only_at(old self, number) and @has_children_of(old self)
+  claim @has(number) and @row(number).parent == parent and @is_folder(number) == (kind == :folder)
+
   @nodes[number].use = if kind == :file { :file } else { :folder }
   @nodes[number].extent = if kind == :file { Extent {} } else { Extent { at: @add_folder() } }
   @set_place(number, parent, name)
@@ -199,6 +262,13 @@ fn Tree.add_folder(edit self) -> Size {
 }
 
 inline fn Tree.set_place(edit self, number: Number, parent: Number, name: Str) {
+  proved require @is_tidy()
+  claim @is_tidy() and @differs_only_at(old self, number) and @has_children_of(old self)
+  claim @row(number).use == (old self).row(number).use
+  claim if @has(number) {
+    @row(number) == Row { ..(old self).row(number), parent, name: name.bytes }
+  }
+
   edit node = @nodes[number]
   node.parent = parent
   if name.size <= max_letters and name.bytes.ascii() is some(letters) {
@@ -211,6 +281,10 @@ inline fn Tree.set_place(edit self, number: Number, parent: Number, name: Str) {
 }
 
 pub inline fn Tree.set_file(edit self, number: Number, bytes: [u8], revision: Int) {
+  proved require @is_tidy() and @row(number).use == :file
+  claim @is_tidy() and @differs_only_at(old self, number) and @has_children_of(old self)
+  claim @row(number) == Row { ..(old self).row(number), size: bytes.size, revision }
+
   @contents.remove(replace(edit @nodes[number].extent, Extent {}))
   if @contents.should_compact(bytes.size, row_size * @nodes.size) { @compact() }
   @nodes[number].extent = @contents.add(bytes)
@@ -218,6 +292,9 @@ pub inline fn Tree.set_file(edit self, number: Number, bytes: [u8], revision: In
 }
 
 fn Tree.compact(edit self) {
+  proved require @is_tidy()
+  claim @is_tidy() and @has_rows_of(old self) and @has_children_of(old self)
+
   @contents.compact(
     edit @nodes,
     node => if node.use == :file { node.extent } else { Extent {} },
@@ -228,6 +305,10 @@ fn Tree.compact(edit self) {
 }
 
 pub fn Tree.move(edit self, number: Number, parent: Number, name: Str) {
+  proved require @is_sound()
+  claim @is_sound() and @differs_only_at(old self, number) and @is_in(number, parent)
+  claim @row(number) == Row { ..(old self).row(number), parent, name: name.bytes }
+
   @unlink(number)
   @forget_name(number)
   @set_place(number, parent, name)
@@ -236,6 +317,9 @@ pub fn Tree.move(edit self, number: Number, parent: Number, name: Str) {
 
 // Removes a file or a folder and all that's beneath it, last first. `before` is told of each.
 pub inline fn Tree.remove(edit self, top: Number, before: fn(Tree, Number)) {
+  proved require @is_sound()
+  claim @is_sound() and @is_cut_from(old self, top)
+
   @unlink(top)
   if @nodes[top].use == :file {
     before(self, top)
@@ -243,7 +327,19 @@ pub inline fn Tree.remove(edit self, top: Number, before: fn(Tree, Number)) {
   }
 
   doomed = @subtree(top)
+  spec unlinked = self
   for at, number in reverse doomed {
+    invariant @is_tidy()
+    invariant every other: Number {
+      if doomed[at..].has(other) { not @has(other) } else { @row(other) == unlinked.row(other) }
+    }
+
+    invariant every child: Number {
+      every folder: Number {
+        @listed(child, folder) == if @has(folder) { unlinked.listed(child, folder) } else { 0 }
+      }
+    }
+
     if doomed.get(at - lookahead) is some(later) { @prefetch(later) }
     before(self, number)
     @vacate(number)
@@ -251,12 +347,19 @@ pub inline fn Tree.remove(edit self, top: Number, before: fn(Tree, Number)) {
 }
 
 inline fn Tree.link(edit self, number: Number, parent: Number, hash: u64) {
+  proved require @is_tidy()
+  claim @is_tidy() and @has_rows_of(old self) and @adds_child_to(old self, number, parent)
+
   edit children = @folder(parent).children
   children.add(hash, number)
   if children.unnamed() is not none { @name_children(parent) }
 }
 
 fn Tree.unlink(edit self, number: Number) {
+  proved require @is_tidy()
+  claim @is_tidy() and @has_rows_of(old self)
+  claim number < @nodes.size and (old self).adds_child_to(self, number, @nodes[number].parent)
+
   parent = @nodes[number].parent
   position = @folder(parent).children.find(@name(number), other => other == number)
     else panic("a node is among its parent's children")
@@ -266,7 +369,12 @@ fn Tree.unlink(edit self, number: Number) {
 }
 
 fn Tree.name_children(edit self, parent: Number) {
+  proved require @is_tidy()
+  claim @is_tidy() and @has_rows_of(old self) and @has_children_of(old self)
+
   while @folder(parent).children.unnamed() is some(child) {
+    invariant @is_tidy() and @has_rows_of(old self) and @has_children_of(old self)
+
     name = @name(child).text()
     @folder(parent).children.add_name(name)
   }
@@ -277,6 +385,15 @@ inline fn Tree.forget_name(edit self, number: Number) {
 }
 
 inline fn Tree.vacate(edit self, number: Number) {
+  require @nodes[number].use != :vacant
+  proved require @is_tidy()
+  claim @is_tidy() and @differs_only_at(old self, number) and not @has(number)
+  claim every child: Number {
+    every folder: Number {
+      @listed(child, folder) == if folder == number { 0 } else { (old self).listed(child, folder) }
+    }
+  }
+
   extent = @nodes[number].extent
   if @nodes[number].use == :file {
     @contents.remove(extent)
@@ -292,6 +409,7 @@ inline fn Tree.vacate(edit self, number: Number) {
 
 // Takes the rows of a table in order, in which a node may come before its parent.
 pub type Loader { tree: Tree }
+  claim @tree.is_tidy() and @tree.is_linked_below(0)
 
 // `size` is about how many bytes of contents are coming.
 pub fn Loader.new(size: Size) -> Loader {
@@ -314,6 +432,8 @@ pub inline fn Loader.add_file(edit self, parent: Number, name: Str, bytes: [u8],
 
 // Returns none unless the rows make one tree, in which every node has a path.
 pub fn Loader.finish(take self) -> Tree? {
+  claim if result is some(whole) { whole.is_sound() }
+
   var tree = take @tree
   tree.contents.trim()
   top = try tree.get(root)
@@ -328,8 +448,16 @@ pub fn Loader.finish(take self) -> Tree? {
     if node.use == :folder { folders.push(number) }
   }
 
-  for at, count in counts { tree.folders[at].children.reserve(count) }
+  spec loaded = tree
+  for at, count in counts {
+    invariant tree.is_tidy() and tree.has_rows_of(loaded) and tree.is_linked_below(0)
+
+    tree.folders[at].children.reserve(count)
+  }
+
   for number in 1..tree.nodes.size {
+    invariant tree.is_tidy() and tree.has_rows_of(loaded) and tree.is_linked_below(number)
+
     parent = (tree.get(number) else continue).parent
     name = tree.name(number)
     if not is_name(name) or tree.child(parent, name) is not none { return none }

@@ -63,6 +63,7 @@ pub type Volume {
   mounted_at: Position = 0,
   recent: Recent = Recent {},
 }
+  claim @tree.is_sound()
   // The change record never grows, and its position never goes back.
   claim every pub method {
     @capacity() == (old self).capacity() and @journal.position() >= (old @journal).position()
@@ -221,12 +222,19 @@ pub fn Volume.move(edit self, from: Str, to: Str) fails Refused {
     if @refusal_to_replace(other, number) is some(reason) { fail Refused { reason, path: to } }
   }
 
+  @relocate(number, target, replaced)
+}
+
+fn Volume.relocate(edit self, number: Number, target: Place, replaced: Number?) {
+  claim @capacity() == (old self).capacity() and @journal.end() > (old @journal).end()
+
+  source = @tree.node(number).parent
   @journal.append(record(@tree, number, :moved_from(@tree.name(number))))
   if replaced is some(other) { @delete(other) }
   @tree.move(number, target.folder, target.name)
   @journal.append(record(@tree, number, :moved_to(target.name)))
   if @is_folder(number) { @tree.mark_placed(number, @journal.position()) }
-  if source.folder != target.folder { @tree.mark_changed(source.folder, @journal.position()) }
+  if source != target.folder { @tree.mark_changed(source, @journal.position()) }
   @note_change(target)
 }
 
@@ -259,6 +267,9 @@ fn Volume.refusal_to_replace(self, target: Number, source: Number) -> Reason? {
 }
 
 inline fn Volume.create(edit self, parent: Number, name: Str, kind: Kind) -> Number {
+  claim @tree.differs_only_at(old @tree, result) and not (old @tree).has(result)
+  claim @tree.is_in(result, parent) and @tree.is_folder(result) == (kind == :folder)
+
   number = @tree.add(parent, name, kind)
   @journal.append(record(@tree, number, :created(name)))
   number
@@ -266,6 +277,8 @@ inline fn Volume.create(edit self, parent: Number, name: Str, kind: Kind) -> Num
 
 // Deletes a node and all that's beneath it.
 fn Volume.delete(edit self, top: Number) {
+  claim @tree.is_cut_from(old @tree, top)
+
   @tree.remove(top, (files, number) => {
     @journal.append(record(files, number, :deleted(files.name(number))))
   })
@@ -277,7 +290,11 @@ inline fn record(files: Tree, number: Number, event: Event) -> Record {
   Record { number, parent: node.parent, kind: node.kind(), event }
 }
 
-fn Volume.is_folder(self, number: Number) -> Bool { @tree.node(number).kind() == :folder }
+fn Volume.is_folder(self, number: Number) -> Bool {
+  claim @tree.has(number) and result == @tree.is_folder(number)
+
+  @tree.node(number).kind() == :folder
+}
 
 fn Volume.has_children(self, number: Number) -> Bool {
   @tree.children(number) is some(children) and children.size() > 0
