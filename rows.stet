@@ -77,7 +77,7 @@ spec fn has_no_repeats(items: [Size]) -> Bool {
 
 // Whether each folder's children are just the nodes whose rows say that they're in it.
 pub spec fn Tree.is_sound(self) -> Bool {
-  @is_tidy() and @is_folder(root) and every number: Number {
+  @is_tidy() and @is_folder(root) and @row(root).parent == root and every number: Number {
     every folder: Number { @listed(number, folder) == Int(@is_in(number, folder)) }
   }
 }
@@ -119,6 +119,43 @@ spec fn Tree.is_linked_below(self, end: Int) -> Bool {
   every number: Number {
     every folder: Number {
       @listed(number, folder) == Int(number < end and @is_in(number, folder))
+    }
+  }
+}
+
+// Whether there are only rows so far, with no children and no marks.
+spec fn Tree.is_loose(self) -> Bool {
+  opaque
+
+  @is_tidy() and @is_linked_below(0) and @is_unmarked()
+}
+
+// Whether the names lead down from the top to a node. Empty ones and "." are skipped.
+pub spec fn Tree.leads(self, top: Number, names: [[u8]], number: Number) -> Bool {
+  name = names.last() else return number == top
+  above = names[..names.size - 1]
+  if name == "" or name == "." { return @leads(top, above, number) }
+  number != root
+    and @has(number)
+    and @row(number).name == name
+    and @leads(top, above, @row(number).parent)
+}
+
+// Whether a path leads to the same folder in both trees, and all the paths beneath it do to the
+// same nodes, with the same stamps.
+pub spec fn Tree.lists_the_same(self, other: Tree, path: Str) -> Bool {
+  any top: Number {
+    @leads(root, path.parts('/'), top)
+      and other.leads(root, path.parts('/'), top)
+      and @is_same_beneath(other, top)
+  }
+}
+
+pub spec fn Tree.is_same_beneath(self, other: Tree, top: Number) -> Bool {
+  every names: List<List<u8>> {
+    every number: Number {
+      @leads(top, names, number) == other.leads(top, names, number)
+        and (number == top or not @leads(top, names, number) or @row(number) == other.row(number))
     }
   }
 }

@@ -1,6 +1,6 @@
 // The volume's file table, as it is now. It works by number, and records nothing.
 
-part rows
+part marks, proofs/marks, rows
 
 import ./children { Children }
 import ./contents { Contents, Extent }
@@ -51,7 +51,7 @@ pub type Tree {
 }
 
 pub fn Tree.new() -> Tree {
-  claim result.is_sound()
+  claim result.is_sound() and result.is_unmarked()
 
   var tree = Tree { nodes: [Node {}] }
   tree.fill_row(root, root, "", :folder)
@@ -133,42 +133,6 @@ pub fn Tree.is_within(self, number: Number, folder: Number) -> Bool {
   at == folder
 }
 
-// Notes that something in a folder has changed.
-pub inline fn Tree.mark_changed(edit self, folder: Number, position: Int) {
-  proved require @is_tidy()
-  claim @is_tidy() and @has_rows_of(old self) and @has_children_of(old self)
-
-  var at = folder
-  loop {
-    invariant @is_tidy() and @has_rows_of(old self) and @has_children_of(old self)
-
-    @folder(at).changed_at = position
-    if at == root { return }
-    at = @nodes[at].parent
-  }
-}
-
-// Notes that a folder has been made or moved.
-pub fn Tree.mark_placed(edit self, folder: Number, position: Int) {
-  proved require @is_tidy()
-  claim @is_tidy() and @has_rows_of(old self) and @has_children_of(old self)
-
-  @folder(folder).placed_at = position
-}
-
-// Whether a path has led to the same folder ever since a position, and nothing beneath that has
-// changed. The position can't be from before the volume was mounted.
-pub fn Tree.is_quiet_since(self, path: Str, position: Int) -> Bool {
-  var at = root
-  for name in path.split('/') {
-    if name == "" or name == "." { continue }
-    at = @child(at, name) else return false
-    if @nodes[at].use != :folder or @folder(at).placed_at > position { return false }
-  }
-
-  @folder(at).changed_at <= position
-}
-
 // How many rows ahead a long walk asks for them.
 pub const lookahead = 16
 
@@ -228,6 +192,7 @@ pub fn Tree.add(edit self, parent: Number, name: Str, kind: Kind) -> Number {
   claim not (old self).has(result)
     and @is_in(result, parent)
     and @is_folder(result) == (kind == :folder)
+  claim @has_marks_of(old self)
 
   number = @vacant.pop() else @add_row()
   if @vacant.get(@vacant.size - 4) is some(later) { @prefetch(later) }
@@ -240,6 +205,7 @@ inline fn Tree.add_row(edit self) -> Number {
   proved require @is_tidy()
   claim @is_tidy() and @has_rows_of(old self) and @has_children_of(old self)
   claim not @has(result) and not @vacant.has(result) and result == @nodes.size - 1
+  claim @has_marks_of(old self)
 
   @nodes.push(Node {})
   @nodes.size - 1
@@ -249,6 +215,7 @@ inline fn Tree.fill_row(edit self, number: Number, parent: Number, name: Str, ki
   proved require @is_tidy() and not @has(number) and not @vacant.has(number)
   claim @is_tidy() and @differs_only_at(old self, number) and @has_children_of(old self)
   claim @has(number) and @row(number).parent == parent and @is_folder(number) == (kind == :folder)
+  claim @has_marks_of(old self)
 
   @nodes[number].use = if kind == :file { :file } else { :folder }
   @nodes[number].extent = if kind == :file { Extent {} } else { Extent { at: @add_folder() } }
@@ -269,6 +236,8 @@ inline fn Tree.set_place(edit self, number: Number, parent: Number, name: Str) {
     @row(number) == Row { ..(old self).row(number), parent, name: name.bytes }
   }
 
+  claim @has_marks_of(old self)
+
   edit node = @nodes[number]
   node.parent = parent
   if name.size <= max_letters and name.bytes.ascii() is some(letters) {
@@ -284,6 +253,7 @@ pub inline fn Tree.set_file(edit self, number: Number, bytes: [u8], revision: In
   proved require @is_tidy() and @row(number).use == :file
   claim @is_tidy() and @differs_only_at(old self, number) and @has_children_of(old self)
   claim @row(number) == Row { ..(old self).row(number), size: bytes.size, revision }
+  claim @has_marks_of(old self)
 
   @contents.remove(replace(edit @nodes[number].extent, Extent {}))
   if @contents.should_compact(bytes.size, row_size * @nodes.size) { @compact() }
@@ -294,6 +264,7 @@ pub inline fn Tree.set_file(edit self, number: Number, bytes: [u8], revision: In
 fn Tree.compact(edit self) {
   proved require @is_tidy()
   claim @is_tidy() and @has_rows_of(old self) and @has_children_of(old self)
+  claim @has_marks_of(old self)
 
   @contents.compact(
     edit @nodes,
@@ -308,6 +279,7 @@ pub fn Tree.move(edit self, number: Number, parent: Number, name: Str) {
   proved require @is_sound()
   claim @is_sound() and @differs_only_at(old self, number) and @is_in(number, parent)
   claim @row(number) == Row { ..(old self).row(number), parent, name: name.bytes }
+  claim @has_marks_of(old self)
 
   @unlink(number)
   @forget_name(number)
@@ -319,6 +291,7 @@ pub fn Tree.move(edit self, number: Number, parent: Number, name: Str) {
 pub inline fn Tree.remove(edit self, top: Number, before: fn(Tree, Number)) {
   proved require @is_sound()
   claim @is_sound() and @is_cut_from(old self, top)
+  claim @keeps_marks_of(old self)
 
   @unlink(top)
   if @nodes[top].use == :file {
@@ -329,7 +302,7 @@ pub inline fn Tree.remove(edit self, top: Number, before: fn(Tree, Number)) {
   doomed = @subtree(top)
   spec unlinked = self
   for at, number in reverse doomed {
-    invariant @is_tidy()
+    invariant @is_tidy() and @keeps_marks_of(old self)
     invariant every other: Number {
       if doomed[at..].has(other) { not @has(other) } else { @row(other) == unlinked.row(other) }
     }
@@ -349,6 +322,7 @@ pub inline fn Tree.remove(edit self, top: Number, before: fn(Tree, Number)) {
 inline fn Tree.link(edit self, number: Number, parent: Number, hash: u64) {
   proved require @is_tidy()
   claim @is_tidy() and @has_rows_of(old self) and @adds_child_to(old self, number, parent)
+  claim @has_marks_of(old self)
 
   edit children = @folder(parent).children
   children.add(hash, number)
@@ -359,6 +333,7 @@ fn Tree.unlink(edit self, number: Number) {
   proved require @is_tidy()
   claim @is_tidy() and @has_rows_of(old self)
   claim number < @nodes.size and (old self).adds_child_to(self, number, @nodes[number].parent)
+  claim @has_marks_of(old self)
 
   parent = @nodes[number].parent
   position = @folder(parent).children.find(@name(number), other => other == number)
@@ -371,8 +346,10 @@ fn Tree.unlink(edit self, number: Number) {
 fn Tree.name_children(edit self, parent: Number) {
   proved require @is_tidy()
   claim @is_tidy() and @has_rows_of(old self) and @has_children_of(old self)
+  claim @has_marks_of(old self)
 
   while @folder(parent).children.unnamed() is some(child) {
+    invariant @has_marks_of(old self)
     invariant @is_tidy() and @has_rows_of(old self) and @has_children_of(old self)
 
     name = @name(child).text()
@@ -388,6 +365,7 @@ inline fn Tree.vacate(edit self, number: Number) {
   require @nodes[number].use != :vacant
   proved require @is_tidy()
   claim @is_tidy() and @differs_only_at(old self, number) and not @has(number)
+  claim @keeps_marks_of(old self)
   claim every child: Number {
     every folder: Number {
       @listed(child, folder) == if folder == number { 0 } else { (old self).listed(child, folder) }
@@ -409,7 +387,7 @@ inline fn Tree.vacate(edit self, number: Number) {
 
 // Takes the rows of a table in order, in which a node may come before its parent.
 pub type Loader { tree: Tree }
-  claim @tree.is_tidy() and @tree.is_linked_below(0)
+  claim @tree.is_loose()
 
 // `size` is about how many bytes of contents are coming.
 pub fn Loader.new(size: Size) -> Loader {
@@ -425,6 +403,8 @@ pub fn Loader.add_folder(edit self, parent: Number, name: Str) {
 }
 
 pub inline fn Loader.add_file(edit self, parent: Number, name: Str, bytes: [u8], revision: Int) {
+  claim @tree.is_loose()
+
   number = @tree.add_row()
   @tree.fill_row(number, parent, name, :file)
   @tree.set_file(number, bytes, revision)
@@ -432,7 +412,7 @@ pub inline fn Loader.add_file(edit self, parent: Number, name: Str, bytes: [u8],
 
 // Returns none unless the rows make one tree, in which every node has a path.
 pub fn Loader.finish(take self) -> Tree? {
-  claim if result is some(whole) { whole.is_sound() }
+  claim if result is some(whole) { whole.is_sound() and whole.is_unmarked() }
 
   var tree = take @tree
   tree.contents.trim()
@@ -450,13 +430,14 @@ pub fn Loader.finish(take self) -> Tree? {
 
   spec loaded = tree
   for at, count in counts {
-    invariant tree.is_tidy() and tree.has_rows_of(loaded) and tree.is_linked_below(0)
+    invariant tree.is_loose() and tree.has_rows_of(loaded)
 
     tree.folders[at].children.reserve(count)
   }
 
   for number in 1..tree.nodes.size {
     invariant tree.is_tidy() and tree.has_rows_of(loaded) and tree.is_linked_below(number)
+    invariant tree.is_unmarked()
 
     parent = (tree.get(number) else continue).parent
     name = tree.name(number)

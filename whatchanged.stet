@@ -68,10 +68,30 @@ pub type Volume {
   claim every pub method {
     @capacity() == (old self).capacity() and @journal.position() >= (old @journal).position()
   }
+  // Every call that changes a node leaves a record, and marks the folders above it.
+  claim every pub method {
+    if (old self).is_marked() { @comes_after(old self) }
+  }
+
+pub spec fn Volume.is_marked(self) -> Bool { @tree.is_marked_up_to(@journal.end()) }
+
+// This holds after any number of calls, as `comes_after_both` shows.
+pub spec fn Volume.comes_after(self, earlier: Volume) -> Bool {
+  @is_marked()
+    and @journal.end() >= earlier.journal.end()
+    and (@journal.end() > earlier.journal.end() or @tree.has_rows_of(earlier.tree))
+    and @tree.marks_changes_from(earlier.tree, earlier.journal.end())
+}
+
+pub proof fn comes_after_both(first: Volume, second: Volume, third: Volume) {
+  require second.comes_after(first), third.comes_after(second)
+
+  claim third.comes_after(first)
+}
 
 // Makes an empty volume, whose change record has `capacity` bytes.
 pub fn Volume.new(capacity: Capacity) -> Volume {
-  claim result.capacity() == capacity
+  claim result.capacity() == capacity and result.is_marked()
 
   Volume { tree: Tree.new(), journal: Journal.new(capacity) }
 }
@@ -79,6 +99,10 @@ pub fn Volume.new(capacity: Capacity) -> Volume {
 // Mounts what `to_image` wrote. The cursors from before then are as good as they were, and one from
 // a later moment that the image doesn't have gets a rescan.
 pub fn Volume.from_image(bytes: [u8]) -> Volume fails BadImage {
+  claim if succeeds {
+    result.is_marked() and result.mounted_at == result.journal.end()
+  }
+
   (files, changes) = image.decode(bytes)
   Volume { tree: files, mounted_at: changes.position(), journal: changes }
 }
@@ -120,6 +144,18 @@ pub fn Volume.changes_since(self, cursor: Cursor, folder: Str) -> Poll fails Ref
   claim if succeeds {
     (result is :rescan(:overwritten)) == (@cursor().position - cursor.position > @capacity())
   }
+
+  // It only answers without folding if nothing beneath the folder has changed, and says just that.
+  claim if succeeds and result is :changes(listed, _) and not fold.net_changes called {
+    listed.is_empty() and every earlier: Volume {
+      if @comes_after(earlier) and earlier.journal.is_at(cursor) {
+        @tree.has_rows_of(earlier.tree) or @tree.lists_the_same(earlier.tree, folder)
+      }
+    }
+  }
+
+  // The marks start afresh at a mount, so they aren't asked about a cursor from before it.
+  claim before Tree.is_quiet_since(_, _, position) { position >= @mounted_at }
 
   // It only fails for a path that it doesn't accept.
   claim fails == folder.split('/').has("..")
@@ -194,13 +230,31 @@ pub fn Volume.make_folders(edit self, path: Str) fails Refused {
     found += 1
   }
 
-  if found == names.size { return }
-  for name in names[found..] {
+  if found < names.size { @nest_folders(parent, names[found..], path) }
+}
+
+// Makes each folder in the one before. `path` will lead to the last.
+fn Volume.nest_folders(edit self, top: Number, names: [Str], path: Str) {
+  proved require names.size > 0
+  claim @capacity() == (old self).capacity() and @journal.end() > (old @journal).end()
+  claim if (old self).is_marked() { @comes_after(old self) }
+
+  var parent = top
+  spec start = @journal.end()
+  spec var made = List<Number>()
+  for done, name in names {
+    invariant @capacity() == (old self).capacity() and @journal.end() >= start + done
+    invariant made.size == done and parent == (made.last() else top)
+    invariant @tree.has_made(old @tree, top, made, start, @journal.end())
+
     parent = @create(parent, name, :folder)
     @tree.mark_placed(parent, @journal.position())
+    spec made += [parent]
   }
 
+  spec unmarked = @tree
   @note_change(Place { prefix: path, folder: parent, name: "" })
+  proof tree.marks_reach(@tree, unmarked, old @tree, top, made, start, @journal.end(), 0)
   @recent.prefix.push('/')
 }
 
@@ -226,6 +280,8 @@ pub fn Volume.move(edit self, from: Str, to: Str) fails Refused {
 }
 
 fn Volume.relocate(edit self, number: Number, target: Place, replaced: Number?) {
+  proved require if replaced is some(other) { @tree.is_in(other, target.folder) }
+  claim if (old self).is_marked() { @comes_after(old self) }
   claim @capacity() == (old self).capacity() and @journal.end() > (old @journal).end()
 
   source = @tree.node(number).parent
@@ -269,6 +325,8 @@ fn Volume.refusal_to_replace(self, target: Number, source: Number) -> Reason? {
 inline fn Volume.create(edit self, parent: Number, name: Str, kind: Kind) -> Number {
   claim @tree.differs_only_at(old @tree, result) and not (old @tree).has(result)
   claim @tree.is_in(result, parent) and @tree.is_folder(result) == (kind == :folder)
+  claim @tree.has_marks_of(old @tree)
+  claim @capacity() == (old self).capacity() and @journal.end() > (old @journal).end()
 
   number = @tree.add(parent, name, kind)
   @journal.append(record(@tree, number, :created(name)))
@@ -277,7 +335,8 @@ inline fn Volume.create(edit self, parent: Number, name: Str, kind: Kind) -> Num
 
 // Deletes a node and all that's beneath it.
 fn Volume.delete(edit self, top: Number) {
-  claim @tree.is_cut_from(old @tree, top)
+  claim @tree.is_cut_from(old @tree, top) and @tree.keeps_marks_of(old @tree)
+  claim @capacity() == (old self).capacity() and @journal.end() > (old @journal).end()
 
   @tree.remove(top, (files, number) => {
     @journal.append(record(files, number, :deleted(files.name(number))))
@@ -303,6 +362,10 @@ fn Volume.has_children(self, number: Number) -> Bool {
 // Every call that changes the tree ends with this. The folder that a change is made in is neither
 // moved nor removed by it, so `recent` is always true.
 inline fn Volume.note_change(edit self, place: Place) {
+  claim @tree.has_rows_of(old @tree)
+    and @tree.adds_marks_to(old @tree, place.folder, @journal.end())
+  claim identical(@journal, old @journal)
+
   @tree.mark_changed(place.folder, @journal.position())
   if place.folder == @recent.folder and place.prefix == @recent.prefix { return }
   @recent.folder = place.folder
