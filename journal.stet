@@ -2,7 +2,7 @@
 
 import crc
 import ./proofs/sums { sum_in_pieces, sums_stay_apart }
-import ./records { Record }
+import ./records { Record, bytes_of }
 import ./ring { Capacity, Position, Ring }
 
 // A moment in one volume's history.
@@ -50,7 +50,16 @@ const batch_size = 256
 
 // The newest records wait in `pending` until there's a batch of them. They count against the area's
 // capacity as if they were in it. `digest` covers all that came before them.
-pub type Journal { pub readonly ring: Ring, digest: u64 = 0, pub readonly pending: List<u8> = [] }
+pub type Journal {
+  pub readonly ring: Ring,
+  digest: u64 = 0,
+  pub readonly pending: List<u8> = [],
+  // For proofs, the records since it was made or restored: those that have reached the area, and
+  // the rest.
+  stored: ProofOnly<List<Record>> = proof_only([]),
+  waiting: ProofOnly<List<Record>> = proof_only([]),
+}
+  claim @pending == bytes_of(@waiting)
 
 // The records since a cursor, in three pieces. A record may be split between the first two.
 pub data Recorded { older: [u8], newer: [u8], pending: [u8] }
@@ -77,6 +86,26 @@ pub spec fn Journal.follows(self, earlier: Journal, added: [u8]) -> Bool {
     and @end() == earlier.end() + added.size
     and @newest() == (earlier.newest() + added)[added.size..]
     and @sum() == crc.crc64_of(earlier.sum(), added)
+}
+
+pub spec fn Journal.history(self) -> [Record] { @stored + @waiting }
+
+pub spec fn Journal.added_since(self, earlier: Journal) -> [Record] {
+  @history()[min(earlier.history().size, @history().size)..]
+}
+
+// Whether this is what the earlier journal becomes when it's given some whole records.
+pub spec fn Journal.continues(self, earlier: Journal) -> Bool {
+  opaque
+
+  claim if result { @history() == earlier.history() + @added_since(earlier) }
+  claim if result {
+    @ring.capacity() == earlier.ring.capacity() and @end() >= earlier.end()
+  }
+
+  claim if identical(self, earlier) { result }
+
+  earlier.history().is_prefix_of(@history()) and @follows(earlier, bytes_of(@added_since(earlier)))
 }
 
 // Whether the bytes since a cursor are all there, and lead from its digest to the present one.
@@ -109,10 +138,14 @@ pub inline fn Journal.append(edit self, record: Record) {
 
   // It adds the record's bytes, and only drops as many of the oldest.
   claim @follows(old self, record.bytes())
+  claim @history() == (old self).history() + [record]
+  claim @continues(old self)
 
   record.encode(edit @pending)
+  @waiting = proof_only(@waiting + [record])
   proof sum_in_pieces(@digest, old @pending, record.bytes())
   if @pending.size >= min(batch_size, @ring.capacity()) { @flush() }
+  prove @added_since(old self) == [record] and @follows(old self, record.bytes())
 }
 
 fn Journal.flush(edit self) {
@@ -120,11 +153,61 @@ fn Journal.flush(edit self) {
 
   // The area gets the batch, and drops just as many of its oldest bytes.
   claim @ring.in_order() == ((old @ring).in_order() + old @pending)[(old @pending).size..]
-  claim @pending.is_empty() and @sum() == (old self).sum()
+  claim @pending.is_empty() and @sum() == (old self).sum() and @history() == (old self).history()
 
   @ring.append(@pending)
   @digest = @whole_digest()
   @pending.clear()
+  (@stored, @waiting) = (proof_only(@stored + @waiting), proof_only([]))
+}
+
+pub proof fn continues_both(first: Journal, second: Journal, third: Journal) {
+  require second.continues(first), third.continues(second)
+
+  about second.continues(first), third.continues(second)
+  claim third.continues(first)
+  claim third.added_since(first) == second.added_since(first) + third.added_since(second)
+
+  (older, newer) = (bytes_of(second.added_since(first)), bytes_of(third.added_since(second)))
+  prove third.added_since(first) == second.added_since(first) + third.added_since(second)
+  prove bytes_of(third.added_since(first)) == older + newer
+  sum_in_pieces(first.sum(), older, newer)
+  prove third.follows(first, older + newer)
+}
+
+// The last piece of a cursor's records starts where one of them does.
+pub proof fn pieces_are_whole(
+  earlier: Journal,
+  later: Journal,
+  cursor: Cursor,
+  front: [u8],
+  back: [u8],
+) {
+  require later.continues(earlier), earlier.is_at(cursor), later.accepts(cursor)
+  require front + back == later.after(cursor),
+    back.size == min(later.pending.size, later.end() - cursor.position)
+
+  claim front == bytes_of(later.added_since(earlier)[..later.stored_since(earlier)])
+  claim back == bytes_of(later.added_since(earlier)[later.stored_since(earlier)..])
+
+  (added, count) = (later.added_since(earlier), later.stored_since(earlier))
+  stays_accepted(earlier, later, bytes_of(added), cursor)
+  prove front + back == bytes_of(added)
+  prove added == added[..count] + added[count..]
+  prove bytes_of(added) == bytes_of(added[..count]) + bytes_of(added[count..])
+  if count > 0 {
+    prove added[count..] == later.waiting
+  } else {
+    seen = later.waiting[..later.waiting.size - added.size]
+    prove later.waiting == seen + added
+    prove later.pending == bytes_of(seen) + bytes_of(added)
+  }
+
+  prove back.size == bytes_of(added[count..]).size
+}
+
+pub spec fn Journal.stored_since(self, earlier: Journal) -> Int {
+  max(0, @added_since(earlier).size - @waiting.size)
 }
 
 // A cursor that's accepted stays so until it's overwritten.
@@ -153,6 +236,7 @@ pub fn Journal.since(self, cursor: Cursor) -> Recorded fails Rescan {
   claim never fails Rescan.damaged
   claim if succeeds {
     result.older + result.newer + result.pending == @after(cursor)
+      and result.pending.size == min(@pending.size, @end() - cursor.position)
   }
 
   claim if succeeds {

@@ -42,6 +42,8 @@ pub spec fn Record.bytes(self) -> [u8] {
     }
 }
 
+pub spec fn bytes_of(history: [Record]) -> [u8] { history.flat_map(record => record.bytes()) }
+
 pub spec fn head_bytes(tag: u8, first: Size, second: Size) -> [u8] {
   [tag] + leb128.encoding(first) + leb128.encoding(second)
 }

@@ -68,6 +68,7 @@ pub type Volume {
   claim every pub method {
     @capacity() == (old self).capacity() and @journal.position() >= (old @journal).position()
   }
+  claim every pub method { @mounted_at == old @mounted_at }
   // Every call that changes a node leaves a record, and marks the folders above it.
   claim every pub method {
     if (old self).is_marked() { @comes_after(old self) }
@@ -78,7 +79,7 @@ pub spec fn Volume.is_marked(self) -> Bool { @tree.is_marked_up_to(@journal.end(
 // This holds after any number of calls, as `comes_after_both` shows.
 pub spec fn Volume.comes_after(self, earlier: Volume) -> Bool {
   @is_marked()
-    and @journal.end() >= earlier.journal.end()
+    and @journal.continues(earlier.journal)
     and (@journal.end() > earlier.journal.end() or @tree.has_rows_of(earlier.tree))
     and @tree.marks_changes_from(earlier.tree, earlier.journal.end())
 }
@@ -87,6 +88,8 @@ pub proof fn comes_after_both(first: Volume, second: Volume, third: Volume) {
   require second.comes_after(first), third.comes_after(second)
 
   claim third.comes_after(first)
+
+  journal.continues_both(first.journal, second.journal, third.journal)
 }
 
 // Makes an empty volume, whose change record has `capacity` bytes.
@@ -145,6 +148,13 @@ pub fn Volume.changes_since(self, cursor: Cursor, folder: Str) -> Poll fails Ref
     (result is :rescan(:overwritten)) == (@cursor().position - cursor.position > @capacity())
   }
 
+  // A cursor that this volume gave is never unknown.
+  claim every earlier: Volume {
+    if succeeds and @comes_after(earlier) and earlier.journal.is_at(cursor) {
+      result is not :rescan(:unknown_cursor)
+    }
+  }
+
   // It only answers without folding if nothing beneath the folder has changed, and says just that.
   claim if succeeds and result is :changes(listed, _) and not fold.net_changes called {
     listed.is_empty() and every earlier: Volume {
@@ -161,6 +171,21 @@ pub fn Volume.changes_since(self, cursor: Cursor, folder: Str) -> Poll fails Ref
   claim fails == folder.split('/').has("..")
 
   if folder.split('/').has("..") { fail Refused { reason: :parent_in_path, path: folder } }
+  prove every earlier: Volume {
+    if @comes_after(earlier)
+        and earlier.journal.is_at(cursor)
+        and @journal.end() - cursor.position <= @capacity() {
+      @journal.accepts(cursor)
+    }
+  } by {
+    journal.stays_accepted(
+      earlier.journal,
+      @journal,
+      records.bytes_of(@journal.added_since(earlier.journal)),
+      cursor,
+    )
+  }
+
   recorded = @journal.since(cursor) catch reason { return :rescan(reason) }
   if cursor.position == @journal.position() { return :changes([], cursor) }
   if cursor.position >= @mounted_at and @tree.is_quiet_since(folder, cursor.position) {
@@ -236,14 +261,14 @@ pub fn Volume.make_folders(edit self, path: Str) fails Refused {
 // Makes each folder in the one before. `path` will lead to the last.
 fn Volume.nest_folders(edit self, top: Number, names: [Str], path: Str) {
   proved require names.size > 0
-  claim @capacity() == (old self).capacity() and @journal.end() > (old @journal).end()
+  claim @journal.continues(old @journal) and @journal.end() > (old @journal).end()
   claim if (old self).is_marked() { @comes_after(old self) }
 
   var parent = top
   spec start = @journal.end()
   spec var made = List<Number>()
   for done, name in names {
-    invariant @capacity() == (old self).capacity() and @journal.end() >= start + done
+    invariant @journal.continues(old @journal) and @journal.end() >= start + done
     invariant made.size == done and parent == (made.last() else top)
     invariant @tree.has_made(old @tree, top, made, start, @journal.end())
 
@@ -282,13 +307,27 @@ pub fn Volume.move(edit self, from: Str, to: Str) fails Refused {
 fn Volume.relocate(edit self, number: Number, target: Place, replaced: Number?) {
   proved require if replaced is some(other) { @tree.is_in(other, target.folder) }
   claim if (old self).is_marked() { @comes_after(old self) }
-  claim @capacity() == (old self).capacity() and @journal.end() > (old @journal).end()
+  claim @journal.continues(old @journal) and @journal.end() > (old @journal).end()
 
   source = @tree.node(number).parent
   @journal.append(record(@tree, number, :moved_from(@tree.name(number))))
   if replaced is some(other) { @delete(other) }
   @tree.move(number, target.folder, target.name)
   @journal.append(record(@tree, number, :moved_to(target.name)))
+  prove @tree.has_moved(old @tree, number, source, target.folder)
+  @note_move(number, source, target)
+}
+
+inline fn Volume.note_move(edit self, number: Number, source: Number, target: Place) {
+  claim @tree.has_rows_of(old @tree) and identical(@journal, old @journal)
+  claim every earlier: Volume {
+    if earlier.is_marked()
+        and earlier.journal.end() < @journal.end()
+        and (old @tree).has_moved(earlier.tree, number, source, target.folder) {
+      @is_marked() and @tree.marks_changes_from(earlier.tree, earlier.journal.end())
+    }
+  }
+
   if @is_folder(number) { @tree.mark_placed(number, @journal.position()) }
   if source != target.folder { @tree.mark_changed(source, @journal.position()) }
   @note_change(target)
@@ -326,7 +365,7 @@ inline fn Volume.create(edit self, parent: Number, name: Str, kind: Kind) -> Num
   claim @tree.differs_only_at(old @tree, result) and not (old @tree).has(result)
   claim @tree.is_in(result, parent) and @tree.is_folder(result) == (kind == :folder)
   claim @tree.has_marks_of(old @tree)
-  claim @capacity() == (old self).capacity() and @journal.end() > (old @journal).end()
+  claim @journal.continues(old @journal) and @journal.end() > (old @journal).end()
 
   number = @tree.add(parent, name, kind)
   @journal.append(record(@tree, number, :created(name)))
@@ -336,9 +375,11 @@ inline fn Volume.create(edit self, parent: Number, name: Str, kind: Kind) -> Num
 // Deletes a node and all that's beneath it.
 fn Volume.delete(edit self, top: Number) {
   claim @tree.is_cut_from(old @tree, top) and @tree.keeps_marks_of(old @tree)
-  claim @capacity() == (old self).capacity() and @journal.end() > (old @journal).end()
+  claim @journal.continues(old @journal) and @journal.end() > (old @journal).end()
 
   @tree.remove(top, (files, number) => {
+    invariant @journal.continues(old @journal)
+
     @journal.append(record(files, number, :deleted(files.name(number))))
   })
 }

@@ -47,6 +47,26 @@ proof fn quiet_along(tree: Tree, earlier: Tree, position: Int, top: Number, name
   }
 }
 
+// Whether a node has just moved between these folders, and perhaps replaced another.
+pub spec fn Tree.has_moved(
+  self,
+  earlier: Tree,
+  moved: Number,
+  source: Number,
+  target: Number,
+) -> Bool {
+  earlier.row(moved).parent == source
+    and @is_in(moved, target)
+    and @keeps_marks_of(earlier)
+    and @row(moved).use == earlier.row(moved).use
+    and every number: Number {
+      number == moved
+        or @row(number) == earlier.row(number)
+        or (not @has(number)
+          and (earlier.is_in(number, target) or not @has(earlier.row(number).parent)))
+    }
+}
+
 // Whether the tree has just gained these folders, each in the one before, with `top` above them
 // all.
 pub spec fn Tree.has_made(
