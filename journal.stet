@@ -1,8 +1,9 @@
 // The volume's change record, and the cursors that mark a moment in it.
 
 import crc
+import ./past { Past }
 import ./proofs/sums { sum_in_pieces, sums_stay_apart }
-import ./records { Record, bytes_of }
+import ./records { Number, Record, bytes_of }
 import ./ring { Capacity, Position, Ring }
 
 // A moment in one volume's history.
@@ -140,12 +141,32 @@ pub inline fn Journal.append(edit self, record: Record) {
   claim @follows(old self, record.bytes())
   claim @history() == (old self).history() + [record]
   claim @continues(old self)
+  claim every earlier: Journal {
+    if (old self).continues(earlier) {
+      @continues(earlier) and @adds_to_past(earlier, old self, record)
+    }
+  }
 
   record.encode(edit @pending)
   @waiting = proof_only(@waiting + [record])
   proof sum_in_pieces(@digest, old @pending, record.bytes())
   if @pending.size >= min(batch_size, @ring.capacity()) { @flush() }
   prove @added_since(old self) == [record] and @follows(old self, record.bytes())
+  prove @continues(old self)
+  prove every earlier: Journal {
+    if (old self).continues(earlier) {
+      @continues(earlier) and @adds_to_past(earlier, old self, record)
+    }
+  } by {
+    past.journals_join(earlier, old self, self)
+  }
+}
+
+pub spec fn Journal.adds_to_past(self, start: Journal, previous: Journal, record: Record) -> Bool {
+  every number: Number {
+    Past.of(@added_since(start), number)
+      == Past.of(previous.added_since(start), number).then(Past.of_record(record, number))
+  }
 }
 
 fn Journal.flush(edit self) {

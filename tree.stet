@@ -1,11 +1,13 @@
-// The volume's file table, as it is now. It works by number, and records nothing.
+// The volume's file table, as it is now. It works by number.
 
 part marks, proofs/marks, rows
 
 import ./children { Children }
 import ./contents { Contents, Extent }
 import ./index { hash_of }
-import ./records { Kind, Number, root }
+import ./journal { Journal }
+import ./past
+import ./records { Event, Kind, Number, Record, root }
 
 // This makes a row 64 bytes, which is one line of a processor's cache.
 const max_letters = 30
@@ -84,12 +86,20 @@ pub inline fn Tree.prefetch_children(self, children: Children) {
 }
 
 pub inline fn Tree.name(self, number: Number) -> Str {
+  claim if @has(number) { result.bytes == @row(number).name }
+
   node = @nodes[number]
   if node.name_size == kept_apart {
     @names_apart[number]
   } else {
     node.letters[..node.name_size].as_str()
   }
+}
+
+// Makes a record about a node, with the parent that it has at this moment.
+pub inline fn Tree.record(self, number: Number, event: Event) -> Record {
+  node = @node(number)
+  Record { number, parent: node.parent, kind: node.kind(), event }
 }
 
 pub inline fn Tree.read(self, number: Number) -> [u8] { @contents.get(@nodes[number].extent) }
@@ -287,21 +297,26 @@ pub fn Tree.move(edit self, number: Number, parent: Number, name: Str) {
   @link(number, parent, hash_of(name))
 }
 
-// Removes a file or a folder and all that's beneath it, last first. `before` is told of each.
-pub inline fn Tree.remove(edit self, top: Number, before: fn(Tree, Number)) {
+// Removes a file or a folder and all that's beneath it, last first. Each leaves a record as it
+// goes.
+pub fn Tree.remove(edit self, top: Number, edit log: Journal) {
   proved require @is_sound()
   claim @is_sound() and @is_cut_from(old self, top)
+  claim log.continues(old log) and log.end() > (old log).end()
+  claim past.tells_of_deletions(log.added_since(old log), old self, self)
   claim @keeps_marks_of(old self)
 
   @unlink(top)
   if @nodes[top].use == :file {
-    before(self, top)
+    log.append(@record(top, :deleted(@name(top))))
     return @vacate(top)
   }
 
   doomed = @subtree(top)
   spec unlinked = self
   for at, number in reverse doomed {
+    invariant log.continues(old log) and log.end() >= (old log).end() + doomed.size - at
+    invariant past.tells_of_deletions(log.added_since(old log), old self, self)
     invariant @is_tidy() and @keeps_marks_of(old self)
     invariant every other: Number {
       if doomed[at..].has(other) { not @has(other) } else { @row(other) == unlinked.row(other) }
@@ -314,7 +329,7 @@ pub inline fn Tree.remove(edit self, top: Number, before: fn(Tree, Number)) {
     }
 
     if doomed.get(at - lookahead) is some(later) { @prefetch(later) }
-    before(self, number)
+    log.append(@record(number, :deleted(@name(number))))
     @vacate(number)
   }
 }

@@ -1,3 +1,8 @@
+fn Tree.drop(edit self, number: Number) {
+  var log = Journal.new(1)
+  @remove(number, edit log)
+}
+
 test "a folder takes what it holds along when it moves" {
   var tree = Tree.new()
   outer = tree.add(root, "outer", :folder)
@@ -13,9 +18,7 @@ test "a folder takes what it holds along when it moves" {
 
 test "a steady turnover of files needs no more rows" {
   var tree = Tree.new()
-  for n in 0..100 {
-    tree.remove(tree.add(root, "{n}", :file), (_, _) => {})
-  }
+  for n in 0..100 { tree.drop(tree.add(root, "{n}", :file)) }
 
   expect tree.nodes.size == 2 and tree.subtree(root) == [root]
 }
@@ -34,7 +37,7 @@ test "names that fit in a row and names that don't are found, and are forgotten"
   expect tree.name(file) == first and tree.child(root, first) == file
   tree.move(file, root, second)
   expect tree.name(file) == second and (tree.child(root, first) is none) == (first != second)
-  tree.remove(file, (_, _) => {})
+  tree.drop(file)
   expect tree.names_apart.is_empty()
 }
 
@@ -47,7 +50,7 @@ test "a crowded folder keeps its children in a Map's order, as they come and go"
     name = names[turn * turn % 199]
     expect tree.child(root, name) == expected.get(name)
     if expected.swap_remove(name) is some(number) {
-      tree.remove(number, (_, _) => {})
+      tree.drop(number)
     } else {
       expected[name] = tree.add(root, name, :file)
     }

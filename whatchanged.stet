@@ -11,9 +11,10 @@ import ./fold
 import ./image
 import ./journal { Journal }
 import ./listing
+import ./past { Past }
 import ./records { Event, Kind, Number, Record, root }
 import ./ring
-import ./tree { Tree, is_name }
+import ./tree { Row, Tree, is_name }
 
 pub type Mismatch = change.Mismatch
 pub type Position = ring.Position
@@ -76,10 +77,16 @@ pub type Volume {
 
 pub spec fn Volume.is_marked(self) -> Bool { @tree.is_marked_up_to(@journal.end()) }
 
+// Whether the records that have been added since are a true account of what has happened.
+pub spec fn Volume.has_recorded(self, earlier: Volume) -> Bool {
+  @journal.continues(earlier.journal)
+    and past.tells(@journal.added_since(earlier.journal), earlier.tree, @tree)
+}
+
 // This holds after any number of calls, as `comes_after_both` shows.
 pub spec fn Volume.comes_after(self, earlier: Volume) -> Bool {
   @is_marked()
-    and @journal.continues(earlier.journal)
+    and @has_recorded(earlier)
     and (@journal.end() > earlier.journal.end() or @tree.has_rows_of(earlier.tree))
     and @tree.marks_changes_from(earlier.tree, earlier.journal.end())
 }
@@ -89,7 +96,15 @@ pub proof fn comes_after_both(first: Volume, second: Volume, third: Volume) {
 
   claim third.comes_after(first)
 
-  journal.continues_both(first.journal, second.journal, third.journal)
+  recorded_both(first, second, third)
+}
+
+proof fn recorded_both(first: Volume, second: Volume, third: Volume) {
+  require second.has_recorded(first), third.has_recorded(second)
+
+  claim third.has_recorded(first)
+
+  past.journals_join(first.journal, second.journal, third.journal)
 }
 
 // Makes an empty volume, whose change record has `capacity` bytes.
@@ -238,8 +253,7 @@ pub fn Volume.write(edit self, path: Str, contents: [u8]) fails Refused {
   if found is some(other) and @is_folder(other) { fail Refused { reason: :is_a_folder, path } }
 
   number = found else @create(place.folder, place.name, :file)
-  @journal.append(record(@tree, number, :written(crc.crc32(0, contents))))
-  @tree.set_file(number, contents, @journal.position())
+  @fill(number, contents)
   @note_change(place)
 }
 
@@ -268,7 +282,7 @@ fn Volume.nest_folders(edit self, top: Number, names: [Str], path: Str) {
   spec start = @journal.end()
   spec var made = List<Number>()
   for done, name in names {
-    invariant @journal.continues(old @journal) and @journal.end() >= start + done
+    invariant @has_recorded(old self) and @journal.end() >= start + done
     invariant made.size == done and parent == (made.last() else top)
     invariant @tree.has_made(old @tree, top, made, start, @journal.end())
 
@@ -305,16 +319,38 @@ pub fn Volume.move(edit self, from: Str, to: Str) fails Refused {
 }
 
 fn Volume.relocate(edit self, number: Number, target: Place, replaced: Number?) {
+  proved require number != root
   proved require if replaced is some(other) { @tree.is_in(other, target.folder) }
   claim if (old self).is_marked() { @comes_after(old self) }
   claim @journal.continues(old @journal) and @journal.end() > (old @journal).end()
 
   source = @tree.node(number).parent
-  @journal.append(record(@tree, number, :moved_from(@tree.name(number))))
-  if replaced is some(other) { @delete(other) }
+  @journal.append(@tree.record(number, :moved_from(@tree.name(number))))
+  prove @has_recorded(old self)
+  if replaced is some(other) {
+    spec started = self
+    @tree.remove(other, edit @journal)
+    proof {
+      recorded_both(old self, started, self)
+      past.journals_join(old @journal, started.journal, @journal)
+    }
+  }
+
+  prove @has_recorded(old self)
+  prove Past.of(@journal.added_since(old @journal), number).has_left()
+  spec halfway = self
   @tree.move(number, target.folder, target.name)
-  @journal.append(record(@tree, number, :moved_to(target.name)))
+  arrival = @tree.record(number, :moved_to(target.name))
+  @journal.append(arrival)
   prove @tree.has_moved(old @tree, number, source, target.folder)
+  proof past.move_is_told(
+    halfway.journal.added_since(old @journal),
+    @journal.added_since(old @journal),
+    old @tree,
+    halfway.tree,
+    @tree,
+    arrival,
+  )
   @note_move(number, source, target)
 }
 
@@ -339,7 +375,7 @@ pub fn Volume.remove(edit self, path: Str) fails Refused {
 
   (place, number) = @removable(path)
   if @has_children(number) { fail Refused { reason: :not_empty, path } }
-  @delete(number)
+  @tree.remove(number, edit @journal)
   @note_change(place)
 }
 
@@ -348,7 +384,7 @@ pub fn Volume.remove_all(edit self, path: Str) fails Refused {
   claim if fails { identical(self, old self) }
 
   (place, number) = @removable(path)
-  @delete(number)
+  @tree.remove(number, edit @journal)
   @note_change(place)
 }
 
@@ -362,32 +398,32 @@ fn Volume.refusal_to_replace(self, target: Number, source: Number) -> Reason? {
 }
 
 inline fn Volume.create(edit self, parent: Number, name: Str, kind: Kind) -> Number {
+  claim every earlier: Volume {
+    if (old self).has_recorded(earlier) { @has_recorded(earlier) }
+  }
+
   claim @tree.differs_only_at(old @tree, result) and not (old @tree).has(result)
   claim @tree.is_in(result, parent) and @tree.is_folder(result) == (kind == :folder)
   claim @tree.has_marks_of(old @tree)
   claim @journal.continues(old @journal) and @journal.end() > (old @journal).end()
 
   number = @tree.add(parent, name, kind)
-  @journal.append(record(@tree, number, :created(name)))
+  @journal.append(@tree.record(number, :created(name)))
   number
 }
 
-// Deletes a node and all that's beneath it.
-fn Volume.delete(edit self, top: Number) {
-  claim @tree.is_cut_from(old @tree, top) and @tree.keeps_marks_of(old @tree)
+inline fn Volume.fill(edit self, file: Number, contents: [u8]) {
+  proved require @tree.row(file).use == :file
+  claim @tree.differs_only_at(old @tree, file) and @tree.has_marks_of(old @tree)
+  claim @tree.row(file)
+    == Row { ..(old @tree).row(file), size: contents.size, revision: @journal.end() }
   claim @journal.continues(old @journal) and @journal.end() > (old @journal).end()
+  claim every earlier: Volume {
+    if (old self).has_recorded(earlier) { @has_recorded(earlier) }
+  }
 
-  @tree.remove(top, (files, number) => {
-    invariant @journal.continues(old @journal)
-
-    @journal.append(record(files, number, :deleted(files.name(number))))
-  })
-}
-
-// Makes a record about a node, with the parent that it has at this moment.
-inline fn record(files: Tree, number: Number, event: Event) -> Record {
-  node = files.node(number)
-  Record { number, parent: node.parent, kind: node.kind(), event }
+  @journal.append(@tree.record(file, :written(crc.crc32(0, contents))))
+  @tree.set_file(file, contents, @journal.position())
 }
 
 fn Volume.is_folder(self, number: Number) -> Bool {
