@@ -114,7 +114,9 @@ inline fn encode_row(tree: Tree, number: Number, edit out: List<u8>) {
 }
 
 pub fn decode(bytes: [u8]) -> (Tree, Journal) fails BadImage {
-  claim if succeeds { result.0.is_sound() and result.0.is_unmarked() }
+  claim if succeeds {
+    result.0.is_sound() and result.0.is_rooted() and result.0.is_unmarked()
+  }
 
   claim every saved: Journal {
     if succeeds and head_of(saved).is_prefix_of(bytes[..bytes.size - 4]) {
@@ -129,7 +131,9 @@ pub fn decode(bytes: [u8]) -> (Tree, Journal) fails BadImage {
 }
 
 fn decode_parts(bytes: [u8], checksum: u32) -> (Tree, Journal) {
-  claim if succeeds { result.0.is_sound() and result.0.is_unmarked() }
+  claim if succeeds {
+    result.0.is_sound() and result.0.is_rooted() and result.0.is_unmarked()
+  }
 
   claim every saved: Journal {
     if succeeds and head_of(saved).is_prefix_of(bytes) { result.1.follows(saved, []) }

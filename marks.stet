@@ -6,6 +6,7 @@ part of tree
 pub inline fn Tree.mark_changed(edit self, folder: Number, position: Int) {
   proved require @is_tidy()
   claim @is_tidy() and @has_rows_of(old self) and @has_children_of(old self)
+  claim if (old self).is_rooted() { @is_rooted() }
   claim @adds_marks_to(old self, folder, position)
 
   var at = folder
@@ -20,15 +21,18 @@ pub inline fn Tree.mark_changed(edit self, folder: Number, position: Int) {
     }
 
     @folder(at).changed_at = position
-    if at == root { return }
+    if at == root { break }
     at = @nodes[at].parent
   }
+
+  proof stays_rooted(old self, self)
 }
 
 // Notes that a folder has been made or moved.
 pub fn Tree.mark_placed(edit self, folder: Number, position: Int) {
   proved require @is_tidy()
   claim @is_tidy() and @has_rows_of(old self) and @has_children_of(old self)
+  claim if (old self).is_rooted() { @is_rooted() }
   claim every number: Number {
     @changed_at(number) == (old self).changed_at(number)
       and @placed_at(number)
@@ -36,6 +40,7 @@ pub fn Tree.mark_placed(edit self, folder: Number, position: Int) {
   }
 
   @folder(folder).placed_at = position
+  proof stays_rooted(old self, self)
 }
 
 // Whether a path has led to the same folder ever since a position, and nothing beneath that has

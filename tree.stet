@@ -1,6 +1,6 @@
 // The volume's file table, as it is now. It works by number.
 
-part marks, proofs/marks, rows
+part marks, proofs/loops, proofs/marks, rows
 
 import ./children { Children }
 import ./contents { Contents, Extent }
@@ -53,7 +53,7 @@ pub type Tree {
 }
 
 pub fn Tree.new() -> Tree {
-  claim result.is_sound() and result.is_unmarked()
+  claim result.is_sound() and result.is_rooted() and result.is_unmarked()
 
   var tree = Tree { nodes: [Node {}] }
   tree.fill_row(root, root, "", :folder)
@@ -138,8 +138,17 @@ pub inline fn Tree.is_at(self, number: Number, parent: Number, name: Str) -> Boo
 
 // Whether the node is that folder, or anywhere beneath it.
 pub fn Tree.is_within(self, number: Number, folder: Number) -> Bool {
+  claim result or @is_outside(number, folder)
+
   var at = number
-  while at != folder and at != root { at = @node(at).parent }
+  while at != folder and at != root {
+    invariant every nodes: List<Number> {
+      if nodes.has(number) and @is_trap_but_for(nodes, folder) { nodes.has(at) }
+    }
+
+    at = @node(at).parent
+  }
+
   at == folder
 }
 
@@ -197,8 +206,10 @@ spec fn Tree.is_gathered(self, found: [Number], top: Number, done: Int) -> Bool 
 
 // Adds an empty file or folder.
 pub fn Tree.add(edit self, parent: Number, name: Str, kind: Kind) -> Number {
+  require @nodes[parent].use == :folder
   proved require @is_sound()
   claim @is_sound() and @differs_only_at(old self, result)
+  claim if (old self).is_rooted() { @is_rooted() }
   claim not (old self).has(result)
     and @is_in(result, parent)
     and @is_folder(result) == (kind == :folder)
@@ -208,6 +219,11 @@ pub fn Tree.add(edit self, parent: Number, name: Str, kind: Kind) -> Number {
   if @vacant.get(@vacant.size - 4) is some(later) { @prefetch(later) }
   @fill_row(number, parent, name, kind)
   @link(number, parent, hash_of(name))
+  proof if (old self).is_rooted() {
+    parents_are_folders(old self)
+    leaf_stays_rooted(old self, self, number)
+  }
+
   number
 }
 
@@ -262,6 +278,7 @@ inline fn Tree.set_place(edit self, number: Number, parent: Number, name: Str) {
 pub inline fn Tree.set_file(edit self, number: Number, bytes: [u8], revision: Int) {
   proved require @is_tidy() and @row(number).use == :file
   claim @is_tidy() and @differs_only_at(old self, number) and @has_children_of(old self)
+  claim if (old self).is_rooted() { @is_rooted() }
   claim @row(number) == Row { ..(old self).row(number), size: bytes.size, revision }
   claim @has_marks_of(old self)
 
@@ -269,6 +286,7 @@ pub inline fn Tree.set_file(edit self, number: Number, bytes: [u8], revision: In
   if @contents.should_compact(bytes.size, row_size * @nodes.size) { @compact() }
   @nodes[number].extent = @contents.add(bytes)
   @nodes[number].revision = revision
+  proof stays_rooted(old self, self)
 }
 
 fn Tree.compact(edit self) {
@@ -288,6 +306,11 @@ fn Tree.compact(edit self) {
 pub fn Tree.move(edit self, number: Number, parent: Number, name: Str) {
   proved require @is_sound()
   claim @is_sound() and @differs_only_at(old self, number) and @is_in(number, parent)
+  claim if (old self).is_rooted()
+      and (not @is_folder(number) or (old self).is_outside(parent, number)) {
+    @is_rooted()
+  }
+
   claim @row(number) == Row { ..(old self).row(number), parent, name: name.bytes }
   claim @has_marks_of(old self)
 
@@ -295,6 +318,11 @@ pub fn Tree.move(edit self, number: Number, parent: Number, name: Str) {
   @forget_name(number)
   @set_place(number, parent, name)
   @link(number, parent, hash_of(name))
+  proof if (old self).is_rooted() {
+    parents_are_folders(self)
+    if not @is_folder(number) { leaf_stays_rooted(old self, self, number) }
+    if (old self).is_outside(parent, number) { folder_stays_rooted(old self, self, number) }
+  }
 }
 
 // Removes a file or a folder and all that's beneath it, last first. Each leaves a record as it
@@ -302,6 +330,7 @@ pub fn Tree.move(edit self, number: Number, parent: Number, name: Str) {
 pub fn Tree.remove(edit self, top: Number, edit log: Journal) {
   proved require @is_sound()
   claim @is_sound() and @is_cut_from(old self, top)
+  claim if (old self).is_rooted() { @is_rooted() }
   claim log.continues(old log) and log.end() > (old log).end()
   claim past.tells_of_deletions(log.added_since(old log), old self, self)
   claim @keeps_marks_of(old self)
@@ -309,7 +338,9 @@ pub fn Tree.remove(edit self, top: Number, edit log: Journal) {
   @unlink(top)
   if @nodes[top].use == :file {
     log.append(@record(top, :deleted(@name(top))))
-    return @vacate(top)
+    @vacate(top)
+    proof stays_rooted(old self, self)
+    return
   }
 
   doomed = @subtree(top)
@@ -332,6 +363,8 @@ pub fn Tree.remove(edit self, top: Number, edit log: Journal) {
     log.append(@record(number, :deleted(@name(number))))
     @vacate(number)
   }
+
+  proof stays_rooted(old self, self)
 }
 
 inline fn Tree.link(edit self, number: Number, parent: Number, hash: u64) {
@@ -427,7 +460,9 @@ pub inline fn Loader.add_file(edit self, parent: Number, name: Str, bytes: [u8],
 
 // Returns none unless the rows make one tree, in which every node has a path.
 pub fn Loader.finish(take self) -> Tree? {
-  claim if result is some(whole) { whole.is_sound() and whole.is_unmarked() }
+  claim if result is some(whole) {
+    whole.is_sound() and whole.is_rooted() and whole.is_unmarked()
+  }
 
   var tree = take @tree
   tree.contents.trim()
@@ -436,6 +471,12 @@ pub fn Loader.finish(take self) -> Tree? {
 
   var counts = List.filled(tree.folders.size, 0), folders = List<Number>()
   for number in 1..tree.nodes.size {
+    invariant every folder in folders { tree.is_folder(folder) }
+    invariant every earlier in 1..number {
+      tree.is_folder(tree.row(earlier).parent)
+        and (folders.has(earlier) or not tree.is_folder(earlier))
+    }
+
     node = tree.get(number) else continue
     parent = try tree.get(node.parent)
     if parent.use != :folder { return none }
@@ -468,11 +509,43 @@ pub inline fn is_name(name: Str) -> Bool { name is not "" | "." | ".." and not n
 
 // Whether any of the folders hold each other, and so can't be reached from the root.
 fn Tree.has_loop(self, folders: [Number]) -> Bool {
+  proved require @is_sound() and every folder in folders { @is_folder(folder) }
+  proved require every number: Number {
+    number == root or not @is_folder(number) or folders.has(number)
+  }
+
+  claim result or @is_rooted()
+
+  proof parents_are_folders(self)
+
   // For each folder, the one whose climb toward the root first went through it.
   var climbers = List.filled(@folders.size, root)
-  for start in folders {
+  for done, start in folders {
+    invariant climbers.size == @folders.size
+    invariant every nodes: List<Number> {
+      if @is_trap(nodes) {
+        every number in nodes {
+          if @is_folder(number) {
+            climbers.get(@nodes[number].extent.at) == root and not folders[..done].has(number)
+          }
+        }
+      }
+    }
+
     var at = start
     while at != root {
+      invariant climbers.size == @folders.size and @is_folder(at)
+      invariant every nodes: List<Number> {
+        if @is_trap(nodes) {
+          (nodes.has(at) or not nodes.has(start)) and every number in nodes {
+            if @is_folder(number) {
+              climbers.get(@nodes[number].extent.at) == root
+                or (climbers.get(@nodes[number].extent.at) == start and nodes.has(at))
+            }
+          }
+        }
+      }
+
       edit climber = climbers[@nodes[at].extent.at]
       if climber == start { return true }
       if climber != root { break }

@@ -64,7 +64,7 @@ pub type Volume {
   mounted_at: Position = 0,
   recent: Recent = Recent {},
 }
-  claim @tree.is_sound()
+  claim @tree.is_sound() and @tree.is_rooted()
   // The change record never grows, and its position never goes back.
   claim every pub method {
     @capacity() == (old self).capacity() and @journal.position() >= (old @journal).position()
@@ -253,6 +253,7 @@ pub fn Volume.write(edit self, path: Str, contents: [u8]) fails Refused {
   if found is some(other) and @is_folder(other) { fail Refused { reason: :is_a_folder, path } }
 
   number = found else @create(place.folder, place.name, :file)
+  prove @has_recorded(old self)
   @fill(number, contents)
   @note_change(place)
 }
@@ -320,6 +321,7 @@ pub fn Volume.move(edit self, from: Str, to: Str) fails Refused {
 
 fn Volume.relocate(edit self, number: Number, target: Place, replaced: Number?) {
   proved require number != root
+  proved require not @tree.is_folder(number) or @tree.is_outside(target.folder, number)
   proved require if replaced is some(other) { @tree.is_in(other, target.folder) }
   claim if (old self).is_marked() { @comes_after(old self) }
   claim @journal.continues(old @journal) and @journal.end() > (old @journal).end()
@@ -331,6 +333,7 @@ fn Volume.relocate(edit self, number: Number, target: Place, replaced: Number?) 
     spec started = self
     @tree.remove(other, edit @journal)
     proof {
+      tree.stays_outside(old @tree, @tree, target.folder, number)
       recorded_both(old self, started, self)
       past.journals_join(old @journal, started.journal, @journal)
     }
