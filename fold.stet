@@ -42,6 +42,8 @@ type Fold {
 
 // Each of the `pieces` holds whole records.
 pub fn net_changes(tree: Tree, pieces: [[u8]], folder: Str) -> List<Change> fails Rescan {
+  proved require tree.is_sound()
+
   var fold = Fold {
     before: Region.new(View.before(tree, pieces), folder),
     after: Region.new(View.present(tree), folder),
@@ -69,9 +71,7 @@ fn Fold.visit_touched(edit self) {
       successor = tree.child(place.parent, place.name)
     }
 
-    if @visit_old(id, successor) is some(number) {
-      @before.view.fate(@before.view.id(number)).new_is_matched = true
-    }
+    if @visit_old(id, successor) is some(number) { @before.view.match_new(@before.view.id(number)) }
   }
 
   for id in 0..@before.view.touched_count {
@@ -146,7 +146,7 @@ inline fn Fold.visit_old(edit self, id: Id, successor: Number?) -> Number? {
   if successor is some(next)
       and tree.node(next).kind() == kind
       and (kind == :file or not @is_kept(next)) {
-    @before.view.fate(id).old_is_matched = true
+    @before.view.match_old(id)
     if kind == :folder {
       @pending.push(Pair { before: number, after: next })
     } else if next != number or @before.view.fate(id).state != :unwritten {
@@ -196,7 +196,9 @@ fn Fold.settle_arrivals(edit self, pieces: [[u8]]) {
 // Returns false if the old node has a match already.
 fn Fold.take_as_match(edit self, original: Number) -> Bool {
   id = @before.view.id(original)
-  not replace(edit @before.view.fate(id).old_is_matched, true)
+  if @before.view.fate(id).old_is_matched { return false }
+  @before.view.match_old(id)
+  true
 }
 
 fn Fold.report_moved(edit self, original: Number, number: Number) {

@@ -43,6 +43,8 @@ pub spec fn Past.then(self, later: Past) -> Past {
 }
 
 pub spec fn Past.of(history: [Record], number: Number) -> Past {
+  claim (result is :unmentioned) == every record in history { record.number != number }
+
   last = history.last() else return :unmentioned
   Past.of(history[..history.size - 1], number).then(Past.of_record(last, number))
 }
@@ -60,6 +62,9 @@ pub spec fn Past.is_true(self, before: Row, after: Row) -> Bool {
   }
 }
 
+// Nothing is asked of code that's given an impossible history.
+pub spec fn Past.allows(self, found: Past) -> Bool { self is :impossible or found == self }
+
 pub spec fn Past.has_left(self) -> Bool {
   self is :deleted(_, _) or (self is :alive(life) and life.origin is not none)
 }
@@ -72,9 +77,45 @@ pub spec fn is_of_kind(row: Row, kind: Kind) -> Bool {
 
 // Whether the records are a true account of how one tree became the other.
 pub spec fn tells(history: [Record], before: Tree, after: Tree) -> Bool {
-  Past.of(history, records.root) is :unmentioned and every number: Number {
-    Past.of(history, number).is_true(before.row(number), after.row(number))
+  after.row_count() >= before.row_count()
+    and Past.of(history, records.root) is :unmentioned
+    and every number: Number {
+      Past.of(history, number).is_true(before.row(number), after.row(number))
+    }
+}
+
+// The same, for their bytes in two pieces.
+pub spec fn pieces_tell(pieces: [[u8]], before: Tree, after: Tree) -> Bool {
+  after.row_count() >= before.row_count() and any history: Halves {
+    history.are_in(pieces) and every number: Number {
+      history.past_after(2, number).is_true(before.row(number), after.row(number))
+    }
   }
+}
+
+// Unlike a List that code could hold, it can be of any length.
+pub spec data Run { records: List<Record> }
+
+// The records that a poll reads from the area, and from the batch.
+pub spec data Halves { first: Run, second: Run }
+
+pub spec fn Halves.are_in(self, pieces: [[u8]]) -> Bool {
+  pieces.size == 2
+    and is_piece_of(pieces[0], @first.records)
+    and is_piece_of(pieces[1], @second.records)
+}
+
+pub spec fn Halves.half(self, at: Int) -> Run {
+  if at == 0 { @first } else { @second }
+}
+
+pub spec fn Halves.past_after(self, count: Int, number: Number) -> Past {
+  if count <= 0 { return :unmentioned }
+  @past_after(count - 1, number).then(Past.of(@half(count - 1).records, number))
+}
+
+pub spec fn is_piece_of(bytes: [u8], history: [Record]) -> Bool {
+  bytes == records.bytes_of(history) and every record in history { record.number != records.root }
 }
 
 // Whether the records are just the deletions of the nodes that have gone.
@@ -114,6 +155,24 @@ pub proof fn move_is_told(
   claim tells(longer, first, third)
 }
 
+pub proof fn halves_tell(history: [Record], cut: Int, pieces: [[u8]], before: Tree, after: Tree) {
+  require tells(history, before, after), 0 <= cut <= history.size, pieces.size == 2
+  require pieces[0] == records.bytes_of(history[..cut]),
+    pieces[1] == records.bytes_of(history[cut..])
+
+  claim pieces_tell(pieces, before, after)
+
+  halves = Halves {
+    first: Run { records: history[..cut] },
+    second: Run { records: history[cut..] },
+  }
+
+  prove history == history[..cut] + history[cut..] and halves.are_in(pieces)
+  prove every number: Number { halves.past_after(2, number) == Past.of(history, number) } by {
+    histories_join(history[..cut], history[cut..], number)
+  }
+}
+
 pub proof fn journals_join(first: Journal, second: Journal, third: Journal) {
   require second.continues(first), third.continues(second)
 
@@ -142,4 +201,6 @@ pub proof fn histories_join(first: [Record], second: [Record], number: Number) {
   }
 }
 
-proof fn steps_regroup(a: Past, b: Past, c: Past) { claim a.then(b).then(c) == a.then(b.then(c)) }
+pub proof fn steps_regroup(a: Past, b: Past, c: Past) {
+  claim a.then(b).then(c) == a.then(b.then(c))
+}

@@ -44,6 +44,14 @@ pub spec fn Record.bytes(self) -> [u8] {
 
 pub spec fn bytes_of(history: [Record]) -> [u8] { history.flat_map(record => record.bytes()) }
 
+pub proof fn first_comes_first(history: [Record], at: Int) {
+  claim if 0 <= at < history.size {
+    bytes_of(history[at..]) == history[at].bytes() + bytes_of(history[at + 1..])
+  }
+
+  if 0 <= at < history.size { prove history[at..] == [history[at]] + history[at + 1..] }
+}
+
 pub spec fn head_bytes(tag: u8, first: Size, second: Size) -> [u8] {
   [tag] + leb128.encoding(first) + leb128.encoding(second)
 }

@@ -83,11 +83,12 @@ pub spec fn Tree.is_sound(self) -> Bool {
 }
 
 pub spec fn Tree.has_rows_of(self, other: Tree) -> Bool {
-  every number: Number { @row(number) == other.row(number) }
+  @row_count() >= other.row_count() and every number: Number { @row(number) == other.row(number) }
 }
 
 pub spec fn Tree.differs_only_at(self, other: Tree, changed: Number) -> Bool {
-  every number: Number { number == changed or @row(number) == other.row(number) }
+  @row_count() >= other.row_count()
+    and every number: Number { number == changed or @row(number) == other.row(number) }
 }
 
 pub spec fn Tree.has_children_of(self, other: Tree) -> Bool {
@@ -108,7 +109,7 @@ spec fn Tree.adds_child_to(self, other: Tree, child: Number, parent: Number) -> 
 
 // Whether the top has gone, and nothing else has changed but what has gone along with its folder.
 pub spec fn Tree.is_cut_from(self, other: Tree, top: Number) -> Bool {
-  not @has(top) and every number: Number {
+  @row_count() >= other.row_count() and not @has(top) and every number: Number {
     @row(number) == other.row(number)
       or (not @has(number) and (number == top or not @has(other.row(number).parent)))
   }

@@ -348,7 +348,7 @@ pub fn Tree.remove(edit self, top: Number, edit log: Journal) {
   for at, number in reverse doomed {
     invariant log.continues(old log) and log.end() >= (old log).end() + doomed.size - at
     invariant past.tells_of_deletions(log.added_since(old log), old self, self)
-    invariant @is_tidy() and @keeps_marks_of(old self)
+    invariant @is_tidy() and @keeps_marks_of(old self) and @row_count() >= unlinked.row_count()
     invariant every other: Number {
       if doomed[at..].has(other) { not @has(other) } else { @row(other) == unlinked.row(other) }
     }

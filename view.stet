@@ -3,10 +3,13 @@
 // A view keeps what the records since then say of each number that they mention, and reads every
 // other number from the file table. A number in a view means the node that had it at that moment.
 
+part proofs/view
+
 import cursor
 import ./by_number { ByNumber, Id }
 import ./journal { Rescan }
-import ./records { Kind, Number, Record, root }
+import ./past { Halves, Life, Origin, Past, Run }
+import ./records { Kind, Number, Record, bytes_of, root }
 import ./tree { Tree }
 
 pub data Place { parent: Number, name: Str }
@@ -27,8 +30,8 @@ pub type Fate {
   pub readonly state: State,
   // These are the fold's, to say that the old node, or the one that has its number now, has a
   // match.
-  pub old_is_matched: Bool = false,
-  pub new_is_matched: Bool = false,
+  pub readonly old_is_matched: Bool = false,
+  pub readonly new_is_matched: Bool = false,
 }
 
 pub type View {
@@ -39,30 +42,104 @@ pub type View {
   // The numbers that the records mention have the ids below this.
   pub readonly touched_count: Size = 0,
   pub readonly has_moves: Bool = false,
+  // For proofs, what the records said. Unlike `fates`, it doesn't change once they've been read.
+  pub readonly told: ProofOnly<Told> = proof_only(Told { pasts: SpecMap<Number, Past>() }),
+}
+  claim @tree.is_sound() and @told.of(root) is :unmentioned
+  claim fates_are_told(@fates, @told, @tree) and @touched_count <= @fates.size()
+  claim links_are_leavers(@fates, @last_to_leave)
+
+pub spec data Told { pasts: SpecMap<Number, Past> }
+
+pub spec fn Told.of(self, number: Number) -> Past { @pasts.get(number) else :unmentioned }
+
+// Whether the view is of this tree.
+pub spec fn View.shows(self, earlier: Tree) -> Bool { @told.is_true(earlier, @tree) }
+
+pub spec fn Told.is_true(self, before: Tree, after: Tree) -> Bool {
+  every number: Number { @of(number).is_true(before.row(number), after.row(number)) }
 }
 
-pub fn View.present(tree: Tree) -> View { View { tree, fates: ByNumber.new() } }
+// Whether a node had the number.
+pub spec fn View.has(self, number: Number) -> Bool {
+  match @told.of(number) {
+    :unmentioned => @tree.has(number)
+    :alive(_) | :deleted(_, _) => true
+    :absent | :impossible => false
+  }
+}
+
+// Where the node was.
+pub spec fn View.origin(self, number: Number) -> Origin {
+  match @told.of(number) {
+    :alive(Life { origin: some(origin), .. }) | :deleted(_, origin) => origin
+    else => past.origin_of(@tree.row(number))
+  }
+}
+
+pub spec fn View.has_at(self, number: Number, parent: Number, name: Str) -> Bool {
+  @has(number) and @origin(number) == Origin { parent, name: name.bytes }
+}
+
+pub spec fn View.has_id(self, id: Id) -> Bool { id < @fates.size() and @has(@number(id)) }
+
+// Whether it shows the same, and has at most given out more ids.
+pub spec fn View.extends(self, other: View) -> Bool {
+  identical(@tree, other.tree)
+    and identical(@told, other.told)
+    and @touched_count == other.touched_count
+    and @fates.size() >= other.fates.size()
+    and every id in 0..other.fates.size() { @number(id) == other.number(id) }
+}
+
+// A view has just the nodes of the tree that it shows, each in its place.
+pub proof fn has_what_it_shows(view: View, earlier: Tree) {
+  require view.shows(earlier)
+
+  claim every number: Number {
+    view.has(number) == earlier.has(number)
+      and (not view.has(number) or view.origin(number) == past.origin_of(earlier.row(number)))
+  }
+}
+
+pub fn View.present(tree: Tree) -> View {
+  proved require tree.is_sound()
+  claim identical(result.tree, tree) and result.shows(tree)
+
+  View { tree, fates: ByNumber.new() }
+}
 
 // A file that's replaced takes about this many bytes of records.
 const bytes_per_number = 48
 
 // Returns the view from just before the records in `pieces`, which have to run up to the present.
 pub fn View.before(tree: Tree, pieces: [[u8]]) -> View fails Rescan {
+  proved require tree.is_sound()
+  claim if succeeds { identical(result.tree, tree) }
+  claim every earlier: Tree {
+    if past.pieces_tell(pieces, earlier, tree) { succeeds and result.shows(earlier) }
+  }
+
   expected = pieces.sum(bytes => bytes.size) / bytes_per_number
   var view = View { tree, fates: ByNumber.new(expected) }
-  var superseded = root
-  for bytes in pieces {
-    var input = cursor.new(bytes)
-    while not input.is_at_end() {
-      record = records.decode(edit input) else fail :damaged
-      if record.number == root { fail :damaged }
-      if record.event is :moved_from(_) { view.has_moves = true }
-
-      // A new node's records tend to come together, and only its first can matter.
-      if record.number != superseded {
-        view.note(record)
-        if record.event is :created(_) { superseded = record.number }
+  for done, bytes in pieces {
+    invariant identical(view.tree, tree) and view.is_all_told()
+    invariant every history: Halves {
+      if history.are_in(pieces) {
+        every number: Number {
+          history.past_after(done, number).allows(view.told.of(number))
+        }
       }
+    }
+
+    prove every history: Halves {
+      if history.are_in(pieces) { past.is_piece_of(bytes, history.half(done).records) }
+    }
+
+    spec so_far = view.told
+    view.read(bytes)
+    prove every history: Halves {
+      if history.are_in(pieces) { view.told.adds(so_far, history.half(done).records) }
     }
   }
 
@@ -70,8 +147,64 @@ pub fn View.before(tree: Tree, pieces: [[u8]]) -> View fails Rescan {
   view
 }
 
+inline fn View.read(edit self, bytes: [u8]) fails Rescan {
+  from bytes
+
+  proved require @is_all_told()
+  claim identical(@tree, old @tree) and @is_all_told()
+  claim every run: Run {
+    if past.is_piece_of(bytes, run.records) { succeeds and @told.adds(old @told, run.records) }
+  }
+
+  var input = cursor.new(bytes), superseded = root
+  spec var seen = List<Record>()
+  while not input.is_at_end() {
+    invariant identical(@tree, old @tree) and @is_all_told() and @told.adds(old @told, seen)
+    invariant superseded == root
+      or (old @told).of(superseded).then(Past.of(seen, superseded)) is not :unmentioned | :alive(_)
+    invariant every run: Run {
+      if past.is_piece_of(bytes, run.records) {
+        seen.is_prefix_of(run.records) and input.rest == bytes_of(run.records[seen.size..])
+      }
+    }
+
+    prove every run: Run {
+      if past.is_piece_of(bytes, run.records) {
+        seen.size < run.records.size
+          and input.rest == run.records[seen.size].bytes() + bytes_of(run.records[seen.size + 1..])
+      }
+    } by {
+      records.first_comes_first(run.records, seen.size)
+    }
+
+    record = records.decode(edit input) else fail :damaged
+    if record.number == root { fail :damaged }
+    if record.event is :moved_from(_) { @has_moves = true }
+
+    // A new node's records tend to come together, and only its first can matter.
+    if record.number != superseded {
+      @note(record)
+      if record.event is :created(_) { superseded = record.number }
+    }
+
+    proof one_more_is_told(old @told, seen, record)
+    spec seen += [record]
+  }
+
+  prove every run: Run {
+    if past.is_piece_of(bytes, run.records) { seen == run.records }
+  }
+}
+
 inline fn View.note(edit self, record: Record) {
   from record
+
+  proved require record.number != root
+  proved require @is_all_told()
+  claim identical(@tree, old @tree) and @is_all_told()
+  claim every other: Number {
+    (old @told).of(other).then(Past.of_record(record, other)).allows(@told.of(other))
+  }
 
   Record { number, parent, kind, event } = record
   id = @fates.find(number) else @fates.add(number, Fate {
@@ -81,34 +214,58 @@ inline fn View.note(edit self, record: Record) {
 
   edit fate = @fates.at(id)
 
-  // Any further record is about a newer node that was given the same number.
-  if fate.state is :absent | :deleted { return }
-
   match event {
+    // Any further record is about a newer node that was given the same number.
+    _ if fate.state is :absent | :deleted => {}
     :created(_) | :moved_to(_) => {}
     :written(_) => fate.state = :written
     :moved_from(name) | :deleted(name) => {
       if event is :deleted(_) { fate.state = :deleted }
-      if fate.has_left { return }
-      folder = @last_to_leave.find(parent) else @last_to_leave.add(parent, no_id)
-      fate.has_left = true
-      fate.origin = Place { parent, name }
-      fate.left_before = replace(edit @last_to_leave.at(folder), id)
+      if not fate.has_left {
+        folder = @last_to_leave.find(parent) else @last_to_leave.add(parent, no_id)
+        fate.has_left = true
+        fate.origin = Place { parent, name }
+        fate.left_before = replace(edit @last_to_leave.at(folder), id)
+      }
     }
   }
+
+  @told = proof_only(Told { pasts: @told.pasts.with_entry(number, @fates.at(id).past()) })
 }
 
 pub inline fn View.number(self, id: Id) -> Number { @fates.number(id) }
 
-pub inline fn View.fate(self, id: Id) -> edit Fate { @fates.at(id) }
+pub inline fn View.fate(self, id: Id) -> read Fate { @fates.at(id) }
+
+pub inline fn View.match_old(edit self, id: Id) {
+  claim @extends(old self)
+
+  @fates.at(id).old_is_matched = true
+}
+
+pub inline fn View.match_new(edit self, id: Id) {
+  claim @extends(old self)
+
+  @fates.at(id).new_is_matched = true
+}
 
 // A number that no record mentions is given an id here. It has to be in use.
 pub inline fn View.id(edit self, number: Number) -> Id {
+  claim @extends(old self) and result < @fates.size() and @number(result) == number
+
   @fates.find(number)
     else @fates.add(number, Fate { kind: @tree.node(number).kind(), state: :unwritten })
 }
 
 pub inline fn View.state(self, number: Number) -> State {
+  claim (result != :absent) == @has(number)
+  claim every earlier: Tree {
+    if @shows(earlier) and result is :unwritten | :written {
+      @tree.row(number).use == earlier.row(number).use
+        and (result == :written or @tree.row(number).revision == earlier.row(number).revision)
+    }
+  }
+
   if @fates.find(number) is some(id) { return @fates.at(id).state }
   if @tree.get(number) is none { :absent } else { :unwritten }
 }
@@ -119,10 +276,14 @@ pub inline fn View.survives(self, number: Number) -> Bool {
 }
 
 pub inline fn View.place(self, number: Number) -> Place fails Rescan {
+  claim if succeeds and @has(number) { @has_at(number, result.parent, result.name) }
+
   if @fates.find(number) is some(id) { @place_by_id(id) } else { @present_place(number) }
 }
 
 pub inline fn View.place_by_id(self, id: Id) -> Place fails Rescan {
+  claim if succeeds and @has_id(id) { @has_at(@number(id), result.parent, result.name) }
+
   if @fates.at(id).has_left { @fates.at(id).origin } else { @present_place(@number(id)) }
 }
 

@@ -179,6 +179,15 @@ pub fn Volume.changes_since(self, cursor: Cursor, folder: Str) -> Poll fails Ref
     }
   }
 
+  // The fold is given a true account of all that has happened since the cursor.
+  claim before fold.net_changes(now, pieces, _) {
+    every earlier: Volume {
+      if @comes_after(earlier) and earlier.journal.is_at(cursor) {
+        past.pieces_tell(pieces, earlier.tree, now)
+      }
+    }
+  }
+
   // The marks start afresh at a mount, so they aren't asked about a cursor from before it.
   claim before Tree.is_quiet_since(_, _, position) { position >= @mounted_at }
 
@@ -215,6 +224,22 @@ pub fn Volume.changes_since(self, cursor: Cursor, folder: Str) -> Poll fails Ref
   }
 
   pieces = [if joined.is_empty() { recorded.newer } else { joined[..] }, recorded.pending]
+  prove pieces[0] == recorded.older + recorded.newer
+  prove every earlier: Volume {
+    if @comes_after(earlier) and earlier.journal.is_at(cursor) {
+      past.pieces_tell(pieces, earlier.tree, @tree)
+    }
+  } by {
+    journal.pieces_are_whole(earlier.journal, @journal, cursor, pieces[0], pieces[1])
+    past.halves_tell(
+      @journal.added_since(earlier.journal),
+      @journal.stored_since(earlier.journal),
+      pieces,
+      earlier.tree,
+      @tree,
+    )
+  }
+
   changes = fold.net_changes(@tree, pieces, folder) catch _ { return :rescan(:damaged) }
   :changes(changes, @cursor())
 }
