@@ -15,6 +15,7 @@ import ./by_number { Id }
 import ./change { Change }
 import ./journal { Rescan }
 import ./listing { entry_of, stamp_of }
+import ./past
 import ./records { Number }
 import ./region { Region, Wanted }
 import ./saves { Saves }
@@ -39,10 +40,30 @@ type Fold {
   created: List<Wanted> = [],
   edited: List<Wanted> = [],
 }
+  claim identical(@before.view.tree, @after.view.tree) and @after.view.is_present()
+  claim if @last_kept is some((folder, true)) { @before.view.has(folder) }
+  // Only what was there at the cursor can be deleted, and only what's there now created or edited.
+  claim every id in @departures { @before.view.has_id(id) }
+  claim every number in @arrivals { @after.view.has(number) }
+  claim every node in @created { node.is_in(@after.view) }
+  claim every node in @edited { node.is_in(@after.view) }
+
+spec fn Fold.is_real(self) -> Bool { @before.view.is_real() and @after.view.is_real() }
+
+spec fn Fold.extends(self, other: Fold) -> Bool {
+  @before.view.extends(other.before.view) and identical(@after.view, other.after.view)
+}
 
 // Each of the `pieces` holds whole records.
 pub fn net_changes(tree: Tree, pieces: [[u8]], folder: Str) -> List<Change> fails Rescan {
   proved require tree.is_sound()
+  claim every earlier: Tree {
+    if tree.is_rooted()
+        and view.could_precede(earlier, tree)
+        and past.pieces_tell(pieces, earlier, tree) {
+      succeeds
+    }
+  }
 
   var fold = Fold {
     before: Region.new(View.before(tree, pieces), folder),
@@ -58,8 +79,12 @@ pub fn net_changes(tree: Tree, pieces: [[u8]], folder: Str) -> List<Change> fail
 // Visits the nodes in kept folders that the records mention. The old ones go first, to take their
 // matches.
 fn Fold.visit_touched(edit self) {
+  claim @extends(old self) and (succeeds or not @is_real())
+
   tree = @after.view.tree
   for id in 0..@before.view.touched_count {
+    invariant @extends(old self)
+
     @prefetch_beyond(id)
     if @before.view.fate(id).state == :absent { continue }
     place = @before.view.place_by_id(id)
@@ -75,6 +100,8 @@ fn Fold.visit_touched(edit self) {
   }
 
   for id in 0..@before.view.touched_count {
+    invariant @extends(old self)
+
     @prefetch_beyond(id)
     if @before.view.fate(id).new_is_matched { continue }
     number = @before.view.number(id)
@@ -89,6 +116,8 @@ inline fn Fold.prefetch_beyond(self, id: Id) {
 
 // Visits the nodes in all the other folders, except those that one deletion covers.
 fn Fold.visit_pairs(edit self) {
+  claim @extends(old self) and (succeeds or not @is_real())
+
   if not (@before.top is some(top) and @is_kept(top)) {
     @pending.push(Pair { before: @before.top, after: @after.top })
   }
@@ -96,6 +125,8 @@ fn Fold.visit_pairs(edit self) {
   tree = @after.view.tree
   var olds = List<Id>(), is_matched = List<Bool>()
   while @pending.pop() is some(pair) {
+    invariant @extends(old self)
+
     olds.clear()
     if pair.before is some(folder) { @before.view.list_children(folder, edit olds) }
     children = pair.after.map(
@@ -109,6 +140,8 @@ fn Fold.visit_pairs(edit self) {
     is_matched.clear()
     is_matched.grow_to(children.size(), false)
     for id in olds {
+      invariant @extends(old self) and every other in olds { @before.view.has_id(other) }
+
       if tree.position(children, @before.view.place_by_id(id).name) is some(position) {
         if @visit_old(id, children.number_at(position)) is not none { is_matched[position] = true }
       } else {
@@ -124,6 +157,9 @@ fn Fold.visit_pairs(edit self) {
 
 // Whether a folder's number is the same folder both times, and is watched both times.
 inline fn Fold.is_kept(edit self, folder: Number) -> Bool {
+  claim @extends(old self) and (succeeds or not @is_real())
+  claim if succeeds and result { @before.view.has(folder) }
+
   if @last_kept is some((number, answer)) and number == folder { return answer }
   answer = @before.view.survives(folder) and @stays_watched(folder)
   @last_kept = (folder, answer)
@@ -137,6 +173,9 @@ fn Fold.stays_watched(edit self, folder: Number) -> Bool {
 // `successor` is what has the old node's name now, in the match of its folder. It's returned if
 // the two are a match.
 inline fn Fold.visit_old(edit self, id: Id, successor: Number?) -> Number? {
+  proved require @before.view.has_id(id)
+  claim @extends(old self) and (succeeds or not @is_real())
+
   tree = @after.view.tree
   (number, kind) = (@before.view.number(id), @before.view.fate(id).kind)
   if kind == :folder and @is_kept(number) {
@@ -162,6 +201,8 @@ inline fn Fold.visit_old(edit self, id: Id, successor: Number?) -> Number? {
 
 // Visits a new node that hasn't been matched by its name.
 fn Fold.visit_unmatched(edit self, number: Number) {
+  claim @extends(old self) and (succeeds or not @is_real())
+
   if @after.view.tree.node(number).kind() == :file {
     @arrivals.push(number)
   } else if @is_kept(number) {
@@ -173,6 +214,11 @@ fn Fold.visit_unmatched(edit self, number: Number) {
 }
 
 fn Fold.settle_arrivals(edit self, pieces: [[u8]]) {
+  claim @extends(old self)
+  claim every history: past.Halves {
+    if @is_real() and history.are_in(pieces) { succeeds }
+  }
+
   if @arrivals.is_empty() { return }
 
   // Following saves takes another pass, and can only pair a new file with one that seems deleted.
@@ -183,8 +229,13 @@ fn Fold.settle_arrivals(edit self, pieces: [[u8]]) {
   saves: Saves? = if may_pair { Saves.follow(pieces, @before.view.touched_count) } else { none }
 
   for number in @arrivals.take() {
+    invariant @extends(old self)
+
     previous = if @before.view.survives(number) { number } else { saves?.original_of(number) }
-    if previous is some(original) and @before.has(original) and @take_as_match(original) {
+    if previous is some(original)
+        and @before.view.state(original) != :absent
+        and @before.has(original)
+        and @take_as_match(original) {
       @report_moved(original, number)
       if @before.view.state(number) != :unwritten { @edited.push(wanted(@after.view.tree, number)) }
     } else {
@@ -195,6 +246,8 @@ fn Fold.settle_arrivals(edit self, pieces: [[u8]]) {
 
 // Returns false if the old node has a match already.
 fn Fold.take_as_match(edit self, original: Number) -> Bool {
+  claim @extends(old self)
+
   id = @before.view.id(original)
   if @before.view.fate(id).old_is_matched { return false }
   @before.view.match_old(id)
@@ -202,8 +255,13 @@ fn Fold.take_as_match(edit self, original: Number) -> Bool {
 }
 
 fn Fold.report_moved(edit self, original: Number, number: Number) {
-  (from, to) = (@before.view.place(original), @after.view.place(number))
-  @moved.push((@before.path(from.parent, from.name), @after.path(to.parent, to.name)))
+  // Only what's there both times can have moved.
+  proved require @before.view.has(original) and @after.view.has(number)
+  claim @extends(old self) and (succeeds or not @is_real())
+
+  origin = @before.view.place(original)
+  from = @before.path(Wanted { number: original, parent: origin.parent, name: origin.name })
+  @moved.push((from, @after.path(wanted(@after.view.tree, number))))
 }
 
 inline fn wanted(tree: Tree, number: Number) -> Wanted {
@@ -212,8 +270,12 @@ inline fn wanted(tree: Tree, number: Number) -> Wanted {
 
 // Lists the deletions, moves, creations and edits, each in the order of their paths.
 fn Fold.changes(edit self) -> List<Change> {
+  claim @extends(old self) and (succeeds or not @is_real())
+
   var deleted = List<Wanted>(), changes = List<Change>()
   for id in @departures {
+    invariant every node in deleted { node.is_in(@before.view) }
+
     if @before.view.fate(id).old_is_matched { continue }
     place = @before.view.place_by_id(id)
     deleted.push(Wanted { number: @before.view.number(id), parent: place.parent, name: place.name })

@@ -2,6 +2,7 @@
 import ./journal { Journal }
 import ./records { Record }
 import ./ring { Ring }
+import ./whatchanged { Capacity, Refused, Volume }
 
 // A reader is never given bytes that have been overwritten, or that are out of order. It gets all
 // that was appended since its position, or nothing if that's more than the area holds.
@@ -55,4 +56,62 @@ pub fn record_then_read(edit log: Journal, added: [Record]) -> ProofOnly<Bool> {
   }
 
   proof_only(read.older + read.newer + read.pending == all)
+}
+
+pub type Call =
+  | write(Text, List<u8>)
+  | make_folders(Text)
+  | move(Text, Text)
+  | remove(Text)
+  | remove_all(Text)
+
+// Whatever calls come before and after it, on a new volume or a mounted one, a cursor gets changes
+// until it's overwritten.
+pub fn call_then_poll(
+  image: [u8],
+  capacity: Capacity,
+  before: [Call],
+  after: [Call],
+  folder: Str,
+) -> Bool {
+  claim result
+
+  var volume = Volume.from_image(image) catch _ { Volume.new(capacity) }
+  make_calls(edit volume, before)
+  cursor = volume.cursor()
+  make_calls(edit volume, after)
+
+  // Its own claims say that it only fails for a ".." in the path.
+  poll = volume.changes_since(cursor, folder) catch _ { return true }
+  if volume.cursor().position - cursor.position > volume.capacity() {
+    poll is :rescan(:overwritten)
+  } else {
+    poll is :changes(_, _)
+  }
+}
+
+fn make_calls(edit volume: Volume, calls: [Call]) {
+  proved require volume.is_marked()
+  claim volume.comes_after(old volume)
+
+  proof whatchanged.comes_after_itself(volume)
+  for call in calls {
+    invariant volume.comes_after(old volume)
+
+    spec previous = volume
+    make_call(edit volume, call) catch _ {}
+    proof whatchanged.comes_after_both(old volume, previous, volume)
+  }
+}
+
+fn make_call(edit volume: Volume, call: Call) fails Refused {
+  claim if (old volume).is_marked() { volume.comes_after(old volume) }
+
+  match call {
+    :write(path, contents) => volume.write(path, contents)
+    :make_folders(path) => volume.make_folders(path)
+    :move(from, to) => volume.move(from, to)
+    :remove(path) => volume.remove(path)
+    :remove_all(path) => volume.remove_all(path)
+  }
 }

@@ -20,18 +20,32 @@ pub type Region {
 pub fn Region.new(take view: View, folder: Str) -> Region {
   from view
 
+  claim identical(result.view, old view)
+
   top = view.folder_at(folder)
   Region { view, top }
 }
 
 // Whether a node is beneath the top, and isn't the top itself.
 pub fn Region.has(edit self, number: Number) -> Bool fails Rescan {
+  claim identical(@view, old @view)
+  claim if @view.is_real() and @view.has(number) { succeeds }
+
   top = @top else return false
   if number == root { return false }
 
   start = @view.place(number).parent
   var at = start, steps = 0
+  spec is_real = @view.is_real() and @view.has(number)
+  spec var climbed = List<Number>()
   while at != top and at != root and @known.find(at) is none {
+    invariant if is_real {
+      @view.has(at) and @view.is_climb(climbed, at) and climbed.size == steps
+    }
+
+    proof if is_real { view.climbs_are_short(@view, climbed, at) }
+    spec climbed += [at]
+
     // Only a loop of folders, which forged records could describe, is this long.
     if steps > @view.tree.row_count() { fail :damaged }
     at = @view.place(at).parent
@@ -42,6 +56,8 @@ pub fn Region.has(edit self, number: Number) -> Bool fails Rescan {
   if steps > short_climb {
     at = start
     for _ in 0..steps {
+      invariant identical(@view, old @view) and (@view.has(at) or not is_real)
+
       _ = @known.add(at, is_beneath)
       at = @view.place(at).parent
     }
@@ -50,10 +66,17 @@ pub fn Region.has(edit self, number: Number) -> Bool fails Rescan {
   is_beneath
 }
 
-// Returns the path from the top to a name in a folder, which is the top or is beneath it.
-pub fn Region.path(self, folder: Number, name: Str) -> Text fails Rescan {
+// Returns the path from the top to a node that's beneath it.
+pub fn Region.path(self, node: Wanted) -> Text fails Rescan {
+  proved require node.is_in(@view)
+  claim if @view.is_real() { succeeds }
+
+  (folder, name) = (node.parent, node.name)
+  proof view.real_is_whole(@view)
   var size = name.size, at = folder
   while @top != at {
+    invariant if @view.is_real() { @view.has(at) }
+
     place = @view.place(at)
     size += place.name.size + 1
     at = place.parent
@@ -63,6 +86,8 @@ pub fn Region.path(self, folder: Number, name: Str) -> Text fails Rescan {
   bytes[start..].copy_from(name)
   at = folder
   while @top != at {
+    invariant if @view.is_real() { @view.has(at) }
+
     place = @view.place(at)
     start -= place.name.size + 1
     bytes[start..start + place.name.size].copy_from(place.name)
@@ -75,14 +100,19 @@ pub fn Region.path(self, folder: Number, name: Str) -> Text fails Rescan {
 // A node whose path is wanted.
 pub data Wanted { number: Number, parent: Number, name: Str }
 
+pub spec fn Wanted.is_in(self, seen: View) -> Bool { seen.has_at(@number, @parent, @name) }
+
 // Up to this many paths are quicker to make one by one.
 const few = 6
 
 // Calls `visit` with the path and the number of each node, in the order of their paths.
 pub inline fn Region.each_path(self, nodes: [Wanted], visit: fn(take Text, Number)) fails Rescan {
+  proved require every node in nodes { node.is_in(@view) }
+  claim if @view.is_real() { succeeds }
+
   if nodes.size <= few {
-    if nodes is [only] { return visit(@path(only.parent, only.name), only.number) }
-    var paths = nodes.map(node => (@path(node.parent, node.name), node.number))
+    if nodes is [only] { return visit(@path(only), only.number) }
+    var paths = nodes.map(node => (@path(node), node.number))
     paths.sort_by(pair => pair.0[..])
     for (path, number) in take paths { visit(path, number) }
     return
@@ -107,9 +137,15 @@ type Branch {
 data Run { start: Size, end: Size, before: Size? }
 
 fn Region.outline(self, nodes: [Wanted]) -> Outline fails Rescan {
+  proved require every node in nodes { node.is_in(@view) }
+  claim if @view.is_real() { succeeds }
+
+  proof view.real_is_whole(@view)
   var outline = Outline {}, start = 0
   outline.top = outline.branch(@top else panic("a region with nodes has a top"))
   while start < nodes.size {
+    invariant if @view.is_real() { outline.is_in(@view) }
+
     var end = start + 1
     while end < nodes.size and nodes[end].parent == nodes[start].parent { end += 1 }
     edit branch = outline.folders.at(outline.branch(nodes[start].parent))
@@ -120,6 +156,8 @@ fn Region.outline(self, nodes: [Wanted]) -> Outline fails Rescan {
   // This adds to the folders as it goes, until all lead to the top.
   var id = outline.top + 1
   while id < outline.folders.size() {
+    invariant if @view.is_real() { outline.is_in(@view) }
+
     place = @view.place(outline.folders.number(id))
     parent = outline.branch(place.parent)
     sibling = replace(edit outline.folders.at(parent).last_child, id)
@@ -131,7 +169,18 @@ fn Region.outline(self, nodes: [Wanted]) -> Outline fails Rescan {
   outline
 }
 
+spec fn Outline.is_in(self, seen: View) -> Bool {
+  every id in 1..@folders.size() { seen.has(@folders.number(id)) }
+}
+
 inline fn Outline.branch(edit self, folder: Number) -> Size {
+  claim @folders.size() <= (old @folders).size() + 1
+
+  claim every id in 0..@folders.size() {
+    @folders.number(id)
+      == if id < (old @folders).size() { (old @folders).number(id) } else { folder }
+  }
+
   @folders.find(folder) else @folders.add(folder, Branch {})
 }
 

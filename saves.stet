@@ -7,7 +7,8 @@
 import cursor
 import ./by_number { ByNumber, Id }
 import ./journal { Rescan }
-import ./records { Number, Record }
+import ./past { Halves, Run }
+import ./records { Number, Record, bytes_of }
 
 // A position in `Saves.files`.
 type FileId = Size
@@ -53,15 +54,45 @@ pub type Saves {
 
 // `expected` is about how many numbers the records mention.
 pub fn Saves.follow(pieces: [[u8]], expected: Size) -> Saves fails Rescan {
+  claim every history: Halves {
+    if history.are_in(pieces) { succeeds }
+  }
+
   var saves = Saves { mentions: ByNumber.new(expected) }
   saves.files.reserve(2 * expected)
   saves.vacancies.reserve(2 * expected)
-  for bytes in pieces {
-    var input = cursor.new(bytes)
-    while not input.is_at_end() { saves.note(records.decode(edit input) else fail :damaged) }
+  for bytes in pieces { saves.read(bytes) }
+  saves
+}
+
+inline fn Saves.read(edit self, bytes: [u8]) fails Rescan {
+  from bytes
+
+  claim every run: Run {
+    if bytes == bytes_of(run.records) { succeeds }
   }
 
-  saves
+  var input = cursor.new(bytes)
+  spec var done = 0
+  while not input.is_at_end() {
+    invariant every run: Run {
+      if bytes == bytes_of(run.records) {
+        0 <= done <= run.records.size and input.rest == bytes_of(run.records[done..])
+      }
+    }
+
+    prove every run: Run {
+      if bytes == bytes_of(run.records) {
+        done < run.records.size
+          and input.rest == run.records[done].bytes() + bytes_of(run.records[done + 1..])
+      }
+    } by {
+      records.first_comes_first(run.records, done)
+    }
+
+    @note(records.decode(edit input) else fail :damaged)
+    spec done += 1
+  }
 }
 
 // Returns the old number of a file that the records moved or saved.

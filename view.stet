@@ -60,6 +60,23 @@ pub spec fn Told.is_true(self, before: Tree, after: Tree) -> Bool {
   every number: Number { @of(number).is_true(before.row(number), after.row(number)) }
 }
 
+// Whether it's of some tree that a volume could have had, which only forged records prevent.
+pub spec fn View.is_real(self) -> Bool { @told.is_real(@tree) }
+
+pub spec fn Told.is_real(self, now: Tree) -> Bool {
+  opaque
+
+  any earlier: Tree { @is_true(earlier, now) and could_precede(earlier, now) }
+}
+
+pub spec fn could_precede(earlier: Tree, now: Tree) -> Bool {
+  earlier.is_sound() and earlier.is_rooted() and earlier.row_count() <= now.row_count()
+}
+
+pub spec fn View.is_present(self) -> Bool {
+  every number: Number { @told.of(number) is :unmentioned }
+}
+
 // Whether a node had the number.
 pub spec fn View.has(self, number: Number) -> Bool {
   match @told.of(number) {
@@ -103,8 +120,10 @@ pub proof fn has_what_it_shows(view: View, earlier: Tree) {
 }
 
 pub fn View.present(tree: Tree) -> View {
+  claim if tree.is_rooted() { result.is_real() }
+
   proved require tree.is_sound()
-  claim identical(result.tree, tree) and result.shows(tree)
+  claim identical(result.tree, tree) and result.is_present()
 
   View { tree, fates: ByNumber.new() }
 }
@@ -235,7 +254,11 @@ inline fn View.note(edit self, record: Record) {
 
 pub inline fn View.number(self, id: Id) -> Number { @fates.number(id) }
 
-pub inline fn View.fate(self, id: Id) -> read Fate { @fates.at(id) }
+pub inline fn View.fate(self, id: Id) -> read Fate {
+  claim (result.state != :absent) == @has_id(id)
+
+  @fates.at(id)
+}
 
 pub inline fn View.match_old(edit self, id: Id) {
   claim @extends(old self)
@@ -272,18 +295,27 @@ pub inline fn View.state(self, number: Number) -> State {
 
 // Whether the number means the same node now as it did then.
 pub inline fn View.survives(self, number: Number) -> Bool {
+  claim if result { @has(number) and (@tree.has(number) or not @is_real()) }
+
+  proof real_is_whole(self)
   @state(number) is :unwritten | :written
 }
 
 pub inline fn View.place(self, number: Number) -> Place fails Rescan {
+  claim if @is_real() and @has(number) { succeeds and @has(result.parent) }
+
   claim if succeeds and @has(number) { @has_at(number, result.parent, result.name) }
 
+  proof real_is_whole(self)
   if @fates.find(number) is some(id) { @place_by_id(id) } else { @present_place(number) }
 }
 
 pub inline fn View.place_by_id(self, id: Id) -> Place fails Rescan {
+  claim if @is_real() and @has_id(id) { succeeds and @has(result.parent) }
+
   claim if succeeds and @has_id(id) { @has_at(@number(id), result.parent, result.name) }
 
+  proof real_is_whole(self)
   if @fates.at(id).has_left { @fates.at(id).origin } else { @present_place(@number(id)) }
 }
 
@@ -294,8 +326,13 @@ inline fn View.present_place(self, number: Number) -> Place fails Rescan {
 
 // Adds the ids of the nodes that a folder held.
 pub fn View.list_children(edit self, parent: Number, edit ids: List<Id>) {
+  proved require ids.is_empty()
+  claim @extends(old self) and every listed in ids { @has_id(listed) }
+
   var id = @last_id_to_leave(parent)
   while id >= 0 {
+    invariant is_link(@fates, id) and every listed in ids { @has_id(listed) }
+
     ids.push(id)
     id = @fates.at(id).left_before
   }
@@ -303,17 +340,24 @@ pub fn View.list_children(edit self, parent: Number, edit ids: List<Id>) {
   if not @survives(parent) { return }
   children = @tree.children(parent) else return
   for position in 0..children.size() {
+    invariant @extends(old self) and every listed in ids { @has_id(listed) }
+
     number = children.number_at(position)
+    prove @tree.listed(number, parent) > 0
     if @has_stayed(number) { ids.push(@id(number)) }
   }
 }
 
 fn View.last_id_to_leave(self, parent: Number) -> Int {
+  claim is_link(@fates, result)
+
   if @last_to_leave.find(parent) is some(folder) { @last_to_leave.at(folder) } else { no_id }
 }
 
 // Whether a node of the present was already in its present place.
 fn View.has_stayed(self, number: Number) -> Bool {
+  claim if result and @tree.has(number) { @has(number) }
+
   fate = @fates.at(@fates.find(number) else return true)
   fate.state != :absent and not fate.has_left
 }

@@ -75,6 +75,8 @@ pub type Volume {
     if (old self).is_marked() { @comes_after(old self) }
   }
 
+pub spec fn Volume.is_at(self, cursor: Cursor) -> Bool { @journal.is_at(cursor) }
+
 pub spec fn Volume.is_marked(self) -> Bool { @tree.is_marked_up_to(@journal.end()) }
 
 // Whether the records that have been added since are a true account of what has happened.
@@ -89,6 +91,12 @@ pub spec fn Volume.comes_after(self, earlier: Volume) -> Bool {
     and @has_recorded(earlier)
     and (@journal.end() > earlier.journal.end() or @tree.has_rows_of(earlier.tree))
     and @tree.marks_changes_from(earlier.tree, earlier.journal.end())
+}
+
+pub proof fn comes_after_itself(volume: Volume) {
+  require volume.is_marked()
+
+  claim volume.comes_after(volume)
 }
 
 pub proof fn comes_after_both(first: Volume, second: Volume, third: Volume) {
@@ -140,13 +148,15 @@ pub fn Volume.capacity(self) -> Size { @journal.ring.capacity() }
 
 // Marks the present moment.
 pub fn Volume.cursor(self) -> Cursor {
-  claim result.position == @journal.position()
+  claim result.position == @journal.position() and @is_at(result)
 
   @journal.cursor()
 }
 
 // Lists everything beneath a folder. If there's no folder at that path, the listing is empty.
 pub fn Volume.scan(self, folder: Str) -> Snapshot fails Refused {
+  claim if succeeds { @is_at(result.cursor) }
+
   found = @find(folder)
   Snapshot {
     listing: if found is some(top) { listing.beneath(@tree, top) } else { Listing.new() },
@@ -163,17 +173,17 @@ pub fn Volume.changes_since(self, cursor: Cursor, folder: Str) -> Poll fails Ref
     (result is :rescan(:overwritten)) == (@cursor().position - cursor.position > @capacity())
   }
 
-  // A cursor that this volume gave is never unknown.
+  // A cursor that this volume gave gets changes until then.
   claim every earlier: Volume {
-    if succeeds and @comes_after(earlier) and earlier.journal.is_at(cursor) {
-      result is not :rescan(:unknown_cursor)
+    if succeeds and @comes_after(earlier) and earlier.is_at(cursor) {
+      result is :changes(_, _) | :rescan(:overwritten)
     }
   }
 
   // It only answers without folding if nothing beneath the folder has changed, and says just that.
   claim if succeeds and result is :changes(listed, _) and not fold.net_changes called {
     listed.is_empty() and every earlier: Volume {
-      if @comes_after(earlier) and earlier.journal.is_at(cursor) {
+      if @comes_after(earlier) and earlier.is_at(cursor) {
         @tree.has_rows_of(earlier.tree) or @tree.lists_the_same(earlier.tree, folder)
       }
     }
@@ -182,7 +192,7 @@ pub fn Volume.changes_since(self, cursor: Cursor, folder: Str) -> Poll fails Ref
   // The fold is given a true account of all that has happened since the cursor.
   claim before fold.net_changes(now, pieces, _) {
     every earlier: Volume {
-      if @comes_after(earlier) and earlier.journal.is_at(cursor) {
+      if @comes_after(earlier) and earlier.is_at(cursor) {
         past.pieces_tell(pieces, earlier.tree, now)
       }
     }
@@ -197,7 +207,7 @@ pub fn Volume.changes_since(self, cursor: Cursor, folder: Str) -> Poll fails Ref
   if folder.split('/').has("..") { fail Refused { reason: :parent_in_path, path: folder } }
   prove every earlier: Volume {
     if @comes_after(earlier)
-        and earlier.journal.is_at(cursor)
+        and earlier.is_at(cursor)
         and @journal.end() - cursor.position <= @capacity() {
       @journal.accepts(cursor)
     }
@@ -226,7 +236,7 @@ pub fn Volume.changes_since(self, cursor: Cursor, folder: Str) -> Poll fails Ref
   pieces = [if joined.is_empty() { recorded.newer } else { joined[..] }, recorded.pending]
   prove pieces[0] == recorded.older + recorded.newer
   prove every earlier: Volume {
-    if @comes_after(earlier) and earlier.journal.is_at(cursor) {
+    if @comes_after(earlier) and earlier.is_at(cursor) {
       past.pieces_tell(pieces, earlier.tree, @tree)
     }
   } by {

@@ -62,3 +62,63 @@ proof fn one_more_is_told(told: Told, history: [Record], record: Record) {
     past.steps_regroup(told.of(number), Past.of(history, number), Past.of_record(record, number))
   }
 }
+
+pub proof fn real_is_whole(view: View) {
+  claim if view.is_real() { view.is_whole() }
+
+  prove every earlier: Tree {
+    if view.shows(earlier) and could_precede(earlier, view.tree) { view.is_whole() }
+  } by {
+    has_what_it_shows(view, earlier)
+    tree.parents_are_folders(earlier)
+  }
+}
+
+pub spec fn View.is_whole(self) -> Bool {
+  every number: Number {
+    if @has(number) {
+      number < @tree.row_count()
+        and @has(@origin(number).parent)
+        and (@told.of(number) is :deleted(_, _) or @tree.has(number))
+    }
+  }
+}
+
+// Whether each node was in the next, and the last was in `end`.
+pub spec fn View.is_climb(self, nodes: [Number], end: Number) -> Bool {
+  every at, number in nodes {
+    number != root
+      and @has(number)
+      and @origin(number).parent == if at + 1 < nodes.size { nodes[at + 1] } else { end }
+  }
+}
+
+pub proof fn climbs_are_short(view: View, nodes: [Number], end: Number) {
+  require view.is_real(), view.is_climb(nodes, end)
+
+  decreases nodes.size
+  claim nodes.size < view.tree.row_count()
+
+  real_is_whole(view)
+  if nodes.last() is some(last) { climbs_are_short(view, nodes[..nodes.size - 1], last) }
+  prove every later in 0..nodes.size {
+    every at in 0..later { nodes[at] != nodes[later] }
+  } by {
+    never_comes_back(view, nodes[at..later], nodes[later])
+  }
+
+  pigeonhole_in_range(nodes, number => number, 1, view.tree.row_count())
+}
+
+proof fn never_comes_back(view: View, nodes: [Number], end: Number) {
+  require view.is_real(), view.is_climb(nodes, end), 0 < nodes.size <= view.tree.row_count()
+
+  claim nodes[0] != end
+
+  prove every earlier: Tree {
+    if view.shows(earlier) and could_precede(earlier, view.tree) { nodes[0] != end }
+  } by {
+    has_what_it_shows(view, earlier)
+    prove if nodes[0] == end { earlier.is_trap(nodes) }
+  }
+}
