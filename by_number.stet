@@ -51,7 +51,10 @@ inline fn bucket_of(number: Number, bits: Bits, count: Size) -> Size {
 }
 
 pub inline fn ByNumber.find(self, number: Number) -> Id? {
-  claim if result is some(found) and @is_valid() { found < @size() and @number(found) == number }
+  claim if result is some(found) and @spills_truly() {
+    found < @size() and @number(found) == number
+  }
+
   claim if result is none and @is_valid() { not @has(number) }
 
   if @buckets.is_empty() {
@@ -77,6 +80,8 @@ pub inline fn ByNumber.find(self, number: Number) -> Id? {
 
 // The number mustn't have an entry yet.
 pub inline fn ByNumber.add(edit self, number: Number, take value: T) -> Id {
+  claim if (old self).spills_truly() { @spills_truly() }
+
   claim result == (old self).size() and @size() == result + 1 and @extends(old self)
   claim @number(result) == number and identical(@at(result), old value)
   claim if (old self).is_valid() and not (old self).has(number) { @is_valid() }
@@ -90,6 +95,8 @@ pub inline fn ByNumber.add(edit self, number: Number, take value: T) -> Id {
 }
 
 inline fn ByNumber.link(edit self, id: Id) {
+  claim if (old self).spills_truly() { @spills_truly() }
+
   claim @size() == (old self).size() and @extends(old self) and @buckets.size == old @buckets.size
   claim if (old self).has_no_repeats() and (old self).is_linked_below(id) {
     @is_linked_below(id + 1)
@@ -116,6 +123,8 @@ fn ByNumber.spill(edit self, id: Id) {
 }
 
 fn ByNumber.spread(edit self, count: Size) {
+  claim @spills_truly()
+
   claim @size() == (old self).size() and @extends(old self) and @buckets.size > 0
   claim if (old self).has_no_repeats() { @is_linked_below(@size()) }
 
@@ -124,6 +133,7 @@ fn ByNumber.spread(edit self, count: Size) {
   @entries.reserve(count - @entries.size)
   @spilled = none
   for id in 0..@entries.size {
+    invariant @spills_truly()
     invariant @size() == (old self).size() and @extends(old self) and @buckets.size > 0
     invariant if (old self).has_no_repeats() { @is_linked_below(id) }
 
@@ -143,7 +153,14 @@ pub spec fn ByNumber.extends(self, other: ByNumber<T>) -> Bool {
 }
 
 pub spec fn ByNumber.is_valid(self) -> Bool {
-  @has_no_repeats() and (@buckets.is_empty() or @is_linked_below(@size()))
+  @has_no_repeats() and @spills_truly() and (@buckets.is_empty() or @is_linked_below(@size()))
+}
+
+// This much holds even if a number is added twice.
+pub spec fn ByNumber.spills_truly(self) -> Bool {
+  every number: Number {
+    if @spilled?.get(number) is some(id) { id < @size() and @number(id) == number }
+  }
 }
 
 spec fn ByNumber.has_no_repeats(self) -> Bool {

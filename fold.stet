@@ -11,6 +11,8 @@
 // 3. A file that's still unmatched, both times, matches itself, and so was moved. A file is still
 //    itself after a save, though it has another number, as saves.stet works out.
 
+part proofs/fold
+
 import ./by_number { Id }
 import ./change { Change }
 import ./journal { Rescan }
@@ -39,9 +41,16 @@ type Fold {
   moved: List<(Text, Text)> = [],
   created: List<Wanted> = [],
   edited: List<Wanted> = [],
+  // For proofs, the new side of each pair there has been.
+  opened: ProofOnly<List<Number?>> = proof_only([]),
 }
   claim identical(@before.view.tree, @after.view.tree) and @after.view.is_present()
-  claim if @last_kept is some((folder, true)) { @before.view.has(folder) }
+  claim if @before.view.is_real() and @after.view.is_real() {
+    @before.knows_rightly() and @after.knows_rightly()
+  }
+  claim if @last_kept is some((folder, answer)) {
+    (@before.view.has(folder) or not answer) and (answer == @keeps(folder) or not @is_real())
+  }
   // Only what was there at the cursor can be deleted, and only what's there now created or edited.
   claim every id in @departures { @before.view.has_id(id) }
   claim every number in @arrivals { @after.view.has(number) }
@@ -51,7 +60,17 @@ type Fold {
 spec fn Fold.is_real(self) -> Bool { @before.view.is_real() and @after.view.is_real() }
 
 spec fn Fold.extends(self, other: Fold) -> Bool {
-  @before.view.extends(other.before.view) and identical(@after.view, other.after.view)
+  @before.view.extends(other.before.view)
+    and identical(@after.view, other.after.view)
+    and @before.top == other.before.top
+    and @after.top == other.after.top
+}
+
+// Whether a file is the one that had its number, with the same stamp, or else will be reported.
+spec fn Fold.accounts_for(self, file: Number) -> Bool {
+  @before.view.is_unwritten(file)
+    or (any node in @created { node.number == file })
+    or any node in @edited { node.number == file }
 }
 
 // Each of the `pieces` holds whole records.
@@ -72,6 +91,7 @@ pub fn net_changes(tree: Tree, pieces: [[u8]], folder: Str) -> List<Change> fail
 
   fold.visit_touched()
   fold.visit_pairs()
+  proof if fold.is_real() { all_are_seen(fold) }
   fold.settle_arrivals(pieces)
   fold.changes()
 }
@@ -79,11 +99,16 @@ pub fn net_changes(tree: Tree, pieces: [[u8]], folder: Str) -> List<Change> fail
 // Visits the nodes in kept folders that the records mention. The old ones go first, to take their
 // matches.
 fn Fold.visit_touched(edit self) {
-  claim @extends(old self) and (succeeds or not @is_real())
+  proved require @before.view.is_fresh()
+  claim if @is_real() { @has_seen_touched() }
+
+  claim @advances(old self) and (succeeds or not @is_real())
 
   tree = @after.view.tree
   for id in 0..@before.view.touched_count {
-    invariant @extends(old self)
+    invariant @advances(old self)
+
+    invariant if @is_real() { @has_seen_matches() }
 
     @prefetch_beyond(id)
     if @before.view.fate(id).state == :absent { continue }
@@ -100,7 +125,11 @@ fn Fold.visit_touched(edit self) {
   }
 
   for id in 0..@before.view.touched_count {
-    invariant @extends(old self)
+    invariant @advances(old self)
+
+    invariant if @is_real() {
+      @has_seen_matches() and every done in 0..id { @has_seen_if_kept(@before.view.number(done)) }
+    }
 
     @prefetch_beyond(id)
     if @before.view.fate(id).new_is_matched { continue }
@@ -116,48 +145,93 @@ inline fn Fold.prefetch_beyond(self, id: Id) {
 
 // Visits the nodes in all the other folders, except those that one deletion covers.
 fn Fold.visit_pairs(edit self) {
-  claim @extends(old self) and (succeeds or not @is_real())
-
-  if not (@before.top is some(top) and @is_kept(top)) {
-    @pending.push(Pair { before: @before.top, after: @after.top })
+  proved require every folder: Number {
+    if @opened.has(folder) { @is_pending(folder) }
   }
 
-  tree = @after.view.tree
+  claim @extends(old self)
+  claim if @is_real() {
+    succeeds and @pending.is_empty() and @has_seen_opened() and @has_seen_all_of(old self)
+  }
+
+  if not (@before.top is some(top) and @after.top == top and @is_kept(top)) {
+    @open(Pair { before: @before.top, after: @after.top })
+  }
+
   var olds = List<Id>(), is_matched = List<Bool>()
   while @pending.pop() is some(pair) {
-    invariant @extends(old self)
+    invariant @extends(old self) and @has_seen_all_of(old self)
+    invariant if @is_real() { @has_seen_opened() }
 
     olds.clear()
     if pair.before is some(folder) { @before.view.list_children(folder, edit olds) }
-    children = pair.after.map(
-      folder => tree.children(folder) else panic("a pair is of folders")
-    ) else {
+    if pair.after is some(folder) {
+      @visit_children(olds, folder, edit is_matched)
+    } else {
       @departures.extend(olds)
-      continue
     }
+  }
+}
 
-    tree.prefetch_children(children)
-    is_matched.clear()
-    is_matched.grow_to(children.size(), false)
-    for id in olds {
-      invariant @extends(old self) and every other in olds { @before.view.has_id(other) }
+inline fn Fold.open(edit self, pair: Pair) {
+  claim @advances(old self)
+    and @opened.has(pair.after)
+    and identical(@before.view, old @before.view)
 
-      if tree.position(children, @before.view.place_by_id(id).name) is some(position) {
-        if @visit_old(id, children.number_at(position)) is not none { is_matched[position] = true }
-      } else {
-        _ = @visit_old(id, none)
+  @pending.push(pair)
+  @opened = proof_only(@opened + [pair.after])
+}
+
+// Matches what an old folder held with what's in a new one. `is_matched` is only room to work in.
+inline fn Fold.visit_children(edit self, olds: [Id], folder: Number, edit is_matched: List<Bool>) {
+  proved require every id in olds { @before.view.has_id(id) }
+  claim @advances(old self)
+  claim if @is_real() { succeeds and @has_seen_all_in(folder) }
+
+  tree = @after.view.tree
+  children = tree.children(folder) else panic("a pair is of folders")
+  tree.prefetch_children(children)
+  is_matched.clear()
+  is_matched.grow_to(children.size(), false)
+  for id in olds {
+    invariant @advances(old self) and is_matched.size == children.size()
+    invariant if @is_real() {
+      every at, has_match in is_matched {
+        if has_match { @has_seen(children.number_at(at)) }
       }
     }
 
-    for position, has_match in is_matched {
-      if not has_match { @visit_unmatched(children.number_at(position)) }
+    if tree.position(children, @before.view.place_by_id(id).name) is some(position) {
+      if @visit_old(id, children.number_at(position)) is not none { is_matched[position] = true }
+    } else {
+      _ = @visit_old(id, none)
+    }
+  }
+
+  for position, has_match in is_matched {
+    invariant @advances(old self)
+    invariant if @is_real() {
+      every at in 0..is_matched.size {
+        if at < position or is_matched[at] { @has_seen(children.number_at(at)) }
+      }
+    }
+
+    if not has_match { @visit_unmatched(children.number_at(position)) }
+  }
+
+  prove every number: Number {
+    if tree.is_in(number, folder) {
+      tree.listed(number, folder) > 0 and children.count(number) > 0
     }
   }
 }
 
 // Whether a folder's number is the same folder both times, and is watched both times.
 inline fn Fold.is_kept(edit self, folder: Number) -> Bool {
-  claim @extends(old self) and (succeeds or not @is_real())
+  claim identical(@before.view, old @before.view)
+  claim if @is_real() { succeeds and result == @keeps(folder) }
+
+  claim @advances(old self) and (succeeds or not @is_real())
   claim if succeeds and result { @before.view.has(folder) }
 
   if @last_kept is some((number, answer)) and number == folder { return answer }
@@ -167,14 +241,23 @@ inline fn Fold.is_kept(edit self, folder: Number) -> Bool {
 }
 
 fn Fold.stays_watched(edit self, folder: Number) -> Bool {
+  proved require if @is_real() { @before.view.has(folder) and @after.view.has(folder) }
+  claim @advances(old self) and identical(@before.view, old @before.view)
+  claim if @is_real() and @before.view.outlasts(folder) { succeeds and result == @keeps(folder) }
+
   (@before.top == folder and @after.top == folder) or (@before.has(folder) and @after.has(folder))
 }
 
 // `successor` is what has the old node's name now, in the match of its folder. It's returned if
 // the two are a match.
 inline fn Fold.visit_old(edit self, id: Id, successor: Number?) -> Number? {
+  claim @before.view.has_matches_of(old @before.view)
+  claim if succeeds and result is some(matched) {
+    successor == matched and (@has_seen(matched) or not @is_real())
+  }
+
   proved require @before.view.has_id(id)
-  claim @extends(old self) and (succeeds or not @is_real())
+  claim @advances(old self) and (succeeds or not @is_real())
 
   tree = @after.view.tree
   (number, kind) = (@before.view.number(id), @before.view.fate(id).kind)
@@ -187,7 +270,7 @@ inline fn Fold.visit_old(edit self, id: Id, successor: Number?) -> Number? {
       and (kind == :file or not @is_kept(next)) {
     @before.view.match_old(id)
     if kind == :folder {
-      @pending.push(Pair { before: number, after: next })
+      @open(Pair { before: number, after: next })
     } else if next != number or @before.view.fate(id).state != :unwritten {
       @edited.push(wanted(tree, next))
     }
@@ -201,7 +284,9 @@ inline fn Fold.visit_old(edit self, id: Id, successor: Number?) -> Number? {
 
 // Visits a new node that hasn't been matched by its name.
 fn Fold.visit_unmatched(edit self, number: Number) {
-  claim @extends(old self) and (succeeds or not @is_real())
+  claim identical(@before.view, old @before.view) and (@has_seen(number) or not @is_real())
+
+  claim @advances(old self) and (succeeds or not @is_real())
 
   if @after.view.tree.node(number).kind() == :file {
     @arrivals.push(number)
@@ -209,11 +294,17 @@ fn Fold.visit_unmatched(edit self, number: Number) {
     @report_moved(number, number)
   } else {
     @created.push(wanted(@after.view.tree, number))
-    @pending.push(Pair { before: none, after: number })
+    @open(Pair { before: none, after: number })
   }
 }
 
 fn Fold.settle_arrivals(edit self, pieces: [[u8]]) {
+  claim if succeeds {
+    every file: Number {
+      if (old self).accounts_for(file) or (old @arrivals).has(file) { @accounts_for(file) }
+    }
+  }
+
   claim @extends(old self)
   claim every history: past.Halves {
     if @is_real() and history.are_in(pieces) { succeeds }
@@ -228,8 +319,11 @@ fn Fold.settle_arrivals(edit self, pieces: [[u8]]) {
     and @arrivals.any(number => not @before.view.survives(number))
   saves: Saves? = if may_pair { Saves.follow(pieces, @before.view.touched_count) } else { none }
 
-  for number in @arrivals.take() {
+  for done, number in @arrivals.take() {
     invariant @extends(old self)
+    invariant every file: Number {
+      if (old self).accounts_for(file) or (old @arrivals)[..done].has(file) { @accounts_for(file) }
+    }
 
     previous = if @before.view.survives(number) { number } else { saves?.original_of(number) }
     if previous is some(original)
@@ -246,7 +340,7 @@ fn Fold.settle_arrivals(edit self, pieces: [[u8]]) {
 
 // Returns false if the old node has a match already.
 fn Fold.take_as_match(edit self, original: Number) -> Bool {
-  claim @extends(old self)
+  claim @advances(old self)
 
   id = @before.view.id(original)
   if @before.view.fate(id).old_is_matched { return false }
@@ -255,9 +349,11 @@ fn Fold.take_as_match(edit self, original: Number) -> Bool {
 }
 
 fn Fold.report_moved(edit self, original: Number, number: Number) {
+  claim identical(@before.view, old @before.view)
+
   // Only what's there both times can have moved.
   proved require @before.view.has(original) and @after.view.has(number)
-  claim @extends(old self) and (succeeds or not @is_real())
+  claim @advances(old self) and (succeeds or not @is_real())
 
   origin = @before.view.place(original)
   from = @before.path(Wanted { number: original, parent: origin.parent, name: origin.name })
@@ -270,6 +366,13 @@ inline fn wanted(tree: Tree, number: Number) -> Wanted {
 
 // Lists the deletions, moves, creations and edits, each in the order of their paths.
 fn Fold.changes(edit self) -> List<Change> {
+  // No file beneath the watched folder that's new, or has been written, is left out.
+  proved require if @is_real() {
+    every file: Number {
+      if @after.view.tree.row(file).use == :file and @after.covers(file) { @accounts_for(file) }
+    }
+  }
+
   claim @extends(old self) and (succeeds or not @is_real())
 
   var deleted = List<Wanted>(), changes = List<Change>()

@@ -17,10 +17,23 @@ pub type Region {
   known: ByNumber<Bool> = ByNumber.new(),
 }
 
+pub spec fn Region.covers(self, number: Number) -> Bool {
+  @top is some(top) and number != root and @view.is_within(@view.origin(number).parent, top)
+}
+
+pub spec fn Region.knows_rightly(self) -> Bool {
+  if @view.is_real() and @top is some(top) {
+    @known.spills_truly()
+      and every id in 0..@known.size() { @known.at(id) == @view.is_within(@known.number(id), top) }
+  } else {
+    true
+  }
+}
+
 pub fn Region.new(take view: View, folder: Str) -> Region {
   from view
 
-  claim identical(result.view, old view)
+  claim identical(result.view, old view) and result.knows_rightly()
 
   top = view.folder_at(folder)
   Region { view, top }
@@ -28,22 +41,30 @@ pub fn Region.new(take view: View, folder: Str) -> Region {
 
 // Whether a node is beneath the top, and isn't the top itself.
 pub fn Region.has(edit self, number: Number) -> Bool fails Rescan {
-  claim identical(@view, old @view)
-  claim if @view.is_real() and @view.has(number) { succeeds }
+  claim identical(@view, old @view) and @top == old @top
+  claim if @view.is_real() and @view.has(number) and (old self).knows_rightly() {
+    @knows_rightly() and succeeds and result == @covers(number)
+  }
 
   top = @top else return false
   if number == root { return false }
 
   start = @view.place(number).parent
   var at = start, steps = 0
-  spec is_real = @view.is_real() and @view.has(number)
+  spec is_real = @view.is_real() and @view.has(number) and @knows_rightly()
   spec var climbed = List<Number>()
   while at != top and at != root and @known.find(at) is none {
     invariant if is_real {
-      @view.has(at) and @view.is_climb(climbed, at) and climbed.size == steps
+      @view.has(at)
+        and @view.is_climb(climbed, at)
+        and climbed.size == steps
+        and (climbed.first() else at) == start
+        and @view.is_within(at, top) == @view.is_within(start, top)
+        and every passed in climbed { @view.is_within(passed, top) == @view.is_within(start, top) }
     }
 
     proof if is_real { view.climbs_are_short(@view, climbed, at) }
+    proof view.climbs_a_step(@view, at, top)
     spec climbed += [at]
 
     // Only a loop of folders, which forged records could describe, is this long.
@@ -52,11 +73,13 @@ pub fn Region.has(edit self, number: Number) -> Bool fails Rescan {
     steps += 1
   }
 
+  proof view.climbs_a_step(@view, at, top)
   is_beneath = at == top or (@known.find(at) is some(id) and @known.at(id))
   if steps > short_climb {
     at = start
-    for _ in 0..steps {
-      invariant identical(@view, old @view) and (@view.has(at) or not is_real)
+    for step in 0..steps {
+      invariant identical(@view, old @view) and @top == top and (@knows_rightly() or not is_real)
+      invariant if is_real and step < steps { at == climbed[step] }
 
       _ = @known.add(at, is_beneath)
       at = @view.place(at).parent

@@ -87,10 +87,62 @@ pub spec fn View.has(self, number: Number) -> Bool {
 }
 
 // Where the node was.
-pub spec fn View.origin(self, number: Number) -> Origin {
-  match @told.of(number) {
+pub spec fn View.origin(self, number: Number) -> Origin { @told.origin(@tree, number) }
+
+pub spec fn Told.origin(self, now: Tree, number: Number) -> Origin {
+  match @of(number) {
     :alive(Life { origin: some(origin), .. }) | :deleted(_, origin) => origin
-    else => past.origin_of(@tree.row(number))
+    else => past.origin_of(now.row(number))
+  }
+}
+
+// Whether the node was that folder, or anywhere beneath it.
+pub spec fn View.is_within(self, number: Number, top: Number) -> Bool {
+  @told.is_within(@tree, number, top)
+}
+
+pub spec data Steps { count: Int }
+
+pub spec fn Told.is_within(self, now: Tree, number: Number, top: Number) -> Bool {
+  opaque
+
+  any steps: Steps { @reaches(now, number, top, steps.count) }
+}
+
+pub spec fn Told.reaches(self, now: Tree, number: Number, top: Number, steps: Int) -> Bool {
+  decreases max(steps, 0)
+
+  number == top
+    or (steps > 0 and number != root and @reaches(now, @origin(now, number).parent, top, steps - 1))
+}
+
+// Whether the node is still there.
+pub spec fn View.outlasts(self, number: Number) -> Bool {
+  @has(number) and @told.of(number) is not :deleted(_, _)
+}
+
+pub spec fn View.is_unwritten(self, number: Number) -> Bool {
+  @outlasts(number) and @told.of(number) is not :alive(Life { was_written: true, .. })
+}
+
+pub spec fn View.is_new_matched(self, number: Number) -> Bool {
+  opaque
+
+  any id in 0..@fates.size() { @number(id) == number and @fates.at(id).new_is_matched }
+}
+
+pub spec fn View.has_matches_of(self, other: View) -> Bool {
+  every number: Number {
+    if @is_new_matched(number) { other.is_new_matched(number) }
+  }
+}
+
+// Whether it's as `before` left it.
+pub spec fn View.is_fresh(self) -> Bool {
+  every number: Number {
+    not @is_new_matched(number)
+      and (@told.of(number) is :unmentioned
+        or any id in 0..@touched_count { @number(id) == number })
   }
 }
 
@@ -114,6 +166,14 @@ pub proof fn has_what_it_shows(view: View, earlier: Tree) {
   require view.shows(earlier)
 
   claim every number: Number {
+    if view.is_unwritten(number) {
+      view.tree.row(number).use == earlier.row(number).use
+        and view.tree.row(number).size == earlier.row(number).size
+        and view.tree.row(number).revision == earlier.row(number).revision
+    }
+  }
+
+  claim every number: Number {
     view.has(number) == earlier.has(number)
       and (not view.has(number) or view.origin(number) == past.origin_of(earlier.row(number)))
   }
@@ -133,6 +193,8 @@ const bytes_per_number = 48
 
 // Returns the view from just before the records in `pieces`, which have to run up to the present.
 pub fn View.before(tree: Tree, pieces: [[u8]]) -> View fails Rescan {
+  claim if succeeds { result.is_fresh() }
+
   proved require tree.is_sound()
   claim if succeeds { identical(result.tree, tree) }
   claim every earlier: Tree {
@@ -255,18 +317,30 @@ inline fn View.note(edit self, record: Record) {
 pub inline fn View.number(self, id: Id) -> Number { @fates.number(id) }
 
 pub inline fn View.fate(self, id: Id) -> read Fate {
+  claim (result.state == :unwritten) == @is_unwritten(@number(id))
+  claim if @is_real() and @outlasts(@number(id)) {
+    past.is_of_kind(@tree.row(@number(id)), result.kind)
+  }
+
   claim (result.state != :absent) == @has_id(id)
 
+  proof real_is_whole(self)
   @fates.at(id)
 }
 
 pub inline fn View.match_old(edit self, id: Id) {
+  claim @has_matches_of(old self)
+
   claim @extends(old self)
 
   @fates.at(id).old_is_matched = true
 }
 
 pub inline fn View.match_new(edit self, id: Id) {
+  claim every number: Number {
+    if @is_new_matched(number) { number == @number(id) or (old self).is_new_matched(number) }
+  }
+
   claim @extends(old self)
 
   @fates.at(id).new_is_matched = true
@@ -274,6 +348,8 @@ pub inline fn View.match_new(edit self, id: Id) {
 
 // A number that no record mentions is given an id here. It has to be in use.
 pub inline fn View.id(edit self, number: Number) -> Id {
+  claim @has_matches_of(old self)
+
   claim @extends(old self) and result < @fates.size() and @number(result) == number
 
   @fates.find(number)
@@ -282,12 +358,8 @@ pub inline fn View.id(edit self, number: Number) -> Id {
 
 pub inline fn View.state(self, number: Number) -> State {
   claim (result != :absent) == @has(number)
-  claim every earlier: Tree {
-    if @shows(earlier) and result is :unwritten | :written {
-      @tree.row(number).use == earlier.row(number).use
-        and (result == :written or @tree.row(number).revision == earlier.row(number).revision)
-    }
-  }
+  claim (result is :unwritten | :written) == @outlasts(number)
+  claim (result == :unwritten) == @is_unwritten(number)
 
   if @fates.find(number) is some(id) { return @fates.at(id).state }
   if @tree.get(number) is none { :absent } else { :unwritten }
@@ -295,6 +367,8 @@ pub inline fn View.state(self, number: Number) -> State {
 
 // Whether the number means the same node now as it did then.
 pub inline fn View.survives(self, number: Number) -> Bool {
+  claim result == @outlasts(number)
+
   claim if result { @has(number) and (@tree.has(number) or not @is_real()) }
 
   proof real_is_whole(self)

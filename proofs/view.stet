@@ -34,7 +34,9 @@ spec fn fates_are_told(fates: ByNumber<Fate>, told: Told, now: Tree) -> Bool {
 }
 
 spec fn View.is_all_told(self) -> Bool {
-  every id in 0..@fates.size() { @told.of(@fates.number(id)) is not :unmentioned }
+  every id in 0..@fates.size() {
+    @told.of(@fates.number(id)) is not :unmentioned and not @fates.at(id).new_is_matched
+  }
 }
 
 spec fn links_are_leavers(fates: ByNumber<Fate>, last_to_leave: ByNumber<Int>) -> Bool {
@@ -79,7 +81,7 @@ pub spec fn View.is_whole(self) -> Bool {
     if @has(number) {
       number < @tree.row_count()
         and @has(@origin(number).parent)
-        and (@told.of(number) is :deleted(_, _) or @tree.has(number))
+        and (if @told.of(number) is :alive(life) { past.is_of_kind(@tree.row(number), life.kind) })
     }
   }
 }
@@ -121,4 +123,35 @@ proof fn never_comes_back(view: View, nodes: [Number], end: Number) {
     has_what_it_shows(view, earlier)
     prove if nodes[0] == end { earlier.is_trap(nodes) }
   }
+}
+
+pub proof fn climbs_a_step(view: View, number: Number, top: Number) {
+  claim view.is_within(number, top)
+    == (number == top or (number != root and view.is_within(view.origin(number).parent, top)))
+
+  parent = view.origin(number).parent
+  reaching_is_within(view, number, top, 0)
+  prove every steps: Steps {
+    if number != root and view.told.reaches(view.tree, parent, top, steps.count) {
+      view.is_within(number, top)
+    }
+  } by {
+    reaching_is_within(view, number, top, max(steps.count, 0) + 1)
+  }
+
+  prove every steps: Steps {
+    if number != top and view.told.reaches(view.tree, number, top, steps.count) {
+      number != root and view.is_within(parent, top)
+    }
+  } by {
+    reaching_is_within(view, parent, top, steps.count - 1)
+  }
+}
+
+proof fn reaching_is_within(view: View, number: Number, top: Number, count: Int) {
+  claim if view.told.reaches(view.tree, number, top, count) { view.is_within(number, top) }
+
+  steps = Steps { count }
+  prove view.told.reaches(view.tree, number, top, count)
+    == view.told.reaches(view.tree, number, top, steps.count)
 }
