@@ -59,6 +59,21 @@ test "a crowded folder keeps its children in a Map's order, as they come and go"
   }
 }
 
+test "names are still found after a removal finds their index crowded" {
+  // Each name's home is just after the last one's, so they make one long run.
+  candidates = List.filled_by(5000, n => "{n}")
+  names = List.filled_by(100, home => {
+    copy candidates.first_where(name => hash_of(name) >> 56 == u64(home)) else panic("a name")
+  })
+
+  var tree = Tree.new()
+  tree.folder(root).children.reserve(128)
+  files = names.map(name => tree.add(root, name, :file))
+  tree.drop(files[0])
+  expect tree.child(root, names[0]) is none
+  for at in 1..names.size { expect tree.child(root, names[at]) == files[at] }
+}
+
 test "files that keep growing don't pile up the room that they've left" {
   var tree = Tree.new()
   folder = tree.add(root, "folder", :folder)

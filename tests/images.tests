@@ -50,6 +50,16 @@ test "a cursor from after the image gets a rescan, even once the volume has caug
   expect restored.changes_since(shared_past, "") is :changes([:created("a", _)], _)
 }
 
+test "a cursor that's forged to point inside a record is damaged" {
+  var volume = Volume.new(32)
+  volume.make_folders("a")
+
+  // This is all of the record but its name.
+  digest = crc.crc64(0, [1, 1, 0, 1])
+  cursor = Cursor.parse("4-{digest.hex(16)}") else panic("a cursor's text")
+  expect volume.changes_since(cursor, "") == :rescan(:damaged)
+}
+
 test "an image that's cut short, or has a bit flipped, is refused" {
   image = sample().to_image()
   bit: u8 = each(0x01, 0x80)

@@ -64,6 +64,7 @@ fn check_poll(volume: Volume, folder: Str, seen: Snapshot) {
 fn all_paths(volume: Volume) -> List<Text> { volume.scan("").listing.keys() }
 
 test "every earlier cursor gets exact changes, or a rescan once it's overwritten" (seed: Int) {
+  mounts = each(false, true)
   var rng = random.new(seed), watches = List<(Text, Snapshot)>()
   var volume = Volume.new(rng.between(1, 400))
   for _ in 0..50 {
@@ -73,6 +74,8 @@ test "every earlier cursor gets exact changes, or a rescan once it's overwritten
       watches.push((folder, volume.scan(folder)))
     }
 
+    // No proof follows a cursor's records across a mount.
+    if mounts and rng.chance(0.1) { volume = Volume.from_image(volume.to_image()) }
     _ = perform(edit volume, random_step(edit rng, paths))
     for (folder, seen) in watches {
       if volume.cursor().position - seen.cursor.position > volume.capacity() {
