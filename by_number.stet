@@ -132,13 +132,7 @@ fn ByNumber.spread(edit self, count: Size) {
   @buckets = List.filled(1 << @bits, no_entry)
   @entries.reserve(count - @entries.size)
   @spilled = none
-  for id in 0..@entries.size {
-    invariant @spills_truly()
-    invariant @size() == (old self).size() and @extends(old self) and @buckets.size > 0
-    invariant if (old self).has_no_repeats() { @is_linked_below(id) }
-
-    @link(id)
-  }
+  for id in 0..@entries.size { @link(id) }
 }
 
 pub spec fn ByNumber.has(self, number: Number) -> Bool {

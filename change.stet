@@ -157,11 +157,9 @@ fn take_beneath(edit listing: Listing, from: Str, to: Str?, edit departures: Lis
   // '0' is the byte after '/'.
   (low, high, start) = ("{from}/", "{from}0", departures.size)
   later = listing.iter().at_least(low)
-  proof if listing.is_valid() { later.is_ascending_when_valid() }
   for held in later {
     spec count = departures.size - start
 
-    invariant (old departures).is_prefix_of(departures)
     invariant if listing.is_valid() {
       _rest.is_valid()
         and not _rest.is_reversed()
@@ -178,21 +176,10 @@ fn take_beneath(edit listing: Listing, from: Str, to: Str?, edit departures: Lis
   }
 
   spec gone = departures[start..]
-  prove if listing.is_valid() {
-    every departure in gone { listing.value_of(departure.path) == departure.entry }
-  }
 
   prove if listing.is_valid() {
     every at, entry in later.entries() {
       if entry.key < high { at < gone.size and gone[at].path == entry.key }
-    }
-  }
-
-  prove if listing.is_valid() {
-    every entry in listing.entries() {
-      if low <= entry.key < high {
-        any departure in gone { departure.path == entry.key }
-      }
     }
   }
 
@@ -201,11 +188,7 @@ fn take_beneath(edit listing: Listing, from: Str, to: Str?, edit departures: Lis
     listing.remove_range(low, high)
     proof if (old listing).is_valid() { range_is_removed(old listing, listing, low, high) }
   } else {
-    for departure in reverse departures[start..] {
-      invariant if (old listing).is_valid() { lacks_only(listing, old listing, gone) }
-
-      _ = listing.remove(departure.path)
-    }
+    for departure in reverse departures[start..] { _ = listing.remove(departure.path) }
   }
 }
 

@@ -160,7 +160,6 @@ fn Fold.visit_pairs(edit self) {
 
   var olds = List<Id>(), is_matched = List<Bool>()
   while @pending.pop() is some(pair) {
-    invariant @extends(old self) and @has_seen_all_of(old self)
     invariant if @is_real() { @has_seen_opened() }
 
     olds.clear()
@@ -194,7 +193,6 @@ inline fn Fold.visit_children(edit self, olds: [Id], folder: Number, edit is_mat
   is_matched.clear()
   is_matched.grow_to(children.size(), false)
   for id in olds {
-    invariant @advances(old self) and is_matched.size == children.size()
     invariant if @is_real() {
       every at, has_match in is_matched {
         if has_match { @has_seen(children.number_at(at)) }
@@ -209,7 +207,6 @@ inline fn Fold.visit_children(edit self, olds: [Id], folder: Number, edit is_mat
   }
 
   for position, has_match in is_matched {
-    invariant @advances(old self)
     invariant if @is_real() {
       every at in 0..is_matched.size {
         if at < position or is_matched[at] { @has_seen(children.number_at(at)) }
@@ -377,8 +374,6 @@ fn Fold.changes(edit self) -> List<Change> {
 
   var deleted = List<Wanted>(), changes = List<Change>()
   for id in @departures {
-    invariant every node in deleted { node.is_in(@before.view) }
-
     if @before.view.fate(id).old_is_matched { continue }
     place = @before.view.place_by_id(id)
     deleted.push(Wanted { number: @before.view.number(id), parent: place.parent, name: place.name })

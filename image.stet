@@ -74,8 +74,6 @@ pub fn encode(tree: Tree, journal: Journal) -> List<u8> {
   prove out == head_of(journal)
 
   for number in 0..tree.row_count() {
-    invariant head_of(journal).is_prefix_of(out)
-
     tree.prefetch_contents(number + lookahead)
     encode_row(tree, number, edit out)
     if out.size - sum.size >= piece_size { sum.extend_to(out, out.size) }
@@ -91,8 +89,6 @@ fn put_summed(edit out: List<u8>, bytes: [u8], edit sum: Sum) {
 
   var done = 0
   while done < bytes.size {
-    invariant done <= bytes.size and out == old out + bytes[..done]
-
     end = min(done + piece_size, bytes.size)
     out.extend(bytes[done..end])
     sum.extend_to(out, out.size)

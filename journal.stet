@@ -189,11 +189,7 @@ pub proof fn continues_both(first: Journal, second: Journal, third: Journal) {
   claim third.continues(first)
   claim third.added_since(first) == second.added_since(first) + third.added_since(second)
 
-  (older, newer) = (bytes_of(second.added_since(first)), bytes_of(third.added_since(second)))
   prove third.added_since(first) == second.added_since(first) + third.added_since(second)
-  prove bytes_of(third.added_since(first)) == older + newer
-  sum_in_pieces(first.sum(), older, newer)
-  prove third.follows(first, older + newer)
 }
 
 // The last piece of a cursor's records starts where one of them does.
@@ -212,19 +208,9 @@ pub proof fn pieces_are_whole(
   claim back == bytes_of(later.added_since(earlier)[later.stored_since(earlier)..])
 
   (added, count) = (later.added_since(earlier), later.stored_since(earlier))
-  stays_accepted(earlier, later, bytes_of(added), cursor)
   prove front + back == bytes_of(added)
   prove added == added[..count] + added[count..]
   prove bytes_of(added) == bytes_of(added[..count]) + bytes_of(added[count..])
-  if count > 0 {
-    prove added[count..] == later.waiting
-  } else {
-    seen = later.waiting[..later.waiting.size - added.size]
-    prove later.waiting == seen + added
-    prove later.pending == bytes_of(seen) + bytes_of(added)
-  }
-
-  prove back.size == bytes_of(added[count..]).size
 }
 
 pub spec fn Journal.stored_since(self, earlier: Journal) -> Int {
@@ -237,9 +223,6 @@ pub proof fn stays_accepted(earlier: Journal, later: Journal, added: [u8], curso
   require later.end() - cursor.position <= later.ring.capacity()
 
   claim later.accepts(cursor) and later.after(cursor) == earlier.after(cursor) + added
-
-  sum_in_pieces(cursor.digest, earlier.after(cursor), added)
-  prove later.after(cursor) == earlier.after(cursor) + added
 }
 
 // Returns as many of the newest bytes as the area holds.
@@ -283,8 +266,6 @@ pub fn Journal.since(self, cursor: Cursor) -> Recorded fails Rescan {
 
   (older, newer) = @ring.since(cursor.position) else fail :overwritten
   proof {
-    sum_in_pieces(cursor.digest, older, newer)
-    sum_in_pieces(cursor.digest, older + newer, @pending)
     sums_stay_apart(crc.crc64_of(cursor.digest, older + newer), @digest, @pending)
   }
 

@@ -11,9 +11,7 @@ pub inline fn Tree.mark_changed(edit self, folder: Number, position: Int) {
 
   var at = folder
   loop {
-    invariant @is_tidy() and @has_rows_of(old self) and @has_children_of(old self)
     invariant at == folder or (@is_folder(folder) and @changed_at(folder) == position)
-    invariant every number: Number { @placed_at(number) == (old self).placed_at(number) }
     invariant every number: Number {
       @changed_at(number) == (old self).changed_at(number)
         or (@changed_at(number) == position
@@ -24,8 +22,6 @@ pub inline fn Tree.mark_changed(edit self, folder: Number, position: Int) {
     if at == root { break }
     at = @nodes[at].parent
   }
-
-  proof stays_rooted(old self, self)
 }
 
 // Notes that a folder has been made or moved.
@@ -40,7 +36,6 @@ pub fn Tree.mark_placed(edit self, folder: Number, position: Int) {
   }
 
   @folder(folder).placed_at = position
-  proof stays_rooted(old self, self)
 }
 
 // Whether a path has led to the same folder ever since a position, and nothing beneath that has
@@ -58,12 +53,10 @@ pub fn Tree.is_quiet_since(self, path: Str, position: Int) -> Bool {
   spec var done = 0
   for name in path.split('/') {
     invariant 0 <= done <= names.size and _rest.remaining() == names[done..]
-    invariant @is_folder(at) and @leads(root, names[..done], at)
     invariant every earlier: Tree {
       if @marks_changes_from(earlier, position) { earlier.leads(root, names[..done], at) }
     }
 
-    prove names[done] == name.bytes and names[..done + 1][..done] == names[..done]
     spec done += 1
     if name == "" or name == "." { continue }
     at = @child(at, name) else return false
@@ -71,7 +64,6 @@ pub fn Tree.is_quiet_since(self, path: Str, position: Int) -> Bool {
   }
 
   if @folder(at).changed_at > position { return false }
-  prove names[..done] == names
   prove every earlier: Tree {
     if earlier.is_sound() and @marks_rise() and @marks_changes_from(earlier, position) {
       @is_same_beneath(earlier, at)

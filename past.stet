@@ -167,7 +167,6 @@ pub proof fn halves_tell(history: [Record], cut: Int, pieces: [[u8]], before: Tr
     second: Run { records: history[cut..] },
   }
 
-  prove history == history[..cut] + history[cut..] and halves.are_in(pieces)
   prove every number: Number { halves.past_after(2, number) == Past.of(history, number) } by {
     histories_join(history[..cut], history[cut..], number)
   }
@@ -183,8 +182,6 @@ pub proof fn journals_join(first: Journal, second: Journal, third: Journal) {
   } by {
     histories_join(second.added_since(first), third.added_since(second), number)
   }
-
-  journal.continues_both(first, second, third)
 }
 
 pub proof fn histories_join(first: [Record], second: [Record], number: Number) {
@@ -194,10 +191,6 @@ pub proof fn histories_join(first: [Record], second: [Record], number: Number) {
   if second.last() is some(last) {
     most = second[..second.size - 1]
     histories_join(first, most, number)
-    prove (first + second)[..first.size + second.size - 1] == first + most
-    steps_regroup(Past.of(first, number), Past.of(most, number), Past.of_record(last, number))
-  } else {
-    prove first + second == first
   }
 }
 

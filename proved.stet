@@ -37,17 +37,12 @@ pub fn record_then_read(edit log: Journal, added: [Record]) -> ProofOnly<Bool> {
   for done, record in added {
     spec bytes = added[..done].flat_map(each => each.bytes())
 
-    invariant log.ring.capacity() == (old log).ring.capacity()
     invariant log.end() == cursor.position + bytes.size
     invariant if bytes.size <= log.ring.capacity() {
       log.accepts(cursor) and log.after(cursor) == bytes
     }
 
-    spec before = log
     log.append(record)
-    proof if log.end() - cursor.position <= log.ring.capacity() {
-      journal.stays_accepted(before, log, record.bytes(), cursor)
-    }
   }
 
   spec all = added.flat_map(each => each.bytes())
@@ -94,10 +89,7 @@ fn make_calls(edit volume: Volume, calls: [Call]) {
   proved require volume.is_marked()
   claim volume.comes_after(old volume)
 
-  proof whatchanged.comes_after_itself(volume)
   for call in calls {
-    invariant volume.comes_after(old volume)
-
     spec previous = volume
     make_call(edit volume, call) catch _ {}
     proof whatchanged.comes_after_both(old volume, previous, volume)

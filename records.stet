@@ -48,8 +48,6 @@ pub proof fn first_comes_first(history: [Record], at: Int) {
   claim if 0 <= at < history.size {
     bytes_of(history[at..]) == history[at].bytes() + bytes_of(history[at + 1..])
   }
-
-  if 0 <= at < history.size { prove history[at..] == [history[at]] + history[at + 1..] }
 }
 
 pub spec fn head_bytes(tag: u8, first: Size, second: Size) -> [u8] {

@@ -64,7 +64,6 @@ pub fn Region.has(edit self, number: Number) -> Bool fails Rescan {
     }
 
     proof if is_real { view.climbs_are_short(@view, climbed, at) }
-    proof view.climbs_a_step(@view, at, top)
     spec climbed += [at]
 
     // Only a loop of folders, which forged records could describe, is this long.
@@ -167,8 +166,6 @@ fn Region.outline(self, nodes: [Wanted]) -> Outline fails Rescan {
   var outline = Outline {}, start = 0
   outline.top = outline.branch(@top else panic("a region with nodes has a top"))
   while start < nodes.size {
-    invariant if @view.is_real() { outline.is_in(@view) }
-
     var end = start + 1
     while end < nodes.size and nodes[end].parent == nodes[start].parent { end += 1 }
     edit branch = outline.folders.at(outline.branch(nodes[start].parent))

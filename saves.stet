@@ -81,15 +81,6 @@ inline fn Saves.read(edit self, bytes: [u8]) fails Rescan {
       }
     }
 
-    prove every run: Run {
-      if bytes == bytes_of(run.records) {
-        done < run.records.size
-          and input.rest == run.records[done].bytes() + bytes_of(run.records[done + 1..])
-      }
-    } by {
-      records.first_comes_first(run.records, done)
-    }
-
     @note(records.decode(edit input) else fail :damaged)
     spec done += 1
   }

@@ -142,6 +142,7 @@ pub fn Tree.is_within(self, number: Number, folder: Number) -> Bool {
 
   var at = number
   while at != folder and at != root {
+    // A climb that starts in a trap stays there, so one that gets to the root rules them all out.
     invariant every nodes: List<Number> {
       if nodes.has(number) and @is_trap_but_for(nodes, folder) { nodes.has(at) }
     }
@@ -170,8 +171,6 @@ pub fn Tree.subtree(self, top: Number) -> List<Number> {
 
   var found: List<Number> = [top], done = 0
   while done < found.size {
-    invariant 0 <= done <= found.size and @is_gathered(found, top, done)
-
     if found.get(done + lookahead) is some(later) { @prefetch(later) }
     if @children(found[done]) is some(children) {
       spec folder = found[done]
@@ -397,9 +396,6 @@ fn Tree.name_children(edit self, parent: Number) {
   claim @has_marks_of(old self)
 
   while @folder(parent).children.unnamed() is some(child) {
-    invariant @has_marks_of(old self)
-    invariant @is_tidy() and @has_rows_of(old self) and @has_children_of(old self)
-
     name = @name(child).text()
     @folder(parent).children.add_name(name)
   }
@@ -471,12 +467,6 @@ pub fn Loader.finish(take self) -> Tree? {
 
   var counts = List.filled(tree.folders.size, 0), folders = List<Number>()
   for number in 1..tree.nodes.size {
-    invariant every folder in folders { tree.is_folder(folder) }
-    invariant every earlier in 1..number {
-      tree.is_folder(tree.row(earlier).parent)
-        and (folders.has(earlier) or not tree.is_folder(earlier))
-    }
-
     node = tree.get(number) else continue
     parent = try tree.get(node.parent)
     if parent.use != :folder { return none }
@@ -493,7 +483,6 @@ pub fn Loader.finish(take self) -> Tree? {
 
   for number in 1..tree.nodes.size {
     invariant tree.is_tidy() and tree.has_rows_of(loaded) and tree.is_linked_below(number)
-    invariant tree.is_unmarked()
 
     parent = (tree.get(number) else continue).parent
     name = tree.name(number)
@@ -521,7 +510,6 @@ fn Tree.has_loop(self, folders: [Number]) -> Bool {
   // For each folder, the one whose climb toward the root first went through it.
   var climbers = List.filled(@folders.size, root)
   for done, start in folders {
-    invariant climbers.size == @folders.size
     invariant every nodes: List<Number> {
       if @is_trap(nodes) {
         every number in nodes {

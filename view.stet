@@ -324,7 +324,6 @@ pub inline fn View.fate(self, id: Id) -> read Fate {
 
   claim (result.state != :absent) == @has_id(id)
 
-  proof real_is_whole(self)
   @fates.at(id)
 }
 
@@ -371,7 +370,6 @@ pub inline fn View.survives(self, number: Number) -> Bool {
 
   claim if result { @has(number) and (@tree.has(number) or not @is_real()) }
 
-  proof real_is_whole(self)
   @state(number) is :unwritten | :written
 }
 
@@ -380,7 +378,6 @@ pub inline fn View.place(self, number: Number) -> Place fails Rescan {
 
   claim if succeeds and @has(number) { @has_at(number, result.parent, result.name) }
 
-  proof real_is_whole(self)
   if @fates.find(number) is some(id) { @place_by_id(id) } else { @present_place(number) }
 }
 

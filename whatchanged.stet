@@ -234,7 +234,6 @@ pub fn Volume.changes_since(self, cursor: Cursor, folder: Str) -> Poll fails Ref
   }
 
   pieces = [if joined.is_empty() { recorded.newer } else { joined[..] }, recorded.pending]
-  prove pieces[0] == recorded.older + recorded.newer
   prove every earlier: Volume {
     if @comes_after(earlier) and earlier.is_at(cursor) {
       past.pieces_tell(pieces, earlier.tree, @tree)

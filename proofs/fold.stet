@@ -101,5 +101,4 @@ proof fn is_seen_at_depth(fold: Fold, top: Number, number: Number, depth: Int) {
   if parent != top { is_seen_at_depth(fold, top, parent, depth - 1) }
   prove fold.searches(parent)
   view.climbs_a_step(fold.after.view, parent, top)
-  if fold.before.top is some(old_top) { view.climbs_a_step(fold.before.view, parent, old_top) }
 }

@@ -15,14 +15,7 @@ pub proof fn range_is_removed(before: Listing, after: Listing, low: Text, high: 
   (start, end) = (sorted.count_below(all, low), sorted.count_below(all, high))
   keys_are_cut(before, low)
   keys_are_cut(before, high)
-  if start < end {
-    prove identical(after.entries(), all[..start] + all[end..])
-    prove every i in 0..start { identical(after.entries()[i], all[i]) }
-    prove every i in end..all.size { identical(after.entries()[i - end + start], all[i]) }
-    prove every i in start..after.entries().size {
-      identical(after.entries()[i], all[i + end - start])
-    }
-  }
+  if start < end { prove identical(after.entries(), all[..start] + all[end..]) }
 }
 
 pub proof fn end_is_split_off(before: Listing, after: Listing, end: Listing, low: Text) {
@@ -38,12 +31,7 @@ pub proof fn end_is_split_off(before: Listing, after: Listing, end: Listing, low
     end.value_of(path) == if path < low { none } else { before.value_of(path) }
   }
 
-  all = before.entries()
-  start = sorted.count_below(all, low)
   keys_are_cut(before, low)
-  prove identical(after.entries(), all[..start]) and identical(end.entries(), all[start..])
-  prove every i in 0..start { identical(after.entries()[i], all[i]) }
-  prove every i in start..all.size { identical(end.entries()[i - start], all[i]) }
 }
 
 // A path that sorts between two neighbors isn't listed.
@@ -54,7 +42,6 @@ pub proof fn gap_is_empty(listing: Listing, next: Int, path: Text) {
 
   claim listing.value_of(path) is none
 
-  listing.is_ascending_when_valid()
   keys_are_cut(listing, path)
   prove every i, entry in listing.entries() { entry.key != path } by {
     cases i < next
@@ -69,12 +56,8 @@ proof fn keys_are_cut(listing: Listing, key: Text) {
     (entry.key < key) == (i < sorted.count_below(listing.entries(), key))
   }
 
-  listing.is_ascending_when_valid()
   sorted.ranges_split_at_key(listing.entries(), sorted.WrappedKey { key })
   start = sorted.count_below(listing.entries(), key)
-  prove every i in 0..start {
-    sorted.entries_below(listing.entries(), key)[i].key == listing.entries()[i].key
-  }
 
   prove every i in start..listing.size {
     sorted.entries_from(listing.entries(), key)[i - start].key == listing.entries()[i].key

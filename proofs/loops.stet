@@ -34,20 +34,12 @@ pub proof fn stays_rooted(before: Tree, after: Tree) {
   require after.keeps_parents_of(before)
 
   claim if before.is_rooted() { after.is_rooted() }
-
-  prove every nodes: List<Number> {
-    if after.is_trap(nodes) { before.is_trap(nodes) }
-  }
 }
 
 pub proof fn stays_outside(before: Tree, after: Tree, number: Number, folder: Number) {
   require after.keeps_parents_of(before)
 
   claim if before.is_outside(number, folder) { after.is_outside(number, folder) }
-
-  prove every nodes: List<Number> {
-    if after.is_trap_but_for(nodes, folder) { before.is_trap_but_for(nodes, folder) }
-  }
 }
 
 proof fn folder_stays_rooted(before: Tree, after: Tree, moved: Number) {
@@ -56,6 +48,7 @@ proof fn folder_stays_rooted(before: Tree, after: Tree, moved: Number) {
 
   claim after.is_rooted()
 
+  // A new loop would have to go through the moved folder's new parent.
   prove every nodes: List<Number> {
     if after.is_trap(nodes) {
       before.is_trap_but_for(nodes, moved)
@@ -75,17 +68,11 @@ proof fn leaf_stays_rooted(before: Tree, after: Tree, leaf: Number) {
   } by {
     others = nodes.filter(number => number != leaf)
     prove before.is_trap(others)
-    prove others.is_empty()
-    prove if nodes.size > 0 { others.has(after.row(nodes[0]).parent) }
   }
 }
 
 pub proof fn parents_are_folders(tree: Tree) {
   require tree.is_sound()
 
-  claim every number: Number { tree.is_folder(tree.row(number).parent) } by {
-    prove if tree.has(number) and number != root {
-      tree.listed(number, tree.row(number).parent) == 1
-    }
-  }
+  claim every number: Number { tree.is_folder(tree.row(number).parent) }
 }

@@ -112,8 +112,5 @@ pub proof fn marks_reach(
 
   if from + 1 < made.size {
     marks_reach(marked, tree, earlier, top, made, start, end, from + 1)
-    prove marked.row(made[from + 1]).parent == made[from]
   }
-
-  prove marked.changed_at(made[from]) == end and tree.changed_at(made[from]) == 0
 }

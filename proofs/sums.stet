@@ -6,12 +6,7 @@ pub proof fn sum_in_pieces(sum: u64, first: [u8], second: [u8]) {
   decreases second.size
   claim crc.crc64_of(crc.crc64_of(sum, first), second) == crc.crc64_of(sum, first + second)
 
-  if second.size > 0 {
-    sum_in_pieces(sum, first, second[..second.size - 1])
-    prove (first + second)[..first.size + second.size - 1] == first + second[..second.size - 1]
-  } else {
-    prove first + second == first
-  }
+  if second.size > 0 { sum_in_pieces(sum, first, second[..second.size - 1]) }
 }
 
 // The same bytes never take two digests to one.
@@ -30,7 +25,6 @@ proof fn registers_stay_apart(a: u64, b: u64, bytes: [u8]) {
     last = u64(bytes[bytes.size - 1])
     registers_stay_apart(a, b, most)
     (first, second) = (crc.crc64_register(a, most), crc.crc64_register(b, most))
-    prove (first ^ last == second ^ last) == (first == second) by bits
     shifts_stay_apart(first ^ last, second ^ last, 8)
   }
 }

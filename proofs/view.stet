@@ -59,9 +59,6 @@ proof fn one_more_is_told(told: Told, history: [Record], record: Record) {
   claim every number: Number {
     told.of(number).then(Past.of(history + [record], number))
       == told.of(number).then(Past.of(history, number)).then(Past.of_record(record, number))
-  } by {
-    prove (history + [record])[..history.size] == history
-    past.steps_regroup(told.of(number), Past.of(history, number), Past.of_record(record, number))
   }
 }
 
@@ -70,9 +67,6 @@ pub proof fn real_is_whole(view: View) {
 
   prove every earlier: Tree {
     if view.shows(earlier) and could_precede(earlier, view.tree) { view.is_whole() }
-  } by {
-    has_what_it_shows(view, earlier)
-    tree.parents_are_folders(earlier)
   }
 }
 
@@ -120,7 +114,6 @@ proof fn never_comes_back(view: View, nodes: [Number], end: Number) {
   prove every earlier: Tree {
     if view.shows(earlier) and could_precede(earlier, view.tree) { nodes[0] != end }
   } by {
-    has_what_it_shows(view, earlier)
     prove if nodes[0] == end { earlier.is_trap(nodes) }
   }
 }
@@ -130,7 +123,6 @@ pub proof fn climbs_a_step(view: View, number: Number, top: Number) {
     == (number == top or (number != root and view.is_within(view.origin(number).parent, top)))
 
   parent = view.origin(number).parent
-  reaching_is_within(view, number, top, 0)
   prove every steps: Steps {
     if number != root and view.told.reaches(view.tree, parent, top, steps.count) {
       view.is_within(number, top)
@@ -138,20 +130,8 @@ pub proof fn climbs_a_step(view: View, number: Number, top: Number) {
   } by {
     reaching_is_within(view, number, top, max(steps.count, 0) + 1)
   }
-
-  prove every steps: Steps {
-    if number != top and view.told.reaches(view.tree, number, top, steps.count) {
-      number != root and view.is_within(parent, top)
-    }
-  } by {
-    reaching_is_within(view, parent, top, steps.count - 1)
-  }
 }
 
 proof fn reaching_is_within(view: View, number: Number, top: Number, count: Int) {
   claim if view.told.reaches(view.tree, number, top, count) { view.is_within(number, top) }
-
-  steps = Steps { count }
-  prove view.told.reaches(view.tree, number, top, count)
-    == view.told.reaches(view.tree, number, top, steps.count)
 }
