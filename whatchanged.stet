@@ -180,6 +180,9 @@ pub fn Volume.changes_since(self, cursor: Cursor, folder: Str) -> Poll fails Ref
     }
   }
 
+  // The next poll starts from now, so that nothing falls between the two.
+  claim if succeeds and result is :changes(_, next) { @is_at(next) }
+
   // It only answers without folding if nothing beneath the folder has changed, and says just that.
   claim if succeeds and result is :changes(listed, _) and not fold.net_changes called {
     listed.is_empty() and every earlier: Volume {
@@ -295,6 +298,7 @@ pub fn Volume.write(edit self, path: Str, contents: [u8]) fails Refused {
 // Makes a folder and any that are missing above it. It may exist already.
 pub fn Volume.make_folders(edit self, path: Str) fails Refused {
   claim if fails { identical(self, old self) }
+  claim identical(self, old self) or @journal.end() > (old @journal).end()
 
   names = names_in(path)
   var parent = root, found = 0
@@ -336,6 +340,7 @@ fn Volume.nest_folders(edit self, top: Number, names: [Str], path: Str) {
 // `to`, and a folder replaces an empty folder.
 pub fn Volume.move(edit self, from: Str, to: Str) fails Refused {
   claim if fails { identical(self, old self) }
+  claim identical(self, old self) or @journal.end() > (old @journal).end()
 
   (source, number) = @removable(from)
   target = @place_near(source.prefix, source.folder, to)
@@ -409,6 +414,7 @@ inline fn Volume.note_move(edit self, number: Number, source: Number, target: Pl
 // Removes a file or an empty folder.
 pub fn Volume.remove(edit self, path: Str) fails Refused {
   claim if fails { identical(self, old self) }
+  claim if succeeds { @journal.end() > (old @journal).end() }
 
   (place, number) = @removable(path)
   if @has_children(number) { fail Refused { reason: :not_empty, path } }
@@ -419,6 +425,7 @@ pub fn Volume.remove(edit self, path: Str) fails Refused {
 // Removes a file, or a folder and all that's beneath it.
 pub fn Volume.remove_all(edit self, path: Str) fails Refused {
   claim if fails { identical(self, old self) }
+  claim if succeeds { @journal.end() > (old @journal).end() }
 
   (place, number) = @removable(path)
   @tree.remove(number, edit @journal)
