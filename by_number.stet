@@ -81,7 +81,6 @@ pub inline fn ByNumber.find(self, number: Number) -> Id? {
 // The number mustn't have an entry yet.
 pub inline fn ByNumber.add(edit self, number: Number, take value: T) -> Id {
   claim if (old self).spills_truly() { @spills_truly() }
-
   claim result == (old self).size() and @size() == result + 1 and @extends(old self)
   claim @number(result) == number and identical(@at(result), old value)
   claim if (old self).is_valid() and not (old self).has(number) { @is_valid() }
@@ -96,7 +95,6 @@ pub inline fn ByNumber.add(edit self, number: Number, take value: T) -> Id {
 
 inline fn ByNumber.link(edit self, id: Id) {
   claim if (old self).spills_truly() { @spills_truly() }
-
   claim @size() == (old self).size() and @extends(old self) and @buckets.size == old @buckets.size
   claim if (old self).has_no_repeats() and (old self).is_linked_below(id) {
     @is_linked_below(id + 1)
@@ -124,7 +122,6 @@ fn ByNumber.spill(edit self, id: Id) {
 
 fn ByNumber.spread(edit self, count: Size) {
   claim @spills_truly()
-
   claim @size() == (old self).size() and @extends(old self) and @buckets.size > 0
   claim if (old self).has_no_repeats() { @is_linked_below(@size()) }
 

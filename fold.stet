@@ -101,13 +101,11 @@ pub fn net_changes(tree: Tree, pieces: [[u8]], folder: Str) -> List<Change> fail
 fn Fold.visit_touched(edit self) {
   proved require @before.view.is_fresh()
   claim if @is_real() { @has_seen_touched() }
-
   claim @advances(old self) and (succeeds or not @is_real())
 
   tree = @after.view.tree
   for id in 0..@before.view.touched_count {
     invariant @advances(old self)
-
     invariant if @is_real() { @has_seen_matches() }
 
     @prefetch_beyond(id)
@@ -126,7 +124,6 @@ fn Fold.visit_touched(edit self) {
 
   for id in 0..@before.view.touched_count {
     invariant @advances(old self)
-
     invariant if @is_real() {
       @has_seen_matches() and every done in 0..id { @has_seen_if_kept(@before.view.number(done)) }
     }
@@ -227,7 +224,6 @@ inline fn Fold.visit_children(edit self, olds: [Id], folder: Number, edit is_mat
 inline fn Fold.is_kept(edit self, folder: Number) -> Bool {
   claim identical(@before.view, old @before.view)
   claim if @is_real() { succeeds and result == @keeps(folder) }
-
   claim @advances(old self) and (succeeds or not @is_real())
   claim if succeeds and result { @before.view.has(folder) }
 
@@ -248,12 +244,12 @@ fn Fold.stays_watched(edit self, folder: Number) -> Bool {
 // `successor` is what has the old node's name now, in the match of its folder. It's returned if
 // the two are a match.
 inline fn Fold.visit_old(edit self, id: Id, successor: Number?) -> Number? {
+  proved require @before.view.has_id(id)
   claim @before.view.has_matches_of(old @before.view)
   claim if succeeds and result is some(matched) {
     successor == matched and (@has_seen(matched) or not @is_real())
   }
 
-  proved require @before.view.has_id(id)
   claim @advances(old self) and (succeeds or not @is_real())
 
   tree = @after.view.tree
@@ -282,7 +278,6 @@ inline fn Fold.visit_old(edit self, id: Id, successor: Number?) -> Number? {
 // Visits a new node that hasn't been matched by its name.
 fn Fold.visit_unmatched(edit self, number: Number) {
   claim identical(@before.view, old @before.view) and (@has_seen(number) or not @is_real())
-
   claim @advances(old self) and (succeeds or not @is_real())
 
   if @after.view.tree.node(number).kind() == :file {
@@ -322,6 +317,7 @@ fn Fold.settle_arrivals(edit self, pieces: [[u8]]) {
       if (old self).accounts_for(file) or (old @arrivals)[..done].has(file) { @accounts_for(file) }
     }
 
+    // Nothing is proved of the saves, so an original that they give is checked to have been there.
     previous = if @before.view.survives(number) { number } else { saves?.original_of(number) }
     if previous is some(original)
         and @before.view.state(original) != :absent
@@ -346,10 +342,10 @@ fn Fold.take_as_match(edit self, original: Number) -> Bool {
 }
 
 fn Fold.report_moved(edit self, original: Number, number: Number) {
-  claim identical(@before.view, old @before.view)
-
   // Only what's there both times can have moved.
   proved require @before.view.has(original) and @after.view.has(number)
+
+  claim identical(@before.view, old @before.view)
   claim @advances(old self) and (succeeds or not @is_real())
 
   origin = @before.view.place(original)

@@ -195,7 +195,6 @@ spec fn Outline.is_in(self, seen: View) -> Bool {
 
 inline fn Outline.branch(edit self, folder: Number) -> Size {
   claim @folders.size() <= (old @folders).size() + 1
-
   claim every id in 0..@folders.size() {
     @folders.number(id)
       == if id < (old @folders).size() { (old @folders).number(id) } else { folder }

@@ -1,4 +1,5 @@
-// The terms in which proofs speak of the file table.
+// The terms in which proofs speak of the file table. None of them says that the names in a folder
+// differ, or that a search finds each one. Those rest on the folder's index, which is only tested.
 
 part of tree
 

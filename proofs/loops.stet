@@ -11,6 +11,7 @@ pub spec fn Tree.is_trap_but_for(self, nodes: [Number], exit: Number) -> Bool {
 
 pub spec fn Tree.is_trap(self, nodes: [Number]) -> Bool { @is_trap_but_for(nodes, root) }
 
+// Whether no folders hold each other.
 pub spec fn Tree.is_rooted(self) -> Bool {
   opaque
 
