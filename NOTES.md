@@ -1,5 +1,10 @@
 # Notes
 
+## Open question
+- Once a new file has become a save, does the temporary name that it had count as one that the saved
+  file has left? We say no, since the next file to use that name could otherwise be taken for another
+  save, where after a direct write it wouldn't, against rule 4. "Saves" in README.md says so.
+
 ## Rules that must always hold
 1. Applying the reported changes to my old listing gives exactly the current listing.
 2. I'm never told about a file that was created and deleted between two polls.

@@ -99,33 +99,66 @@ If nothing beneath the watched folder has changed, the records are checksummed b
 | A rename of the folder that has half the files | 0.2 µs | 0.2 µs | 0.2 µs |
 | For comparison, a full scan | 0.1 ms | 8 ms | 93 ms |
 
+Names that were chosen for their hashes don't change that, since a folder that they crowd goes over
+to a seeded hash. test/crowded.stet times those.
+
 bench/days.stet times working days in a project of 100,000 small files that three tools watch, with
 saves, branch switches, builds, an install and a restart. A day takes about 130 ms. Memory peaks at
 about 165 MB in the restart, when the benchmark holds two volumes and the image. Build it with
 `stet build bench/days.stet -o tmp/days`.
 
 ## What's proved
+Apart from the last line, this is about calls that return. It doesn't rule out a panic or a hang.
+A *good* cursor is one that this volume has given since it was made or mounted.
+
+**Cursors and the record**
 - A poll answers `:rescan(:overwritten)` exactly when more bytes have been recorded since its cursor
   than the area holds. It fails only if the folder's path has `..` in it.
-- Reading the circular area from a position gives exactly the bytes that were appended since, or
-  nothing if they didn't all fit (proved.stet).
-- New records wait in a small batch, and count against the area's size while they do. Moving a batch
-  into the area changes none of its bytes.
-- The area never changes size, and each write of a file adds to the record.
+- Until then, a good cursor gets changes, and never `:unknown_cursor` or `:damaged`, whatever calls
+  are made (proved.stet). The cursor that comes with them is good, and marks the present.
+- A call that changes anything leaves a record. A good cursor reads back exactly the records that
+  came after it, whether they're in the area or still in its batch. The area never changes size.
+- An image has the area's bytes in order, and a mount that succeeds gets the same ones back.
+
+**The changes**
+- The records since a good cursor tell the truth about that moment: which files and folders there
+  were, each one's name and parent, and which files still have the stamp that they had. The fold's
+  view of the past agrees with them.
+- When a poll tells a good cursor that nothing has changed, without folding, that's so. Either no
+  file or folder has changed at all, or the watched folder has the path that it had, and the same
+  names and stamps beneath it.
+- The fold only makes a path for a file or a folder that was there at a good cursor or is there now,
+  by the name and parent that it had or has. So it makes none for one that came and went.
+- Every file beneath the watched folder that's new or written since a good cursor gets onto the
+  fold's list of creations or of edits.
+- A folder's children are just what names it as its parent, and no folders hold each other, even
+  after mounting a forged image.
+
+These are about the rows of the file table. They stop short of the text in a poll's answer.
+
+**Refusals**
 - A write, move, removal or `make_folders` that's refused leaves the volume as it was.
+- An `apply` that's refused leaves the listing with the same paths and entries.
 - No input makes `Cursor.parse`, or the reader of one record, panic.
 
 ## What's only tested
-- **That the changes are exact.** Polls are compared with whole listings after random histories, and
-  after every history of up to four steps in one small tree. That also checks that each change is
-  needed.
-- That files which come and go aren't reported.
-- That saves are recognized. Random histories are run with saves and with direct writes, and the
-  polls have to agree. Saves that begin with a removal are only drawn where no file reuses a name.
+- **That the changes are exact.** No proof covers finding a folder or a file by its name, choosing
+  the deletions and moves, telling a creation from an edit, or spelling out and sorting the paths of
+  a poll or a scan. Polls are compared with whole listings after random histories, with and without
+  mounts, and after every history of up to four steps in one small tree. That also checks that each
+  change is needed.
+- That files which come and go make no difference to the rest of the answer.
+- That saves are recognized. Polls are compared with a model of the words under "Saves", after
+  random histories that reuse names and every history of up to six steps on three names. Random
+  histories are also run with saves and with direct writes, and the polls have to agree. That a
+  save's original was there at the cursor is checked on every poll that follows one.
 - That answers, cursors and images are the same as from the untuned version in tests/plain, on random
   histories and over three of the benchmark's days.
-- That a poll's time and memory don't grow with the tree.
-- The file operations, against a plain map of paths, and `apply`, against a plain version.
-- Images, and that damaged or forged ones cause no panic.
-- That a cursor from another history is refused, and one from this history isn't. That rests on a
-  CRC-64 of the records and a CRC-32 of each write, which catch accidents but not an attacker.
+- That a poll's time and memory don't grow with the tree. It's timed for files that are saved, for
+  folders that are made, moved or replaced, for random histories, and for names with crowded hashes.
+- What the file operations do, and which they refuse, against a plain map of paths. Likewise for
+  `apply`, against a plain version.
+- That an image keeps the files, that a cursor from before a mount still gets its changes, and that
+  damaged or forged images cause no panic.
+- That a cursor from another history is refused. That rests on a CRC-64 of the records and a CRC-32
+  of each write, which catch accidents but not an attacker.
