@@ -50,6 +50,13 @@ test "a cursor from after the image gets a rescan, even once the volume has caug
   expect restored.changes_since(shared_past, "") is :changes([:created("a", _)], _)
 }
 
+test "histories are told apart by files that end in their own checksums, as images do" {
+  var lost = sample(), restored = Volume.from_image(sample().to_image())
+  lost.write("backup", Volume.new(8).to_image())
+  restored.write("backup", Volume.new(99).to_image())
+  expect restored.changes_since(lost.cursor(), "") == :rescan(:unknown_cursor)
+}
+
 test "a cursor that's forged to point inside a record is damaged" {
   var volume = Volume.new(32)
   volume.make_folders("a")
