@@ -160,5 +160,5 @@ These are about the rows of the file table. They stop short of the text in a pol
   `apply`, against a plain version.
 - That an image keeps the files, that a cursor from before a mount still gets its changes, and that
   damaged or forged images cause no panic.
-- That a cursor from another history is refused. That rests on a CRC-64 of the records and a CRC-32
+- That a cursor from another history is refused. That rests on a CRC-64 of the records and an XXH32
   of each write, which catch accidents but not an attacker.

@@ -19,7 +19,8 @@ pub type Kind = file | folder
 
 // A move is a `moved_from` with the old parent and name, and then a `moved_to` with the new ones.
 // What it replaces is `deleted` between the two, which tells that from a removal and then a move.
-// A write has the CRC-32 of the new contents, so that different writes leave different records.
+// A write has the XXH32 of the new contents, so that different writes leave different records. A
+// CRC-32 wouldn't do, since all the files that end in their own have the same one.
 pub type Event = created(Str) | written(u32) | moved_from(Str) | moved_to(Str) | deleted(Str)
 
 pub data Record { number: Number, parent: Number, kind: Kind, event: Event }

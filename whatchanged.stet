@@ -5,7 +5,7 @@
 
 pub module
 
-import crc
+import xxh
 import ./change
 import ./fold
 import ./image
@@ -466,7 +466,7 @@ inline fn Volume.fill(edit self, file: Number, contents: [u8]) {
     if (old self).has_recorded(earlier) { @has_recorded(earlier) }
   }
 
-  @journal.append(@tree.record(file, :written(crc.crc32(0, contents))))
+  @journal.append(@tree.record(file, :written(xxh.xxh32(contents))))
   @tree.set_file(file, contents, @journal.position())
 }
 

@@ -1,8 +1,8 @@
 // The package as it was before it was tuned, built on Maps and Lists. ../same_answers.tests holds
 // the real one to its answers, so it shares only the public types, and isn't to be made faster.
 
-import crc
 import whatchanged { BadImage, Capacity, Cursor, Entry, Listing, Poll, Reason, Refused, Snapshot }
+import xxh
 import ./fold
 import ./image
 import ./journal { Journal }
@@ -57,7 +57,7 @@ pub fn Volume.write(edit self, path: Str, contents: [u8]) fails Refused {
   if found is some(other) and @is_folder(other) { fail Refused { reason: :is_a_folder, path } }
 
   number = found else @create(parent, name, :file(File { contents: [], revision: 0 }))
-  @journal.append(record(@tree, number, :written(crc.crc32(0, contents))))
+  @journal.append(record(@tree, number, :written(xxh.xxh32(contents))))
   @tree.set_file(number, File { contents, revision: @journal.end })
 }
 
