@@ -181,6 +181,13 @@ test "a new file that has taken the names of two files is the save of the first 
   expect reported_in_app("{both}; rm z; rm x~") == "deleted a.js, moved c.js -> y, edited y"
 }
 
+test "which of a removed folder's files goes first doesn't depend on how they were saved" {
+  both = "mv a.js lib/a.js; mv c.js lib/c.js; write a.js; mv a.js c.js; mv c.js z"
+  save = each("write lib/a.js", "write t; mv t lib/a.js")
+  expect reported_in_app("{both}; {save}; rm lib")
+    == "deleted a.js, deleted lib, moved c.js -> z, edited z"
+}
+
 test "of several new files that have taken a file's names, the latest that's still there counts" {
   three = "mv a.js 1; mv 1 2; mv 2 3; mv 3 4; write 1; write 2; write 3"
   expect reported_in_app("{three}; rm 1; rm 4") == "moved a.js -> 3, created 2, edited 3"
