@@ -73,6 +73,7 @@ is removed.** If several have by then, and are still there, the latest counts. I
 name that it was removed from can still be taken. A file that has become one file's save is that
 file from then on. The names that it left before it took any of that file's, such as a temporary one,
 don't count as that file's. A name belongs to its folder, not to a later folder at the same path.
+The files in a removed folder go one by one, from the last name to the first, after any deeper ones.
 
 The limit is that contents and time aren't looked at, so an unrelated file can be taken for a save:
 

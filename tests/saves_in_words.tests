@@ -123,7 +123,13 @@ fn Model.move(edit self, from: Name, to: Name) {
   _ = @settle(replaced)
 }
 
-// The volume has accepted the step. A folder is only ever removed or replaced when it's empty.
+// "The files in a removed folder go one by one, from the last name to the first."
+fn Model.empty(edit self, folder: Int) {
+  held = @files.keys().filter(name => name.folder == folder)
+  for name in reverse held.sorted_by(name => name.text[..]) { @remove(name) }
+}
+
+// The volume has accepted the step.
 fn Model.follow(edit self, step: Step) {
   match step {
     :write(path, _) => {
@@ -139,7 +145,9 @@ fn Model.follow(edit self, step: Step) {
         @move(@name(from), @name(to))
       }
     }
-    :remove(path) | :remove_all(path) => if @folders.swap_remove(path) is none {
+    :remove(path) | :remove_all(path) => if @folders.swap_remove(path) is some(folder) {
+      @empty(folder)
+    } else {
       @remove(@name(path))
     }
   }
@@ -239,6 +247,25 @@ test "saves are the ones that the words pick, in long histories that reuse names
         _ = both.perform(:remove("d"))
         _ = both.perform(:make_folders("d"))
       }
+    }
+  }
+}
+
+test "and where a folder is removed with its files, however it was filled or mounted" (seed: Int) {
+  var rng = random.new(seed)
+  paths: List<Text> = ["1", "2", "d/1", "d/2", "d/3", "d/4"]
+  for _ in 0..5 {
+    var both = Both.new()
+    expect both.perform(:make_folders("d"))
+    for _ in 0..20 {
+      // Steps mostly go to free names, so that the old files last until they meet in the folder.
+      present = both.model.paths().keys()
+      targets = paths.filter(path => not present.has(path) or rng.chance(0.2)) + ["3"]
+      _ = both.perform(any_step(edit rng, targets, present))
+      if rng.chance(0.1) { both.volume = Volume.from_image(both.volume.to_image()) }
+
+      var wiped = copy both
+      if wiped.perform(:remove_all("d")) { wiped.compare_fully() }
     }
   }
 }
