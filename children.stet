@@ -11,8 +11,8 @@ const few = 32
 type Lookup = scan | hashes(Index) | names(Set<Text>)
 
 // Each entry is a number beneath part of a hash. They're in the order they came, except that the
-// last one fills the gap when another goes. That order decides which numbers are used again first,
-// so it shows in later cursors and revisions.
+// last one fills the gap when another goes. A save or a mount changes that order, so no answer
+// may depend on it.
 pub type Children { entries: List<u64> = [], lookup: Lookup = :scan }
 
 pub fn Children.new() -> Children { Children {} }

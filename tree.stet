@@ -156,7 +156,8 @@ pub fn Tree.is_within(self, number: Number, folder: Number) -> Bool {
 // How many rows ahead a long walk asks for them.
 pub const lookahead = 16
 
-// Returns the node and all that's beneath it, with each folder before what it holds.
+// Returns the node and all that's beneath it, a level at a time. Each folder's children are in the
+// order of their names, since the order of removals can decide which file a save is of.
 pub fn Tree.subtree(self, top: Number) -> List<Number> {
   claim result.has(top)
   claim every number in result {
@@ -171,23 +172,22 @@ pub fn Tree.subtree(self, top: Number) -> List<Number> {
 
   var found: List<Number> = [top], done = 0
   while done < found.size {
-    if found.get(done + lookahead) is some(later) { @prefetch(later) }
-    if @children(found[done]) is some(children) {
-      spec folder = found[done]
-      for position in 0..children.size() {
-        invariant 0 <= done < found.size
-          and found[done] == folder
-          and @is_gathered(found, top, done)
-        invariant every at in 0..position { found.has(children.number_at(at)) }
+    invariant 0 <= done <= found.size and @is_gathered(found, top, done)
 
-        found.push(children.number_at(position))
-      }
-    }
-
+    if @children(found[done]) is some(children) { found.extend(@by_name(children)) }
     done += 1
   }
 
   found
+}
+
+fn Tree.by_name(self, children: Children) -> List<Number> {
+  claim every number: Number { result.has(number) == (children.count(number) > 0) }
+
+  @prefetch_children(children)
+  var numbers = List.filled_by(children.size(), position => children.number_at(position))
+  numbers.sort_by(number => @name(number))
+  numbers
 }
 
 // Whether the nodes are all from beneath the top, and include the children of the first `done`.

@@ -55,7 +55,9 @@ test "a crowded folder keeps its children in a Map's order, as they come and go"
       expected[name] = tree.add(root, name, :file)
     }
 
-    expect tree.subtree(root)[1..] == expected.values()
+    children = tree.folder(root).children
+    expect List.filled_by(children.size(), at => children.number_at(at)) == expected.values()
+    expect tree.subtree(root)[1..] == expected.keys().sorted().map(held => expected[held])
   }
 }
 

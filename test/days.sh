@@ -4,4 +4,4 @@
 set -e
 mkdir -p tmp
 stet build bench/days.stet -o tmp/days-test
-test "$(tmp/days-test 3 digest)" = f5e8c59c5ff6e60d
+test "$(tmp/days-test 3 digest)" = 9e4d58dfa0bd1d31

@@ -79,7 +79,7 @@ pub fn Tree.subtree(self, top: Number) -> List<Number> {
   var found: List<Number> = [top], done = 0
   while done < found.size {
     if @children(found[done]) is some(children) {
-      for _, child in children { found.push(child) }
+      for name in children.keys().sorted() { found.push(children[name]) }
     }
 
     done += 1
