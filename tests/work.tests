@@ -47,3 +47,25 @@ test "changes elsewhere on the volume aren't folded at all" {
   steps: List<Step> = [:write("outside/new", ""), :remove("outside/0"), :move("outside", "far")]
   expect poll_cost(200, steps) == poll_cost(200, [])
 }
+
+// The bytes that a poll allocates for each round, after an old file and a new one have swapped
+// names in each of that many rounds, and then the steps have been taken as often.
+fn cost_per_round(rounds: Int, steps: [Step]) -> Int {
+  var volume = Volume.new(1 << 17)
+  for path in ["a", "gone"] { volume.write(path, "") }
+  cursor = volume.cursor()
+  volume.remove("gone")
+  volume.write("b", "")
+  trade: List<Step> = [:move("a", "t"), :move("b", "a"), :move("t", "b")]
+  for step in trade.repeat(rounds) + steps.repeat(rounds) { expect perform(edit volume, step) }
+  sim.bytes_allocated(() => { _ = volume.changes_since(cursor, "") }) / rounds
+}
+
+test "files that have often traded names are no more work to follow through a save" {
+  steps: List<Step> = each(
+    [:remove("b"), :remove("a"), :write("a", ""), :write("b", "")],
+    [:write("c", ""), :move("b", "c"), :move("c", "b")],
+  )
+
+  expect cost_per_round(1000, steps) < 2 * cost_per_round(100, steps)
+}
