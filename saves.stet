@@ -24,10 +24,11 @@ type File {
   // The file that it has become the save of, and when it first took one of that file's names.
   became: (FileId, Time)? = none,
   // The takings of its names.
-  takings: Heap<Taking> = Heap(),
-  // Its own takings, and those that were passed over while it was gone, in case it's saved.
-  taken: List<Taking> = [],
-  passed_over: List<Taking> = [],
+  takings: Heap<Bundle> = Heap(),
+  // Its own takings that were passed over while it was gone, in case it's saved.
+  passed_over: List<Bundle> = [],
+  // The takings that it has had either part in.
+  dealings: List<Taking> = [],
 }
 
 data Leaving { file: FileId, at: Time }
@@ -35,6 +36,29 @@ data Leaving { file: FileId, at: Time }
 data Taking { left: Leaving, taker: FileId, at: Time }
 
 fn is_later(a: Taking, b: Taking) -> Bool { a.at > b.at }
+
+// Takings of one file's names by one other file. They're passed over and put back as one, however
+// many they are.
+type Bundle { latest: Taking, earlier: Heap<Taking> = Heap() }
+
+fn ends_later(a: Bundle, b: Bundle) -> Bool { is_later(a.latest, b.latest) }
+
+fn Bundle.add(edit self, take other: Bundle) {
+  if ends_later(other, self) { swap(edit @latest, edit other.latest) }
+  @earlier.push(other.latest, is_later)
+  merge(edit @earlier, take other.earlier, is_later)
+}
+
+fn Bundle.without_latest(take self) -> Bundle? {
+  @latest = try @earlier.pop(is_later)
+  self
+}
+
+// The smaller heap goes into the larger, so that no item is moved many times.
+fn merge<T: Owned>(edit heap: Heap<T>, take other: Heap<T>, before: fn(T, T) -> Bool) {
+  if other.size > heap.size { swap(edit heap, edit other) }
+  for item in take other.into_list() { heap.push(item, before) }
+}
 
 // A name that nobody has taken since a file left it.
 data Vacancy { left: Leaving, was_removed: Bool }
@@ -158,8 +182,9 @@ fn Saves.arrive(edit self, taker: FileId, parent: Number, name: Str) {
   // A file that was moved and then removed isn't brought back by one at its earlier name.
   if @files[leaver].holder is not none {
     taking = Taking { left, taker, at: @now }
-    @files[leaver].takings.push(taking, is_later)
-    @files[taker].taken.push(taking)
+    @files[leaver].takings.push(Bundle { latest: taking }, ends_later)
+    @files[leaver].dealings.push(taking)
+    @files[taker].dealings.push(taking)
   } else if was_removed {
     @become(taker, leaver)
   }
@@ -167,25 +192,42 @@ fn Saves.arrive(edit self, taker: FileId, parent: Number, name: Str) {
 
 // Returns the file that's to be a removed one's save.
 fn Saves.latest_taker(edit self, removed: FileId) -> FileId? {
-  while @files[removed].takings.pop(is_later) is some(taking) {
-    (taker, _) = @current(taking.taker)
+  while @files[removed].takings.pop(ends_later) is some(bundle) {
+    (taker, _) = @current(bundle.latest.taker)
     if taker == removed or @files[taker].original is not none { continue }
-    if @leaver(taking.left) is none { continue }
-    if @may_be_save(taker) { return taker }
-    @files[taker].passed_over.push(taking)
+    if @leaver(bundle.latest.left) is none {
+      if bundle.without_latest() is some(rest) { @files[removed].takings.push(rest, ends_later) }
+    } else if @may_be_save(taker) {
+      return taker
+    } else {
+      @pass_over(bundle, removed, taker)
+    }
   }
 
   none
 }
 
+fn Saves.pass_over(edit self, take bundle: Bundle, leaver: FileId, taker: FileId) {
+  last = @files[taker].passed_over.size - 1
+  if last >= 0 and @current(@files[taker].passed_over[last].latest.left.file).0 == leaver {
+    @files[taker].passed_over[last].add(bundle)
+  } else {
+    @files[taker].passed_over.push(bundle)
+  }
+}
+
 fn Saves.become(edit self, save: FileId, saved: FileId) {
-  var taken_at = @now
-  for taking in @files[save].taken.take() {
-    leaver = @leaver(taking.left) else continue
-    if leaver == saved {
+  // Both files have the dealings between them, so only the shorter list is gone through.
+  var dealings = @files[save].dealings.take(), taken_at = @now
+  if dealings.size > @files[saved].dealings.size {
+    swap(edit dealings, edit @files[saved].dealings)
+  }
+
+  for taking in dealings {
+    if @leaver(taking.left) == saved and @current(taking.taker).0 == save {
       taken_at = min(taken_at, taking.at)
-    } else if @files[saved].original is none {
-      @files[saved].taken.push(taking)
+    } else {
+      @files[saved].dealings.push(taking)
     }
   }
 
@@ -194,13 +236,11 @@ fn Saves.become(edit self, save: FileId, saved: FileId) {
   @files[saved].holder = holder
   @mentions.at(holder).file = saved
 
-  // The smaller heap goes into the larger, so that no taking is moved many times.
-  var takings = replace(edit @files[save].takings, Heap())
-  if takings.size > @files[saved].takings.size { swap(edit takings, edit @files[saved].takings) }
-  for taking in takings.unordered() { @files[saved].takings.push(taking, is_later) }
-
-  for taking in @files[saved].passed_over.take() {
-    if @leaver(taking.left) is some(file) { @files[file].takings.push(taking, is_later) }
+  takings = replace(edit @files[save].takings, Heap())
+  merge(edit @files[saved].takings, takings, ends_later)
+  for bundle in take @files[saved].passed_over.take() {
+    (leaver, _) = @current(bundle.latest.left.file)
+    @files[leaver].takings.push(bundle, ends_later)
   }
 }
 

@@ -13,3 +13,24 @@ test "no records make it panic or hang, though they can't be true" (seed: Int) {
   saves = Saves.follow([bytes[..]], 0)
   for number in 0..7 { expect (saves.original_of(number) else 0) < 6 }
 }
+
+fn bundle_of(times: [u8]) -> Bundle {
+  if times is [only] {
+    return Bundle { latest: Taking { left: Leaving { file: 0, at: 0 }, taker: 1, at: only } }
+  }
+
+  var bundle = bundle_of(times[..times.size / 2])
+  bundle.add(bundle_of(times[times.size / 2..]))
+  bundle
+}
+
+test "a bundle gives back all of its takings, from the latest" (first: u8, others: List<u8>) {
+  times = others + [first]
+  var rest: Bundle? = bundle_of(times), found = List<u8>()
+  while rest.take() is some(bundle) {
+    found.push(u8(bundle.latest.at))
+    rest = bundle.without_latest()
+  }
+
+  expect found == times.sorted().reversed()
+}

@@ -270,6 +270,42 @@ test "and where a folder is removed with its files, however it was filled or mou
   }
 }
 
+test "and where files that have traded many names are removed together, and come back" (seed: Int) {
+  var rng = random.new(seed)
+  paths = List.filled_by(9, n => "{n + 1}")
+  for _ in 0..20 {
+    var both = Both.new()
+    for path in paths[2..rng.between(4, 5)] { expect both.perform(:write(path, "")) }
+    for _ in 0..3 {
+      for _ in 0..rng.below(12) {
+        present = both.model.paths().keys()
+        free = paths.filter(path => not present.has(path))
+        expect both.perform(:move(present[rng.below(present.size)], free[rng.below(free.size)]))
+      }
+
+      gone = rng.sample(both.model.paths().keys(), rng.between(2, 4))
+      for path in gone { expect both.perform(:remove(path)) }
+      for path in gone { expect both.perform(:write(path, "")) }
+    }
+
+    for path in rng.sample(both.model.paths().keys(), 3) {
+      expect both.perform(:remove(path))
+      both.compare_fully()
+    }
+  }
+}
+
+test "and where a file's latest taking is of a name that turns out to be a temporary one" {
+  var both = Both.new()
+  save: List<Step> = [:write("t", ""), :move("1", "aside"), :move("t", "1"), :move("1", "saved")]
+  taker: List<Step> = [:write("1", ""), :move("1", "t")]
+  again: List<Step> = [:remove("t"), :remove("saved"), :write("t", ""), :write("saved", "")]
+  for step in save + taker + again.repeat(each(0..3)) + [:remove("aside"), :remove("saved")] {
+    expect both.perform(step)
+    both.compare_fully()
+  }
+}
+
 // Checks each history of up to `depth` more steps, and returns how many there were.
 fn explore(both: Both, depth: Int) -> Int {
   both.compare_fully()
