@@ -1,6 +1,7 @@
 // What a poll allocates is exactly repeatable, so it stands in for work here. test/scale.stet times
 // polls on full-size trees.
 import sim
+import tasks
 import whatchanged { Poll, Volume }
 import ./steps { Step, perform }
 
@@ -68,4 +69,21 @@ test "files that have often traded names are no more work to follow through a sa
   )
 
   expect cost_per_round(1000, steps) < 2 * cost_per_round(100, steps)
+}
+
+// A hundred volumes with areas of 1 KiB have to fit in 2 MiB, after steps that leave them empty.
+fn expect_no_room_taken(steps: [Step]) {
+  tasks.isolated(limits: tasks.Limits { memory: 2 << 20 }, () => {
+    var volumes = List.filled(100, Volume.new(1024))
+    for edit volume in volumes {
+      for step in steps { _ = perform(edit volume, step) }
+    }
+
+    expect volumes.all(volume => volume.scan("").listing.is_empty())
+  })
+}
+
+test "a record that's larger than the area leaves no room taken" {
+  name = "x".repeat(each(1, 100_000))
+  expect_no_room_taken([:write(name, ""), :remove(name)])
 }
