@@ -1,9 +1,10 @@
 // What a poll allocates is exactly repeatable, so it stands in for work here. test/scale.stet times
 // polls on full-size trees.
+import random
 import sim
 import tasks
 import whatchanged { Poll, Volume }
-import ./steps { Step, perform }
+import ./steps { Step, perform, random_step }
 
 // The bytes that a poll of "app" allocates after the steps, if each folder has that many files.
 fn poll_cost(files_per_folder: Int, steps: [Step]) -> Int {
@@ -86,4 +87,14 @@ fn expect_no_room_taken(steps: [Step]) {
 test "a record that's larger than the area leaves no room taken" {
   name = "x".repeat(each(1, 100_000))
   expect_no_room_taken([:write(name, ""), :remove(name)])
+}
+
+test "nor does any history, with names of any size" (seed: Int) {
+  var rng = random.new(seed), steps: List<Step> = [:make_folders("a")]
+  paths = List.filled_by(3, _ => "a/{"x".repeat(1 << rng.below(16))}")
+  for _ in 0..10 { steps.push(random_step(edit rng, paths)) }
+
+  var volume = Volume.new(1)
+  for step in steps { _ = perform(edit volume, step) }
+  expect_no_room_taken(steps + volume.scan("").listing.keys().map(path => Step.remove_all(path)))
 }
