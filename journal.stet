@@ -178,7 +178,9 @@ fn Journal.flush(edit self) {
 
   @ring.append(@pending)
   @digest = @whole_digest()
-  @pending.clear()
+
+  // A name can be of any size, and the room that a long one took mustn't be kept.
+  if @pending.size > 2 * batch_size { @pending = [] } else { @pending.clear() }
   (@stored, @waiting) = (proof_only(@stored + @waiting), proof_only([]))
 }
 

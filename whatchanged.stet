@@ -55,6 +55,9 @@ pub type Poll = changes(List<Change>, Cursor) | rescan(Rescan)
 // spell its path, with a slash on the end unless it's empty.
 type Recent { prefix: Text = "", folder: Number = root }
 
+// The room for a prefix is used again, unless it took more bytes than this.
+const long_prefix = 1024
+
 // A name in a folder, which may or may not be there, and what came before it in its path.
 data Place { prefix: Str, folder: Number, name: Str }
 
@@ -490,7 +493,7 @@ inline fn Volume.note_change(edit self, place: Place) {
   @tree.mark_changed(place.folder, @journal.position())
   if place.folder == @recent.folder and place.prefix == @recent.prefix { return }
   @recent.folder = place.folder
-  @recent.prefix.clear()
+  if @recent.prefix.size > long_prefix { @recent.prefix = "" } else { @recent.prefix.clear() }
   @recent.prefix.add(place.prefix)
 }
 
