@@ -84,6 +84,10 @@ pub fn net_changes(tree: Tree, pieces: [[u8]], folder: Str) -> List<Change> fail
     }
   }
 
+  // There's no way around `Fold.changes`, and so around what it requires.
+  claim if succeeds { last Fold.changes returned listed and listed == result }
+  claim before Region.new(_, watched) { watched == folder }
+
   var fold = Fold {
     before: Region.new(View.before(tree, pieces), folder),
     after: Region.new(View.present(tree), folder),

@@ -204,6 +204,12 @@ pub fn Volume.changes_since(self, cursor: Cursor, folder: Str) -> Poll fails Ref
     }
   }
 
+  // It's asked about this tree and this folder, and its answer is the poll's.
+  claim before fold.net_changes(now, _, watched) { identical(now, @tree) and watched == folder }
+  claim if succeeds and result is :changes(listed, _) and fold.net_changes called {
+    last fold.net_changes returned folded and folded == listed
+  }
+
   // The marks start afresh at a mount, so they aren't asked about a cursor from before it.
   claim before Tree.is_quiet_since(_, _, position) { position >= @mounted_at }
 
