@@ -1,9 +1,17 @@
 # Notes
 
-## Open question
+## Open questions
 - Once a new file has become a save, does the temporary name that it had count as one that the saved
   file has left? We say no, since the next file to use that name could otherwise be taken for another
   save, where after a direct write it wouldn't, against rule 4. "Saves" in README.md says so.
+- Should rule 4 hold if a save's temporary name is one that another file has left since the cursor?
+  Today it doesn't, since the temporary file takes that name as any new file would. So removing a
+  stale `t`, saving `a` through `t` and renaming it reads "deleted a, moved t -> b, edited b". Those
+  are also the steps of saving `t` and moving it over `a`, so no rule can get both right. The other
+  choice is that a new file is the save of the last file that it replaces.
+- Should a folder that's moved out and replaced be one deletion and a creation, for rule 5? Today
+  the two are compared by name, so moving out a folder of 100,000 files and making an empty one is
+  100,000 deletions. The other choice would report a rebuilt file as created, and not as edited.
 
 ## Rules that must always hold
 1. Applying the reported changes to my old listing gives exactly the current listing.
@@ -39,6 +47,8 @@
 - A poll lists deletions, then moves, creations and edits, each in the byte order of their paths.
 - Names are compared byte for byte, and have no limit on size. There are no links. In a path, empty
   names and `.` are skipped, and `..` is refused.
+- `remove_all` goes a level at a time from the deepest, and through each level's folders in the same
+  order as it does their files, from the last name to the first.
 - A record that's larger than the whole area is allowed. Every earlier cursor then gets a rescan.
 - A cursor that's forged to point inside a record may get `:damaged` or a wrong answer. If nothing
   beneath the watched folder has changed since, it may just be told so.

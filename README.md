@@ -57,6 +57,7 @@ A rescan's reason is `:overwritten` if more was recorded since the cursor than t
 `:unknown_cursor` if the cursor is from another volume, or from later than the image that was
 mounted. `:damaged` takes a forged cursor or image. The whole volume shares the area. Allow about 55
 bytes for each save through a temporary file, and 25 for each new file, if names are short.
+`remove_all` takes about 15 for each file or folder that goes.
 
 ## Saves
 A save reads as a direct write would, however often the file is saved or moved between two polls. So
@@ -82,6 +83,7 @@ The limit is that contents and time aren't looked at, so an unrelated file can b
 | Move `a` to `b`, remove `b`, and write an unrelated `b`. | moved a -> b, edited b |
 | Move `a` to `b` and on to `c`, write an unrelated `b`, and remove `c`. | moved a -> b, edited b |
 | The same, and then write `c`, meaning to save it. | moved a -> b, created c, edited b |
+| Remove an old `t`, save `a` through a temporary `t`, and move `a` to `b`. | deleted a, moved t -> b, edited b |
 
 The changes still give exactly the current listing.
 
@@ -101,7 +103,9 @@ If nothing beneath the watched folder has changed, the records are checksummed b
 | For comparison, a full scan | 0.1 ms | 8 ms | 93 ms |
 
 Names that were chosen for their hashes don't change that, since a folder that they crowd goes over
-to a seeded hash. test/crowded.stet times those.
+to a seeded hash. test/crowded.stet times those. Following saves can take more than its share of time
+if many files all trade names with each other. The worst that's known is 60 ms for 1 MiB of records,
+and 0.5 s for 4 MiB.
 
 bench/days.stet times working days in a project of 100,000 small files that three tools watch, with
 saves, branch switches, builds, an install and a restart. A day takes about 130 ms. Memory peaks at
@@ -131,7 +135,7 @@ A *good* cursor is one that this volume has given since it was made or mounted.
 - The fold only makes a path for a file or a folder that was there at a good cursor or is there now,
   by the name and parent that it had or has. So it makes none for one that came and went.
 - Every file beneath the watched folder that's new or written since a good cursor gets onto the
-  fold's list of creations or of edits.
+  fold's list of creations or of edits. A poll that folds answers with just what the fold returns.
 - A folder's children are just what names it as its parent, and no folders hold each other, even
   after mounting a forged image.
 
@@ -148,7 +152,8 @@ These are about the rows of the file table. They stop short of the text in a pol
   a poll or a scan. Polls are compared with whole listings after random histories, with and without
   mounts, and after every history of up to four steps in one small tree. That also checks that each
   change is needed.
-- That files which come and go make no difference to the rest of the answer.
+- That files which come and go make no difference to the rest of the answer, unless they take a name
+  that another file has left.
 - That saves are recognized. Polls are compared with a model of the words under "Saves", after
   random histories that reuse names and every history of up to six steps on three names. Random
   histories are also run with saves and with direct writes, and the polls have to agree. That a
@@ -157,8 +162,11 @@ These are about the rows of the file table. They stop short of the text in a pol
   histories and over three of the benchmark's days.
 - That a poll's time and memory don't grow with the tree. It's timed for files that are saved, for
   folders that are made, moved or replaced, for random histories, and for names with crowded hashes.
+  That its time is in proportion to the records is timed for long repeats of short routines.
+- That a long name leaves no memory taken once it has gone.
 - What the file operations do, and which they refuse, against a plain map of paths. Likewise for
   `apply`, against a plain version.
+- That a cursor reads back from its text.
 - That an image keeps the files, that a cursor from before a mount still gets its changes, and that
   damaged or forged images cause no panic.
 - That a cursor from another history is refused. That rests on a CRC-64 of the records and an XXH32

@@ -203,6 +203,18 @@ test "a save's temporary name isn't one that the saved file has left" {
   expect reported_in_app("write t; mv t a.js; write t; rm a.js") == "deleted a.js, created t"
 }
 
+test "a temporary file takes a name that another has left, as any new file does" {
+  expect reported_in_app("rm c.js; write c.js; mv c.js a.js; mv a.js b.js")
+    == "deleted a.js, moved c.js -> b.js, edited b.js"
+
+  left = "mv a.js t; mv t b.js"
+  expect reported_in_app("{left}; write n; write t; mv t n; rm b.js") == "moved a.js -> n, edited n"
+  expect reported_in_app("{left}; write t; mv t c.js; write t; rm b.js")
+    == "deleted a.js, created t, edited c.js"
+  expect reported_in_app("mv a.js b.js; rm b.js; write b.js; mv b.js t; rm t; write b.js")
+    == "deleted a.js, created b.js"
+}
+
 test "a folder that's moved or deleted is one change" {
   expect reported("mv p/src/lib p/src/x") == "moved lib -> x"
   expect reported(each("rm p/src/lib", "mv p/src/lib out/lib")) == "deleted lib"
