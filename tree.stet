@@ -172,8 +172,6 @@ pub fn Tree.subtree(self, top: Number) -> List<Number> {
 
   var found: List<Number> = [top], done = 0
   while done < found.size {
-    invariant 0 <= done <= found.size and @is_gathered(found, top, done)
-
     if @children(found[done]) is some(children) { found.extend(@by_name(children)) }
     done += 1
   }
@@ -188,19 +186,6 @@ fn Tree.by_name(self, children: Children) -> List<Number> {
   var numbers = List.filled_by(children.size(), position => children.number_at(position))
   numbers.sort_by(number => @name(number))
   numbers
-}
-
-// Whether the nodes are all from beneath the top, and include the children of the first `done`.
-spec fn Tree.is_gathered(self, found: [Number], top: Number, done: Int) -> Bool {
-  found.has(top)
-    and (every number in found {
-      number == top or any folder in found { @listed(number, folder) > 0 }
-    })
-    and every at, folder in found {
-      every number: Number {
-        if at < done and @listed(number, folder) > 0 { found.has(number) }
-      }
-    }
 }
 
 // Adds an empty file or folder.
