@@ -1,17 +1,11 @@
 # Notes
 
 ## Open questions
-- Once a new file has become a save, does the temporary name that it had count as one that the saved
-  file has left? We say no, since the next file to use that name could otherwise be taken for another
-  save, where after a direct write it wouldn't, against rule 4. "Saves" in README.md says so.
-- Should rule 4 hold if a save's temporary name is one that another file has left since the cursor?
-  Today it doesn't, since the temporary file takes that name as any new file would. So removing a
-  stale `t`, saving `a` through `t` and renaming it reads "deleted a, moved t -> b, edited b". Those
-  are also the steps of saving `t` and moving it over `a`, so no rule can get both right. The other
-  choice is that a new file is the save of the last file that it replaces.
-- Should a folder that's moved out and replaced be one deletion and a creation, for rule 5? Today
-  the two are compared by name, so moving out a folder of 100,000 files and making an empty one is
-  100,000 deletions. The other choice would report a rebuilt file as created, and not as edited.
+- Is a set with a backward range, such as `[z-a]`, "empty"? We say no, and only refuse `[]`. Such a
+  range holds no characters.
+- Should a backup that's ignored, and still there at the poll, count as removed? We say no, as for
+  one outside the watched folder. So with `*~`, moving `a` to `b`, `b` to `b~` and writing a new `b`
+  reads "deleted a, created b". If `b~` is then removed, it's "moved a -> b, edited b".
 
 ## Rules that must always hold
 1. Applying the reported changes to my old listing gives exactly the current listing.
@@ -20,9 +14,20 @@
    there, I never am.
 4. A save that goes through a temporary file reads just as a direct write of the saved file would,
    however often that file is saved or moved between two polls. README.md says what counts as one.
-5. A poll costs the same on a huge tree as on a small one, for the same changes.
+   The exception is a temporary name that another file has left since the cursor, which the
+   temporary file takes as any new file would. So removing a stale `t`, saving `a` through `t` and
+   renaming it reads "deleted a, moved t -> b, edited b".
+5. A poll costs the same on a huge tree as on a small one, for the same changes. The exception is a
+   moved folder, which is looked into as far as my patterns could treat its old and new paths
+   differently.
 6. The change record never takes more room than it was given.
 7. A call that's refused changes nothing.
+8. Nothing that my patterns ignore is ever in my listing or reported to me, and nothing else is left
+   out of my listing.
+9. With any patterns, applying the reported changes to my old listing gives exactly what a scan with
+   those patterns gives now.
+10. A scan or a poll costs the same however many untouched files lie in folders that stay ignored.
+11. No pattern makes a call hang.
 
 ## Other rules that a user would notice
 - "On-disk" means that the records are bytes in an area of fixed size, and that the whole volume can
@@ -41,7 +46,10 @@
   left by a save of a file that hasn't moved is a creation.
 - A file that's moved and written is reported as moved, and as edited at its new path.
 - A folder that's deleted or moved out, and replaced by a new one of the same name, isn't reported
-  itself. What the two hold is compared by name, and each difference is a change.
+  itself. What the two hold is compared by name, and each difference is a change. So moving out a
+  folder of 100,000 files and making an empty one is 100,000 deletions.
+- Once a new file has become a save, its temporary name doesn't count as one that the saved file has
+  left. So the next file to use that name isn't taken for another save.
 - If a folder moves away, and something in it is put back at its old path, that's reported as a move
   to the same path, since it would otherwise go along with the folder.
 - A poll lists deletions, then moves, creations and edits, each in the byte order of their paths.
@@ -52,3 +60,7 @@
 - A record that's larger than the whole area is allowed. Every earlier cursor then gets a rescan.
 - A cursor that's forged to point inside a record may get `:damaged` or a wrong answer. If nothing
   beneath the watched folder has changed since, it may just be told so.
+- In a pattern, only `**` itself is any number of folders. Other runs of stars, as in `***` or `a**`,
+  are one `*`.
+- In a set, a `-` that isn't between the two ends of a range is itself. So is a `]` outside a set.
+  Leading spaces, and tabs anywhere, are part of a pattern.
