@@ -1,4 +1,5 @@
 // A slow model of the words under "Ignoring paths" in README.md. It tries every way to match.
+import random { Rng }
 
 fn set_has(members: [Char], char: Char) -> Bool {
   match members {
@@ -20,4 +21,55 @@ pub fn name_matches(pattern: [Char], name: [Char]) -> Bool {
     }
     else => (first == '?' or first == char) and name_matches(pattern[1..], name[1..])
   }
+}
+
+fn names_match(pattern: [Str], path: [Str]) -> Bool {
+  first = pattern.first() else return path.is_empty()
+  name = path.first() else return false
+  if first == "**" {
+    return pattern.size == 1 or names_match(pattern[1..], path) or names_match(pattern, path[1..])
+  }
+
+  name_matches(first.char_list(), name.char_list()) and names_match(pattern[1..], path[1..])
+}
+
+fn path_matches(pattern: Str, path: [Str], is_folder: Bool) -> Bool {
+  if pattern.ends_with("/") and not is_folder { return false }
+  body = pattern.trim_suffix("/")
+  if body.has('/') {
+    return names_match(body.trim_prefix("/").split('/').list(), path)
+  }
+
+  name_matches(body.char_list(), path[path.size - 1].char_list())
+}
+
+// Each of the lines is a good pattern, with nothing to drop.
+pub fn is_ignored(lines: [Text], path: Str, is_folder: Bool) -> Bool {
+  names = path.split('/').list()
+  for end in 1..=names.size {
+    last = lines.last_where(line => {
+      path_matches(line.trim_prefix("!"), names[..end], is_folder or end < names.size)
+    })
+
+    if last is some(line) and not line.starts_with("!") { return true }
+  }
+
+  false
+}
+
+// These tell the names in steps.tests apart in each way that they can be.
+const wildcards: List<Text> = ["a", "a", "a-", "b", "b", "*", "**", "**", "?", "a*", "*[b-]"]
+
+fn random_names(edit rng: Rng, count: Int) -> List<Text> {
+  List.filled_by(count, _ => wildcards[rng.below(wildcards.size)])
+}
+
+// The patterns often end alike, so that different folders are often treated the same, or nearly so.
+pub fn random_patterns(edit rng: Rng) -> List<Text> {
+  endings = List.filled_by(3, _ => random_names(edit rng, rng.between(1, 2)))
+  List.filled_by(rng.between(1, 6), _ => {
+    names = random_names(edit rng, rng.below(3)) + endings[rng.below(endings.size)]
+    start = ["", "", "/", "/", "!", "!/"][rng.below(6)]
+    "{start}{names.join("/")}{if rng.chance(0.25) { "/" } else { "" }}"
+  })
 }

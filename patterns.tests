@@ -1,0 +1,64 @@
+import random
+import ./tests/patterns_in_words { is_ignored, random_patterns }
+
+// A folder's path is given with a slash on its end.
+fn ignores_path(text: Str, path: Str) -> Bool {
+  patterns = Patterns.parse(text)
+  names = path.split('/').list()
+  var scope = patterns.top_scope()
+  for folder in names[..names.size - 1] { scope = patterns.enter(scope, folder) else return true }
+  not path.ends_with("/") and patterns.ignores(scope, names[names.size - 1], :file)
+}
+
+test ignores_path {
+  "", "a"                => false
+  "a \r \r\n", "a"       => true
+  " a\na\t", "a"         => false
+  "#a", "#a"             => false
+  "/#a", "#a"            => true
+  "*\n!!a", "!a"         => false
+  "a/", "x/a"            => false
+  "a/ ", "x/a/"          => true
+  "/a", "x/a"            => false
+  "a/b", "x/a/b"         => false
+  "a/*/b", "a/b"         => false
+  "a/**/b", "a/b"        => true
+  "a/**/**/b", "a/x/y/b" => true
+  "a/***/b", "a/x/y/b"   => false
+  "**/a/b", "a/a/b"      => true
+  "a/**", "a/"           => false
+  "a/**\n!a/b", "a/b/"   => false
+  "a/**\n!a/b", "a/b/c"  => true
+  "a/*\n!a/b", "a/b/c"   => false
+  "a/**/", "a/b"         => false
+  "!a\na", "a"           => true
+  "a\n!/a", "a"          => false
+  "/a\n!a", "a"          => false
+  "a\n!a/b", "a/b"       => true
+}
+
+test "a text is refused at its first bad line" {
+  bad = each("./dist", "a//b", "../x", "/", "!", `a\b`, "[a", "[]", "[!a]", "a//", "//a", "[a/b]")
+  ending = each("", " \r\n.")
+  expect Patterns.parse("# [built\n\ndist\n{bad}{ending}") fails BadPattern { line: 4 }
+}
+
+test "a text with only blank lines and comments has no patterns" {
+  expect Patterns.parse(each("", "\n", "  \r\n\r", `# a\b`)).is_empty()
+}
+
+test "patterns ignore the paths that the model says" (seed: Int) {
+  var rng = random.new(seed)
+  for _ in 0..200 {
+    lines = random_patterns(edit rng)
+    path = List.filled_by(rng.between(1, 6), _ => ["a", "a-", "b"][rng.below(3)]).join("/")
+    expect ignores_path(lines.join("\n"), path) == is_ignored(lines, path, false)
+    expect ignores_path(lines.join("\n"), "{path}/") == is_ignored(lines, path, true)
+  }
+}
+
+test "many double stars don't make a deep path hang" {
+  text = "{"**/a/".repeat(200)}b"
+  expect ignores_path(text, "{"a/".repeat(1000)}b")
+  expect not ignores_path(text, "{"a/".repeat(1000)}c")
+}
