@@ -1,6 +1,7 @@
 // What's beneath a folder, by path.
 
 import sorted { SortedMap }
+import ./patterns { Patterns, Scope }
 import ./records { Number }
 import ./tree { Node, Tree }
 import ./walk { Line }
@@ -20,19 +21,27 @@ pub inline fn entry_of(node: Node) -> Entry {
   if node.use == :file { :file(stamp_of(node)) } else { :folder }
 }
 
-// Lists all that's beneath a node, which for a file is nothing.
-pub fn beneath(tree: Tree, top: Number) -> Listing {
-  var listing = Listing.new()
+// Lists all that's beneath a node and isn't ignored, which for a file is nothing.
+pub fn beneath(tree: Tree, top: Number, ignoring: Patterns) -> Listing {
+  // A line that opens a folder has its position in `folders`.
+  var listing = Listing.new(), folders: List<(Number, Scope)> = [(top, ignoring.top_scope())]
   walk.in_order(
-    top,
-    (folder, edit lines) => {
+    0,
+    (id, edit lines) => {
+      (folder, scope) = copy folders[id]
       children = tree.children(folder) else return
       tree.prefetch_children(children)
       for position in 0..children.size() {
         child = children.number_at(position)
         name = tree.name(child)
+        if tree.node(child).kind() == :folder {
+          folders.push((child, ignoring.enter(scope, name) else continue))
+          lines.push(Line { name, id: folders.size - 1, opens: true })
+        } else if ignoring.ignores(scope, name, :file) {
+          continue
+        }
+
         lines.push(Line { name, id: child })
-        if tree.node(child).kind() == :folder { lines.push(Line { name, id: child, opens: true }) }
       }
     },
     (path, number) => { _ = listing.put(path, entry_of(tree.node(number))) },

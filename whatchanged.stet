@@ -12,6 +12,7 @@ import ./image
 import ./journal { Journal }
 import ./listing
 import ./past { Past }
+import ./patterns { no_patterns }
 import ./records { Event, Kind, Number, Record, root }
 import ./ring
 import ./tree { Row, Tree, is_name }
@@ -20,11 +21,13 @@ pub type Mismatch = change.Mismatch
 pub type Position = ring.Position
 
 pub type BadImage = image.BadImage
+pub type BadPattern = patterns.BadPattern
 pub type Capacity = ring.Capacity
 pub type Change = change.Change
 pub type Cursor = journal.Cursor
 pub type Entry = listing.Entry
 pub type Listing = listing.Listing
+pub type Patterns = patterns.Patterns
 pub type Rescan = journal.Rescan
 pub type Stamp = listing.Stamp
 
@@ -156,13 +159,14 @@ pub fn Volume.cursor(self) -> Cursor {
   @journal.cursor()
 }
 
-// Lists everything beneath a folder. If there's no folder at that path, the listing is empty.
-pub fn Volume.scan(self, folder: Str) -> Snapshot fails Refused {
+// Lists everything beneath a folder that the patterns don't ignore. If there's no folder at that
+// path, the listing is empty.
+pub fn Volume.scan(self, folder: Str, ignoring: Patterns = no_patterns) -> Snapshot fails Refused {
   claim if succeeds { @is_at(result.cursor) }
 
   found = @find(folder)
   Snapshot {
-    listing: if found is some(top) { listing.beneath(@tree, top) } else { Listing.new() },
+    listing: if found is some(top) { listing.beneath(@tree, top, ignoring) } else { Listing.new() },
     cursor: @cursor(),
   }
 }
