@@ -10,14 +10,19 @@
 //    what makes a save through a temporary file an edit, whichever steps the editor took.
 // 3. A file that's still unmatched, both times, matches itself, and so was moved. A file is still
 //    itself after a save, though it has another number, as saves.stet works out.
+//
+// A node that's ignored counts as not being beneath the folder. So if a kept folder has a new path,
+// what it holds can come or go with no record, and crossings.stet looks for that.
 
 part proofs/fold
 
 import ./by_number { Id }
 import ./change { Change }
+import ./crossings { Shift }
 import ./journal { Rescan }
 import ./listing { entry_of, stamp_of }
 import ./past
+import ./patterns { Patterns, no_patterns }
 import ./records { Number }
 import ./region { Region, Wanted }
 import ./saves { Saves }
@@ -74,7 +79,12 @@ spec fn Fold.accounts_for(self, file: Number) -> Bool {
 }
 
 // Each of the `pieces` holds whole records.
-pub fn net_changes(tree: Tree, pieces: [[u8]], folder: Str) -> List<Change> fails Rescan {
+pub fn net_changes(
+  tree: Tree,
+  pieces: [[u8]],
+  folder: Str,
+  ignoring: Patterns = no_patterns,
+) -> List<Change> fails Rescan {
   proved require tree.is_sound()
   claim every earlier: Tree {
     if tree.is_rooted()
@@ -86,11 +96,11 @@ pub fn net_changes(tree: Tree, pieces: [[u8]], folder: Str) -> List<Change> fail
 
   // There's no way around `Fold.changes`, and so around what it requires.
   claim if succeeds { last Fold.changes returned listed and listed == result }
-  claim before Region.new(_, watched) { watched == folder }
+  claim before Region.new(_, watched, given) { watched == folder and identical(given, ignoring) }
 
   var fold = Fold {
-    before: Region.new(View.before(tree, pieces), folder),
-    after: Region.new(View.present(tree), folder),
+    before: Region.new(View.before(tree, pieces), folder, ignoring),
+    after: Region.new(View.present(tree), folder, ignoring),
   }
 
   fold.visit_touched()
@@ -168,7 +178,7 @@ fn Fold.visit_pairs(edit self) {
     if pair.after is some(folder) {
       @visit_children(olds, folder, edit is_matched)
     } else {
-      @departures.extend(olds)
+      for id in olds { _ = @visit_old(id, none) }
     }
   }
 }
@@ -242,7 +252,11 @@ fn Fold.stays_watched(edit self, folder: Number) -> Bool {
   claim @advances(old self) and identical(@before.view, old @before.view)
   claim if @is_real() and @before.view.outlasts(folder) { succeeds and result == @keeps(folder) }
 
-  (@before.top == folder and @after.top == folder) or (@before.has(folder) and @after.has(folder))
+  if @before.top == folder and @after.top == folder { return true }
+  @before.has(folder)
+    and @after.has(folder)
+    and not @before.ignores(folder, :folder)
+    and not @after.ignores(folder, :folder)
 }
 
 // `successor` is what has the old node's name now, in the match of its folder. It's returned if
@@ -258,12 +272,16 @@ inline fn Fold.visit_old(edit self, id: Id, successor: Number?) -> Number? {
 
   tree = @after.view.tree
   (number, kind) = (@before.view.number(id), @before.view.fate(id).kind)
+  if @before.ignores(number, kind) { return none }
   if kind == :folder and @is_kept(number) {
-    return if successor == number { number } else { none }
+    if successor != number { return none }
+    @visit_crossings(number)
+    return number
   }
 
   if successor is some(next)
       and tree.node(next).kind() == kind
+      and not @after.ignores(next, kind)
       and (kind == :file or not @is_kept(next)) {
     @before.view.match_old(id)
     if kind == :folder {
@@ -284,14 +302,39 @@ fn Fold.visit_unmatched(edit self, number: Number) {
   claim identical(@before.view, old @before.view) and (@has_seen(number) or not @is_real())
   claim @advances(old self) and (succeeds or not @is_real())
 
+  kind = @after.view.tree.node(number).kind()
+  if @after.ignores(number, kind) { return }
+  if kind == :folder and @is_kept(number) {
+    @report_moved(number, number)
+    @visit_crossings(number)
+  } else {
+    @visit_arrival(number)
+  }
+}
+
+// Visits an unmatched new node that's listed, and isn't a kept folder.
+inline fn Fold.visit_arrival(edit self, number: Number) {
   if @after.view.tree.node(number).kind() == :file {
     @arrivals.push(number)
-  } else if @is_kept(number) {
-    @report_moved(number, number)
   } else {
     @created.push(wanted(@after.view.tree, number))
     @open(Pair { before: none, after: number })
   }
+}
+
+// Visits what's untouched beneath a kept folder, and is ignored at only one of its two paths.
+fn Fold.visit_crossings(edit self, folder: Number) {
+  if @after.ignoring.is_empty() { return }
+
+  shift = Shift {
+    folder,
+    before: @before.scope(folder) else panic("a kept folder wasn't ignored"),
+    after: @after.scope(folder) else panic("a kept folder isn't ignored"),
+  }
+
+  found = crossings.beneath(@before.view, @after.ignoring, shift)
+  for number in found.hidden { @departures.push(@before.view.id(number)) }
+  for number in found.revealed { @visit_arrival(number) }
 }
 
 fn Fold.settle_arrivals(edit self, pieces: [[u8]]) {
@@ -326,6 +369,7 @@ fn Fold.settle_arrivals(edit self, pieces: [[u8]]) {
     if previous is some(original)
         and @before.view.state(original) != :absent
         and @before.has(original)
+        and not @before.ignores(original, :file)
         and @take_as_match(original) {
       @report_moved(original, number)
       if @before.view.state(number) != :unwritten { @edited.push(wanted(@after.view.tree, number)) }

@@ -103,8 +103,11 @@ inline fn Step.ends_at(self, name: Str, kind: Kind) -> Bool {
 
 // Returns the scope of the folder with this name, or none if it's ignored.
 internal fn Patterns.enter(self, scope: Scope, name: Str) -> Scope? {
-  if @ignores(scope, name, :folder) { return none }
+  if @ignores(scope, name, :folder) { none } else { @inside(scope, name) }
+}
 
+// The same, for a folder that's known not to be ignored.
+internal fn Patterns.inside(self, scope: Scope, name: Str) -> Scope {
   var next = scope.next.filter(id => @steps[id].is_deep)
   for ids in [@everywhere[..], scope.next[..]] {
     for id in ids {

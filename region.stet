@@ -1,8 +1,9 @@
-// The part of a view that's beneath the watched folder, and the paths within it.
+// The part of a view that's beneath the watched folder, the paths within it, and which are ignored.
 
-import ./by_number { ByNumber }
+import ./by_number { ByNumber, Id }
 import ./journal { Rescan }
-import ./records { Number, root }
+import ./patterns { Patterns, Scope }
+import ./records { Kind, Number, root }
 import ./view { View }
 import ./walk { Line }
 
@@ -10,11 +11,14 @@ import ./walk { Line }
 const short_climb = 8
 
 // `top` is none if the watched path wasn't a folder. `known` says of each folder on a long climb
-// whether it's beneath the top.
+// whether it's beneath the top. `scopes` has those that have been needed, with none for a folder
+// that's ignored.
 pub type Region {
   pub view: View,
   pub readonly top: Number?,
+  pub readonly ignoring: read Patterns,
   known: ByNumber<Bool> = ByNumber.new(),
+  scopes: ByNumber<Scope?> = ByNumber.new(),
 }
 
 pub spec fn Region.covers(self, number: Number) -> Bool {
@@ -30,13 +34,13 @@ pub spec fn Region.knows_rightly(self) -> Bool {
   }
 }
 
-pub fn Region.new(take view: View, folder: Str) -> Region {
-  from view
+pub fn Region.new(take view: View, folder: Str, ignoring: Patterns) -> Region {
+  from view, ignoring
 
   claim identical(result.view, old view) and result.knows_rightly()
 
   top = view.folder_at(folder)
-  Region { view, top }
+  Region { view, top, ignoring }
 }
 
 // Whether a node is beneath the top, and isn't the top itself.
@@ -86,6 +90,39 @@ pub fn Region.has(edit self, number: Number) -> Bool fails Rescan {
   }
 
   is_beneath
+}
+
+// Whether a node that's beneath the top is ignored, itself or along with a folder above it.
+pub inline fn Region.ignores(edit self, number: Number, kind: Kind) -> Bool fails Rescan {
+  if @ignoring.is_empty() { return false }
+
+  place = @view.place(number)
+  id = @find_scope(place.parent)
+  @ignoring.ignores(@scopes.at(id) else return true, place.name, kind)
+}
+
+// The folder is the top or is beneath it. Returns none if it's ignored.
+pub fn Region.scope(edit self, folder: Number) -> Scope? fails Rescan {
+  id = @find_scope(folder)
+  @scopes.at(id)
+}
+
+// Climbs to the nearest folder whose scope is known, and works out the rest on the way back down.
+fn Region.find_scope(edit self, folder: Number) -> Id fails Rescan {
+  var unknown = List<Number>(), at = folder
+  while @top != at and @scopes.find(at) is none {
+    unknown.push(at)
+    at = @view.place(at).parent
+  }
+
+  var id = @scopes.find(at) else @scopes.add(at, @ignoring.top_scope())
+  for number in reverse unknown {
+    name = @view.place(number).name
+    scope = if @scopes.at(id) is some(above) { @ignoring.enter(above, name) } else { none }
+    id = @scopes.add(number, scope)
+  }
+
+  id
 }
 
 // Returns the path from the top to a node that's beneath it.

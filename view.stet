@@ -238,6 +238,11 @@ pub inline fn View.survives(self, number: Number) -> Bool {
   @state(number) is :unwritten | :written
 }
 
+// Whether no record mentions a node of the present.
+pub fn View.is_untouched(self, number: Number) -> Bool {
+  @state(number) == :unwritten and @has_stayed(number)
+}
+
 pub inline fn View.place(self, number: Number) -> Place fails Rescan {
   claim if @is_real() and @has(number) { succeeds and @has(result.parent) }
   claim if succeeds and @has(number) { @has_at(number, result.parent, result.name) }

@@ -172,9 +172,14 @@ pub fn Volume.scan(self, folder: Str, ignoring: Patterns = no_patterns) -> Snaps
 }
 
 // Returns the net changes beneath a folder since the cursor. They turn what `scan` would have
-// listed then into what it would list now. Deletions come first, then moves, creations and edits,
-// and each sort is in the order of its paths.
-pub fn Volume.changes_since(self, cursor: Cursor, folder: Str) -> Poll fails Refused {
+// listed then, with the same patterns, into what it would list now. Deletions come first, then
+// moves, creations and edits, and each sort is in the order of its paths.
+pub fn Volume.changes_since(
+  self,
+  cursor: Cursor,
+  folder: Str,
+  ignoring: Patterns = no_patterns,
+) -> Poll fails Refused {
   // A cursor is told that it's overwritten exactly when more has been recorded since than fits.
   claim if succeeds {
     (result is :rescan(:overwritten)) == (@cursor().position - cursor.position > @capacity())
@@ -200,7 +205,7 @@ pub fn Volume.changes_since(self, cursor: Cursor, folder: Str) -> Poll fails Ref
   }
 
   // The fold is given a true account of all that has happened since the cursor.
-  claim before fold.net_changes(now, pieces, _) {
+  claim before fold.net_changes(now, pieces, _, _) {
     every earlier: Volume {
       if @comes_after(earlier) and earlier.is_at(cursor) {
         past.pieces_tell(pieces, earlier.tree, now)
@@ -208,8 +213,11 @@ pub fn Volume.changes_since(self, cursor: Cursor, folder: Str) -> Poll fails Ref
     }
   }
 
-  // It's asked about this tree and this folder, and its answer is the poll's.
-  claim before fold.net_changes(now, _, watched) { identical(now, @tree) and watched == folder }
+  // It's asked about this tree, this folder and these patterns, and its answer is the poll's.
+  claim before fold.net_changes(now, _, watched, given) {
+    identical(now, @tree) and watched == folder and identical(given, ignoring)
+  }
+
   claim if succeeds and result is :changes(listed, _) and fold.net_changes called {
     last fold.net_changes returned folded and folded == listed
   }
@@ -265,7 +273,7 @@ pub fn Volume.changes_since(self, cursor: Cursor, folder: Str) -> Poll fails Ref
     )
   }
 
-  changes = fold.net_changes(@tree, pieces, folder) catch _ { return :rescan(:damaged) }
+  changes = fold.net_changes(@tree, pieces, folder, ignoring) catch _ { return :rescan(:damaged) }
   :changes(changes, @cursor())
 }
 

@@ -23,6 +23,34 @@ fn listed(lines: Str, files: Str, folder: Str = "app") -> Text {
   app_with(files).scan(folder, patterns_of(lines)).listing.keys().join(" ")
 }
 
+// Runs commands such as "write a; mv a b". Paths are within app, unless they begin with a slash.
+fn run(edit volume: Volume, script: Str) {
+  for command in script.split(';') {
+    words = command.words().list()
+    paths = words[1..].map(path => if path.starts_with("/") { "{path}" } else { "app/{path}" })
+    match (words[0], paths[..]) {
+      ("write", [path]) => volume.write(path, command)
+      ("mkdir", [path]) => volume.make_folders(path)
+      ("mv", [from, to]) => volume.move(from, to)
+      ("rm", [path]) => volume.remove_all(path)
+      else => panic("not a command: {command}")
+    }
+  }
+}
+
+// Runs the script between a scan and a poll of app, and checks that the changes are exact.
+fn reported(lines: Str, files: Str, script: Str) -> Text {
+  ignoring = patterns_of(lines)
+  var volume = app_with(files)
+  var seen = volume.scan("app", ignoring)
+  run(edit volume, script)
+
+  :changes(changes, _) = volume.changes_since(seen.cursor, "app", ignoring) else panic("a rescan")
+  whatchanged.apply(edit seen.listing, changes)
+  expect seen.listing == volume.scan("app", ignoring).listing
+  changes.map(change => "{change}").join(", ")
+}
+
 test "a scan leaves out what's ignored" {
   lines = "node_modules/ /dist !dist/keep.js *.sw? .vscode/* !.vscode/tasks.json src/**/*.snap "
     + "log[0-9]"
@@ -53,4 +81,58 @@ test "a scan lists just the paths that the model doesn't ignore" (seed: Int) {
     expect volume.scan(folder, Patterns.parse(lines.join("\n"))).listing.pairs().list()
       == all.filter(((path, entry)) => not is_ignored(lines, path, entry == :folder))
   }
+}
+
+test "what happens in an ignored folder isn't reported" {
+  files = "a.js node_modules/m.js"
+  install = "rm node_modules; mkdir node_modules; write node_modules/m.js; write a.js"
+  expect reported("node_modules/", files, install) == "edited a.js"
+  expect reported("", files, install) == "edited a.js, edited node_modules/m.js"
+}
+
+test "ignored paths still fill the change record" {
+  var volume = app_with("a.js node_modules/m.js")
+  cursor = volume.cursor()
+  for n in 0..1000 { volume.write("app/node_modules/{n}", "") }
+  expect volume.changes_since(cursor, "app", patterns_of("node_modules/")) == :rescan(:overwritten)
+  expect volume.changes_since(cursor, "app") == :rescan(:overwritten)
+}
+
+test "what moves to an ignored path is deleted, and what comes from one is created" {
+  script = "mv a.js a.bak; mv b.bak b.js; mv cache store"
+  expect reported("*.bak cache/", "a.js b.bak cache/x.js cache/y.bak", script)
+    == "deleted a.js, created b.js, created store/, created store/x.js"
+  expect reported("cache/", "src/a src/b", "mv src cache; mv cache/b b")
+    == "deleted src, moved src/b -> b"
+  expect reported("out/", "a.js out", "rm out; mkdir out; mv a.js out/a.js; mv out/a.js b.js")
+    == "deleted out, moved a.js -> b.js"
+}
+
+test "a save is recognized though its temporary file or its backup is ignored" {
+  script = "mv a.js b.js; write b.tmp; mv b.tmp b.js; mv c.js c.js~; write c.js"
+  expect reported("*.tmp *~", "a.js c.js", script) == "moved a.js -> b.js, edited b.js, edited c.js"
+  expect reported("*~", "a", "mv a b; mv b b~; write b; rm b~") == "moved a -> b, edited b"
+  expect reported("*~", "a", "mv a b; mv b b~; write b") == "deleted a, created b"
+  expect reported("*~", "a~ c", "rm c; mv a~ b; write t; mv t b") == "deleted c, created b"
+}
+
+test "a folder's move can hide some of what it holds, and reveal the rest" {
+  expect reported("/src/gen lib/*.map", "src/a.js src/a.map src/gen/x.js", "mv src lib")
+    == "deleted src/a.map, moved src -> lib, created lib/gen/, created lib/gen/x.js"
+
+  // It's the same if the files, or the folder between, have records of their own.
+  also = each("", "; write lib/d/x; write lib/d/y", "; mv lib/d e; mv e lib/d")
+  expect reported("src/**/x lib/**/y", "src/d/x src/d/y src/d/z", "mv src lib{also}")
+    == "deleted src/d/y, moved src -> lib, created lib/d/x"
+}
+
+test "a folder can get a new path though it hasn't been moved itself" {
+  expect reported("/b/x /a/b/y", "a/b/x a/b/y", "mv /app /old; mv /old/a /app")
+    == "deleted a, deleted a/b/x, moved a/b -> b, created b/y"
+  expect reported("/z/b/c/x", "a/b/c/x", "mv a z; mv z/b /old; mkdir z/b; mv /old/c z/b/c")
+    == "deleted a/b/c/x, moved a -> z"
+}
+
+test "what was ignored isn't reported when the watched folder goes" {
+  expect reported("b c/", "a b c/d", "rm /app") == "deleted a"
 }
