@@ -32,6 +32,7 @@ test "records that can't be true are damaged" {
 test "no records make a poll panic or hang" (seed: Int) {
   var rng = random.new(seed)
   tree = sample()
+  ignoring = Patterns.parse(each("", "b/", "/a/b\nb/**/f", "a\n!a/"))
   events: List<Event> = [
     :created("a"),
     :written(0),
@@ -50,7 +51,7 @@ test "no records make a poll panic or hang" (seed: Int) {
     })
 
     folder = ["", "a", "a/b"][rng.below(3)]
-    _ = net_changes(tree, [encoded(history)[..]], folder) catch reason {
+    _ = net_changes(tree, [encoded(history)[..]], folder, ignoring) catch reason {
       expect reason == :damaged
       continue
     }

@@ -1,6 +1,7 @@
 // Checks polls against whole listings, after random histories and after all short ones.
-import random
-import whatchanged { Change, Entry, Listing, Snapshot, Volume }
+import random { Rng }
+import whatchanged { Change, Entry, Listing, Patterns, Snapshot, Volume }
+import ./patterns_in_words { random_patterns }
 import ./steps { Step, perform, random_path, random_step }
 
 // Where an old path ends up: the change to the nearest path at or above it decides.
@@ -38,9 +39,10 @@ fn plainly_applied(before: Listing, changes: [Change]) -> Map<Text, Entry> {
 }
 
 // Polls a folder that was scanned earlier, and checks all that the poll says.
-fn check_poll(volume: Volume, folder: Str, seen: Snapshot) {
-  :changes(changes, next) = volume.changes_since(seen.cursor, folder) else panic("a rescan")
-  now = volume.scan(folder)
+fn check_poll(volume: Volume, folder: Str, seen: Snapshot, ignoring: Patterns) {
+  :changes(changes, next) =
+    volume.changes_since(seen.cursor, folder, ignoring) else panic("a rescan")
+  now = volume.scan(folder, ignoring)
   expect next == now.cursor
 
   var listing = copy seen.listing
@@ -64,14 +66,15 @@ fn check_poll(volume: Volume, folder: Str, seen: Snapshot) {
 fn all_paths(volume: Volume) -> List<Text> { volume.scan("").listing.keys() }
 
 test "every earlier cursor gets exact changes, or a rescan once it's overwritten" (seed: Int) {
-  mounts = each(false, true)
+  (mounts, ignores) = (each(false, true), each(false, true))
   var rng = random.new(seed), watches = List<(Text, Snapshot)>()
   var volume = Volume.new(rng.between(1, 400))
+  ignoring = Patterns.parse(if ignores { random_patterns(edit rng).join("\n") } else { "" })
   for _ in 0..50 {
     paths = all_paths(volume)
     if rng.chance(0.2) {
       folder = if rng.chance(0.2) { "" } else { random_path(edit rng, paths) }
-      watches.push((folder, volume.scan(folder)))
+      watches.push((folder, volume.scan(folder, ignoring)))
     }
 
     // No proof follows a cursor's records across a mount.
@@ -81,8 +84,35 @@ test "every earlier cursor gets exact changes, or a rescan once it's overwritten
       if volume.cursor().position - seen.cursor.position > volume.capacity() {
         expect volume.changes_since(seen.cursor, folder) == :rescan(:overwritten)
       } else {
-        check_poll(volume, folder, seen)
+        check_poll(volume, folder, seen, ignoring)
       }
+    }
+  }
+}
+
+fn fill(edit volume: Volume, edit rng: Rng, folder: Str, depth: Int) {
+  volume.make_folders(folder)
+  for name in ["a", "a-", "b"] {
+    if rng.chance(0.2) { continue }
+    if depth > 0 and rng.chance(0.7) {
+      fill(edit volume, edit rng, "{folder}/{name}", depth - 1)
+    } else {
+      volume.write("{folder}/{name}", "")
+    }
+  }
+}
+
+test "any patterns get exact changes when folders that are full of files move" (seed: Int) {
+  var rng = random.new(seed), earlier = Volume.new(1 << 14)
+  fill(edit earlier, edit rng, "", 4)
+  var volume = copy earlier
+  for _ in 0..15 {
+    paths = all_paths(volume).filter(path => path.count("/") <= rng.below(4))
+    if not perform(edit volume, random_step(edit rng, paths)) { continue }
+    for _ in 0..15 {
+      folder = if rng.chance(0.7) { "" } else { random_path(edit rng, paths) }
+      ignoring = Patterns.parse(random_patterns(edit rng).join("\n"))
+      check_poll(volume, folder, earlier.scan(folder, ignoring), ignoring)
     }
   }
 }
@@ -133,15 +163,21 @@ fn small_steps() -> List<Step> {
 }
 
 // Checks each history of up to `depth` more steps, and returns how many there were.
-fn explore(volume: Volume, steps: [Step], scans: [Snapshot], depth: Int) -> Int {
-  for index, folder in watched { check_poll(volume, folder, scans[index]) }
+fn explore(
+  volume: Volume,
+  steps: [Step],
+  scans: [Snapshot],
+  ignoring: Patterns,
+  depth: Int,
+) -> Int {
+  for index, folder in watched { check_poll(volume, folder, scans[index], ignoring) }
   if depth == 0 { return 1 }
 
   var count = 1
   for step in steps {
     var next = copy volume
     if perform(edit next, step) and next.cursor() != volume.cursor() {
-      count += explore(next, steps, scans, depth - 1)
+      count += explore(next, steps, scans, ignoring, depth - 1)
     }
   }
 
@@ -154,5 +190,7 @@ test "every history of up to four steps in a small tree gets exact changes" {
   volume.make_folders("a/a")
   volume.write("a/a/a", "")
   volume.write("a/b", "")
-  expect explore(volume, small_steps(), watched.map(folder => volume.scan(folder)), 4) > 10_000
+  ignoring = Patterns.parse(each("", "b/", "/a/b\nb/**/a\n!b/a/"))
+  scans = watched.map(folder => volume.scan(folder, ignoring))
+  expect explore(volume, small_steps(), scans, ignoring, 4) > 10_000
 }

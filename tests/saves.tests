@@ -1,7 +1,8 @@
 // Takes two volumes through one random history. Files are written directly on one, and saved as an
 // editor would on the other, and no poll may tell them apart.
 import random { Rng }
-import whatchanged { Cursor, Volume }
+import whatchanged { Cursor, Patterns, Volume }
+import ./patterns_in_words { random_patterns }
 import ./steps { Step, perform, random_step }
 
 type Way = move_over | aside_and_write | aside_and_move | remove_and_write | remove_and_move
@@ -54,13 +55,20 @@ fn Twins.save_any(edit self, edit rng: Rng, ways: [Way]) {
 }
 
 // Both have to say the same, except for the revisions in their stamps.
-fn Twins.expect_same_polls(self, earlier: Twins, folder: Str) {
-  expect described(@saved, earlier.saved.cursor(), folder)
-    == described(@direct, earlier.direct.cursor(), folder)
+fn Twins.expect_same_polls(self, earlier: Twins, folder: Str, ignoring: Patterns) {
+  expect described(@saved, earlier.saved.cursor(), folder, ignoring)
+    == described(@direct, earlier.direct.cursor(), folder, ignoring)
 }
 
-fn described(volume: Volume, cursor: Cursor, folder: Str) -> List<Text> {
-  :changes(changes, _) = volume.changes_since(cursor, folder) else panic("a rescan")
+// A test runs with no patterns, and then with some that ignore one or both of the spare names.
+fn each_patterns(seed: Int) -> Patterns {
+  var rng = random.new(seed)
+  lines = random_patterns(edit rng) + ["*.?[0-2]", "spare{["0", "?"][rng.below(2)]}"]
+  Patterns.parse(each("", lines.join("\n")))
+}
+
+fn described(volume: Volume, cursor: Cursor, folder: Str, ignoring: Patterns) -> List<Text> {
+  :changes(changes, _) = volume.changes_since(cursor, folder, ignoring) else panic("a rescan")
   changes.map(change => "{change}")
 }
 
@@ -79,11 +87,12 @@ test "a save reads as a direct write, and a move is always of the same file" (se
   for turn in 0..20 { twins.perform(twins.step_to_new_name(edit rng, turn)) }
   earlier = copy twins
   folder = twins.random_folder(edit rng)
+  ignoring = each_patterns(seed)
 
   for turn in 20..60 {
     twins.perform(twins.step_to_new_name(edit rng, turn))
     while rng.chance(0.5) { twins.save_any(edit rng, Way.all) }
-    twins.expect_same_polls(earlier, folder)
+    twins.expect_same_polls(earlier, folder, ignoring)
 
     :changes(changes, _) =
       twins.saved.changes_since(earlier.saved.cursor(), "") else panic("a rescan")
@@ -104,6 +113,7 @@ test "a save that doesn't begin by removing reads as a direct write, whoever reu
   for _ in 0..20 { twins.perform(random_step(edit rng, twins.paths())) }
   earlier = copy twins
   folder = twins.random_folder(edit rng)
+  ignoring = each_patterns(seed)
 
   for _ in 0..40 {
     twins.perform(random_step(edit rng, twins.paths()))
@@ -111,6 +121,6 @@ test "a save that doesn't begin by removing reads as a direct write, whoever reu
       twins.save_any(edit rng, [:move_over, :aside_and_write, :aside_and_move])
     }
 
-    twins.expect_same_polls(earlier, folder)
+    twins.expect_same_polls(earlier, folder, ignoring)
   }
 }
