@@ -1,7 +1,8 @@
 // Finds the untouched nodes that a folder's move has taken into or out of what patterns ignore.
 
-import ./patterns { Patterns, Scope }
+import ./patterns { Disputed, Patterns, Scope }
 import ./records { Number }
+import ./tree { Tree }
 import ./view { View }
 
 // None of these nodes is beneath another.
@@ -16,10 +17,7 @@ pub fn beneath(earlier: View, ignoring: Patterns, take top: Shift) -> Crossings 
   tree = earlier.tree
   var found = Crossings {}, pending: List<Shift> = [top]
   while pending.pop() is some(Shift { folder, before, after }) {
-    if before == after { continue }
-    children = tree.children(folder) else continue
-    for position in 0..children.size() {
-      number = children.number_at(position)
+    for number in children_among(tree, folder, ignoring.disputed(before, after)) {
       if not earlier.is_untouched(number) { continue }
 
       (name, kind) = (tree.name(number), tree.node(number).kind())
@@ -39,4 +37,12 @@ pub fn beneath(earlier: View, ignoring: Patterns, take top: Shift) -> Crossings 
   }
 
   found
+}
+
+fn children_among(tree: Tree, folder: Number, disputed: Disputed) -> List<Number> {
+  children = tree.children(folder) else return []
+  match disputed {
+    :only(names) => names.keys().filter_map(name => tree.child(folder, name))
+    :any_name => List.filled_by(children.size(), position => children.number_at(position))
+  }
 }

@@ -3,6 +3,8 @@
 // No whole path is ever matched. Each folder has a *scope*, which says how far into each pattern
 // its path has got, and is all that's needed to judge the names in it.
 
+part disputes
+
 import ./records { Kind }
 import ./tree { is_name }
 import ./wildcard { Wildcard }
@@ -24,8 +26,13 @@ type Step { wildcard: Wildcard, is_deep: Bool, target: Target, brings_back: Bool
 type StepId = Size
 
 // `steps` has each pattern's, in the order of the text. Those that are `everywhere` start a pattern
-// and are deep, so they apply in all folders, and scopes leave them out.
-pub type Patterns { steps: List<Step> = [], everywhere: List<StepId> = [], top: Scope = Scope {} }
+// and are deep, so they apply in all folders, and scopes leave them out. `tails` has each step's.
+pub type Patterns {
+  steps: List<Step> = [],
+  everywhere: List<StepId> = [],
+  top: Scope = Scope {},
+  tails: List<Tail> = [],
+}
 
 // The steps that a name in some folder could match next, in order.
 pub type Scope { next: List<StepId> = [] }
@@ -43,6 +50,7 @@ pub fn Patterns.parse(text: Str) -> Patterns fails BadPattern {
     patterns.steps.append(steps)
   }
 
+  patterns.tails = tails_of(patterns.steps)
   patterns
 }
 

@@ -62,3 +62,56 @@ test "many double stars don't make a deep path hang" {
   expect ignores_path(text, "{"a/".repeat(1000)}b")
   expect not ignores_path(text, "{"a/".repeat(1000)}c")
 }
+
+// What has to be looked at in a folder that's moved from src to lib. `*` stands for any name.
+fn disputed_in_move(lines: Str) -> Text {
+  patterns = Patterns.parse(lines.replace(" ", "\n"))
+  top = patterns.top_scope()
+  match patterns.disputed(patterns.inside(top, "src"), patterns.inside(top, "lib")) {
+    :only(names) => names.keys().sorted().join(" ")
+    :any_name => "*"
+  }
+}
+
+test disputed_in_move {
+  "*.log /dist **/a/b */*.map"               => ""
+  "src/**/*.snap !/keep lib/**/*.snap"       => ""
+  "src/*.a src/*.b lib/*.b lib/*.a"          => ""
+  "src/*.a !src/b* lib/*.a !lib/b*"          => ""
+  "*.log src/**/*.log"                       => ""
+  "!src/**"                                  => ""
+  "/src/gen /lib/gen/*.map /lib/out */*.log" => "gen out"
+  "src/*.map lib/*.map src/gen"              => "gen"
+  "src/*.map"                                => "*"
+  "src/**/gen"                               => "*"
+  "src/a* lib/a*/"                           => "*"
+  "src/a* !src/*b !lib/*b lib/a* c"          => "*"
+}
+
+// Every path of up to that many names, each of which is a or b.
+fn all_paths(depth: Int) -> List<Text> {
+  if depth == 0 { return [] }
+  ["a", "b"] + all_paths(depth - 1).flat_map(path => ["a/{path}", "b/{path}"])
+}
+
+test "the model treats a name that isn't disputed, and all beneath it, alike" (seed: Int) {
+  var rng = random.new(seed)
+  for _ in 0..50 {
+    endings = random_patterns(edit rng).map(line => line.trim_prefix("!").trim_prefix("/").text())
+    lines = List.filled_by(rng.between(1, 10), _ => {
+      start = ["a", "b", "!a", "!b", "**", "!**"][rng.below(6)]
+      "{start}/{endings[rng.below(endings.size)]}"
+    })
+
+    patterns = Patterns.parse(lines.join("\n"))
+    first = patterns.enter(patterns.top_scope(), "a") else continue
+    second = patterns.enter(patterns.top_scope(), "b") else continue
+    :only(names) = patterns.disputed(first, second) else continue
+    for path in all_paths(3) {
+      if names.has(path.cut('/').0) { continue }
+      for is_folder in [false, true] {
+        expect is_ignored(lines, "a/{path}", is_folder) == is_ignored(lines, "b/{path}", is_folder)
+      }
+    }
+  }
+}

@@ -53,6 +53,11 @@ fn parse_set(members: Str) -> Part? {
   :set(ranges)
 }
 
+// The one name that it matches, if it's just plain text.
+pub fn Wildcard.only_name(self) -> Str? {
+  if @middle.is_empty() { @prefix } else { none }
+}
+
 pub inline fn Wildcard.matches(self, name: Str) -> Bool {
   if @middle.is_empty() { return name == @prefix }
   name.strip_prefix(@prefix)?.strip_suffix(@suffix) is some(inner) and parts_match(@middle, inner)
