@@ -1,6 +1,7 @@
 // What's beneath a folder, by path.
 
 import sorted { SortedMap }
+import ./by_number { ByNumber }
 import ./patterns { Patterns, Scope }
 import ./records { Number }
 import ./tree { Node, Tree }
@@ -23,25 +24,35 @@ pub inline fn entry_of(node: Node) -> Entry {
 
 // Lists all that's beneath a node and isn't ignored, which for a file is nothing.
 pub fn beneath(tree: Tree, top: Number, ignoring: Patterns) -> Listing {
-  // A line that opens a folder has its position in `folders`.
-  var listing = Listing.new(), folders: List<(Number, Scope)> = [(top, ignoring.top_scope())]
+  if ignoring.is_empty() { return chosen_beneath(tree, top, _ => true) }
+
+  var scopes = ByNumber<Scope>.new()
+  _ = scopes.add(top, ignoring.top_scope())
+  chosen_beneath(tree, top, number => {
+    (node, name) = (tree.node(number), tree.name(number))
+    id = scopes.find(node.parent) else panic("a folder is chosen before what it holds")
+    if node.kind() == :file { return not ignoring.ignores(scopes.at(id), name, :file) }
+
+    scope = ignoring.enter(scopes.at(id), name) else return false
+    _ = scopes.add(number, scope)
+    true
+  })
+}
+
+// A folder that isn't chosen isn't looked into.
+inline fn chosen_beneath(tree: Tree, top: Number, choose: fn(Number) -> Bool) -> Listing {
+  var listing = Listing.new()
   walk.in_order(
-    0,
-    (id, edit lines) => {
-      (folder, scope) = copy folders[id]
+    top,
+    (folder, edit lines) => {
       children = tree.children(folder) else return
       tree.prefetch_children(children)
       for position in 0..children.size() {
         child = children.number_at(position)
+        if not choose(child) { continue }
         name = tree.name(child)
-        if tree.node(child).kind() == :folder {
-          folders.push((child, ignoring.enter(scope, name) else continue))
-          lines.push(Line { name, id: folders.size - 1, opens: true })
-        } else if ignoring.ignores(scope, name, :file) {
-          continue
-        }
-
         lines.push(Line { name, id: child })
+        if tree.node(child).kind() == :folder { lines.push(Line { name, id: child, opens: true }) }
       }
     },
     (path, number) => { _ = listing.put(path, entry_of(tree.node(number))) },
