@@ -14,6 +14,8 @@ pub data Shift { folder: Number, before: Scope, after: Scope }
 // `earlier` is the view from the cursor. A node that has records of its own is left to the fold,
 // along with all that's beneath it.
 pub fn beneath(earlier: View, ignoring: Patterns, take top: Shift) -> Crossings {
+  claim every number in result.hidden { earlier.has(number) }
+
   tree = earlier.tree
   var found = Crossings {}, pending: List<Shift> = [top]
   while pending.pop() is some(Shift { folder, before, after }) {

@@ -54,7 +54,7 @@ type Fold {
     @before.knows_rightly() and @after.knows_rightly()
   }
   claim if @last_kept is some((folder, answer)) {
-    (@before.view.has(folder) or not answer) and (answer == @keeps(folder) or not @is_real())
+    (@before.view.outlasts(folder) or not answer) and (answer == @keeps(folder) or not @sees_all())
   }
   // Only what was there at the cursor can be deleted, and only what's there now created or edited.
   claim every id in @departures { @before.view.has_id(id) }
@@ -64,11 +64,18 @@ type Fold {
 
 spec fn Fold.is_real(self) -> Bool { @before.view.is_real() and @after.view.is_real() }
 
+// That no file is missed is only proved where there are no patterns.
+spec fn Fold.sees_all(self) -> Bool {
+  @is_real() and @before.ignoring.is_empty() and @after.ignoring.is_empty()
+}
+
 spec fn Fold.extends(self, other: Fold) -> Bool {
   @before.view.extends(other.before.view)
     and identical(@after.view, other.after.view)
     and @before.top == other.before.top
     and @after.top == other.after.top
+    and identical(@before.ignoring, other.before.ignoring)
+    and identical(@after.ignoring, other.after.ignoring)
 }
 
 // Whether a file is the one that had its number, with the same stamp, or else will be reported.
@@ -105,7 +112,7 @@ pub fn net_changes(
 
   fold.visit_touched()
   fold.visit_pairs()
-  proof if fold.is_real() { all_are_seen(fold) }
+  proof if fold.sees_all() { all_are_seen(fold) }
   fold.settle_arrivals(pieces)
   fold.changes()
 }
@@ -114,13 +121,13 @@ pub fn net_changes(
 // matches.
 fn Fold.visit_touched(edit self) {
   proved require @before.view.is_fresh()
-  claim if @is_real() { @has_seen_touched() }
+  claim if @sees_all() { @has_seen_touched() }
   claim @advances(old self) and (succeeds or not @is_real())
 
   tree = @after.view.tree
   for id in 0..@before.view.touched_count {
     invariant @advances(old self)
-    invariant if @is_real() { @has_seen_matches() }
+    invariant if @sees_all() { @has_seen_matches() }
 
     @prefetch_beyond(id)
     if @before.view.fate(id).state == :absent { continue }
@@ -138,7 +145,7 @@ fn Fold.visit_touched(edit self) {
 
   for id in 0..@before.view.touched_count {
     invariant @advances(old self)
-    invariant if @is_real() {
+    invariant if @sees_all() {
       @has_seen_matches() and every done in 0..id { @has_seen_if_kept(@before.view.number(done)) }
     }
 
@@ -160,9 +167,9 @@ fn Fold.visit_pairs(edit self) {
     if @opened.has(folder) { @is_pending(folder) }
   }
 
-  claim @extends(old self)
-  claim if @is_real() {
-    succeeds and @pending.is_empty() and @has_seen_opened() and @has_seen_all_of(old self)
+  claim @extends(old self) and (succeeds or not @is_real())
+  claim if @sees_all() {
+    @pending.is_empty() and @has_seen_opened() and @has_seen_all_of(old self)
   }
 
   if not (@before.top is some(top) and @after.top == top and @is_kept(top)) {
@@ -171,7 +178,7 @@ fn Fold.visit_pairs(edit self) {
 
   var olds = List<Id>(), is_matched = List<Bool>()
   while @pending.pop() is some(pair) {
-    invariant if @is_real() { @has_seen_opened() }
+    invariant if @sees_all() { @has_seen_opened() }
 
     olds.clear()
     if pair.before is some(folder) { @before.view.list_children(folder, edit olds) }
@@ -195,8 +202,8 @@ inline fn Fold.open(edit self, pair: Pair) {
 // Matches what an old folder held with what's in a new one. `is_matched` is only room to work in.
 inline fn Fold.visit_children(edit self, olds: [Id], folder: Number, edit is_matched: List<Bool>) {
   proved require every id in olds { @before.view.has_id(id) }
-  claim @advances(old self)
-  claim if @is_real() { succeeds and @has_seen_all_in(folder) }
+  claim @advances(old self) and (succeeds or not @is_real())
+  claim if @sees_all() { @has_seen_all_in(folder) }
 
   tree = @after.view.tree
   children = tree.children(folder) else panic("a pair is of folders")
@@ -204,7 +211,7 @@ inline fn Fold.visit_children(edit self, olds: [Id], folder: Number, edit is_mat
   is_matched.clear()
   is_matched.grow_to(children.size(), false)
   for id in olds {
-    invariant if @is_real() {
+    invariant if @sees_all() {
       every at, has_match in is_matched {
         if has_match { @has_seen(children.number_at(at)) }
       }
@@ -218,7 +225,7 @@ inline fn Fold.visit_children(edit self, olds: [Id], folder: Number, edit is_mat
   }
 
   for position, has_match in is_matched {
-    invariant if @is_real() {
+    invariant if @sees_all() {
       every at in 0..is_matched.size {
         if at < position or is_matched[at] { @has_seen(children.number_at(at)) }
       }
@@ -237,9 +244,9 @@ inline fn Fold.visit_children(edit self, olds: [Id], folder: Number, edit is_mat
 // Whether a folder's number is the same folder both times, and is watched both times.
 inline fn Fold.is_kept(edit self, folder: Number) -> Bool {
   claim identical(@before.view, old @before.view)
-  claim if @is_real() { succeeds and result == @keeps(folder) }
+  claim if @sees_all() { succeeds and result == @keeps(folder) }
   claim @advances(old self) and (succeeds or not @is_real())
-  claim if succeeds and result { @before.view.has(folder) }
+  claim if succeeds and result { @before.view.outlasts(folder) }
 
   if @last_kept is some((number, answer)) and number == folder { return answer }
   answer = @before.view.survives(folder) and @stays_watched(folder)
@@ -250,7 +257,8 @@ inline fn Fold.is_kept(edit self, folder: Number) -> Bool {
 fn Fold.stays_watched(edit self, folder: Number) -> Bool {
   proved require if @is_real() { @before.view.has(folder) and @after.view.has(folder) }
   claim @advances(old self) and identical(@before.view, old @before.view)
-  claim if @is_real() and @before.view.outlasts(folder) { succeeds and result == @keeps(folder) }
+  claim succeeds or not @is_real()
+  claim if @sees_all() and @before.view.outlasts(folder) { succeeds and result == @keeps(folder) }
 
   if @before.top == folder and @after.top == folder { return true }
   @before.has(folder)
@@ -265,7 +273,7 @@ inline fn Fold.visit_old(edit self, id: Id, successor: Number?) -> Number? {
   proved require @before.view.has_id(id)
   claim @before.view.has_matches_of(old @before.view)
   claim if succeeds and result is some(matched) {
-    successor == matched and (@has_seen(matched) or not @is_real())
+    successor == matched and (@has_seen(matched) or not @sees_all())
   }
 
   claim @advances(old self) and (succeeds or not @is_real())
@@ -299,7 +307,7 @@ inline fn Fold.visit_old(edit self, id: Id, successor: Number?) -> Number? {
 
 // Visits a new node that hasn't been matched by its name.
 fn Fold.visit_unmatched(edit self, number: Number) {
-  claim identical(@before.view, old @before.view) and (@has_seen(number) or not @is_real())
+  claim @before.view.has_matches_of(old @before.view) and (@has_seen(number) or not @sees_all())
   claim @advances(old self) and (succeeds or not @is_real())
 
   kind = @after.view.tree.node(number).kind()
@@ -314,6 +322,8 @@ fn Fold.visit_unmatched(edit self, number: Number) {
 
 // Visits an unmatched new node that's listed, and isn't a kept folder.
 inline fn Fold.visit_arrival(edit self, number: Number) {
+  claim identical(@before.view, old @before.view) and @has_seen(number) and @advances(old self)
+
   if @after.view.tree.node(number).kind() == :file {
     @arrivals.push(number)
   } else {
@@ -324,6 +334,10 @@ inline fn Fold.visit_arrival(edit self, number: Number) {
 
 // Visits what's untouched beneath a kept folder, and is ignored at only one of its two paths.
 fn Fold.visit_crossings(edit self, folder: Number) {
+  proved require if @is_real() { @before.view.has(folder) and @after.view.has(folder) }
+  claim @before.view.has_matches_of(old @before.view)
+  claim @advances(old self) and (succeeds or not @is_real())
+
   if @after.ignoring.is_empty() { return }
 
   shift = Shift {
@@ -408,7 +422,7 @@ inline fn wanted(tree: Tree, number: Number) -> Wanted {
 // Lists the deletions, moves, creations and edits, each in the order of their paths.
 fn Fold.changes(edit self) -> List<Change> {
   // No file beneath the watched folder that's new, or has been written, is left out.
-  proved require if @is_real() {
+  proved require if @sees_all() {
     every file: Number {
       if @after.view.tree.row(file).use == :file and @after.covers(file) { @accounts_for(file) }
     }

@@ -34,10 +34,15 @@ pub spec fn Region.knows_rightly(self) -> Bool {
   }
 }
 
+pub spec fn Region.differs_only_in_scopes(self, other: Region) -> Bool {
+  identical(self, Region { ..other, scopes: @scopes })
+}
+
 pub fn Region.new(take view: View, folder: Str, ignoring: Patterns) -> Region {
   from view, ignoring
 
   claim identical(result.view, old view) and result.knows_rightly()
+  claim identical(result.ignoring, ignoring)
 
   top = view.folder_at(folder)
   Region { view, top, ignoring }
@@ -45,7 +50,7 @@ pub fn Region.new(take view: View, folder: Str, ignoring: Patterns) -> Region {
 
 // Whether a node is beneath the top, and isn't the top itself.
 pub fn Region.has(edit self, number: Number) -> Bool fails Rescan {
-  claim identical(@view, old @view) and @top == old @top
+  claim identical(@view, old @view) and @top == old @top and identical(@ignoring, old @ignoring)
   claim if @view.is_real() and @view.has(number) and (old self).knows_rightly() {
     @knows_rightly() and succeeds and result == @covers(number)
   }
@@ -94,6 +99,10 @@ pub fn Region.has(edit self, number: Number) -> Bool fails Rescan {
 
 // Whether a node that's beneath the top is ignored, itself or along with a folder above it.
 pub inline fn Region.ignores(edit self, number: Number, kind: Kind) -> Bool fails Rescan {
+  claim @differs_only_in_scopes(old self)
+  claim if @view.is_real() and @view.has(number) { succeeds }
+  claim if @ignoring.is_empty() { succeeds and not result }
+
   if @ignoring.is_empty() { return false }
 
   place = @view.place(number)
@@ -103,14 +112,24 @@ pub inline fn Region.ignores(edit self, number: Number, kind: Kind) -> Bool fail
 
 // The folder is the top or is beneath it. Returns none if it's ignored.
 pub fn Region.scope(edit self, folder: Number) -> Scope? fails Rescan {
+  claim @differs_only_in_scopes(old self)
+  claim if @view.is_real() and @view.has(folder) { succeeds }
+
   id = @find_scope(folder)
   @scopes.at(id)
 }
 
 // Climbs to the nearest folder whose scope is known, and works out the rest on the way back down.
 fn Region.find_scope(edit self, folder: Number) -> Id fails Rescan {
+  claim @differs_only_in_scopes(old self)
+  claim if @view.is_real() and @view.has(folder) { succeeds }
+
   var unknown = List<Number>(), at = folder
   while @top != at and @scopes.find(at) is none {
+    invariant if @view.is_real() and @view.has(folder) {
+      @view.has(at) and every passed in unknown { @view.has(passed) }
+    }
+
     unknown.push(at)
     at = @view.place(at).parent
   }

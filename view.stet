@@ -240,6 +240,8 @@ pub inline fn View.survives(self, number: Number) -> Bool {
 
 // Whether no record mentions a node of the present.
 pub fn View.is_untouched(self, number: Number) -> Bool {
+  claim if result { @has(number) }
+
   @state(number) == :unwritten and @has_stayed(number)
 }
 
