@@ -26,6 +26,8 @@ pub type Disputed = only(Set<Str>) | any_name
 internal fn Patterns.disputed(self, first: Scope, second: Scope) -> Disputed {
   from self
 
+  claim terminates
+
   var names = Set<Str>()
   if first == second { return :only(names) }
 

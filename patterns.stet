@@ -41,6 +41,16 @@ pub const no_patterns = Patterns {}
 
 // Reads a text that has a pattern on each line.
 pub fn Patterns.parse(text: Str) -> Patterns fails BadPattern {
+  claim fails == any line in text.lines() { parse_line(line) is none }
+  claim if fails BadPattern { line } {
+    1 <= line <= text.lines().size and every index in 0..line {
+      (parse_line(text.lines()[index]) is none) == (index == line - 1)
+    }
+  }
+
+  claim never panics
+  claim terminates
+
   var patterns = Patterns {}
   for index, line in text.lines() {
     steps = parse_line(line) else fail BadPattern { line: index + 1 }
@@ -91,6 +101,8 @@ internal fn Patterns.top_scope(self) -> Scope { @top }
 
 // Whether a name is ignored, in a folder that isn't.
 internal fn Patterns.ignores(self, scope: Scope, name: Str, kind: Kind) -> Bool {
+  claim terminates
+
   last = max(@last_match(@everywhere, name, kind), @last_match(scope.next, name, kind))
   last != no_match and not @steps[last].brings_back
 }
@@ -116,6 +128,8 @@ internal fn Patterns.enter(self, scope: Scope, name: Str) -> Scope? {
 
 // The same, for a folder that's known not to be ignored.
 internal fn Patterns.inside(self, scope: Scope, name: Str) -> Scope {
+  claim terminates
+
   var next = scope.next.filter(id => @steps[id].is_deep)
   for ids in [@everywhere[..], scope.next[..]] {
     for id in ids {
