@@ -1,6 +1,9 @@
 # Notes
 
 ## Open questions
+- How exact is rule 5's "could treat differently"? We compare what's left of each pattern as it's
+  written, since an exact answer can take exponential time, against rule 11. So with `*.log` and a
+  needless `src/**/debug.log`, a moved `src` is looked through, though nothing in it can differ.
 - Is a set with a backward range, such as `[z-a]`, "empty"? We say no, and only refuse `[]`. Such a
   range holds no characters.
 - Should a backup that's ignored, and still there at the poll, count as removed? We say no, as for

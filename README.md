@@ -37,6 +37,7 @@ demo/main.stet is a longer story. Build it with `stet build demo/main.stet -o tm
 | `write`, `read`, `entry`, `make_folders`, `move`, `remove`, `remove_all` | Work on paths, and fail with `Refused`. `move` replaces its target as POSIX's rename does. |
 | `scan(folder)` | Returns a cursor, and a sorted map from each path beneath the folder to `:folder` or `:file(stamp)`. A stamp has a size and a revision. |
 | `changes_since(cursor, folder)` | Returns `:changes(list, next_cursor)` or `:rescan(reason)`. It keeps no state, so any number of tools can poll any folders. |
+| `Patterns.parse(text)` | Reads patterns of paths to ignore, which `scan` and `changes_since` take as a last argument. It fails with `BadPattern`. |
 | `whatchanged.apply(edit listing, changes)` | Brings a listing up to date. If it notices that the changes are for another listing, it fails and changes nothing. |
 | `cursor()`, `"{cursor}"`, `Cursor.parse(text)` | Mark the present, and save a cursor and read it back. |
 | `to_image()`, `Volume.from_image(bytes)` | Save and mount the volume with its change record. Cursors stay good. |
@@ -87,11 +88,60 @@ The limit is that contents and time aren't looked at, so an unrelated file can b
 
 The changes still give exactly the current listing.
 
+## Ignoring paths
+Read a text of patterns once, and give the same ones to a scan and to the polls that follow it. They
+make no difference to any other tool. To change them, scan again.
+
+```stet
+import local/whatchanged { Patterns, Volume }
+
+fn main() {
+  ignoring = Patterns.parse("node_modules/\n/src/gen\nlib/*.map")
+  var volume = Volume.new(1 << 20)
+  volume.make_folders("app/src/gen")
+  for file in ["a.js", "a.map", "gen/x.js"] { volume.write("app/src/{file}", "") }
+  seen = volume.scan("app", ignoring)  // This lists src, src/a.js and src/a.map.
+
+  volume.make_folders("app/node_modules")
+  volume.move("app/src", "app/lib")
+
+  // deleted src/a.map, moved src -> lib, created lib/gen/, created lib/gen/x.js
+  if volume.changes_since(seen.cursor, "app", ignoring) is :changes(changes, _) {
+    for change in changes { Console.print("{change}") }
+  }
+}
+```
+
+Each line is a pattern, in git's form. Trailing spaces and carriage returns are dropped. Empty lines,
+and those that start with `#`, are skipped.
+
+| Pattern | Matches |
+|-|-|
+| `dist` | That name, at any depth. Case matters. |
+| `/dist`, `src/gen` | That whole path, from the watched folder. The watched folder and those above it are never matched. |
+| `dist/`, `src/gen/` | The same, but only folders. |
+| `*.sw?`, `log[0-9_]` | Within a name, `*` is any run of characters, even none or a leading dot. `?` is one Unicode code point, and `[0-9_]` is one from that set. |
+| `src/**/*.snap` | `**` as a whole name is any number of folders, even none. |
+| `dist/**` | Everything inside the folder, but not the folder. |
+| `!keep.log` | Brings a path back. The last pattern that matches decides, but all that's beneath an ignored folder stays ignored. |
+
+`BadPattern` has the first bad `line`, counted from 1. A pattern is bad if it has a backslash; a name
+that's empty, `.` or `..`; or a set that's unclosed, empty, or holds `[`, `!` or `^`.
+
+**An ignored path counts as outside the watched folder.**
+- What moves to an ignored path is deleted, and what comes from one has come from outside.
+- A moved folder is still one move. What that makes ignored is also deleted, at its old path, and
+  what stops being ignored has come from outside.
+- A save is recognized even if its temporary file or its backup is ignored.
+- A folder that isn't ignored is listed even if all that it holds is.
+- Ignored paths are still recorded, so an install can still fill the area and bring on a rescan.
+
 ## Speed
 A poll's work depends on the records since the cursor, the changes that it reports, and the depth of
-their paths. Only a folder that arrives from outside, or is replaced by a new one, is looked through.
-If nothing beneath the watched folder has changed, the records are checksummed but not folded.
-`apply` takes time for each path that it changes. These polls were timed by test/scale.stet:
+their paths. Without patterns, only a folder that arrives from outside, or is replaced by a new one,
+is looked through. If nothing beneath the watched folder has changed, the records are checksummed but
+not folded. `apply` takes time for each path that it changes. These polls were timed by
+test/scale.stet:
 
 | Since the cursor | 1,000 files | 100,000 files | 1,000,000 files |
 |-|-:|-:|-:|
@@ -112,15 +162,38 @@ saves, branch switches, builds, an install and a restart. A day takes about 130 
 about 165 MB in the restart, when the benchmark holds two volumes and the image. Build it with
 `stet build bench/days.stet -o tmp/days`.
 
+### The cost of patterns
+Neither a scan nor a poll looks through a folder that stays ignored, though a poll still reads its
+records. So `dist/` is cheaper than `dist/**`, where each name directly in `dist` has to be tested.
+Each name that's looked at is tested against the patterns that could apply in its folder. One test
+usually takes about 7 ns, and at worst the pattern's length times the name's. The worst that's known
+is 6 s, for a pattern of 50 KB and a name of 100 KB.
+
+A moved folder is looked into only where what's left of the patterns differs between its two paths.
+These were timed by hand, with 100,000 files in 10,000 folders beneath `src`, and `src` moved to `lib`:
+
+| Patterns | What the poll looks at | Poll | Scan |
+|-|-|-:|-:|
+| None | Nothing | 0.3 µs | 10 ms |
+| `*.log` and `/dist` | Nothing | 0.5 µs | 13 ms |
+| `/src/gen` | Just `gen` | 0.9 µs | 11 ms |
+| `src/**/*.snap` and `lib/**/*.snap` | Nothing | 0.9 µs | 12 ms |
+| `src/**/*.snap` | All that isn't in an ignored folder | 10 ms | 12 ms |
+| That, and 100 more like `*.log` | The same | 230 ms | 75 ms |
+
+What's left of the patterns is compared as it's written. So `src/**/debug.log` has the folder looked
+through even if `*.log` already covers it.
+
 ## What's proved
-Apart from the last line, this is about calls that return. It doesn't rule out a panic or a hang.
+Unless a line says otherwise, this is about calls that return, and doesn't rule out a panic or a hang.
 A *good* cursor is one that this volume has given since it was made or mounted.
 
 **Cursors and the record**
 - A poll answers `:rescan(:overwritten)` exactly when more bytes have been recorded since its cursor
   than the area holds. It fails only if the folder's path has `..` in it.
 - Until then, a good cursor gets changes, and never `:unknown_cursor` or `:damaged`, whatever calls
-  are made (proved.stet). The cursor that comes with them is good, and marks the present.
+  are made (proved.stet). The cursor that comes with them is good, and marks the present. All of that
+  holds with any patterns.
 - A call that changes anything leaves a record. A good cursor reads back exactly the records that
   came after it, whether they're in the area or still in its batch. The area never changes size.
 - An image has the area's bytes in order, and a mount that succeeds gets the same ones back.
@@ -134,8 +207,9 @@ A *good* cursor is one that this volume has given since it was made or mounted.
   names and stamps beneath it.
 - The fold only makes a path for a file or a folder that was there at a good cursor or is there now,
   by the name and parent that it had or has. So it makes none for one that came and went.
-- Every file beneath the watched folder that's new or written since a good cursor gets onto the
-  fold's list of creations or of edits. A poll that folds answers with just what the fold returns.
+- If there are no patterns, every file beneath the watched folder that's new or written since a good
+  cursor gets onto the fold's list of creations or of edits.
+- A poll that folds gives the fold its own folder and patterns, and answers with just what it returns.
 - A folder's children are just what names it as its parent, and no folders hold each other, even
   after mounting a forged image.
 
@@ -146,12 +220,23 @@ These are about the rows of the file table. They stop short of the text in a pol
 - An `apply` that's refused leaves the listing with the same paths and entries.
 - No input makes `Cursor.parse`, or the reader of one record, panic.
 
+**Patterns**
+- No text makes `Patterns.parse` panic or loop forever. It fails just when some line is bad, and
+  names the first. Which lines are bad is only tested.
+- Testing a name against the patterns always ends, and so does comparing them for one moved folder.
+  How soon is only tested.
+
 ## What's only tested
 - **That the changes are exact.** No proof covers finding a folder or a file by its name, choosing
   the deletions and moves, telling a creation from an edit, or spelling out and sorting the paths of
   a poll or a scan. Polls are compared with whole listings after random histories, with and without
   mounts, and after every history of up to four steps in one small tree. That also checks that each
   change is needed.
+- **That patterns leave out just what they ignore, and that polls with them are exact.** Scans are
+  compared with a model of the words under "Ignoring paths". The histories above, and those with
+  saves and direct writes, are also run with patterns.
+- That a folder which stays ignored costs nothing, and that a moved one isn't looked into needlessly.
+  test/ignored.stet times those with 1,000 files and with 100,000.
 - That files which come and go make no difference to the rest of the answer, unless they take a name
   that another file has left.
 - That saves are recognized. Polls are compared with a model of the words under "Saves", after
