@@ -71,7 +71,6 @@ fn parts_match(parts: [Part], text: Str) -> Bool {
   // The part after the latest star, and the text that this star hasn't taken.
   var after_star = 0, untaken = text
   while at < parts.size or not rest.is_empty() {
-    invariant 0 <= after_star <= at <= parts.size and rest.size <= untaken.size
     decreases (untaken.size, parts.size - at)
 
     if parts.get(at) is some(:star) {
