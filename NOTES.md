@@ -1,14 +1,7 @@
 # Notes
 
 ## Open questions
-- How exact is rule 5's "could treat differently"? We compare what's left of each pattern as it's
-  written, since an exact answer can take exponential time, against rule 11. So with `*.log` and a
-  needless `src/**/debug.log`, a moved `src` is looked through, though nothing in it can differ.
-- Is a set with a backward range, such as `[z-a]`, "empty"? We say no, and only refuse `[]`. Such a
-  range holds no characters.
-- Should a backup that's ignored, and still there at the poll, count as removed? We say no, as for
-  one outside the watched folder. So with `*~`, moving `a` to `b`, `b` to `b~` and writing a new `b`
-  reads "deleted a, created b". If `b~` is then removed, it's "moved a -> b, edited b".
+None.
 
 ## Rules that must always hold
 1. Applying the reported changes to my old listing gives exactly the current listing.
@@ -22,8 +15,10 @@
    renaming it reads "deleted a, moved t -> b, edited b".
 5. A poll costs the same on a huge tree as on a small one, for the same changes. The exception is a
    moved folder, which is looked into as far as my patterns could treat its old and new paths
-   differently.
-6. The change record never takes more room than it was given.
+   differently. That's judged by what's left of each pattern as it's written, since an exact answer
+   can take exponential time. So with `*.log` and a needless `src/**/debug.log`, a moved `src` is
+   looked through.
+6. The change record never takes more room than it was last given.
 7. A call that's refused changes nothing.
 8. Nothing that my patterns ignore is ever in my listing or reported to me, and nothing else is left
    out of my listing.
@@ -31,11 +26,19 @@
    those patterns gives now.
 10. A scan or a poll costs the same however many untouched files lie in folders that stay ignored.
 11. No pattern makes a call hang.
+12. Changing the record's size never changes a file, a folder or a stamp, and is never reported as a
+    change.
+13. When a poll gives me changes, they're the ones that I'd have got if the record had always been
+    large enough.
 
 ## Other rules that a user would notice
-- "On-disk" means that the records are bytes in an area of fixed size, and that the whole volume can
-  be written as an image and mounted again. The package touches no real disk. Up to 255 bytes of
-  the newest records wait in a buffer on their way to the area, and count as being in it.
+- "On-disk" means that the records are bytes in an area of the size that I gave, and that the whole
+  volume can be written as an image and mounted again. The package touches no real disk. Up to 255
+  bytes of the newest records wait in a buffer on their way to the area, and count as being in it.
+- The record can be given any size that a new volume can have, at any time. That records nothing, and
+  its time doesn't depend on the number of files. Cursors carry over, and an image keeps the size.
+- A smaller size overwrites at once what it doesn't reach. A larger one brings nothing back, by rule
+  3: a cursor that was overwritten stays so, even after a mount, though the new size would reach it.
 - Each path in a folder that's moved in from outside counts as a change, since an exact listing needs
   them all. A folder that's renamed within the watched one, or moved out of it, is one change,
   whatever it holds.
@@ -67,3 +70,8 @@
   are one `*`.
 - In a set, a `-` that isn't between the two ends of a range is itself. So is a `]` outside a set.
   Leading spaces, and tabs anywhere, are part of a pattern.
+- A set with a backward range, such as `[z-a]`, is accepted, and that range holds no characters. Only
+  `[]` is refused as empty.
+- A backup that's ignored, and still there at the poll, doesn't count as removed, just as one outside
+  the watched folder doesn't. So with `*~`, moving `a` to `b`, `b` to `b~` and writing a new `b` reads
+  "deleted a, created b". If `b~` is then removed, it's "moved a -> b, edited b".
