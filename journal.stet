@@ -51,10 +51,14 @@ const batch_size = 256
 
 // The newest records wait in `pending` until there's a batch of them. They count against the area's
 // capacity as if they were in it. `digest` covers all that came before them.
+//
+// What came before `kept_from` had been overwritten when the area last changed size. A larger area
+// reaches back past that, but doesn't have those records.
 pub type Journal {
   pub readonly ring: Ring,
   digest: u64 = 0,
   pub readonly pending: List<u8> = [],
+  pub readonly kept_from: Position = 0,
   // For proofs, the records since it was made or restored: those that have reached the area, and
   // the rest.
   stored: ProofOnly<List<Record>> = proof_only([]),
@@ -125,6 +129,9 @@ pub spec fn Journal.is_at(self, cursor: Cursor) -> Bool {
 
 pub fn Journal.position(self) -> Position { @ring.end + @pending.size }
 
+// The earliest position whose records haven't been overwritten.
+pub fn Journal.oldest(self) -> Position { max(@kept_from, @position() - @ring.capacity()) }
+
 pub fn Journal.whole_digest(self) -> u64 { crc.crc64(@digest, @pending) }
 
 pub fn Journal.cursor(self) -> Cursor {
@@ -184,6 +191,16 @@ fn Journal.flush(edit self) {
   (@stored, @waiting) = (proof_only(@stored + @waiting), proof_only([]))
 }
 
+// Gives the area a new size, and keeps as many of the newest records as fit.
+pub fn Journal.set_capacity(edit self, capacity: Capacity) {
+  if capacity == @ring.capacity() { return }
+
+  // The batch may be more than the new area holds.
+  @flush()
+  @kept_from = @oldest()
+  @ring.set_capacity(capacity)
+}
+
 pub proof fn continues_both(first: Journal, second: Journal, third: Journal) {
   require second.continues(first), third.continues(second)
 
@@ -237,7 +254,7 @@ pub fn Journal.area(self) -> Recorded {
 
 // Returns the bytes of the records that were appended after the cursor.
 pub fn Journal.since(self, cursor: Cursor) -> Recorded fails Rescan {
-  claim (fails Rescan.overwritten) == (@position() - cursor.position > @ring.capacity())
+  claim (fails Rescan.overwritten) == (cursor.position < @oldest())
   claim succeeds == @accepts(cursor)
   claim never fails Rescan.damaged
   claim if succeeds {
@@ -251,7 +268,7 @@ pub fn Journal.since(self, cursor: Cursor) -> Recorded fails Rescan {
   }
 
   if cursor.position > @position() { fail :unknown_cursor }
-  if @position() - cursor.position > @ring.capacity() { fail :overwritten }
+  if cursor.position < @oldest() { fail :overwritten }
 
   // The same bytes never take two digests to one. So the cursor leads to the present digest exactly
   // when it agrees with the one at the start of the batch.

@@ -66,6 +66,42 @@ test "a cursor is checked and followed whether its records are in the area or st
   }
 }
 
+test "a new size keeps the records that fit, whether they're in the area or still pending" {
+  var journal = Journal.new(each(10, 1000))
+  first = journal.cursor()
+  journal.append(creation("a"))
+  second = journal.cursor()
+  journal.append(creation("b"))
+
+  capacity = each(4, 5, 9, 10, 11, 2000)
+  journal.set_capacity(capacity)
+  expect journal.bytes_since(journal.cursor()) == []
+  history: List<u8> = [0, 1, 0, 1, 'a', 0, 1, 0, 1, 'b']
+  for cursor in [first, second] {
+    bytes = history[cursor.position..]
+    if bytes.size > capacity {
+      expect journal.since(cursor) fails :overwritten
+    } else {
+      expect journal.bytes_since(cursor) == bytes
+    }
+  }
+}
+
+test "a larger size doesn't revive a cursor, even one that only the batch had pushed out" {
+  var journal = Journal.new(10)
+  lost = journal.cursor()
+  journal.append(creation("a"))
+  journal.append(creation("b"))
+  kept = journal.cursor()
+  journal.append(creation("c"))
+  expect journal.pending.size == 5
+
+  journal.set_capacity(100)
+  journal.set_capacity(each(100, 50, 200))
+  expect journal.since(lost) fails :overwritten
+  expect journal.bytes_since(kept) == [0, 1, 0, 1, 'c']
+}
+
 test "a cursor is read back from its text" (cursor: Cursor) {
   expect Cursor.parse("{cursor}") == cursor
 }

@@ -48,6 +48,21 @@ pub fn Ring.append(edit self, bytes: [u8]) {
   @end += bytes.size
 }
 
+// Keeps as many of the newest bytes as fit. Any room that's left counts as older, and holds zeros.
+pub fn Ring.set_capacity(edit self, capacity: Capacity) {
+  spec kept = min(capacity, (old self).capacity())
+
+  claim @capacity() == capacity and @end == old @end
+  claim @in_order()[capacity - kept..] == (old self).in_order()[(old self).capacity() - kept..]
+
+  (older, newer) = @last(min(capacity, @capacity()))
+  var resized = Ring.new(capacity)
+  resized.append(older)
+  resized.append(newer)
+  resized.end = @end
+  self = resized
+}
+
 // Returns the newest bytes, in two pieces. The first is empty unless they wrap around the end.
 pub fn Ring.last(self, size: Size) -> ([u8], [u8]) {
   require size <= @capacity()
@@ -58,7 +73,7 @@ pub fn Ring.last(self, size: Size) -> ([u8], [u8]) {
   (@area[@area.size - (size - @head)..], @area[..@head])
 }
 
-// Returns the bytes that were appended after `start`, or none if any of them has been overwritten.
+// Returns the bytes that were appended after `start`, or none if they're more than the area holds.
 pub fn Ring.since(self, start: Position) -> ([u8], [u8])? {
   require start <= @end
 

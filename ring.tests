@@ -14,6 +14,20 @@ test "bytes can be read until the first of them is overwritten" {
   expect ring.joined_since(5) == []
 }
 
+test "a new size keeps the newest bytes that fit, wherever the area had wrapped" {
+  var ring = Ring.new(4)
+  for _ in 0..each(0..4) { ring.append([9]) }
+  for byte in [1, 2, 3, 4] { ring.append([u8(byte)]) }
+  (end, capacity) = (ring.end, each(1..=6))
+  ring.set_capacity(capacity)
+  ring.append([5])
+
+  (older, newer) = ring.last(capacity)
+  expected: List<u8> = [0, 1, 2, 3, 4, 5]
+  expect concat([older, newer]) == expected.last_items(capacity)
+  expect ring.end == end + 1 and ring.area.size == capacity
+}
+
 type SmallCapacity = Int where 1 <= it <= 12
 
 test "it agrees with a list that forgets nothing" (
