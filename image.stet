@@ -1,6 +1,7 @@
 // A whole volume as bytes. Fixed-size numbers are little-endian.
 //
-//   4 bytes   "WCV1"
+//   4 bytes   "WCV1", or "WCV2" if the area has grown and reaches back past the records that it has
+//   varint    only in "WCV2", the position of the oldest of those
 //   varint    the journal's position
 //   8 bytes   the journal's digest
 //   varint    the size of the circular area, and then the area, from its oldest byte
@@ -20,6 +21,7 @@ import ./records { Number, put_head, put_sized }
 import ./tree { Loader, Tree, lookahead }
 
 const magic = "WCV1"
+const grown_magic = "WCV2"
 
 pub type BadImage = not_an_image | damaged
 
@@ -63,7 +65,13 @@ pub fn encode(tree: Tree, journal: Journal) -> List<u8> {
   out.reserve_exact(
     journal.ring.capacity() + tree.max_text_size() + framing_size * (tree.row_count() + 1)
   )
-  out.extend(magic)
+  if journal.has_gap() {
+    out.extend(grown_magic)
+    leb128.put(edit out, u64(journal.kept_from))
+  } else {
+    out.extend(magic)
+  }
+
   leb128.put(edit out, u64(journal.position()))
   out.put_le64(journal.whole_digest())
   leb128.put(edit out, u64(journal.ring.capacity()))
@@ -120,7 +128,7 @@ pub fn decode(bytes: [u8]) -> (Tree, Journal) fails BadImage {
     }
   }
 
-  if not bytes.starts_with(magic) { fail :not_an_image }
+  if not bytes.starts_with(magic) and not bytes.starts_with(grown_magic) { fail :not_an_image }
   end = bytes.size - 4
   if end < magic.size { fail :damaged }
   decode_parts(bytes[..end], bytes.load_le32(end)) catch cursor.Error(_) { fail :damaged }
@@ -136,11 +144,11 @@ fn decode_parts(bytes: [u8], checksum: u32) -> (Tree, Journal) {
   }
 
   var input = cursor.new(bytes), sum = Sum {}
-  _ = input.bytes(magic.size)
+  kept_from = if input.bytes(magic.size) == grown_magic.bytes { input.varint_size() } else { 0 }
   position = input.varint_size()
   digest = input.le64()
   saved_area = input.length_prefixed()
-  if saved_area.is_empty() { fail BadImage.damaged }
+  if saved_area.is_empty() or kept_from > position { fail BadImage.damaged }
 
   var area = List<u8>()
   area.reserve_exact(saved_area.size)
@@ -164,7 +172,7 @@ fn decode_parts(bytes: [u8], checksum: u32) -> (Tree, Journal) {
   sum.extend_to(bytes, bytes.size)
   if sum.value != checksum { fail BadImage.damaged }
   tree = rows.finish() else fail BadImage.damaged
-  (tree, Journal.restore(Ring.restore(area, position), digest))
+  (tree, Journal.restore(Ring.restore(area, position), digest, kept_from))
 }
 
 inline fn decode_row(edit input: cursor.Cursor, position: Size, edit rows: Loader) {

@@ -75,7 +75,9 @@ pub fn Journal.new(capacity: Capacity) -> Journal {
   Journal { ring: Ring.new(capacity) }
 }
 
-pub fn Journal.restore(take ring: Ring, digest: u64) -> Journal { Journal { ring, digest } }
+pub fn Journal.restore(take ring: Ring, digest: u64, kept_from: Position) -> Journal {
+  Journal { ring, digest, kept_from }
+}
 
 // As many of the newest bytes as the area holds, whether or not they have reached it.
 pub spec fn Journal.newest(self) -> [u8] { (@ring.in_order() + @pending)[@pending.size..] }
@@ -131,6 +133,9 @@ pub fn Journal.position(self) -> Position { @ring.end + @pending.size }
 
 // The earliest position whose records haven't been overwritten.
 pub fn Journal.oldest(self) -> Position { max(@kept_from, @position() - @ring.capacity()) }
+
+// Whether the area has grown, and still reaches back to records that had been overwritten by then.
+pub fn Journal.has_gap(self) -> Bool { @kept_from > max(0, @position() - @ring.capacity()) }
 
 pub fn Journal.whole_digest(self) -> u64 { crc.crc64(@digest, @pending) }
 

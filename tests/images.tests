@@ -80,8 +80,8 @@ test "an image that's cut short, or has a bit flipped, is refused" {
 }
 
 // An image with a good checksum, a position of 5 and these rows.
-fn forged(rows: [u8], area: [u8] = [0]) -> List<u8> {
-  var image = concat(["WCV1", [5], [0; 8], [u8(area.size)], area, rows])
+fn forged(rows: [u8], area: [u8] = [0], start: [u8] = "WCV1") -> List<u8> {
+  var image = concat([start, [5], [0; 8], [u8(area.size)], area, rows])
   image.put_le32(crc.crc32(0, image))
   image
 }
@@ -91,6 +91,23 @@ test "the format, worked by hand" {
   volume = Volume.from_image(image)
   expect volume.read("d/f") == "hi".bytes and volume.cursor().position == 5
   expect volume.to_image() == image
+}
+
+test "the format for an area that has grown, worked by hand" {
+  // The area reaches back to position 1, and has the records from 3 on.
+  image = forged([2, 0, 0], area: [0, 0, 7, 7], start: "WCV2\u{3}")
+  volume = Volume.from_image(image)
+  expect volume.capacity() == 4 and volume.to_image() == image
+
+  position = each(0..=5)
+  cursor = Cursor.parse("{position}-0000000000000001") else panic("a cursor's text")
+  expect volume.changes_since(cursor, "")
+    == :rescan(if position < 3 { :overwritten } else { :unknown_cursor })
+}
+
+test "an image is refused if its oldest record is from the future" {
+  expect Volume.from_image(forged([2, 0, 0], start: "WCV2\u{5}")).cursor().position == 5
+  expect Volume.from_image(forged([2, 0, 0], start: "WCV2\u{6}")) fails :damaged
 }
 
 test "a save is recognized in an image whose moves record what they replace first" {
