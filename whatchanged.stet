@@ -152,6 +152,10 @@ pub proof fn mounting_keeps_the_record(volume: Volume) {
 // The size of the change record, in bytes.
 pub fn Volume.capacity(self) -> Size { @journal.ring.capacity() }
 
+// Gives the change record a new size, and records nothing. Cursors carry over, but a smaller size
+// overwrites what it doesn't reach, and a larger one doesn't bring back what has been overwritten.
+pub fn Volume.set_capacity(edit self, capacity: Capacity) { @journal.set_capacity(capacity) }
+
 // Marks the present moment.
 pub fn Volume.cursor(self) -> Cursor {
   claim result.position == @journal.position() and @is_at(result)

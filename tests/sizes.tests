@@ -1,0 +1,150 @@
+// What polls say when the change record is given a new size.
+import codec
+import whatchanged { Cursor, Patterns, Snapshot, Volume }
+
+const overwritten = "the records since the cursor have been overwritten"
+
+fn app_volume(capacity: Int) -> Volume {
+  var volume = Volume.new(capacity)
+  volume.make_folders("app")
+  volume.write("app/a.js", "")
+  volume
+}
+
+fn write_the_thousand(edit volume: Volume) {
+  for n in 0..1000 { volume.write("app/f{n}.js", "") }
+}
+
+// The answer for a tool that wrote a.js and then the thousand.
+fn thousand_and_edit() -> Text {
+  List.filled_by(1000, n => "created f{n}.js").sorted().join(", ") + ", edited a.js"
+}
+
+// Polls app, and checks that any changes are exact.
+fn answer(volume: Volume, seen: Snapshot, lines: Str = "") -> Text {
+  ignoring = Patterns.parse(lines)
+  match volume.changes_since(seen.cursor, "app", ignoring) {
+    :rescan(reason) => "{reason}"
+    :changes(changes, next) => {
+      var listing = copy seen.listing
+      whatchanged.apply(edit listing, changes)
+      expect Snapshot { listing, cursor: next } == volume.scan("app", ignoring)
+      changes.map(change => "{change}").join(", ")
+    }
+  }
+}
+
+test "a larger size saves a rescan" {
+  var volume = app_volume(1024)
+  seen = volume.scan("app")
+  volume.write("app/a.js", "")
+  var unchanged = copy volume
+  volume.set_capacity(65_536)
+  write_the_thousand(edit volume)
+  write_the_thousand(edit unchanged)
+
+  expect volume.capacity() == 65_536
+  expect answer(volume, seen) == thousand_and_edit()
+  expect answer(unchanged, seen) == overwritten
+}
+
+test "a save is followed across a change of size, in an area that has wrapped" {
+  var volume = app_volume(1024)
+  for _ in 0..1000 { volume.write("app/a.js", "") }
+  seen = volume.scan("app")
+  volume.move("app/a.js", "app/b.js")
+  volume.write("app/b.tmp", "")
+  volume.set_capacity(each(4096, 200, 1024))
+  volume.move("app/b.tmp", "app/b.js")
+  volume.write("app/c.js", "")
+  expect answer(volume, seen) == "moved a.js -> b.js, created c.js, edited b.js"
+}
+
+test "a smaller size only loses the cursors that it doesn't reach" {
+  var volume = app_volume(65_536)
+  first = volume.scan("app")
+  write_the_thousand(edit volume)
+  second = volume.scan("app")
+  volume.write("app/a.js", "")
+  volume.set_capacity(1024)
+  expect answer(volume, first) == overwritten
+  expect answer(volume, second) == "edited a.js"
+}
+
+test "a smaller size reaches back exactly that many bytes" {
+  var volume = app_volume(65_536)
+  seen = volume.scan("app")
+  for _ in 0..100 { volume.write("app/a.js", "") }
+  expect volume.cursor().position - seen.cursor.position == 700
+
+  (capacity, expected) = each((700, "edited a.js"), (699, overwritten))
+  volume.set_capacity(capacity)
+  expect answer(volume, seen) == expected
+}
+
+test "a change of size records nothing, even down to one byte" {
+  var volume = app_volume(1024)
+  seen = volume.scan("app")
+  volume.set_capacity(1)
+  expect volume.cursor() == seen.cursor and volume.scan("app") == seen
+  expect volume.changes_since(seen.cursor, "app") == :changes([], seen.cursor)
+  volume.write("app/a.js", "")
+  expect answer(volume, seen) == overwritten
+}
+
+test "an image has the size that its volume had" {
+  var volume = app_volume(1024)
+  seen = volume.scan("app")
+  volume.write("app/a.js", "")
+  before = Volume.from_image(volume.to_image())
+  volume.set_capacity(65_536)
+  var after = Volume.from_image(volume.to_image())
+  write_the_thousand(edit after)
+
+  expect after.capacity() == 65_536 and answer(after, seen) == thousand_and_edit()
+  expect before.capacity() == 1024 and answer(before, seen) == "edited a.js"
+}
+
+test "an install that's ignored fits in a larger record" {
+  set_time_limit(120s)
+  var volume = app_volume(1 << 20)
+  seen = volume.scan("app", Patterns.parse("node_modules/"))
+  volume.write("app/a.js", "")
+  volume.set_capacity(8 << 20)
+  volume.make_folders("app/node_modules")
+  for n in 0..75_000 { volume.write("app/node_modules/m{n}.js", "") }
+
+  expect volume.cursor().position - seen.cursor.position > 1 << 20
+  expect answer(volume, seen, "node_modules/") == "edited a.js"
+}
+
+test "what writes or a smaller size have overwritten stays so in a larger record, and its image" {
+  var volume = app_volume(each(700, 65_536))
+  lost = volume.scan("app")
+  volume.write("app/a.js", "")
+  kept = volume.scan("app")
+  for _ in 0..100 { volume.write("app/a.js", "") }
+  volume.set_capacity(700)
+  volume.set_capacity(65_536)
+  if each(false, true) { volume = Volume.from_image(volume.to_image()) }
+
+  expect answer(volume, lost) == overwritten
+  write_the_thousand(edit volume)
+  expect answer(volume, lost) == overwritten
+  expect answer(volume, kept) == thousand_and_edit()
+}
+
+test "an image from before sizes could change keeps its cursors, and takes a new size" {
+  // Its area has 20 bytes. The file a was written four times, and then b was.
+  hex = "574356312d5b0a5d19c695efc51402020100055dcc020002000162020200055dcc02020000010001612100"
+    + "010001622d0007a6819b"
+  image = codec.from_hex(hex) else panic("hex")
+  lost = Cursor.parse("19-9a89d7c11ea39c15") else panic("a cursor's text")
+  kept = Cursor.parse("26-04f3f069a1473525") else panic("a cursor's text")
+  var volume = Volume.from_image(image)
+  expect volume.capacity() == 20 and volume.to_image() == image
+
+  volume.set_capacity(each(20, 19, 1024))
+  expect volume.changes_since(lost, "") == :rescan(:overwritten)
+  expect volume.changes_since(kept, "") is :changes([:created("b", _), :edited("a", _)], _)
+}
