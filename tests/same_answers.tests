@@ -5,7 +5,7 @@ import random { Rng }
 import whatchanged { Change, Cursor, Entry, Listing, Mismatch, Refused, Stamp, Volume }
 import ./plain/listing as plain_listing
 import ./plain/volume as plain
-import ./steps { Step, random_path, random_step }
+import ./steps { Step, random_capacity, random_path, random_step }
 
 type Watch { folder: Text, cursor: Cursor, listing: Listing }
 
@@ -38,6 +38,12 @@ fn Both.perform(edit self, step: Step) {
   })
 
   expect fast == slow and @fast.cursor() == @slow.cursor()
+}
+
+fn Both.set_capacity(edit self, capacity: Int) {
+  @fast.set_capacity(capacity)
+  @slow.set_capacity(capacity)
+  expect @fast.to_image() == @slow.to_image()
 }
 
 fn Both.paths(self) -> List<Text> { @slow.scan("").listing.keys() }
@@ -116,12 +122,14 @@ fn respelled_step(edit rng: Rng, step: Step) -> Step {
 
 test "histories in which a few names keep meeting" (seed: Int) {
   var rng = random.new(seed), both = Both.new(rng.between(1, 1500))
+  resizes = each(false, true)
   for _ in 0..100 {
     paths = both.paths()
     if rng.chance(0.1) {
       both.watch(if rng.chance(0.2) { "" } else { random_path(edit rng, paths) })
     }
 
+    if resizes and rng.chance(0.1) { both.set_capacity(random_capacity(edit rng)) }
     if rng.chance(0.02) { both.restart() }
     step = random_step(edit rng, paths)
     both.perform(respelled_step(edit rng, step))
@@ -302,6 +310,7 @@ test "a small folder leaves a large listing" {
 test "an image that's altered, and given a good checksum, is refused or read alike" (seed: Int) {
   var rng = random.new(seed), both = Both.new(1)
   for _ in 0..20 { both.perform(random_step(edit rng, both.paths())) }
+  both.set_capacity(each(1, 4))
   for _ in 0..30 {
     var image = both.slow.to_image()
     image.truncate(image.size - 4)

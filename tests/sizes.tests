@@ -1,6 +1,9 @@
 // What polls say when the change record is given a new size.
 import codec
+import random
 import whatchanged { Cursor, Patterns, Snapshot, Volume }
+import ./patterns_in_words { random_patterns }
+import ./steps { perform, random_capacity, random_path, random_step }
 
 const overwritten = "the records since the cursor have been overwritten"
 
@@ -147,4 +150,53 @@ test "an image from before sizes could change keeps its cursors, and takes a new
   volume.set_capacity(each(20, 19, 1024))
   expect volume.changes_since(lost, "") == :rescan(:overwritten)
   expect volume.changes_since(kept, "") is :changes([:created("b", _), :edited("a", _)], _)
+}
+
+// A cursor is lost once there has been a moment when the size didn't reach it.
+type Watch { folder: Text, cursor: Cursor, is_lost: Bool = false }
+
+test "a cursor that the size has always reached gets what an ample record gives" (seed: Int) {
+  (mounts, ignores) = (each(false, true), each(false, true))
+  var rng = random.new(seed), watches = List<Watch>()
+  var capacity = random_capacity(edit rng)
+  var volume = Volume.new(capacity), ample = Volume.new(1 << 15)
+  ignoring = Patterns.parse(if ignores { random_patterns(edit rng).join("\n") } else { "" })
+  for _ in 0..60 {
+    paths = ample.scan("").listing.keys()
+    if rng.chance(0.2) {
+      folder = if rng.chance(0.5) { "" } else { random_path(edit rng, paths) }
+      watches.push(Watch { folder, cursor: volume.cursor() })
+    }
+
+    if rng.chance(0.25) {
+      capacity = random_capacity(edit rng)
+
+      // Half of the sizes are within a byte of some cursor.
+      if rng.chance(0.5) and rng.choice(watches) is some(watch) {
+        capacity = max(1, ample.cursor().position - watch.cursor.position + rng.between(-1, 1))
+      }
+
+      volume.set_capacity(capacity)
+    } else {
+      step = random_step(edit rng, paths)
+      expect perform(edit volume, step) == perform(edit ample, step)
+    }
+
+    // Both are mounted, since that changes which numbers new files get, and so the digests.
+    if mounts and rng.chance(0.1) {
+      (volume, ample) = (Volume.from_image(volume.to_image()), Volume.from_image(ample.to_image()))
+    }
+
+    expect volume.capacity() == capacity and volume.scan("") == ample.scan("")
+    for edit watch in watches {
+      if ample.cursor().position - watch.cursor.position > capacity { watch.is_lost = true }
+      poll = volume.changes_since(watch.cursor, watch.folder, ignoring)
+      if watch.is_lost {
+        expect poll == :rescan(:overwritten)
+      } else {
+        expect poll is :changes(_, _)
+        expect poll == ample.changes_since(watch.cursor, watch.folder, ignoring)
+      }
+    }
+  }
 }

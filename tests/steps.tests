@@ -38,6 +38,9 @@ pub fn random_path(edit rng: Rng, existing: [Text]) -> Text {
   if rng.chance(0.5) { path } else { "{path}/{name}" }
 }
 
+// A size for the change record. Small ones are as likely as large ones.
+pub fn random_capacity(edit rng: Rng) -> Int { rng.between(1, 1 << rng.below(12)) }
+
 pub fn random_step(edit rng: Rng, existing: [Text]) -> Step {
   path = random_path(edit rng, existing)
   match rng.below(16) {

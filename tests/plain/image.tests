@@ -8,9 +8,15 @@ import ./journal { Journal }
 import ./tree { File, Node, Tree }
 
 const magic = "WCV1"
+const grown_magic = "WCV2"
 
 pub fn encode(tree: Tree, journal: Journal) -> List<u8> {
   var out = copy magic.bytes
+  if journal.reach < min(journal.end, journal.area.size) {
+    out = grown_magic.bytes
+    leb128.put(edit out, u64(journal.end - journal.reach))
+  }
+
   leb128.put(edit out, u64(journal.end))
   out.put_le64(journal.digest)
   leb128.put(edit out, u64(journal.area.size))
@@ -34,23 +40,25 @@ fn encode_node(node: Node, edit out: List<u8>) {
 }
 
 pub fn decode(bytes: [u8]) -> (Tree, Journal) fails BadImage {
-  if not bytes.starts_with(magic) { fail :not_an_image }
+  has_grown = bytes.starts_with(grown_magic)
+  if not has_grown and not bytes.starts_with(magic) { fail :not_an_image }
   end = bytes.size - 4
   if end < magic.size or bytes.load_le32(end) != crc.crc32(0, bytes[..end]) { fail :damaged }
-  decode_parts(bytes[magic.size..end]) catch cursor.Error(_) { fail :damaged }
+  decode_parts(bytes[magic.size..end], has_grown) catch cursor.Error(_) { fail :damaged }
 }
 
-fn decode_parts(bytes: [u8]) -> (Tree, Journal) {
+fn decode_parts(bytes: [u8], has_grown: Bool) -> (Tree, Journal) {
   var input = cursor.new(bytes)
+  oldest = if has_grown { input.varint_size() } else { 0 }
   position = input.varint_size()
   digest = input.le64()
   area = input.length_prefixed()
-  if area.is_empty() { fail BadImage.damaged }
+  if area.is_empty() or oldest > position { fail BadImage.damaged }
 
   var rows = List<Node?>()
   while not input.is_at_end() { rows.push(decode_row(edit input, position)) }
   tree = Tree.restore(rows) else fail BadImage.damaged
-  (tree, Journal { area, end: position, digest })
+  (tree, Journal { area, reach: min(position - oldest, area.size), end: position, digest })
 }
 
 fn decode_row(edit input: cursor.Cursor, position: Size) -> Node? {

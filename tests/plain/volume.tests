@@ -23,6 +23,8 @@ pub fn Volume.from_image(bytes: [u8]) -> Volume fails BadImage {
 
 pub fn Volume.to_image(self) -> List<u8> { image.encode(@tree, @journal) }
 
+pub fn Volume.set_capacity(edit self, capacity: Capacity) { @journal.set_capacity(capacity) }
+
 pub fn Volume.cursor(self) -> Cursor { @journal.cursor() }
 
 pub fn Volume.scan(self, folder: Str) -> Snapshot fails Refused {
