@@ -89,6 +89,18 @@ test "a record that's larger than the area leaves no room taken" {
   expect_no_room_taken([:write(name, ""), :remove(name)])
 }
 
+test "nor does an area that has been made smaller" {
+  tasks.isolated(limits: tasks.Limits { memory: 2 << 20 }, () => {
+    var volumes = List.filled(100, Volume.new(1024))
+    for edit volume in volumes {
+      volume.set_capacity(100_000)
+      volume.set_capacity(1024)
+    }
+
+    expect volumes.all(volume => volume.capacity() == 1024)
+  })
+}
+
 test "nor does any history, with names of any size" (seed: Int) {
   var rng = random.new(seed), steps: List<Step> = [:make_folders("a")]
   paths = List.filled_by(3, _ => "a/{"x".repeat(1 << rng.below(16))}")
