@@ -50,7 +50,11 @@ const framing_size = 1 + 4 * leb128.max_size
 
 // All that comes before the rows.
 pub spec fn head_of(journal: Journal) -> [u8] {
-  magic.bytes
+  (if journal.start() > max(0, journal.end() - journal.ring.capacity()) {
+    grown_magic.bytes + leb128.encoding(journal.start())
+  } else {
+    magic.bytes
+  })
     + leb128.encoding(journal.end())
     + journal.sum().le_bytes()
     + leb128.encoding(journal.ring.capacity())

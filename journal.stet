@@ -64,7 +64,7 @@ pub type Journal {
   stored: ProofOnly<List<Record>> = proof_only([]),
   waiting: ProofOnly<List<Record>> = proof_only([]),
 }
-  claim @pending == bytes_of(@waiting)
+  claim @pending == bytes_of(@waiting) and @kept_from <= @ring.end
 
 // The records since a cursor, in three pieces. A record may be split between the first two.
 pub data Recorded { older: [u8], newer: [u8], pending: [u8] }
@@ -76,6 +76,8 @@ pub fn Journal.new(capacity: Capacity) -> Journal {
 }
 
 pub fn Journal.restore(take ring: Ring, digest: u64, kept_from: Position) -> Journal {
+  proved require kept_from <= ring.end
+
   Journal { ring, digest, kept_from }
 }
 
@@ -87,11 +89,31 @@ pub spec fn Journal.sum(self) -> u64 { crc.crc64_of(@digest, @pending) }
 
 pub spec fn Journal.end(self) -> Int { @ring.end + @pending.size }
 
+// The position of the first byte that hasn't been overwritten.
+pub spec fn Journal.start(self) -> Int { max(@kept_from, @end() - @ring.capacity()) }
+
+// The bytes from there on.
+pub spec fn Journal.held(self) -> [u8] { @newest()[@ring.capacity() - (@end() - @start())..] }
+
+pub spec fn Journal.has_size_of(self, earlier: Journal) -> Bool {
+  @ring.capacity() == earlier.ring.capacity() and @kept_from == earlier.kept_from
+}
+
 // Whether this is what the earlier journal becomes when it's given these bytes.
 pub spec fn Journal.follows(self, earlier: Journal, added: [u8]) -> Bool {
   @ring.capacity() == earlier.ring.capacity()
     and @end() == earlier.end() + added.size
+    and @start() == max(earlier.start(), @end() - @ring.capacity())
     and @newest() == (earlier.newest() + added)[added.size..]
+    and @sum() == crc.crc64_of(earlier.sum(), added)
+}
+
+// The same, if its size may also have changed. It has only lost the oldest bytes, and got none
+// back.
+pub spec fn Journal.carries_on(self, earlier: Journal, added: [u8]) -> Bool {
+  @end() == earlier.end() + added.size
+    and @start() >= earlier.start()
+    and @held() == (earlier.held() + added)[@start() - earlier.start()..]
     and @sum() == crc.crc64_of(earlier.sum(), added)
 }
 
@@ -101,24 +123,22 @@ pub spec fn Journal.added_since(self, earlier: Journal) -> [Record] {
   @history()[min(earlier.history().size, @history().size)..]
 }
 
-// Whether this is what the earlier journal becomes when it's given some whole records.
+// Whether this is what the earlier journal becomes when it's given some whole records, and
+// perhaps new sizes.
 pub spec fn Journal.continues(self, earlier: Journal) -> Bool {
   opaque
 
   claim if result { @history() == earlier.history() + @added_since(earlier) }
-  claim if result {
-    @ring.capacity() == earlier.ring.capacity() and @end() >= earlier.end()
-  }
-
+  claim if result { @end() >= earlier.end() }
   claim if identical(self, earlier) { result }
 
-  earlier.history().is_prefix_of(@history()) and @follows(earlier, bytes_of(@added_since(earlier)))
+  earlier.history().is_prefix_of(@history())
+    and @carries_on(earlier, bytes_of(@added_since(earlier)))
 }
 
 // Whether the bytes since a cursor are all there, and lead from its digest to the present one.
 pub spec fn Journal.accepts(self, cursor: Cursor) -> Bool {
-  0 <= @end() - cursor.position <= @ring.capacity()
-    and crc.crc64_of(cursor.digest, @after(cursor)) == @sum()
+  @start() <= cursor.position <= @end() and crc.crc64_of(cursor.digest, @after(cursor)) == @sum()
 }
 
 pub spec fn Journal.after(self, cursor: Cursor) -> [u8] {
@@ -146,7 +166,7 @@ pub fn Journal.cursor(self) -> Cursor {
 }
 
 pub inline fn Journal.append(edit self, record: Record) {
-  claim @ring.capacity() == (old @ring).capacity() and @position() > (old self).position()
+  claim @has_size_of(old self) and @position() > (old self).position()
   claim @pending.size < min(batch_size, @ring.capacity())
 
   // It adds the record's bytes, and only drops as many of the oldest.
@@ -182,7 +202,7 @@ pub spec fn Journal.adds_to_past(self, start: Journal, previous: Journal, record
 }
 
 fn Journal.flush(edit self) {
-  claim @ring.capacity() == (old @ring).capacity() and @position() == (old self).position()
+  claim @has_size_of(old self) and @position() == (old self).position()
 
   // The area gets the batch, and drops just as many of its oldest bytes.
   claim @ring.in_order() == ((old @ring).in_order() + old @pending)[(old @pending).size..]
@@ -198,6 +218,13 @@ fn Journal.flush(edit self) {
 
 // Gives the area a new size, and keeps as many of the newest records as fit.
 pub fn Journal.set_capacity(edit self, capacity: Capacity) {
+  claim @ring.capacity() == capacity and @end() == (old self).end() and @sum() == (old self).sum()
+  claim if capacity == (old @ring).capacity() { identical(self, old self) }
+
+  // It only loses what the new size doesn't reach, and gets nothing back.
+  claim @start() == max((old self).start(), @end() - capacity)
+  claim @continues(old self) and @added_since(old self) == []
+
   if capacity == @ring.capacity() { return }
 
   // The batch may be more than the new area holds.
@@ -243,8 +270,8 @@ pub spec fn Journal.stored_since(self, earlier: Journal) -> Int {
 
 // A cursor that's accepted stays so until it's overwritten.
 pub proof fn stays_accepted(earlier: Journal, later: Journal, added: [u8], cursor: Cursor) {
-  require later.follows(earlier, added), earlier.accepts(cursor)
-  require later.end() - cursor.position <= later.ring.capacity()
+  require later.carries_on(earlier, added), earlier.accepts(cursor)
+  require cursor.position >= later.start()
 
   claim later.accepts(cursor) and later.after(cursor) == earlier.after(cursor) + added
 }
@@ -259,7 +286,7 @@ pub fn Journal.area(self) -> Recorded {
 
 // Returns the bytes of the records that were appended after the cursor.
 pub fn Journal.since(self, cursor: Cursor) -> Recorded fails Rescan {
-  claim (fails Rescan.overwritten) == (cursor.position < @oldest())
+  claim (fails Rescan.overwritten) == (cursor.position < @start())
   claim succeeds == @accepts(cursor)
   claim never fails Rescan.damaged
   claim if succeeds {

@@ -2,7 +2,7 @@
 import ./journal { Journal }
 import ./records { Record }
 import ./ring { Ring }
-import ./whatchanged { Capacity, Refused, Volume }
+import ./whatchanged { Capacity, Cursor, Refused, Volume }
 
 // A reader is never given bytes that have been overwritten, or that are out of order. It gets all
 // that was appended since its position, or nothing if that's more than the area holds.
@@ -37,7 +37,7 @@ pub fn record_then_read(edit log: Journal, added: [Record]) -> ProofOnly<Bool> {
   for done, record in added {
     spec bytes = added[..done].flat_map(each => each.bytes())
 
-    invariant log.end() == cursor.position + bytes.size
+    invariant log.end() == cursor.position + bytes.size and log.kept_from <= cursor.position
     invariant if bytes.size <= log.ring.capacity() {
       log.accepts(cursor) and log.after(cursor) == bytes
     }
@@ -59,9 +59,10 @@ pub type Call =
   | move(Text, Text)
   | remove(Text)
   | remove_all(Text)
+  | set_capacity(Capacity)
 
 // Whatever calls come before and after it, on a new volume or a mounted one, a cursor gets changes
-// until it's overwritten.
+// until it's overwritten. That's from the first moment when the record's size doesn't reach it.
 pub fn call_then_poll(
   image: [u8],
   capacity: Capacity,
@@ -74,15 +75,20 @@ pub fn call_then_poll(
   var volume = Volume.from_image(image) catch _ { Volume.new(capacity) }
   make_calls(edit volume, before)
   cursor = volume.cursor()
-  make_calls(edit volume, after)
+  spec earlier = volume
+  var is_lost = false
+  for call in after {
+    invariant volume.comes_after(earlier) and is_lost == volume.has_overwritten(cursor)
+
+    spec previous = volume
+    make_call(edit volume, call) catch _ {}
+    proof whatchanged.comes_after_both(earlier, previous, volume)
+    if volume.cursor().position - cursor.position > volume.capacity() { is_lost = true }
+  }
 
   // Its own claims say that it only fails for a ".." in the path.
   poll = volume.changes_since(cursor, folder) catch _ { return true }
-  if volume.cursor().position - cursor.position > volume.capacity() {
-    poll is :rescan(:overwritten)
-  } else {
-    poll is :changes(_, _)
-  }
+  if is_lost { poll is :rescan(:overwritten) } else { poll is :changes(_, _) }
 }
 
 fn make_calls(edit volume: Volume, calls: [Call]) {
@@ -98,6 +104,11 @@ fn make_calls(edit volume: Volume, calls: [Call]) {
 
 fn make_call(edit volume: Volume, call: Call) fails Refused {
   claim if (old volume).is_marked() { volume.comes_after(old volume) }
+  claim every cursor: Cursor {
+    volume.has_overwritten(cursor)
+      == ((old volume).has_overwritten(cursor)
+        or volume.cursor().position - cursor.position > volume.capacity())
+  }
 
   match call {
     :write(path, contents) => volume.write(path, contents)
@@ -105,5 +116,6 @@ fn make_call(edit volume: Volume, call: Call) fails Refused {
     :move(from, to) => volume.move(from, to)
     :remove(path) => volume.remove(path)
     :remove_all(path) => volume.remove_all(path)
+    :set_capacity(capacity) => volume.set_capacity(capacity)
   }
 }

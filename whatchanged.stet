@@ -71,10 +71,9 @@ pub type Volume {
   recent: Recent = Recent {},
 }
   claim @tree.is_sound() and @tree.is_rooted()
-  // The change record never grows, and its position never goes back.
-  claim every pub method {
-    @capacity() == (old self).capacity() and @journal.position() >= (old @journal).position()
-  }
+  // The change record only changes size when it's told to, and its position never goes back.
+  claim every pub method except [set_capacity] { @journal.has_size_of(old @journal) }
+  claim every pub method { @journal.position() >= (old @journal).position() }
   claim every pub method { @mounted_at == old @mounted_at }
   // Every call that changes a node leaves a record, and marks the folders above it.
   claim every pub method {
@@ -82,6 +81,10 @@ pub type Volume {
   }
 
 pub spec fn Volume.is_at(self, cursor: Cursor) -> Bool { @journal.is_at(cursor) }
+
+pub spec fn Volume.has_overwritten(self, cursor: Cursor) -> Bool {
+  cursor.position < @journal.start()
+}
 
 pub spec fn Volume.is_marked(self) -> Bool { @tree.is_marked_up_to(@journal.end()) }
 
@@ -123,7 +126,7 @@ proof fn recorded_both(first: Volume, second: Volume, third: Volume) {
 
 // Makes an empty volume, whose change record has `capacity` bytes.
 pub fn Volume.new(capacity: Capacity) -> Volume {
-  claim result.capacity() == capacity and result.is_marked()
+  claim result.capacity() == capacity and result.journal.kept_from == 0 and result.is_marked()
 
   Volume { tree: Tree.new(), journal: Journal.new(capacity) }
 }
@@ -154,7 +157,21 @@ pub fn Volume.capacity(self) -> Size { @journal.ring.capacity() }
 
 // Gives the change record a new size, and records nothing. Cursors carry over, but a smaller size
 // overwrites what it doesn't reach, and a larger one doesn't bring back what has been overwritten.
-pub fn Volume.set_capacity(edit self, capacity: Capacity) { @journal.set_capacity(capacity) }
+pub fn Volume.set_capacity(edit self, capacity: Capacity) {
+  claim @capacity() == capacity and @cursor() == (old self).cursor()
+  claim if capacity == (old self).capacity() { identical(self, old self) }
+
+  // No file, folder or stamp changes.
+  claim identical(self, Volume { ..old self, journal: @journal })
+
+  // It loses just the cursors that the new size doesn't reach, and revives none.
+  claim every cursor: Cursor {
+    @has_overwritten(cursor)
+      == ((old self).has_overwritten(cursor) or @journal.end() - cursor.position > capacity)
+  }
+
+  @journal.set_capacity(capacity)
+}
 
 // Marks the present moment.
 pub fn Volume.cursor(self) -> Cursor {
@@ -184,9 +201,10 @@ pub fn Volume.changes_since(
   folder: Str,
   ignoring: Patterns = no_patterns,
 ) -> Poll fails Refused {
-  // A cursor is told that it's overwritten exactly when more has been recorded since than fits.
+  // A cursor is told that it's overwritten exactly when more has been recorded since than fits, or
+  // it was overwritten before the size last changed.
   claim if succeeds {
-    (result is :rescan(:overwritten)) == (@cursor().position - cursor.position > @capacity())
+    (result is :rescan(:overwritten)) == @has_overwritten(cursor)
   }
 
   // A cursor that this volume gave gets changes until then.
@@ -234,9 +252,7 @@ pub fn Volume.changes_since(
 
   if folder.split('/').has("..") { fail Refused { reason: :parent_in_path, path: folder } }
   prove every earlier: Volume {
-    if @comes_after(earlier)
-        and earlier.is_at(cursor)
-        and @journal.end() - cursor.position <= @capacity() {
+    if @comes_after(earlier) and earlier.is_at(cursor) and not @has_overwritten(cursor) {
       @journal.accepts(cursor)
     }
   } by {
