@@ -1,7 +1,7 @@
 # whatchanged
 A simulated volume that tells a build tool what has changed beneath a folder, without a rescan. Each
-operation appends a few bytes to a circular area of fixed size. A poll reads the records since your
-cursor, and folds them into net creations, edits, moves and deletions.
+operation appends a few bytes to a circular area whose size you choose. A poll reads the records since
+your cursor, and folds them into net creations, edits, moves and deletions.
 
 Add it with `stet add DIR local/whatchanged`, where DIR is this folder.
 
@@ -34,6 +34,7 @@ demo/main.stet is a longer story. Build it with `stet build demo/main.stet -o tm
 | Call | What it does |
 |-|-|
 | `Volume.new(capacity)` | Makes an empty volume whose change record has that many bytes. |
+| `capacity()`, `set_capacity(capacity)` | Report the change record's size, and give it a new one. |
 | `write`, `read`, `entry`, `make_folders`, `move`, `remove`, `remove_all` | Work on paths, and fail with `Refused`. `move` replaces its target as POSIX's rename does. |
 | `scan(folder)` | Returns a cursor, and a sorted map from each path beneath the folder to `:folder` or `:file(stamp)`. A stamp has a size and a revision. |
 | `changes_since(cursor, folder)` | Returns `:changes(list, next_cursor)` or `:rescan(reason)`. It keeps no state, so any number of tools can poll any folders. |
@@ -55,10 +56,41 @@ since two folders may have swapped names. What has its own `deleted` or `moved` 
 its folder. `apply` takes care of that.
 
 A rescan's reason is `:overwritten` if more was recorded since the cursor than the area holds, or
-`:unknown_cursor` if the cursor is from another volume, or from later than the image that was
-mounted. `:damaged` takes a forged cursor or image. The whole volume shares the area. Allow about 55
-bytes for each save through a temporary file, and 25 for each new file, if names are short.
-`remove_all` takes about 15 for each file or folder that goes.
+held at the time. It's `:unknown_cursor` if the cursor is from another volume, or from later than the
+image that was mounted. `:damaged` takes a forged cursor or image. The whole volume shares the area.
+Allow about 55 bytes for each save through a temporary file, and 25 for each new file, if names are
+short. `remove_all` takes about 15 for each file or folder that goes.
+
+## Changing the record's size
+`set_capacity` takes any size from 1 byte up, as often as you like. It records nothing, and saved
+cursors carry over.
+
+```stet
+import local/whatchanged { Patterns, Volume }
+
+fn main() {
+  ignoring = Patterns.parse("node_modules/")
+  var volume = Volume.new(1 << 20)
+  volume.make_folders("app/node_modules")
+  seen = volume.scan("app", ignoring)
+  volume.write("app/a.js", "")
+
+  volume.set_capacity(8 << 20)  // With 1 MiB, this install would bring on a rescan.
+  for n in 0..75_000 { volume.write("app/node_modules/m{n}.js", "") }
+
+  if volume.changes_since(seen.cursor, "app", ignoring) is :changes(changes, _) {
+    for change in changes { Console.print("{change}") }  // created a.js
+  }
+}
+```
+
+- A smaller size overwrites at once what it doesn't reach, and gives back the room.
+- **A larger size doesn't bring back what has been overwritten,** so grow the record before you need
+  the room. A cursor that was already lost still gets `:rescan(:overwritten)`.
+- The records that are kept are copied to a new area, so both areas are in memory during the call.
+  Going from 1 MiB to 8 MiB takes 1 to 10 ms, however many files there are.
+- An image keeps the size, and older images still mount. If a record grows after it has lost
+  something, its images have a new format until it fills again, which older versions refuse.
 
 ## Saves
 A save reads as a direct write would, however often the file is saved or moved between two polls. So
@@ -190,13 +222,18 @@ A *good* cursor is one that this volume has given since it was made or mounted.
 
 **Cursors and the record**
 - A poll answers `:rescan(:overwritten)` exactly when more bytes have been recorded since its cursor
-  than the area holds. It fails only if the folder's path has `..` in it.
+  than the area holds, or that was so at an earlier size. It fails only if the folder's path has `..`
+  in it.
 - Until then, a good cursor gets changes, and never `:unknown_cursor` or `:damaged`, whatever calls
   are made (proved.stet). The cursor that comes with them is good, and marks the present. All of that
-  holds with any patterns.
+  holds with any patterns, and across changes of size.
 - A call that changes anything leaves a record. A good cursor reads back exactly the records that
-  came after it, whether they're in the area or still in its batch. The area never changes size.
-- An image has the area's bytes in order, and a mount that succeeds gets the same ones back.
+  came after it, whether they're in the area or still in its batch. Only `set_capacity` changes the
+  area's size.
+- `set_capacity` gives the area that size, and changes no file, folder or stamp, nor the present
+  cursor. Giving the present size changes nothing at all.
+- An image has the area's bytes in order, and a mount that succeeds gets the same ones back, with
+  the same size and the same cursors overwritten.
 
 **The changes**
 - The records since a good cursor tell the truth about that moment: which files and folders there
@@ -243,6 +280,10 @@ These are about the rows of the file table. They stop short of the text in a pol
   random histories that reuse names and every history of up to six steps on three names. Random
   histories are also run with saves and with direct writes, and the polls have to agree. That a
   save's original was there at the cursor is checked on every poll that follows one.
+- That a poll's changes are the ones that an ample record would have given. Random histories with
+  changes of size, mounts and patterns are run beside a volume that loses nothing.
+- That a change of size takes no longer with more files, which test/sizes.stet times, and that a
+  smaller one gives back the room.
 - That answers, cursors and images are the same as from the untuned version in tests/plain, on random
   histories and over three of the benchmark's days.
 - That a poll's time and memory don't grow with the tree. It's timed for files that are saved, for
