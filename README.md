@@ -222,35 +222,32 @@ A *good* cursor is one that this volume has given since it was made or mounted.
 
 **Cursors and the record**
 - A poll answers `:rescan(:overwritten)` exactly when more bytes have been recorded since its cursor
-  than the area holds, or that was so at an earlier size. It fails only if the folder's path has `..`
-  in it.
-- Until then, a good cursor gets changes, and never `:unknown_cursor` or `:damaged`, whatever calls
-  are made (proved.stet). The cursor that comes with them is good, and marks the present. All of that
-  holds with any patterns, and across changes of size.
-- A call that changes anything leaves a record. A good cursor reads back exactly the records that
-  came after it, whether they're in the area or still in its batch. Only `set_capacity` changes the
-  area's size.
-- `set_capacity` gives the area that size, and changes no file, folder or stamp, nor the present
-  cursor. Giving the present size changes nothing at all.
-- An image has the area's bytes in order, and a mount that succeeds gets the same ones back, with
-  the same size and the same cursors overwritten.
+  than the area holds, or held at the time.
+- Until then, a good cursor gets changes, and never `:unknown_cursor` or `:damaged`, with any
+  patterns and after any calls (proved.stet). The cursor that comes with them is good, and marks the
+  present.
+- A poll fails only if the folder's path has `..` in it.
+- A call that changes a file or a folder leaves a record. A good cursor reads back exactly the
+  records that came after it.
+- Only `set_capacity` changes the area's size. It gives the size that you ask for, and changes no
+  file, folder or stamp, nor the present cursor. Giving the present size changes nothing at all.
+- If an image mounts, it has the same records as the volume that wrote it, the same size of area and
+  the same cursors overwritten.
 
 **The changes**
-- The records since a good cursor tell the truth about that moment: which files and folders there
-  were, each one's name and parent, and which files still have the stamp that they had. The fold's
-  view of the past agrees with them.
-- When a poll tells a good cursor that nothing has changed, without folding, that's so. Either no
-  file or folder has changed at all, or the watched folder has the path that it had, and the same
-  names and stamps beneath it.
-- The fold only makes a path for a file or a folder that was there at a good cursor or is there now,
-  by the name and parent that it had or has. So it makes none for one that came and went.
-- If there are no patterns, every file beneath the watched folder that's new or written since a good
-  cursor gets onto the fold's list of creations or of edits.
-- A poll that folds gives the fold its own folder and patterns, and answers with just what it returns.
-- A folder's children are just what names it as its parent, and no folders hold each other, even
-  after mounting a forged image.
 
-These are about the rows of the file table. They stop short of the text in a poll's answer.
+It isn't proved that a poll's list of changes is right, even when it's empty. Only these steps
+toward it are:
+- The records since a good cursor tell the truth about that moment: which files and folders there
+  were, each one's name and parent, and which files still have the stamp that they had.
+- A poll takes its shortcut, of answering "no changes" without going through the records, only if
+  nothing beneath the watched folder has changed since a good cursor.
+- A poll picks out only files and folders that were there at a good cursor or are there now, and so
+  none that came and went.
+- Without patterns, once a poll has found the watched folder, it picks out every file beneath it
+  that has been written since a good cursor, including new ones.
+- A folder holds just the files and folders that name it as their parent, and no folders hold each
+  other, even after mounting a forged image.
 
 **Refusals**
 - A write, move, removal or `make_folders` that's refused leaves the volume as it was.
@@ -260,13 +257,14 @@ These are about the rows of the file table. They stop short of the text in a pol
 **Patterns**
 - No text makes `Patterns.parse` panic or loop forever. It fails just when some line is bad, and
   names the first. Which lines are bad is only tested.
-- Testing a name against the patterns always ends, and so does comparing them for one moved folder.
-  How soon is only tested.
+- Testing a name against the patterns always ends, and so does choosing which names to look at in a
+  moved folder. How soon, and that a whole scan or poll ends, is only tested.
 
 ## What's only tested
-- **That the changes are exact.** No proof covers finding a folder or a file by its name, choosing
-  the deletions and moves, telling a creation from an edit, or spelling out and sorting the paths of
-  a poll or a scan. Polls are compared with whole listings after random histories, with and without
+- **That the changes are exact.** No proof covers finding a folder or a file by its name; picking
+  out all the deletions, moves, new folders and files that come from outside; telling a creation
+  from an edit; or turning what was picked out into the list that you get. Nor does any cover a
+  scan's listing. Polls are compared with whole listings after random histories, with and without
   mounts, and after every history of up to four steps in one small tree. That also checks that each
   change is needed.
 - **That patterns leave out just what they ignore, and that polls with them are exact.** Scans are
@@ -293,7 +291,7 @@ These are about the rows of the file table. They stop short of the text in a pol
 - What the file operations do, and which they refuse, against a plain map of paths. Likewise for
   `apply`, against a plain version.
 - That a cursor reads back from its text.
-- That an image keeps the files, that a cursor from before a mount still gets its changes, and that
-  damaged or forged images cause no panic.
+- That an image mounts at all and keeps the files, that a cursor from before a mount still gets its
+  changes, and that damaged or forged images cause no panic.
 - That a cursor from another history is refused. That rests on a CRC-64 of the records and an XXH32
   of each write, which catch accidents but not an attacker.
