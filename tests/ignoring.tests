@@ -4,10 +4,10 @@ import whatchanged { BadPattern, Patterns, Volume }
 import ./patterns_in_words { is_ignored, random_patterns }
 import ./steps { perform, random_path, random_step }
 
-// The paths are within app, with spaces between them.
-fn app_with(files: Str) -> Volume {
+// The paths are within app.
+fn app_of(files: [Str]) -> Volume {
   var volume = Volume.new(1024)
-  for file in files.words() {
+  for file in files {
     path = "app/{file}"
     volume.make_folders(path.cut_last('/').0)
     volume.write(path, "")
@@ -15,6 +15,9 @@ fn app_with(files: Str) -> Volume {
 
   volume
 }
+
+// The same, with spaces between the paths.
+fn app_with(files: Str) -> Volume { app_of(files.words().list()) }
 
 // The patterns have spaces between them too.
 fn patterns_of(lines: Str) -> Patterns { Patterns.parse(lines.replace(" ", "\n")) }
@@ -63,6 +66,18 @@ test "a scan leaves out what's ignored" {
 
 test "paths start from the watched folder, and it and those above it are never matched" {
   expect listed("app src /b app/src/c", "src/a src/b src/c src/src", "./app//src/") == "a c"
+}
+
+test "the line for the Finder's icon file ignores just that file" {
+  ignoring = Patterns.parse("Icon\r\r\ndist \r\nout\r")
+  files = ["Icon\r", "src/Icon/index.js", "dist/a.js", "out/a.js"]
+  var volume = app_of(files)
+  seen = volume.scan("app", ignoring)
+  expect seen.listing.keys() == ["src", "src/Icon", "src/Icon/index.js"]
+
+  for file in files { volume.write("app/{file}", "") }
+  expect volume.changes_since(seen.cursor, "app", ignoring)
+    is :changes([:edited("src/Icon/index.js", _)], _)
 }
 
 test "a bad text says which line to look at" {
