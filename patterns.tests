@@ -47,6 +47,23 @@ test "a text with only blank lines and comments has no patterns" {
   expect Patterns.parse(each("", "\n", "  \r\n\r", `# a\b`)).is_empty()
 }
 
+// Every name that's an x and then up to that many of the pieces.
+fn all_names(pieces: [Str], count: Int) -> List<Text> {
+  if count == 0 { return ["x"] }
+  ["x"] + all_names(pieces, count - 1).flat_map(name => pieces.map(piece => "{name}{piece}"))
+}
+
+test "a name on a line ignores just that name, however the line is padded and ended" {
+  names = all_names(["x", " ", "\r", "\t"], 3)
+  start = each("", "\u{feff}", "# first\r\n")
+  ending = "{each("", " ", "  ")}{each("", "\n", "\r", "\r\n")}"
+  for name in names {
+    // These couldn't be told from a shorter name with a longer ending.
+    if name.ends_with(" ") or (name.ends_with("\r") and ending is "" | "\n") { continue }
+    expect names.filter(other => ignores_path("{start}{name}{ending}", other)) == [name]
+  }
+}
+
 test "patterns ignore the paths that the model says" (seed: Int) {
   var rng = random.new(seed)
   for _ in 0..200 {
