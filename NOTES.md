@@ -69,7 +69,8 @@ None.
 - In a pattern, only `**` itself is any number of folders. Other runs of stars, as in `***` or `a**`,
   are one `*`.
 - In a set, a `-` that isn't between the two ends of a range is itself. So is a `]` outside a set.
-  Leading spaces, and tabs anywhere, are part of a pattern.
+  Leading spaces, and tabs anywhere, are part of a pattern. A byte order mark that starts the text
+  isn't.
 - A set with a backward range, such as `[z-a]`, is accepted, and that range holds no characters. Only
   `[]` is refused as empty.
 - A backup that's ignored, and still there at the poll, doesn't count as removed, just as one outside

@@ -144,8 +144,9 @@ fn main() {
 }
 ```
 
-Each line is a pattern, in git's form. Trailing spaces and carriage returns are dropped. Empty lines,
-and those that start with `#`, are skipped.
+Each line is a pattern, in git's form. One carriage return is dropped from its very end, and then its
+trailing spaces. Any other carriage return is part of the pattern. Empty lines, and those that start
+with `#`, are skipped.
 
 | Pattern | Matches |
 |-|-|

@@ -41,10 +41,10 @@ pub const no_patterns = Patterns {}
 
 // Reads a text that has a pattern on each line.
 pub fn Patterns.parse(text: Str) -> Patterns fails BadPattern {
-  claim fails == any line in text.lines() { parse_line(line) is none }
+  claim fails == any line in lines_of(text) { parse_line(line) is none }
   claim if fails BadPattern { line } {
-    1 <= line <= text.lines().size and every index in 0..line {
-      (parse_line(text.lines()[index]) is none) == (index == line - 1)
+    1 <= line <= lines_of(text).size and every index in 0..line {
+      (parse_line(lines_of(text)[index]) is none) == (index == line - 1)
     }
   }
 
@@ -52,7 +52,7 @@ pub fn Patterns.parse(text: Str) -> Patterns fails BadPattern {
   claim terminates
 
   var patterns = Patterns {}
-  for index, line in text.lines() {
+  for index, line in lines_of(text) {
     steps = parse_line(line) else fail BadPattern { line: index + 1 }
     first = steps.first() else continue
     edit starts = if first.is_deep { patterns.everywhere } else { patterns.top.next }
@@ -64,11 +64,13 @@ pub fn Patterns.parse(text: Str) -> Patterns fails BadPattern {
   patterns
 }
 
-const dropped_at_end = ascii_set(" \r")
+// Unlike `Str.lines`, this leaves every line its carriage return, so that the last is like the
+// rest.
+fn lines_of(text: Str) -> List<Str> { text.trim_prefix("\u{feff}").split('\n').list() }
 
 // Returns none for a bad line, and no steps for one that's skipped.
 fn parse_line(line: Str) -> List<Step>? {
-  pattern = line.trim_end_chars(dropped_at_end)
+  pattern = line.trim_suffix("\r").trim_end_chars(" ")
   if pattern == "" or pattern.starts_with("#") { return [] }
 
   brings_back = pattern.starts_with("!")

@@ -12,7 +12,8 @@ fn ignores_path(text: Str, path: Str) -> Bool {
 
 test ignores_path {
   "", "a"                => false
-  "a \r \r\n", "a"       => true
+  "a \r \r\n", "a"       => false
+  "a \r \r\n", "a \r"    => true
   " a\na\t", "a"         => false
   "#a", "#a"             => false
   "/#a", "#a"            => true
