@@ -50,6 +50,21 @@ test "a cursor from after the image gets a rescan, even once the volume has caug
   expect restored.changes_since(shared_past, "") is :changes([:created("a", _)], _)
 }
 
+test "a write after going back to an older image doesn't get a lost write's stamp" {
+  var volume = Volume.new(1024)
+  volume.write("a", "x")
+  image = volume.to_image()
+  volume.write("a", "one")
+  first = volume.scan("")
+
+  volume = Volume.from_image(image)
+  volume.write("a", "two")
+  expect volume.changes_since(first.cursor, "") == :rescan(:unknown_cursor)
+  second = volume.scan("")
+  expect second.listing.get("a") != first.listing.get("a")
+  expect Volume.from_image(volume.to_image()).scan("") == second
+}
+
 test "histories are told apart by files that end in their own checksums, as images do" {
   var lost = sample(), restored = Volume.from_image(sample().to_image())
   lost.write("backup", Volume.new(8).to_image())
