@@ -2,7 +2,7 @@
 import codec
 import crc
 import random
-import whatchanged { BadImage, Cursor, Volume }
+import whatchanged { BadImage, Cursor, Stamp, Volume }
 import ./steps { perform, random_step }
 
 fn sample() -> Volume {
@@ -63,6 +63,37 @@ test "a write after going back to an older image doesn't get a lost write's stam
   second = volume.scan("")
   expect second.listing.get("a") != first.listing.get("a")
   expect Volume.from_image(volume.to_image()).scan("") == second
+}
+
+// Each stamp that a scan, a lookup or a poll gives now, with its path.
+fn stamps_given(volume: Volume, cursor: Cursor) -> List<(Text, Stamp)> {
+  var given = List<(Text, Stamp)>()
+  for (path, entry) in volume.scan("").listing.pairs() {
+    if entry is :file(stamp) { given.push((path, stamp)) }
+    if volume.entry(path) is some(:file(stamp)) { given.push((path, stamp)) }
+  }
+
+  :changes(changes, _) = volume.changes_since(cursor, "") else panic("a rescan")
+  for change in changes {
+    if change is :created(path, :file(stamp)) | :edited(path, stamp) { given.push((path, stamp)) }
+  }
+
+  given
+}
+
+test "equal stamps have equal contents, whatever images were mounted in between" (seed: Int) {
+  var rng = random.new(seed), volume = Volume.new(4096)
+  var images: List<List<u8>> = [volume.to_image()], known = Map<Stamp, List<u8>>()
+  for _ in 0..200 {
+    if rng.chance(0.1) { images.push(volume.to_image()) }
+    if rng.chance(0.2) { volume = Volume.from_image(images[rng.below(images.size)]) }
+    seen = volume.scan("")
+    _ = perform(edit volume, random_step(edit rng, seen.listing.keys()))
+    for (path, stamp) in stamps_given(volume, seen.cursor) {
+      contents = volume.read(path)
+      if known.put(stamp, contents) is some(earlier) { expect contents == earlier }
+    }
+  }
 }
 
 test "histories are told apart by files that end in their own checksums, as images do" {
