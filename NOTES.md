@@ -30,6 +30,8 @@ None.
     change.
 13. When a poll gives me changes, they're the ones that I'd have got if the record had always been
     large enough.
+14. If two stamps are equal, so are the contents, within the checksum's limit, whatever images were
+    mounted in between.
 
 ## Other rules that a user would notice
 - "On-disk" means that the records are bytes in an area of the size that I gave, and that the whole

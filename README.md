@@ -36,7 +36,7 @@ demo/main.stet is a longer story. Build it with `stet build demo/main.stet -o tm
 | `Volume.new(capacity)` | Makes an empty volume whose change record has that many bytes. |
 | `capacity()`, `set_capacity(capacity)` | Report the change record's size, and give it a new one. |
 | `write`, `read`, `entry`, `make_folders`, `move`, `remove`, `remove_all` | Work on paths, and fail with `Refused`. `move` replaces its target as POSIX's rename does. |
-| `scan(folder)` | Returns a cursor, and a sorted map from each path beneath the folder to `:folder` or `:file(stamp)`. A stamp has a size and a revision. |
+| `scan(folder)` | Returns a cursor, and a sorted map from each path beneath the folder to `:folder` or `:file(stamp)`. A stamp has a size, a revision and a checksum. |
 | `changes_since(cursor, folder)` | Returns `:changes(list, next_cursor)` or `:rescan(reason)`. It keeps no state, so any number of tools can poll any folders. |
 | `Patterns.parse(text)` | Reads patterns of paths to ignore, which `scan` and `changes_since` take as a last argument. It fails with `BadPattern`. |
 | `whatchanged.apply(edit listing, changes)` | Brings a listing up to date. If it notices that the changes are for another listing, it fails and changes nothing. |
@@ -60,6 +60,17 @@ held at the time. It's `:unknown_cursor` if the cursor is from another volume, o
 image that was mounted. `:damaged` takes a forged cursor or image. The whole volume shares the area.
 Allow about 55 bytes for each save through a temporary file, and 25 for each new file, if names are
 short. `remove_all` takes about 15 for each file or folder that goes.
+
+## Stamps
+Every write gives its file a new stamp, even with the same contents. A move or a mount keeps it. **If
+two stamps are equal, so are the contents,** whatever images were mounted in between. Compare whole
+stamps, since going back to an older image lets a revision be given again.
+
+The limit is that the checksum, an XXH32 of the contents, misses about one accident in four billion,
+and doesn't stop an attacker. The same goes for telling that a cursor is from another history.
+
+A listing that was saved before stamps had a checksum needs one fresh scan. Images and cursors from
+then are still good.
 
 ## Changing the record's size
 `set_capacity` takes any size from 1 byte up, as often as you like. It records nothing, and saved
@@ -294,5 +305,6 @@ toward it are:
 - That a cursor reads back from its text.
 - That an image mounts at all and keeps the files, that a cursor from before a mount still gets its
   changes, and that damaged or forged images cause no panic.
+- That equal stamps have equal contents, in random histories that go back to older images.
 - That a cursor from another history is refused. That rests on a CRC-64 of the records and an XXH32
-  of each write, which catch accidents but not an attacker.
+  of each write, with the limit that's given under "Stamps".

@@ -1,4 +1,4 @@
-fn stamp(revision: Int) -> Stamp { Stamp { size: 0, revision } }
+fn stamp(revision: Int) -> Stamp { Stamp { size: 0, revision, checksum: 0 } }
 
 // Reads "d/ d/f=1" as a folder, and a file in it at revision 1.
 fn listed(text: Str) -> Listing {

@@ -10,7 +10,8 @@
 //
 // A row is one byte: 0 if it's vacant, 1 for a file or 2 for a folder. The last two go on with a
 // parent's number and a name, and a file with its revision and contents. Numbers there are varints,
-// and names and contents come after a varint of their size.
+// and names and contents come after a varint of their size. A file's checksum isn't kept, since a
+// mount works it out from the contents.
 
 import crc
 import cursor

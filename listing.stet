@@ -8,15 +8,18 @@ import ./tree { Node, Tree }
 import ./walk { Line }
 
 // What a listing knows of a file. The revision stands in for a time of modification: every write
-// gives the file one that's higher than any before it on the volume, and a move keeps it.
-pub data Stamp { size: Size, revision: Int }
+// gives the file one that's higher than any before it on the volume, and a move keeps it. Going
+// back to an older image lets a revision be given again, so the XXH32 of the contents is there too.
+pub data Stamp { size: Size, revision: Int, checksum: u32 }
 
 pub type Entry = file(Stamp) | folder
 
 // Its keys are paths from the listed folder, such as "lib/util.js". That folder itself isn't in it.
 pub type Listing = SortedMap<Text, Entry>
 
-pub inline fn stamp_of(file: Node) -> Stamp { Stamp { size: file.size(), revision: file.revision } }
+pub inline fn stamp_of(file: Node) -> Stamp {
+  Stamp { size: file.size(), revision: file.revision, checksum: file.checksum }
+}
 
 pub inline fn entry_of(node: Node) -> Entry {
   if node.use == :file { :file(stamp_of(node)) } else { :folder }

@@ -56,7 +56,7 @@ pub spec fn Past.is_true(self, before: Row, after: Row) -> Bool {
     :alive(life) => is_of_kind(before, life.kind)
       and after.use == before.use
       and (life.origin else origin_of(after)) == origin_of(before)
-      and (life.was_written or (after.size == before.size and after.revision == before.revision))
+      and (life.was_written or after.has_stamp_of(before))
     :deleted(kind, origin) => is_of_kind(before, kind) and origin == origin_of(before)
     :impossible => false
   }

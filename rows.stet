@@ -4,7 +4,18 @@
 part of tree
 
 // All that a listing takes from one row.
-pub spec data Row { use: Use, parent: Number, name: List<u8>, size: Int, revision: Int }
+pub spec data Row {
+  use: Use,
+  parent: Number,
+  name: List<u8>,
+  size: Int,
+  revision: Int,
+  checksum: u32,
+}
+
+pub spec fn Row.has_stamp_of(self, other: Row) -> Bool {
+  @size == other.size and @revision == other.revision and @checksum == other.checksum
+}
 
 pub spec fn Tree.row(self, number: Number) -> Row {
   if @nodes.get(number) is some(node) and node.use != :vacant {
@@ -14,9 +25,10 @@ pub spec fn Tree.row(self, number: Number) -> Row {
       name: spelled(node.letters, node.name_size, @names_apart.get(number)),
       size: node.extent.size,
       revision: node.revision,
+      checksum: node.checksum,
     }
   } else {
-    Row { use: :vacant, parent: root, name: [], size: 0, revision: 0 }
+    Row { use: :vacant, parent: root, name: [], size: 0, revision: 0, checksum: 0 }
   }
 }
 

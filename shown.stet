@@ -122,8 +122,7 @@ pub proof fn has_what_it_shows(view: View, earlier: Tree) {
   claim every number: Number {
     if view.is_unwritten(number) {
       view.tree.row(number).use == earlier.row(number).use
-        and view.tree.row(number).size == earlier.row(number).size
-        and view.tree.row(number).revision == earlier.row(number).revision
+        and view.tree.row(number).has_stamp_of(earlier.row(number))
     }
   }
 

@@ -2,6 +2,7 @@
 
 part marks, proofs/loops, proofs/marks, rows
 
+import xxh
 import ./children { Children }
 import ./contents { Contents, Extent }
 import ./index { hash_of }
@@ -9,9 +10,9 @@ import ./journal { Journal }
 import ./past
 import ./records { Event, Kind, Number, Record, root }
 
-// This makes a row 64 bytes, which is one line of a processor's cache.
+// Most names are no longer than this, and so fit in their rows.
 const max_letters = 30
-const row_size = 64
+const row_size = 72
 
 // The `name_size` of a name that's too long for its row, or isn't ASCII.
 const kept_apart = 255
@@ -20,13 +21,14 @@ pub type Use = vacant | file | folder
 
 // The root is its own parent, and has an empty name.
 //
-// A file's revision is the journal's position just after its last write, so no two files, and no
-// two writes of one file, have the same one. A folder's extent is empty, and is at its position in
-// the tree's `folders`.
+// A file's revision is the journal's position just after its last write, so no two writes in one
+// history have the same one. Its checksum is the XXH32 of its contents. A folder's extent is empty,
+// and is at its position in the tree's `folders`.
 pub type Node {
   pub readonly parent: Number = root,
   pub readonly revision: Int = 0,
   extent: Extent = Extent {},
+  pub readonly checksum: u32 = 0,
   pub readonly use: Use = :vacant,
   name_size: u8 = 0,
   letters: [Ascii; max_letters] = [0; max_letters],
@@ -259,17 +261,19 @@ inline fn Tree.set_place(edit self, number: Number, parent: Number, name: Str) {
   }
 }
 
-pub inline fn Tree.set_file(edit self, number: Number, bytes: [u8], revision: Int) {
+pub inline fn Tree.set_file(edit self, number: Number, bytes: [u8], revision: Int, checksum: u32) {
   proved require @is_tidy() and @row(number).use == :file
+  proved require checksum == xxh.xxh32_spec(bytes, 0)
   claim @is_tidy() and @differs_only_at(old self, number) and @has_children_of(old self)
   claim if (old self).is_rooted() { @is_rooted() }
-  claim @row(number) == Row { ..(old self).row(number), size: bytes.size, revision }
+  claim @row(number) == Row { ..(old self).row(number), size: bytes.size, revision, checksum }
   claim @has_marks_of(old self)
 
   @contents.remove(replace(edit @nodes[number].extent, Extent {}))
   if @contents.should_compact(bytes.size, row_size * @nodes.size) { @compact() }
   @nodes[number].extent = @contents.add(bytes)
   @nodes[number].revision = revision
+  @nodes[number].checksum = checksum
   proof stays_rooted(old self, self)
 }
 
@@ -436,7 +440,7 @@ pub inline fn Loader.add_file(edit self, parent: Number, name: Str, bytes: [u8],
 
   number = @tree.add_row()
   @tree.fill_row(number, parent, name, :file)
-  @tree.set_file(number, bytes, revision)
+  @tree.set_file(number, bytes, revision, xxh.xxh32(bytes))
 }
 
 // Returns none unless the rows make one tree, in which every node has a path.

@@ -81,7 +81,11 @@ test "files that keep growing don't pile up the room that they've left" {
   folder = tree.add(root, "folder", :folder)
   files = ["a", "b"].map(name => tree.add(folder, name, :file))
   for size in 1..2000 by 7 {
-    for file in files { tree.set_file(file, "{file}".repeat(size), size) }
+    for file in files {
+      contents = "{file}".repeat(size)
+      tree.set_file(file, contents, size, xxh.xxh32(contents))
+    }
+
     for file in files { expect tree.read(file) == "{file}".repeat(size).bytes }
     expect tree.contents.size() <= 6 * size + 400
   }

@@ -500,15 +500,21 @@ inline fn Volume.create(edit self, parent: Number, name: Str, kind: Kind) -> Num
 inline fn Volume.fill(edit self, file: Number, contents: [u8]) {
   proved require @tree.row(file).use == :file
   claim @tree.differs_only_at(old @tree, file) and @tree.has_marks_of(old @tree)
-  claim @tree.row(file)
-    == Row { ..(old @tree).row(file), size: contents.size, revision: @journal.end() }
+  claim @tree.row(file) == Row {
+    ..(old @tree).row(file),
+    size: contents.size,
+    revision: @journal.end(),
+    checksum: xxh.xxh32_spec(contents, 0),
+  }
+
   claim @journal.continues(old @journal) and @journal.end() > (old @journal).end()
   claim every earlier: Volume {
     if (old self).has_recorded(earlier) { @has_recorded(earlier) }
   }
 
-  @journal.append(@tree.record(file, :written(xxh.xxh32(contents))))
-  @tree.set_file(file, contents, @journal.position())
+  checksum = xxh.xxh32(contents)
+  @journal.append(@tree.record(file, :written(checksum)))
+  @tree.set_file(file, contents, @journal.position(), checksum)
 }
 
 fn Volume.is_folder(self, number: Number) -> Bool {

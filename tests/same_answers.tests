@@ -217,7 +217,11 @@ test "bursts of changes to crowded folders with odd names" (seed: Int) {
 }
 
 fn any_entry(edit rng: Rng) -> Entry {
-  if rng.chance(0.1) { :folder } else { :file(Stamp { size: 0, revision: rng.below(1000) }) }
+  if rng.chance(0.1) {
+    :folder
+  } else {
+    :file(Stamp { size: 0, revision: rng.below(1000), checksum: 0 })
+  }
 }
 
 test "any changes on any listing, whether they fit or not" (seed: Int) {
@@ -232,8 +236,8 @@ test "any changes on any listing, whether they fit or not" (seed: Int) {
         0 => :deleted(present)
         1 => :moved(present, other)
         2 => :created(other, any_entry(edit rng))
-        3 => :edited(other, Stamp { size: 1, revision: rng.below(9) })
-        else => :edited(present, Stamp { size: 2, revision: rng.below(9) })
+        3 => :edited(other, Stamp { size: 1, revision: rng.below(9), checksum: 0 })
+        else => :edited(present, Stamp { size: 2, revision: rng.below(9), checksum: 0 })
       }
 
       change
@@ -245,7 +249,7 @@ test "any changes on any listing, whether they fit or not" (seed: Int) {
 
 test "long lists of changes, close together or far apart, and perhaps with a misfit" (seed: Int) {
   var rng = random.new(seed), listing = Listing.new(), changes = List<Change>()
-  stamp = Stamp { size: 0, revision: 0 }
+  stamp = Stamp { size: 0, revision: 0, checksum: 0 }
   for folder in 0..4 {
     _ = listing.put("{folder}", :folder)
     share = [0.01, 0.2, 1.0][rng.below(3)]
@@ -259,7 +263,7 @@ test "long lists of changes, close together or far apart, and perhaps with a mis
       changes.push(match fate {
         2 => :deleted(path)
         3 => :created("{path}x", any_entry(edit rng))
-        else => :edited(path, Stamp { size: 1, revision: n })
+        else => :edited(path, Stamp { size: 1, revision: n, checksum: 0 })
       })
     }
   }
@@ -293,7 +297,7 @@ test "a creation that's listed already stops a long run of them, wherever it is"
   for n in 100..400 { changes.push(:created("{n}", :folder)) }
   taken = each("100", "250", "399")
   for path in ["0", "150x", taken, "9"] {
-    _ = listing.put(path, :file(Stamp { size: 0, revision: 0 }))
+    _ = listing.put(path, :file(Stamp { size: 0, revision: 0, checksum: 0 }))
   }
 
   expect compare_applying(listing, changes) == Mismatch { path: taken }

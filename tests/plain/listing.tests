@@ -2,12 +2,17 @@
 
 import sorted
 import whatchanged { Change, Entry, Listing, Mismatch, Stamp }
+import xxh
 import ./records { Number }
 import ./tree { Node, Tree }
 
 pub fn entry_of(node: Node) -> Entry {
   match node.body {
-    :file(file) => :file(Stamp { size: file.contents.size, revision: file.revision })
+    :file(file) => :file(Stamp {
+      size: file.contents.size,
+      revision: file.revision,
+      checksum: xxh.xxh32(file.contents),
+    })
     :folder(_) => :folder
   }
 }
