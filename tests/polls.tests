@@ -90,6 +90,31 @@ test "every earlier cursor gets exact changes, or a rescan once it's overwritten
   }
 }
 
+test "a listing keeps each path's folder, whichever polls are skipped or repeated" (seed: Int) {
+  var rng = random.new(seed), volume = Volume.new(1 << 14)
+  var listings = List<Listing>(), polls = List<List<Change>>()
+  for _ in 0..30 {
+    seen = volume.scan("")
+    for _ in 0..rng.between(1, 4) {
+      _ = perform(edit volume, random_step(edit rng, all_paths(volume)))
+    }
+
+    :changes(changes, _) = volume.changes_since(seen.cursor, "") else panic("a rescan")
+    listings.push(seen.listing)
+    polls.push(changes)
+  }
+
+  for before in listings {
+    for changes in polls {
+      var listing = copy before
+      whatchanged.apply(edit listing, changes) catch _ { expect listing == before }
+      for path in listing.keys() {
+        if path.cut_last('/') is (folder, some(_)) { expect listing.get(folder) == :folder }
+      }
+    }
+  }
+}
+
 fn fill(edit volume: Volume, edit rng: Rng, folder: Str, depth: Int) {
   volume.make_folders(folder)
   for name in ["a", "a-", "b"] {
