@@ -32,6 +32,8 @@ None.
     large enough.
 14. If two stamps are equal, so are the contents, within the checksum's limit, whatever images were
     mounted in between.
+15. If each path in my listing has its folder listed, that's still so after applying any changes, and
+    a poll's changes are never refused by the listing that they're for.
 
 ## Other rules that a user would notice
 - "On-disk" means that the records are bytes in an area of the size that I gave, and that the whole
@@ -61,6 +63,8 @@ None.
 - If a folder moves away, and something in it is put back at its old path, that's reported as a move
   to the same path, since it would otherwise go along with the folder.
 - A poll lists deletions, then moves, creations and edits, each in the byte order of their paths.
+- `apply` looks for missing folders last, so it names any other misfit first. A path that goes along
+  with a moved folder needs its own folder listed too. One that stays where it is isn't looked at.
 - Names are compared byte for byte, and have no limit on size. There are no links. In a path, empty
   names and `.` are skipped, and `..` is refused.
 - `remove_all` goes a level at a time from the deepest, and through each level's folders in the same

@@ -39,7 +39,7 @@ demo/main.stet is a longer story. Build it with `stet build demo/main.stet -o tm
 | `scan(folder)` | Returns a cursor, and a sorted map from each path beneath the folder to `:folder` or `:file(stamp)`. A stamp has a size, a revision and a checksum. |
 | `changes_since(cursor, folder)` | Returns `:changes(list, next_cursor)` or `:rescan(reason)`. It keeps no state, so any number of tools can poll any folders. |
 | `Patterns.parse(text)` | Reads patterns of paths to ignore, which `scan` and `changes_since` take as a last argument. It fails with `BadPattern`. |
-| `whatchanged.apply(edit listing, changes)` | Brings a listing up to date. If it notices that the changes are for another listing, it fails and changes nothing. |
+| `whatchanged.apply(edit listing, changes)` | Brings a listing up to date. If the changes don't fit it, it fails with `Mismatch` and changes nothing. |
 | `cursor()`, `"{cursor}"`, `Cursor.parse(text)` | Mark the present, and save a cursor and read it back. |
 | `to_image()`, `Volume.from_image(bytes)` | Save and mount the volume with its change record. Cursors stay good. |
 
@@ -54,6 +54,12 @@ demo/main.stet is a longer story. Build it with `stet build demo/main.stet -o tm
 Paths start from the watched folder. **The changes in a list happen all at once,** and not in order,
 since two folders may have swapped names. What has its own `deleted` or `moved` doesn't go along with
 its folder. `apply` takes care of that.
+
+`apply` refuses a list, and names a path, if what's deleted, moved or edited isn't there, or a new
+path is taken. It also does if a created or moved path would end up in a folder that isn't listed as
+a folder, once all of the list's changes are made. The limit is that **a list that's for another
+listing but fits this one is accepted,** such as a swap of two folders that's applied twice. So apply
+each poll once, and skip none.
 
 A rescan's reason is `:overwritten` if more was recorded since the cursor than the area holds, or
 held at the time. It's `:unknown_cursor` if the cursor is from another volume, or from later than the

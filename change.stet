@@ -96,10 +96,11 @@ fn apply_all(edit listing: Listing, changes: [Change]) fails Mismatch {
   arrived = put_in(edit listing, arrivals)
   misfit = if arrived < arrivals.size {
     arrivals[arrived].path()
-  } else {
-    // Edits can't be undone, so none is made until all are known to fit.
-    at = find_edits(listing, edit edits) else return make_edits(edit listing, edits)
+  } else if find_edits(listing, edit edits) is some(at) {
     edits[at].path.text()
+  } else {
+    // Edits can't be undone, so none is made until all the changes are known to fit.
+    first_orphan(listing, arrivals) else return make_edits(edit listing, edits)
   }
 
   take_back(edit listing, arrivals[..arrived])
@@ -339,6 +340,21 @@ spec fn is_merged(
         or sorted.index_of(end.entries(), path) >= seen
     }
   }
+}
+
+// Returns the first path that has arrived in a folder which isn't listed as one.
+fn first_orphan(listing: Listing, arrivals: [Arrival]) -> Text? {
+  // Arrivals come in runs that share a folder, which is looked up once.
+  var known: Text? = none
+  for arrival in arrivals {
+    path = arrival.path()
+    folder = path[..path.bytes.find_last('/') else continue]
+    if known == folder { continue }
+    if listing.get(folder) != :folder { return path }
+    known = folder
+  }
+
+  none
 }
 
 // Returns false if no file is listed there.

@@ -50,10 +50,25 @@ test "changes that don't fit are refused, and the listing is left as it was" {
     (:created("g", :folder), "g"),
     (:edited("d/f", stamp(9)), "d/f"),
     (:edited("e", stamp(9)), "e"),
+    (:created("d/x", :folder), "d/x"),
+    (:created("e/f/x", :folder), "e/f/x"),
+    (:created("/x", :folder), "/x"),
+    (:moved("g", "g/x"), "g/x"),
   )
 
   var listing = copy before
   changes: List<Change> = [:moved("d", "e"), :created("n", :folder), :edited("h", stamp(8)), misfit]
   expect apply(edit listing, changes) fails Mismatch { path }
   expect listing == before
+}
+
+test "a path that had no folder already is only noticed if it's moved" {
+  expect applied("d/ d/e/f=1", [:created("d/n", :folder)]) == listed("d/ d/e/f=1 d/n/")
+  expect applied("d/ d/e/f=1", [:moved("d", "n")]) fails Mismatch { path: "n/e/f" }
+}
+
+test "any other misfit is named before a missing folder" {
+  expect applied("", [:created("d/x", :folder), :edited("d/y", stamp(1))]) fails Mismatch {
+    path: "d/y",
+  }
 }

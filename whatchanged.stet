@@ -297,8 +297,8 @@ pub fn Volume.changes_since(
   :changes(changes, @cursor())
 }
 
-// Brings a listing up to date with the changes from one poll. If they turn out to be for some other
-// listing, it fails and leaves this one as it was.
+// Brings a listing up to date with the changes from one poll. If they don't fit it, as when a path
+// would end up in a folder that isn't listed, it fails and leaves the listing as it was.
 pub fn apply(edit entries: Listing, changes: [Change]) fails Mismatch {
   // SortedMap's claims are about a map that `is_valid`, as any is that its calls have made.
   claim if fails and (old entries).is_valid() { change.lists_the_same(entries, old entries) }

@@ -68,7 +68,7 @@ fn apply_noting(edit listing: Listing, changes: [Change], edit undo: Undo) fails
     }
   }
 
-  for (path, entry) in take arrivals {
+  for (path, entry) in arrivals {
     if listing.has(path) { fail Mismatch { path } }
     _ = listing.put(path, entry)
     undo.push((path, none))
@@ -79,6 +79,11 @@ fn apply_noting(edit listing: Listing, changes: [Change], edit undo: Undo) fails
     some(:file(before)) = listing.get(path) else fail Mismatch { path }
     undo.push((path, :file(before)))
     _ = listing.put(path, :file(stamp))
+  }
+
+  for (path, _) in arrivals {
+    (folder, name) = path.cut_last('/')
+    if name is not none and listing.get(folder) != :folder { fail Mismatch { path } }
   }
 }
 
