@@ -80,6 +80,19 @@ test "the line for the Finder's icon file ignores just that file" {
     is :changes([:edited("src/Icon/index.js", _)], _)
 }
 
+test "backslashes and negated sets are read as git reads them" {
+  lines = [`\#*\#`, `\!x`, `foo\ bar`, `end\  `, `a\*`, "*.[!o]", "v[^0-9]", `w[\]!]`]
+  files = "#a#,!x,foo bar,end ,end,a*,ab,m.c,m.o,m.js,vx,v1,w],w!,wx".split(',').list()
+  expect app_of(files).scan("app", Patterns.parse(lines.join("\n"))).listing.keys()
+    == ["ab", "end", "m.js", "m.o", "v1", "wx"]
+  expect listed(`dist a\\`, `a a\ a\\`) == `a a\\`
+}
+
+test "a backslash at the end of a name is refused, and so is a bad set" {
+  bad = each(`a\`, `a\/b`, `[a\]`, "[]", "[!]", "[[:digit:]]")
+  expect Patterns.parse("dist\n{bad}") fails BadPattern { line: 2 }
+}
+
 test "a bad text says which line to look at" {
   expect Patterns.parse("dist\n./dist") fails BadPattern { line: 2 }
   expect "{BadPattern { line: 2 }}" == "line 2 isn't a valid pattern"
