@@ -1,5 +1,5 @@
 import random
-import ./tests/patterns_in_words { is_ignored, random_patterns }
+import ./tests/patterns_in_words { is_bad, is_ignored, pattern_on, random_patterns }
 
 // A folder's path is given with a slash on its end.
 fn ignores_path(text: Str, path: Str) -> Bool {
@@ -72,6 +72,37 @@ test "patterns ignore the paths that the model says" (seed: Int) {
     path = List.filled_by(rng.between(1, 6), _ => ["a", "a-", "b"][rng.below(3)]).join("/")
     expect ignores_path(lines.join("\n"), path) == is_ignored(lines, path, false)
     expect ignores_path(lines.join("\n"), "{path}/") == is_ignored(lines, path, true)
+  }
+}
+
+test "a line of any special characters is refused, or read, as the model says" (seed: Int) {
+  var rng = random.new(seed)
+  chars = "aé*?[]!^-#. \r\\".char_list().map(char => "{char}")
+  pieces = chars + chars.map(char => "\\{char}") + ["/", "**", "[!a]", "[^ -a]", `[\]!]`]
+  for _ in 0..100 {
+    chosen = List.filled_by(rng.between(1, 4), _ => pieces[rng.below(pieces.size)])
+    line = chosen.join("")
+
+    // The first line gives a `!` something to bring back.
+    var lines: List<Text> = [if rng.chance(0.2) { "*" } else { "dist" }]
+    text = "{lines[0]}\n{line}{if rng.chance(0.5) { "\n" } else { "" }}"
+    if pattern_on(line) is some(pattern) { lines.push(pattern) }
+    if lines.any(pattern => is_bad(pattern)) {
+      expect Patterns.parse(text) fails BadPattern { line: 2 }
+      continue
+    }
+
+    // Each path is spelled much as the line is, so that many match.
+    for _ in 0..10 {
+      path = chosen
+        .map(piece => {
+          if rng.chance(0.8) { piece.replace_first(`\`, "") } else { chars[rng.below(chars.size)] }
+        })
+        .join("")
+
+      if not path.split('/').all(is_name) { continue }
+      expect ignores_path(text, path) == is_ignored(lines, path, false)
+    }
   }
 }
 

@@ -1,4 +1,4 @@
-import ./tests/patterns_in_words { name_matches }
+import ./tests/patterns_in_words { is_well_formed, name_matches, symbols }
 
 fn is_match(pattern: Str, name: Str) -> Bool {
   (Wildcard.parse(pattern) else panic("a good pattern")).matches(name)
@@ -38,9 +38,21 @@ test "every short pattern matches the short names that the model says" {
   names = all_texts(["a", "b", "é"], 5)
   for text in all_texts(["a", "é", "*", "?", "[b-é]"], 5) {
     wildcard = Wildcard.parse(text) else panic("a good pattern")
-    chars = text.char_list()
+    pattern = symbols(text.char_list())
     for name in names {
-      expect wildcard.matches(name) == name_matches(chars, name.char_list())
+      expect wildcard.matches(name) == name_matches(pattern, name.char_list())
+    }
+  }
+}
+
+test "every short set is refused, or matches the characters, as the model says" {
+  for inside in all_texts(["a", "é", "-", "!", "^", "[", "]", `\`], 5) {
+    text = "[{inside}]"
+    pattern = symbols(text.char_list())
+    expect (Wildcard.parse(text) is not none) == is_well_formed(pattern)
+    wildcard = Wildcard.parse(text) else continue
+    for char in ` !-0[\]^abé🙂`.chars {
+      expect wildcard.matches("{char}") == name_matches(pattern, [char])
     }
   }
 }

@@ -1,26 +1,68 @@
 // A slow model of the words under "Ignoring paths" in README.md. It tries every way to match.
 import random { Rng }
 
-fn set_has(members: [Char], char: Char) -> Bool {
-  match members {
-    [] => false
-    [first, '-', last, ..] => first <= char <= last or set_has(members[3..], char)
-    [only, ..] => char == only or set_has(members[1..], char)
+// A character that follows a backslash is `quoted`, and stands for itself. So a backslash is only
+// `bare` if it ends the text.
+pub type Symbol = bare(Char) | quoted(Char)
+
+fn Symbol.char(self) -> Char {
+  match self {
+    :bare(char) | :quoted(char) => char
   }
 }
 
-pub fn name_matches(pattern: [Char], name: [Char]) -> Bool {
+pub fn symbols(chars: [Char]) -> List<Symbol> {
+  match chars {
+    [] => []
+    ['\\', next, ..] => [Symbol.quoted(next)] + symbols(chars[2..])
+    [first, ..] => [Symbol.bare(first)] + symbols(chars[1..])
+  }
+}
+
+fn is_negated(set: [Symbol]) -> Bool { set is [:bare('!' | '^'), ..] }
+
+fn set_has(members: [Symbol], char: Char) -> Bool {
+  match members {
+    [] => false
+    [first, :bare('-'), last, ..] => first.char() <= char <= last.char() or set_has(members[3..], char)
+    [only, ..] => char == only.char() or set_has(members[1..], char)
+  }
+}
+
+pub fn name_matches(pattern: [Symbol], name: [Char]) -> Bool {
   first = pattern.first() else return name.is_empty()
-  if first == '*' and name_matches(pattern[1..], name) { return true }
+  if first == :bare('*') and name_matches(pattern[1..], name) { return true }
   char = name.first() else return false
   match first {
-    '*' => name_matches(pattern, name[1..])
-    '[' => {
-      end = pattern.find(']') else panic("the set is closed")
-      set_has(pattern[1..end], char) and name_matches(pattern[end + 1..], name[1..])
+    :bare('*') => name_matches(pattern, name[1..])
+    :bare('[') => {
+      end = pattern.find(:bare(']')) else panic("the set is closed")
+      set = pattern[1..end]
+      fits = if is_negated(set) { not set_has(set[1..], char) } else { set_has(set, char) }
+      fits and name_matches(pattern[end + 1..], name[1..])
     }
-    else => (first == '?' or first == char) and name_matches(pattern[1..], name[1..])
+    else => (first == :bare('?') or first.char() == char) and name_matches(pattern[1..], name[1..])
   }
+}
+
+pub fn is_well_formed(pattern: [Symbol]) -> Bool {
+  start = pattern.find(:bare('[')) else return not pattern.has(:bare('\\'))
+  rest = pattern[start + 1..]
+  set = rest[..rest.find(:bare(']')) else return false]
+  set.size > Int(is_negated(set)) and not set.has(:bare('[')) and is_well_formed(rest[set.size..])
+}
+
+// What's left of a line once its ending is dropped, or none if it's skipped.
+pub fn pattern_on(line: Str) -> Str? {
+  var pattern = line.trim_suffix("\r")
+  while symbols(pattern.char_list()).last() == :bare(' ') { pattern = pattern.trim_suffix(" ") }
+  if pattern == "" or pattern.starts_with("#") { none } else { pattern }
+}
+
+pub fn is_bad(pattern: Str) -> Bool {
+  pattern.trim_prefix("!").trim_prefix("/").trim_suffix("/").split('/').any(name => {
+    name is "" | "." | ".." or not is_well_formed(symbols(name.char_list()))
+  })
 }
 
 fn names_match(pattern: [Str], path: [Str]) -> Bool {
@@ -30,7 +72,7 @@ fn names_match(pattern: [Str], path: [Str]) -> Bool {
     return pattern.size == 1 or names_match(pattern[1..], path) or names_match(pattern, path[1..])
   }
 
-  name_matches(first.char_list(), name.char_list()) and names_match(pattern[1..], path[1..])
+  name_matches(symbols(first.char_list()), name.char_list()) and names_match(pattern[1..], path[1..])
 }
 
 fn path_matches(pattern: Str, path: [Str], is_folder: Bool) -> Bool {
@@ -40,7 +82,7 @@ fn path_matches(pattern: Str, path: [Str], is_folder: Bool) -> Bool {
     return names_match(body.trim_prefix("/").split('/').list(), path)
   }
 
-  name_matches(body.char_list(), path[path.size - 1].char_list())
+  name_matches(symbols(body.char_list()), path[path.size - 1].char_list())
 }
 
 // Each of the lines is a good pattern, with nothing to drop.
