@@ -77,8 +77,10 @@ None.
 - In a set, a `-` that isn't between the two ends of a range is itself. So is a `]` outside a set.
   Leading spaces, and tabs anywhere, are part of a pattern. A byte order mark that starts the text
   isn't.
-- A set with a backward range, such as `[z-a]`, is accepted, and that range holds no characters. Only
-  `[]` is refused as empty.
+- A set with a backward range, such as `[z-a]`, is accepted, and that range holds no characters. So
+  `[!z-a]` matches any one.
+- Only a name that's written as `.` or `..` makes a pattern bad. `\.` is accepted and matches nothing,
+  as in git.
 - A backup that's ignored, and still there at the poll, doesn't count as removed, just as one outside
   the watched folder doesn't. So with `*~`, moving `a` to `b`, `b` to `b~` and writing a new `b` reads
   "deleted a, created b". If `b~` is then removed, it's "moved a -> b, edited b".

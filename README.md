@@ -162,8 +162,8 @@ fn main() {
 ```
 
 Each line is a pattern, in git's form. One carriage return is dropped from its very end, and then its
-trailing spaces. Any other carriage return is part of the pattern. Empty lines, and those that start
-with `#`, are skipped.
+trailing spaces, apart from one that's escaped. Any other carriage return is part of the pattern.
+Empty lines, and those that start with `#`, are skipped.
 
 | Pattern | Matches |
 |-|-|
@@ -171,12 +171,17 @@ with `#`, are skipped.
 | `/dist`, `src/gen` | That whole path, from the watched folder. The watched folder and those above it are never matched. |
 | `dist/`, `src/gen/` | The same, but only folders. |
 | `*.sw?`, `log[0-9_]` | Within a name, `*` is any run of characters, even none or a leading dot. `?` is one Unicode code point, and `[0-9_]` is one from that set. |
+| `*.[!o]`, `v[^0-9]` | A set that starts with `!` or `^` is one code point that isn't in the rest of it. Elsewhere in a set, those two stand for themselves. |
+| `\#*\#`, `\!x`, `w[\]]` | A backslash escapes the next character, which then stands for itself, also in a set. |
 | `src/**/*.snap` | `**` as a whole name is any number of folders, even none. |
 | `dist/**` | Everything inside the folder, but not the folder. |
 | `!keep.log` | Brings a path back. The last pattern that matches decides, but all that's beneath an ignored folder stays ignored. |
 
-`BadPattern` has the first bad `line`, counted from 1. A pattern is bad if it has a backslash; a name
-that's empty, `.` or `..`; or a set that's unclosed, empty, or holds `[`, `!` or `^`.
+`BadPattern` has the first bad `line`, counted from 1. A pattern is bad if it has:
+- a backslash that isn't itself escaped, at its end or before a `/`
+- a name that's empty, `.` or `..`
+- a set that's unclosed, is empty like `[]` or `[!]`, or holds a `[` that isn't escaped, like
+  `[[:digit:]]`
 
 **An ignored path counts as outside the watched folder.**
 - What moves to an ignored path is deleted, and what comes from one has come from outside.

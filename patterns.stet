@@ -68,15 +68,23 @@ pub fn Patterns.parse(text: Str) -> Patterns fails BadPattern {
 // rest.
 fn lines_of(text: Str) -> List<Str> { text.trim_prefix("\u{feff}").split('\n').list() }
 
+// Drops the trailing spaces, apart from one that's escaped, as it is after an odd run of
+// backslashes.
+fn without_padding(line: Str) -> Str {
+  trimmed = line.trim_end_chars(" ")
+  backslashes = trimmed.size - trimmed.trim_end_chars(`\`).size
+  line.first_bytes(trimmed.size + backslashes % 2)
+}
+
 // Returns none for a bad line, and no steps for one that's skipped.
 fn parse_line(line: Str) -> List<Step>? {
-  pattern = line.trim_suffix("\r").trim_end_chars(" ")
+  pattern = without_padding(line.trim_suffix("\r"))
   if pattern == "" or pattern.starts_with("#") { return [] }
 
   brings_back = pattern.starts_with("!")
   path = pattern.trim_prefix("!").trim_suffix("/")
   names = path.trim_prefix("/").split('/').list()
-  if path.has('\\') or not names.all(is_name) { return none }
+  if not names.all(is_name) { return none }
 
   ending: Target = if pattern.ends_with("/") { :folder } else { :anything }
   var steps = List<Step>(), is_deep = not path.has('/')

@@ -15,6 +15,11 @@ test ignores_path {
   "a \r \r\n", "a"       => false
   "a \r \r\n", "a \r"    => true
   " a\na\t", "a"         => false
+  `a\\ `, `a\`           => true
+  `a\\\  `, `a\ `        => true
+  `a\\/b`, `a\/b`        => true
+  `a/\**/b`, "a/b"       => false
+  `\.`, "a"              => false
   "#a", "#a"             => false
   "/#a", "#a"            => true
   "*\n!!a", "!a"         => false
@@ -39,7 +44,7 @@ test ignores_path {
 }
 
 test "a text is refused at its first bad line" {
-  bad = each("./dist", "a//b", "../x", "/", "!", `a\b`, "[a", "[]", "[!a]", "a//", "//a", "[a/b]")
+  bad = each("./dist", "a//b", "../x", "/", "!", `a\/`, "[a", "[]", "[!]", "a//", "//a", "[a/b]")
   ending = each("", " \r\n.")
   expect Patterns.parse("# [built\n\ndist\n{bad}{ending}") fails BadPattern { line: 4 }
 }
@@ -131,6 +136,7 @@ test disputed_in_move {
   "!src/**"                                  => ""
   "/src/gen /lib/gen/*.map /lib/out */*.log" => "gen out"
   "src/*.map lib/*.map src/gen"              => "gen"
+  `src/\#a\*`                                => "#a*"
   "src/*.map"                                => "*"
   "src/**/gen"                               => "*"
   "src/a* lib/a*/"                           => "*"

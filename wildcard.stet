@@ -2,20 +2,33 @@
 // gitignore rules match `?` to a byte and not to a code point.
 
 // A set has the first and the last character of each of its ranges.
-type Part = star | any_char | char(Char) | set(List<(Char, Char)>)
+type Ranges = List<(Char, Char)>
+
+type Part = star | any_char | char(Char) | one_of(Ranges) | none_of(Ranges)
 
 // The plain text at either end is kept apart, since it rules most names out at once.
 pub type Wildcard { prefix: Text, middle: List<Part>, suffix: Text }
 
-const opens_part = ascii_set("*?[")
-const not_in_set = ascii_set("[!^")
+const special = ascii_set(`*?[\`)
 
-// Returns none if a set is unclosed or empty, or holds `[`, `!` or `^`.
+// Returns none if a backslash has nothing to escape, or a set is unclosed, is empty or holds a `[`
+// that isn't escaped.
 pub fn Wildcard.parse(text: Str) -> Wildcard? {
-  start = text.find_in(opens_part) else return Wildcard { prefix: text, middle: [], suffix: "" }
-  var end = text.size
-  while text[end - 1] is not '*' | '?' | '[' | ']' { end -= 1 }
-  Wildcard { prefix: text[..start], middle: try parse_parts(text[start..end]), suffix: text[end..] }
+  if text.find_in(special) is none { return Wildcard { prefix: text, middle: [], suffix: "" } }
+
+  parts = try parse_parts(text)
+  start = parts.find_where(part => part is not :char(_)) else parts.size
+  var end = parts.size
+  while end > start and parts[end - 1] is :char(_) { end -= 1 }
+  Wildcard {
+    prefix: spelled(parts[..start]),
+    middle: parts[start..end],
+    suffix: spelled(parts[end..]),
+  }
+}
+
+fn spelled(parts: [Part]) -> Text {
+  Text.from_chars(parts.filter_map(part => if part is :char(char) { char } else { none }))
 }
 
 fn parse_parts(text: Str) -> List<Part>? {
@@ -24,11 +37,8 @@ fn parse_parts(text: Str) -> List<Part>? {
     match char {
       '*' => if parts.last() is not some(:star) { parts.push(:star) }
       '?' => parts.push(:any_char)
-      '[' => {
-        (members, after) = rest.cut(']')
-        rest = try after
-        parts.push(try parse_set(members))
-      }
+      '[' => parts.push(try parse_set(edit rest))
+      '\\' => parts.push(:char(try rest.next_char()))
       else => parts.push(:char(char))
     }
   }
@@ -36,21 +46,34 @@ fn parse_parts(text: Str) -> List<Part>? {
   parts
 }
 
-fn parse_set(members: Str) -> Part? {
-  if members.is_empty() or members.find_in(not_in_set) is not none { return none }
+// Reads from just after a `[` to just after its `]`.
+fn parse_set(edit rest: Str) -> Part? {
+  is_negated = rest.starts_with("!") or rest.starts_with("^")
+  if is_negated { _ = rest.next_char() }
 
-  var ranges = List<(Char, Char)>(), rest = members
-  while rest.next_char() is some(first) {
-    var ahead = rest
-    if ahead.next_char() == '-' and ahead.next_char() is some(last) {
-      ranges.push((first, last))
-      rest = ahead
+  var ranges = Ranges()
+  while not rest.starts_with("]") {
+    first = try parse_member(edit rest)
+    if rest.strip_prefix("-") is some(after) and not after.starts_with("]") {
+      rest = after
+      ranges.push((first, try parse_member(edit rest)))
     } else {
       ranges.push((first, first))
     }
   }
 
-  :set(ranges)
+  _ = rest.next_char()
+  if ranges.is_empty() { return none }
+  if is_negated { :none_of(ranges) } else { :one_of(ranges) }
+}
+
+fn parse_member(edit rest: Str) -> Char? {
+  char = try rest.next_char()
+  match char {
+    '\\' => rest.next_char()
+    '[' => none
+    else => char
+  }
 }
 
 // The one name that it matches, if it's just plain text.
@@ -97,6 +120,7 @@ fn Part.accepts(self, char: Char) -> Bool {
   match self {
     :star | :any_char => true
     :char(wanted) => char == wanted
-    :set(ranges) => ranges.any(((first, last)) => first <= char <= last)
+    :one_of(ranges) => ranges.any(((first, last)) => first <= char <= last)
+    :none_of(ranges) => not ranges.any(((first, last)) => first <= char <= last)
   }
 }

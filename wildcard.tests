@@ -20,11 +20,19 @@ test is_match {
   "[a-c-e]", "d"      => false
   "[z-a]", "z"        => false
   "[*?]", "a"         => false
+  `[a\-c]`, "b"       => false
+  `[\[-\]]`, `\`      => true
+  "[!a]", "🙂"        => true
+  "[!z-a]", "z"       => true
+  "[a!][a^]", "!^"    => true
+  "[^!]", "!"         => false
+  `\[*\?`, "[a?"      => true
+  `\[*\?`, "[ab"      => false
   "*]^!", "a]^!"      => true
 }
 
-test "a set that's unclosed or empty, or holds [, ! or ^, is refused" {
-  bad = each("[", "[a", "*[a", "[a]b[", "[]", "[]a]", "[[]", "[[:digit:]]", "[!a]", "[a!]", "[^a]")
+test "a set that's unclosed or empty, or holds a bare [, is refused" {
+  bad = each("[", "[a", "*[a", "[a]b[", "[]", "[]a]", "[[]", "[[:digit:]]", "[!]", "[^]a]", "[A-[]")
   expect Wildcard.parse(bad) is none
 }
 

@@ -24,7 +24,8 @@ fn is_negated(set: [Symbol]) -> Bool { set is [:bare('!' | '^'), ..] }
 fn set_has(members: [Symbol], char: Char) -> Bool {
   match members {
     [] => false
-    [first, :bare('-'), last, ..] => first.char() <= char <= last.char() or set_has(members[3..], char)
+    [first, :bare('-'), last, ..] =>
+      first.char() <= char <= last.char() or set_has(members[3..], char)
     [only, ..] => char == only.char() or set_has(members[1..], char)
   }
 }
@@ -72,7 +73,8 @@ fn names_match(pattern: [Str], path: [Str]) -> Bool {
     return pattern.size == 1 or names_match(pattern[1..], path) or names_match(pattern, path[1..])
   }
 
-  name_matches(symbols(first.char_list()), name.char_list()) and names_match(pattern[1..], path[1..])
+  name_matches(symbols(first.char_list()), name.char_list())
+    and names_match(pattern[1..], path[1..])
 }
 
 fn path_matches(pattern: Str, path: [Str], is_folder: Bool) -> Bool {
