@@ -215,6 +215,17 @@ test "a temporary file takes a name that another has left, as any new file does"
     == "deleted a.js, created b.js"
 }
 
+test "an unrelated file at a name that another has left can make a save unlike a direct write" {
+  (script, answer) = each(
+    ("mv a b; write a; write t; rm b; mv t b; rm a", "deleted a, created b"),
+    ("mv a b; write a; write b; rm a", "moved a -> b, edited b"),
+    ("mv a b; mv b c; mv c c~; write c; write b; rm c~", "moved a -> b, created c, edited b"),
+    ("mv a b; mv b c; write c; write b", "moved a -> c, created b, edited c"),
+  )
+
+  expect reported_in("", "write a", script) == answer
+}
+
 test "a folder that's moved or deleted is one change" {
   expect reported("mv p/src/lib p/src/x") == "moved lib -> x"
   expect reported(each("rm p/src/lib", "mv p/src/lib out/lib")) == "deleted lib"

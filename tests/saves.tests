@@ -124,3 +124,55 @@ test "a save that doesn't begin by removing reads as a direct write, whoever reu
     twins.expect_same_polls(earlier, folder, ignoring)
   }
 }
+
+// What rule 4's exception goes by, in a history where no folder moves. A saved file isn't new.
+type Names { left: Set<Text> = Set(), of_new_files: Set<Text> = Set() }
+
+// Notes a step, unless it would have a new file take a name that another has left or has now.
+fn Names.admit(edit self, step: Step, files: [Text]) -> Bool {
+  match step {
+    :write(path, _) if not files.has(path) => {
+      if @left.has(path) { return false }
+      @of_new_files.add(path)
+    }
+    :move(from, to) => {
+      is_new = @of_new_files.has(from)
+      if not files.has(from) or (is_new and (@left.has(to) or files.has(to))) { return false }
+      @left.add(from)
+      if is_new { @of_new_files.add(to) } else { @of_new_files.swap_remove(to) }
+    }
+    :remove(path) if files.has(path) => @left.add(path)
+    else => {}
+  }
+
+  true
+}
+
+test "any save reads as a direct write, unless a new file takes a name that another has left" (
+  seed: Int,
+) {
+  var rng = random.new(seed), twins = Twins.new(), names = Names {}
+  for n in 0..6 { twins.perform(:write("{n}", "")) }
+  earlier = copy twins
+
+  for turn in 0..20 {
+    path = rng.choice(twins.paths()) else return
+    others = List.filled_by(12, n => "{n}").filter(name => name != path)
+    twins.direct.write(path, "")
+    for part in Way.all[rng.below(Way.all.size)].steps(path, "", "new{turn}", "old{turn}") {
+      expect perform(edit twins.saved, part)
+
+      // Other files come, go and trade names in the middle of the save.
+      pair = rng.sample(others, 2)
+      step: Step = match rng.below(8) {
+        0 => :remove(pair[0])
+        1..=2 => :write(pair[0], "")
+        else => :move(pair[0], pair[1])
+      }
+
+      if names.admit(step, twins.paths()) { twins.perform(step) }
+    }
+
+    twins.expect_same_polls(earlier, "", Patterns.parse(""))
+  }
+}
