@@ -10,9 +10,9 @@ None.
    there, I never am.
 4. A save that goes through a temporary file reads just as a direct write of the saved file would,
    however often that file is saved or moved between two polls. README.md says what counts as one.
-   The exception is a temporary name that another file has left since the cursor, which the
-   temporary file takes as any new file would. So removing a stale `t`, saving `a` through `t` and
-   renaming it reads "deleted a, moved t -> b, edited b".
+   The exception is any new file, temporary or unrelated, that takes a name which another file has
+   left since the cursor, as the steps can't tell that from a save of the other file. So removing a
+   stale `t`, saving `a` through `t` and renaming it reads "deleted a, moved t -> b, edited b".
 5. A poll costs the same on a huge tree as on a small one, for the same changes. The exception is a
    moved folder, which is looked into as far as my patterns could treat its old and new paths
    differently. That's judged by what's left of each pattern as it's written, since an exact answer

@@ -111,8 +111,12 @@ fn main() {
 
 ## Saves
 A save reads as a direct write would, however often the file is saved or moved between two polls. So
-renaming `a.js` and saving it is "moved a.js -> b.js, edited b.js". A save puts a file that's new
-since the cursor in the saved one's place, from anywhere on the volume, in one of these ways:
+renaming `a.js` and saving it is "moved a.js -> b.js, edited b.js". The exception is when any new
+file, temporary or unrelated, takes a name which another file has left since the cursor. A save may
+then read otherwise, as the table below shows.
+
+A save puts a file that's new since the cursor in the saved one's place, from anywhere on the volume,
+in one of these ways:
 - The new file is moved over the saved one.
 - The saved one is removed, and the new one is written at its name or moved there.
 - The saved one is moved aside, the new one is written at its name or moved there, and the one aside
@@ -134,6 +138,8 @@ The limit is that contents and time aren't looked at, so an unrelated file can b
 | Move `a` to `b` and on to `c`, write an unrelated `b`, and remove `c`. | moved a -> b, edited b |
 | The same, and then write `c`, meaning to save it. | moved a -> b, created c, edited b |
 | Remove an old `t`, save `a` through a temporary `t`, and move `a` to `b`. | deleted a, moved t -> b, edited b |
+| Move `a` to `b`, and write an unrelated `a`. Save `b` by removing it first, and remove `a`. | deleted a, created b |
+| Move `a` to `b` and on to `c`. Save `c` by moving it aside, and write an unrelated `b` just before the one aside is removed. | moved a -> b, created c, edited b |
 
 The changes still give exactly the current listing.
 
