@@ -281,6 +281,8 @@ toward it are:
 **Refusals**
 - A write, move, removal or `make_folders` that's refused leaves the volume as it was.
 - An `apply` that's refused leaves the listing with the same paths and entries.
+- If each path in a listing has its folder listed, that's still so after any list's deletions, moves
+  and creations. That its edits keep it so, and that a list which fits is accepted, is only tested.
 - No input makes `Cursor.parse`, or the reader of one record, panic.
 
 **Patterns**

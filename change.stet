@@ -5,7 +5,7 @@
 
 import sorted
 import ./listing { Entry, Listing, Stamp }
-import ./proofs/listings { end_is_split_off, gap_is_empty, range_is_removed }
+import ./proofs/listings { end_is_split_off, gap_is_empty, is_in, is_beneath, range_is_removed }
 
 // `deleted` and `moved` cover all that was beneath a folder, apart from what has a `deleted` or a
 // `moved` of its own. `created` covers one path. A file that was moved and written has two changes.
@@ -44,8 +44,26 @@ pub spec fn lists_the_same(a: Listing, b: Listing) -> Bool {
   a.is_valid() and every path: Text { a.value_of(path) == b.value_of(path) }
 }
 
+// Whether each path's folder is listed as a folder.
+pub spec fn has_no_orphans(listing: Listing) -> Bool {
+  listing.is_valid() and every path: Text {
+    listing.value_of(path) is none or has_folder_of(listing, path)
+  }
+}
+
+spec fn has_folder_of(listing: Listing, path: Text) -> Bool {
+  every folder: Text {
+    if is_in(path, folder) { listing.value_of(folder) == :folder }
+  }
+}
+
+pub spec fn has_no_edits(changes: [Change]) -> Bool {
+  every change in changes { change is not :edited(_, _) }
+}
+
 pub fn apply(edit listing: Listing, changes: [Change]) fails Mismatch {
   claim if fails and (old listing).is_valid() { lists_the_same(listing, old listing) }
+  claim if has_no_orphans(old listing) and has_no_edits(changes) { has_no_orphans(listing) }
 
   match changes {
     [] => {}
@@ -56,10 +74,18 @@ pub fn apply(edit listing: Listing, changes: [Change]) fails Mismatch {
 
 fn apply_all(edit listing: Listing, changes: [Change]) fails Mismatch {
   claim if fails and (old listing).is_valid() { lists_the_same(listing, old listing) }
+  claim if has_no_orphans(old listing) and has_no_edits(changes) { has_no_orphans(listing) }
+
+  // With edits, that's proved until they're made. SortedMap doesn't say what `update_range` does.
+  claim before make_edits(ready, _) {
+    if has_no_orphans(old listing) { has_no_orphans(ready) }
+  }
 
   // Each has an old path and, unless it was deleted, a new one.
   var leaving = List<(Str, Str?)>(), arrivals = List<Arrival>(), edits = List<Edit>()
   for index, change in changes {
+    invariant if has_no_edits(changes) { edits.is_empty() }
+
     match change {
       :deleted(path) => leaving.push((path, none))
       :moved(from, to) => leaving.push((from, to))
@@ -76,6 +102,7 @@ fn apply_all(edit listing: Listing, changes: [Change]) fails Mismatch {
   var departures = List<Departure>()
   for (from, to) in reverse leaving {
     invariant if (old listing).is_valid() { lacks_only(listing, old listing, departures) }
+    invariant if has_no_orphans(old listing) { has_no_orphans(listing) }
 
     if not take_out(edit listing, from, to, edit departures) {
       put_back(edit listing, departures)
@@ -141,7 +168,10 @@ fn take_out(edit listing: Listing, from: Str, to: Str?, edit departures: List<De
     }
   }
 
+  claim if has_no_orphans(old listing) { has_no_orphans(listing) }
+
   entry = listing.remove(from) else return false
+  proof listings.children_are_beneath(from)
   take_beneath(edit listing, from, to, edit departures)
   departures.push(Departure { path: from, from_size: from.size, to, entry })
   true
@@ -153,6 +183,13 @@ fn take_beneath(edit listing: Listing, from: Str, to: Str?, edit departures: Lis
   claim (old departures).is_prefix_of(departures)
   claim if (old listing).is_valid() {
     lacks_only(listing, old listing, departures[old departures.size..])
+  }
+
+  claim if (old listing).is_valid() {
+    every path: Text {
+      listing.value_of(path)
+        == if is_beneath(path, from) { none } else { (old listing).value_of(path) }
+    }
   }
 
   // '0' is the byte after '/'.
@@ -172,6 +209,10 @@ fn take_beneath(edit listing: Listing, from: Str, to: Str?, edit departures: Lis
         and every at in 0..count { later.entries()[at].key == departures[start + at].path }
     }
 
+    invariant if listing.is_valid() {
+      every at in start..departures.size { low <= departures[at].path < high }
+    }
+
     if held.key >= high { break }
     departures.push(Departure { path: held.key, from_size: from.size, to, entry: held.value })
   }
@@ -189,7 +230,30 @@ fn take_beneath(edit listing: Listing, from: Str, to: Str?, edit departures: Lis
     listing.remove_range(low, high)
     proof if (old listing).is_valid() { range_is_removed(old listing, listing, low, high) }
   } else {
-    for departure in reverse departures[start..] { _ = listing.remove(departure.path) }
+    for left, departure in reverse departures[start..] {
+      invariant if (old listing).is_valid() {
+        listing.is_valid() and every path: Text {
+          listing.value_of(path)
+            == if any at in left..gone.size { gone[at].path == path } {
+              none
+            } else {
+              (old listing).value_of(path)
+            }
+        }
+      }
+
+      _ = listing.remove(departure.path)
+    }
+  }
+
+  prove if (old listing).is_valid() {
+    every path: Text {
+      listing.value_of(path) == if low <= path < high { none } else { (old listing).value_of(path) }
+    }
+  }
+
+  prove every path: Text { is_beneath(path, from) == (low <= path < high) } by {
+    listings.range_is_beneath(path, from, low, high)
   }
 }
 
@@ -344,9 +408,25 @@ spec fn is_merged(
 
 // Returns the first path that has arrived in a folder which isn't listed as one.
 fn first_orphan(listing: Listing, arrivals: [Arrival]) -> Text? {
+  claim if result is none and listing.is_valid() {
+    every path: Text {
+      if any arrival in arrivals { arrival.is_at(path) } { has_folder_of(listing, path) }
+    }
+  }
+
   // Arrivals come in runs that share a folder, which is looked up once.
   var known: Text? = none
-  for arrival in arrivals {
+  for done, arrival in arrivals {
+    invariant if listing.is_valid() and known is some(folder) {
+      listing.value_of(folder) == :folder
+    }
+
+    invariant if listing.is_valid() {
+      every path: Text {
+        if any at in 0..done { arrivals[at].is_at(path) } { has_folder_of(listing, path) }
+      }
+    }
+
     path = arrival.path()
     folder = path[..path.bytes.find_last('/') else continue]
     if known == folder { continue }
@@ -395,6 +475,8 @@ fn find_edits(listing: Listing, edit edits: [Edit]) -> Size? {
 
 // Makes each run of near edits in one walk, which goes by their gaps and compares no paths.
 fn make_edits(edit listing: Listing, edits: [Edit]) {
+  claim if edits.is_empty() { identical(listing, old listing) }
+
   var done = 0
   while done < edits.size {
     var last = done, to_skip = 0

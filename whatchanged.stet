@@ -302,6 +302,9 @@ pub fn Volume.changes_since(
 pub fn apply(edit entries: Listing, changes: [Change]) fails Mismatch {
   // SortedMap's claims are about a map that `is_valid`, as any is that its calls have made.
   claim if fails and (old entries).is_valid() { change.lists_the_same(entries, old entries) }
+  claim if change.has_no_orphans(old entries) and change.has_no_edits(changes) {
+    change.has_no_orphans(entries)
+  }
 
   change.apply(edit entries, changes)
 }

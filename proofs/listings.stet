@@ -3,6 +3,40 @@
 import sorted
 import ../listing { Listing }
 
+// Whether a path is anywhere beneath a folder.
+pub spec fn is_beneath(path: Str, folder: Str) -> Bool {
+  folder.size < path.size and path.bytes[..folder.size] == folder.bytes and path[folder.size] == '/'
+}
+
+// Whether it's directly in that folder.
+pub spec fn is_in(path: Str, folder: Str) -> Bool {
+  is_beneath(path, folder) and every at in folder.size + 1..path.size { path[at] != '/' }
+}
+
+pub proof fn children_are_beneath(top: Str) {
+  claim every path: Text {
+    every folder: Text {
+      if is_in(path, folder) and is_beneath(folder, top) { is_beneath(path, top) }
+    }
+  }
+}
+
+pub proof fn range_is_beneath(path: Text, folder: Str, low: Text, high: Text) {
+  require low.bytes == folder.bytes + ['/'], high.bytes == folder.bytes + ['0']
+
+  claim is_beneath(path, folder) == (low <= path < high)
+
+  size = min(path.size, folder.size)
+  if path.bytes[..size] == folder.bytes[..size] {
+    less_past(path, low, size)
+    less_past(path, high, size)
+    if is_beneath(path, folder) { less_past(path, low, size + 1) }
+  } else {
+    less_before(path, low, size)
+    less_before(path, high, size)
+  }
+}
+
 pub proof fn range_is_removed(before: Listing, after: Listing, low: Text, high: Text) {
   require before.is_valid(), after.is_valid()
   require identical(after.entries(), sorted.without_range(before.entries(), low, high))
