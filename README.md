@@ -318,6 +318,7 @@ toward it are:
 - That a poll's time and memory don't grow with the tree. It's timed for files that are saved, for
   folders that are made, moved or replaced, for random histories, and for names with crowded hashes.
   That its time is in proportion to the records is timed for long repeats of short routines.
+- That the time to apply a few changes doesn't grow with the listing, which test/scale.stet times.
 - That a long name leaves no memory taken once it has gone.
 - What the file operations do, and which they refuse, against a plain map of paths. Likewise for
   `apply`, against a plain version.

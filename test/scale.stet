@@ -1,5 +1,6 @@
 // Times polls on trees of a thousand files and of a hundred thousand, or of the size that's given
-// as an argument. It fails if the same changes take much longer to poll on the large one.
+// as an argument. It fails if the same changes take much longer to poll or to apply on the large
+// one.
 import random { Rng }
 import whatchanged { Cursor, Refused, Volume }
 
@@ -135,6 +136,23 @@ fn measure(file_count: Int) -> List<Int> {
   times
 }
 
+// Times applying a few changes, each of which needs its folder looked up, and then undoing them.
+fn nanoseconds_to_apply(file_count: Int) -> Int {
+  var listing = project(file_count).scan("app").listing, best = Int.max_value()
+  (from, to) = ("assets/0.png", "modules/package0/0.png")
+  for _ in 0..10 {
+    start = Clock.monotonic()
+    for _ in 0..100 {
+      whatchanged.apply(edit listing, [:moved(from, to), :created("assets/new", :folder)])
+      whatchanged.apply(edit listing, [:deleted("assets/new"), :moved(to, from)])
+    }
+
+    best = min(best, (Clock.monotonic() - start).micros() * 10)
+  }
+
+  best
+}
+
 // Names in the root and in the largest folder, few enough that steps often meet.
 fn random_path(edit rng: Rng) -> Text {
   var path: Text = if rng.chance(0.7) { "app/assets" } else { "" }
@@ -193,6 +211,10 @@ fn main() -> u8 {
     Console.print("{workload.name.pad_end(16)} {small[index]} ns, and then {large[index]} ns")
     if has_grown(small[index], large[index]) { is_flat = false }
   }
+
+  applying = (nanoseconds_to_apply(small_size), nanoseconds_to_apply(large_size))
+  Console.print("{"apply".pad_end(16)} {applying.0} ns, and then {applying.1} ns")
+  if has_grown(applying.0, applying.1) { is_flat = false }
 
   later = measure_histories(large_size)
   for index, time in measure_histories(small_size) {
