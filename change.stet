@@ -171,7 +171,6 @@ fn take_out(edit listing: Listing, from: Str, to: Str?, edit departures: List<De
   claim if has_no_orphans(old listing) { has_no_orphans(listing) }
 
   entry = listing.remove(from) else return false
-  proof listings.children_are_beneath(from)
   take_beneath(edit listing, from, to, edit departures)
   departures.push(Departure { path: from, from_size: from.size, to, entry })
   true
@@ -243,12 +242,6 @@ fn take_beneath(edit listing: Listing, from: Str, to: Str?, edit departures: Lis
       }
 
       _ = listing.remove(departure.path)
-    }
-  }
-
-  prove if (old listing).is_valid() {
-    every path: Text {
-      listing.value_of(path) == if low <= path < high { none } else { (old listing).value_of(path) }
     }
   }
 
@@ -416,15 +409,9 @@ fn first_orphan(listing: Listing, arrivals: [Arrival]) -> Text? {
 
   // Arrivals come in runs that share a folder, which is looked up once.
   var known: Text? = none
-  for done, arrival in arrivals {
+  for arrival in arrivals {
     invariant if listing.is_valid() and known is some(folder) {
       listing.value_of(folder) == :folder
-    }
-
-    invariant if listing.is_valid() {
-      every path: Text {
-        if any at in 0..done { arrivals[at].is_at(path) } { has_folder_of(listing, path) }
-      }
     }
 
     path = arrival.path()

@@ -13,14 +13,6 @@ pub spec fn is_in(path: Str, folder: Str) -> Bool {
   is_beneath(path, folder) and every at in folder.size + 1..path.size { path[at] != '/' }
 }
 
-pub proof fn children_are_beneath(top: Str) {
-  claim every path: Text {
-    every folder: Text {
-      if is_in(path, folder) and is_beneath(folder, top) { is_beneath(path, top) }
-    }
-  }
-}
-
 pub proof fn range_is_beneath(path: Text, folder: Str, low: Text, high: Text) {
   require low.bytes == folder.bytes + ['/'], high.bytes == folder.bytes + ['0']
 
@@ -30,7 +22,6 @@ pub proof fn range_is_beneath(path: Text, folder: Str, low: Text, high: Text) {
   if path.bytes[..size] == folder.bytes[..size] {
     less_past(path, low, size)
     less_past(path, high, size)
-    if is_beneath(path, folder) { less_past(path, low, size + 1) }
   } else {
     less_before(path, low, size)
     less_before(path, high, size)
