@@ -220,7 +220,7 @@ and 0.5 s for 4 MiB.
 
 bench/days.stet times working days in a project of 100,000 small files that three tools watch, with
 saves, branch switches, builds, an install and a restart. A day takes about 130 ms. Memory peaks at
-about 165 MB in the restart, when the benchmark holds two volumes and the image. Build it with
+about 175 MB in the restart, when the benchmark holds two volumes and the image. Build it with
 `stet build bench/days.stet -o tmp/days`.
 
 ### The cost of patterns
