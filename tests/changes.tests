@@ -1,48 +1,16 @@
 // What a poll says, in cases that were worked out by hand.
-import whatchanged { Change, Cursor, Mismatch, Refused, Volume }
-
-// Runs commands such as "write a; mv a b".
-fn run(edit volume: Volume, script: Str) {
-  for command in script.split(';') {
-    match command.words().list() {
-      ["write", path] => volume.write(path, command)
-      ["mkdir", path] => volume.make_folders(path)
-      ["mv", from, to] => volume.move(from, to)
-      ["rm", path] => volume.remove_all(path)
-      else => panic("not a command: {command}")
-    }
-  }
-}
+import whatchanged { Mismatch, Refused, Volume }
+import ./polling { polled }
+import ./scripts { reported_in, run, volume_after }
 
 const project = "mkdir p/src/lib; write p/src/app; write p/src/main; write p/src/lib/util; "
   + "mkdir out/kit/bin; write out/kit/bin/tool; write out/note"
 
-// Runs the script between two polls of the folder, and checks that the changes are exact.
-fn reported_in(folder: Str, setup: Str, script: Str) -> Text {
-  var volume = Volume.new(4096)
-  run(edit volume, setup)
-  var seen = volume.scan(folder)
-  run(edit volume, script)
+fn reported(script: Str) -> Text { reported_in("p/src", volume_after(project), script) }
 
-  :changes(changes, next) = volume.changes_since(seen.cursor, folder) else panic("a rescan")
-  whatchanged.apply(edit seen.listing, changes)
-  expect seen.listing == volume.scan(folder).listing
-  expect volume.changes_since(next, folder) == :changes([], next)
-  changes.map(change => "{change}").join(", ")
-}
-
-fn reported(script: Str) -> Text { reported_in("p/src", project, script) }
-
-// The script's names are within app, unless they begin with a slash.
 fn reported_in_app(script: Str) -> Text {
-  commands = script.split(';').map(command => {
-    words = command.words().list()
-    paths = words[1..].map(name => if name.starts_with("/") { "{name}" } else { "app/{name}" })
-    "{words[0]} {paths.join(" ")}"
-  })
-
-  setup = "mkdir app/lib; write app/a.js; write app/c.js; write x.js"
-  reported_in("app", setup, commands.join(";"))
+  volume = volume_after("mkdir app/lib; write app/a.js; write app/c.js; write x.js")
+  reported_in("app", volume, script, prefix: "app/")
 }
 
 test "files are created, edited, moved and deleted" {
@@ -223,7 +191,7 @@ test "an unrelated file at a name that another has left can make a save unlike a
     ("mv a b; mv b c; write c; write b", "moved a -> c, created b, edited c"),
   )
 
-  expect reported_in("", "write a", script) == answer
+  expect reported_in("", volume_after("write a"), script) == answer
 }
 
 test "a folder that's moved or deleted is one change" {
@@ -298,12 +266,7 @@ test "changes far down a deep tree are found, and those beside it aren't" {
   deep = "d/".repeat(30)
   setup = "mkdir p/{deep}a; mkdir p/{deep}b; mkdir q/{deep}a; mkdir q/{deep}b"
   script = ["p", "q"].map(top => "write {top}/{deep}a/x; write {top}/{deep}b/y").join(";")
-  expect reported_in("p", setup, script) == "created {deep}a/x, created {deep}b/y"
-}
-
-fn polled(volume: Volume, cursor: Cursor) -> List<Change> {
-  :changes(changes, _) = volume.changes_since(cursor, "") else panic("a rescan")
-  changes
+  expect reported_in("p", volume_after(setup), script) == "created {deep}a/x, created {deep}b/y"
 }
 
 test "after a skipped poll, a creation is refused if its folder isn't listed as one" {

@@ -2,6 +2,7 @@
 import random
 import whatchanged { BadPattern, Patterns, Volume }
 import ./patterns_in_words { is_ignored, random_patterns }
+import ./scripts { reported_in }
 import ./steps { perform, random_path, random_step }
 
 // The paths are within app.
@@ -26,32 +27,8 @@ fn listed(lines: Str, files: Str, folder: Str = "app") -> Text {
   app_with(files).scan(folder, patterns_of(lines)).listing.keys().join(" ")
 }
 
-// Runs commands such as "write a; mv a b". Paths are within app, unless they begin with a slash.
-fn run(edit volume: Volume, script: Str) {
-  for command in script.split(';') {
-    words = command.words().list()
-    paths = words[1..].map(path => if path.starts_with("/") { "{path}" } else { "app/{path}" })
-    match (words[0], paths[..]) {
-      ("write", [path]) => volume.write(path, command)
-      ("mkdir", [path]) => volume.make_folders(path)
-      ("mv", [from, to]) => volume.move(from, to)
-      ("rm", [path]) => volume.remove_all(path)
-      else => panic("not a command: {command}")
-    }
-  }
-}
-
-// Runs the script between a scan and a poll of app, and checks that the changes are exact.
 fn reported(lines: Str, files: Str, script: Str) -> Text {
-  ignoring = patterns_of(lines)
-  var volume = app_with(files)
-  var seen = volume.scan("app", ignoring)
-  run(edit volume, script)
-
-  :changes(changes, _) = volume.changes_since(seen.cursor, "app", ignoring) else panic("a rescan")
-  whatchanged.apply(edit seen.listing, changes)
-  expect seen.listing == volume.scan("app", ignoring).listing
-  changes.map(change => "{change}").join(", ")
+  reported_in("app", app_with(files), script, prefix: "app/", ignoring: patterns_of(lines))
 }
 
 test "a scan leaves out what's ignored" {

@@ -3,6 +3,7 @@ import codec
 import crc
 import random
 import whatchanged { BadImage, Cursor, Stamp, Volume }
+import ./polling { polled }
 import ./steps { perform, random_step }
 
 fn sample() -> Volume {
@@ -73,8 +74,7 @@ fn stamps_given(volume: Volume, cursor: Cursor) -> List<(Text, Stamp)> {
     if volume.entry(path) is some(:file(stamp)) { given.push((path, stamp)) }
   }
 
-  :changes(changes, _) = volume.changes_since(cursor, "") else panic("a rescan")
-  for change in changes {
+  for change in polled(volume, cursor) {
     if change is :created(path, :file(stamp)) | :edited(path, stamp) { given.push((path, stamp)) }
   }
 

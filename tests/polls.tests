@@ -2,6 +2,7 @@
 import random { Rng }
 import whatchanged { Change, Entry, Listing, Patterns, Snapshot, Volume }
 import ./patterns_in_words { random_patterns }
+import ./polling { described, exact_changes, polled }
 import ./steps { Step, perform, random_path, random_step }
 
 // Where an old path ends up: the change to the nearest path at or above it decides.
@@ -40,15 +41,8 @@ fn plainly_applied(before: Listing, changes: [Change]) -> Map<Text, Entry> {
 
 // Polls a folder that was scanned earlier, and checks all that the poll says.
 fn check_poll(volume: Volume, folder: Str, seen: Snapshot, ignoring: Patterns) {
-  :changes(changes, next) =
-    volume.changes_since(seen.cursor, folder, ignoring) else panic("a rescan")
+  changes = exact_changes(volume, seen, folder, ignoring)
   now = volume.scan(folder, ignoring)
-  expect next == now.cursor
-
-  var listing = copy seen.listing
-  whatchanged.apply(edit listing, changes)
-  expect listing == now.listing
-
   plain = plainly_applied(seen.listing, changes)
   expect plain.size == now.listing.size
     and now.listing.iter().all((path, e) => plain.get(path) == e)
@@ -99,9 +93,8 @@ test "a listing keeps each path's folder, whichever polls are skipped or repeate
       _ = perform(edit volume, random_step(edit rng, all_paths(volume)))
     }
 
-    :changes(changes, _) = volume.changes_since(seen.cursor, "") else panic("a rescan")
     listings.push(seen.listing)
-    polls.push(changes)
+    polls.push(polled(volume, seen.cursor))
   }
 
   for before in listings {
@@ -142,11 +135,6 @@ test "any patterns get exact changes when folders that are full of files move" (
   }
 }
 
-fn described(volume: Volume, folder: Str, seen: Snapshot) -> List<Text> {
-  :changes(changes, _) = volume.changes_since(seen.cursor, folder) else panic("a rescan")
-  changes.map(change => "{change}")
-}
-
 test "files that come and go between polls make no difference to the report" (seed: Int) {
   var rng = random.new(seed), quiet = Volume.new(1 << 14)
   for _ in 0..20 {
@@ -154,7 +142,7 @@ test "files that come and go between polls make no difference to the report" (se
   }
 
   folder = if rng.chance(0.5) { "" } else { random_path(edit rng, all_paths(quiet)) }
-  seen = quiet.scan(folder)
+  cursor = quiet.cursor()
 
   var noisy = copy quiet
   for _ in 0..20 {
@@ -170,7 +158,7 @@ test "files that come and go between polls make no difference to the report" (se
 
     // It may also have kept a folder from being empty.
     if was_done and not was_done_too { expect perform(edit noisy, step) }
-    expect described(noisy, folder, seen) == described(quiet, folder, seen)
+    expect described(polled(noisy, cursor, folder)) == described(polled(quiet, cursor, folder))
   }
 }
 

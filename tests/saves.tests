@@ -1,8 +1,9 @@
 // Takes two volumes through one random history. Files are written directly on one, and saved as an
 // editor would on the other, and no poll may tell them apart.
 import random { Rng }
-import whatchanged { Cursor, Patterns, Volume }
+import whatchanged { Patterns, Volume }
 import ./patterns_in_words { random_patterns }
+import ./polling { described, no_patterns, polled }
 import ./steps { Step, perform, random_step }
 
 type Way = move_over | aside_and_write | aside_and_move | remove_and_write | remove_and_move
@@ -56,8 +57,8 @@ fn Twins.save_any(edit self, edit rng: Rng, ways: [Way]) {
 
 // Both have to say the same, except for the revisions in their stamps.
 fn Twins.expect_same_polls(self, earlier: Twins, folder: Str, ignoring: Patterns) {
-  expect described(@saved, earlier.saved.cursor(), folder, ignoring)
-    == described(@direct, earlier.direct.cursor(), folder, ignoring)
+  expect described(polled(@saved, earlier.saved.cursor(), folder, ignoring))
+    == described(polled(@direct, earlier.direct.cursor(), folder, ignoring))
 }
 
 // A test runs with no patterns, and then with some that ignore one or both of the spare names.
@@ -65,11 +66,6 @@ fn each_patterns(seed: Int) -> Patterns {
   var rng = random.new(seed)
   lines = random_patterns(edit rng) + ["*.?[0-2]", "spare{["0", "?"][rng.below(2)]}"]
   Patterns.parse(each("", lines.join("\n")))
-}
-
-fn described(volume: Volume, cursor: Cursor, folder: Str, ignoring: Patterns) -> List<Text> {
-  :changes(changes, _) = volume.changes_since(cursor, folder, ignoring) else panic("a rescan")
-  changes.map(change => "{change}")
 }
 
 // A random step that gives a file a name that none has had, and contents that no other has.
@@ -94,9 +90,7 @@ test "a save reads as a direct write, and a move is always of the same file" (se
     while rng.chance(0.5) { twins.save_any(edit rng, Way.all) }
     twins.expect_same_polls(earlier, folder, ignoring)
 
-    :changes(changes, _) =
-      twins.saved.changes_since(earlier.saved.cursor(), "") else panic("a rescan")
-    for change in changes {
+    for change in polled(twins.saved, earlier.saved.cursor()) {
       if change is :moved(from, to) and earlier.is_file(from) {
         expect twins.saved.read(to) == earlier.saved.read(from)
       }
@@ -173,6 +167,6 @@ test "any save reads as a direct write, unless a new file takes a name that anot
       if names.admit(step, twins.paths()) { twins.perform(step) }
     }
 
-    twins.expect_same_polls(earlier, "", Patterns.parse(""))
+    twins.expect_same_polls(earlier, "", no_patterns)
   }
 }

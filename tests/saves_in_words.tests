@@ -4,6 +4,7 @@
 // them all each time. Its comments quote the sentences that it follows.
 import random { Rng }
 import whatchanged { Cursor, Volume }
+import ./polling { described, polled }
 import ./steps { Step, perform }
 
 // The files at the cursor are the first ones, in this order.
@@ -205,8 +206,7 @@ fn Both.perform(edit self, step: Step) -> Bool {
 }
 
 fn Both.compare(self) {
-  :changes(changes, _) = @volume.changes_since(@cursor, "") else panic("a rescan")
-  said = changes.map(change => "{change}").sorted()
+  said = described(polled(@volume, @cursor)).sorted()
   expected = @model.expected().sorted()
   if said != expected { Log.line("after {@history}") }
   expect said == expected

@@ -1,11 +1,10 @@
 // What polls say when the change record is given a new size.
 import codec
 import random
-import whatchanged { Cursor, Patterns, Snapshot, Volume }
+import whatchanged { Cursor, Patterns, Volume }
 import ./patterns_in_words { random_patterns }
+import ./polling { answer }
 import ./steps { perform, random_capacity, random_path, random_step }
-
-const overwritten = "the records since the cursor have been overwritten"
 
 fn app_volume(capacity: Int) -> Volume {
   var volume = Volume.new(capacity)
@@ -23,20 +22,6 @@ fn thousand_and_edit() -> Text {
   List.filled_by(1000, n => "created f{n}.js").sorted().join(", ") + ", edited a.js"
 }
 
-// Polls app, and checks that any changes are exact.
-fn answer(volume: Volume, seen: Snapshot, lines: Str = "") -> Text {
-  ignoring = Patterns.parse(lines)
-  match volume.changes_since(seen.cursor, "app", ignoring) {
-    :rescan(reason) => "{reason}"
-    :changes(changes, next) => {
-      var listing = copy seen.listing
-      whatchanged.apply(edit listing, changes)
-      expect Snapshot { listing, cursor: next } == volume.scan("app", ignoring)
-      changes.map(change => "{change}").join(", ")
-    }
-  }
-}
-
 test "a larger size saves a rescan" {
   var volume = app_volume(1024)
   seen = volume.scan("app")
@@ -47,8 +32,8 @@ test "a larger size saves a rescan" {
   write_the_thousand(edit unchanged)
 
   expect volume.capacity() == 65_536
-  expect answer(volume, seen) == thousand_and_edit()
-  expect answer(unchanged, seen) == overwritten
+  expect answer(volume, seen, "app") == thousand_and_edit()
+  expect unchanged.changes_since(seen.cursor, "app") == :rescan(:overwritten)
 }
 
 test "a save is followed across a change of size, in an area that has wrapped" {
@@ -60,7 +45,7 @@ test "a save is followed across a change of size, in an area that has wrapped" {
   volume.set_capacity(each(4096, 200, 1024))
   volume.move("app/b.tmp", "app/b.js")
   volume.write("app/c.js", "")
-  expect answer(volume, seen) == "moved a.js -> b.js, created c.js, edited b.js"
+  expect answer(volume, seen, "app") == "moved a.js -> b.js, created c.js, edited b.js"
 }
 
 test "a smaller size only loses the cursors that it doesn't reach" {
@@ -70,8 +55,8 @@ test "a smaller size only loses the cursors that it doesn't reach" {
   second = volume.scan("app")
   volume.write("app/a.js", "")
   volume.set_capacity(1024)
-  expect answer(volume, first) == overwritten
-  expect answer(volume, second) == "edited a.js"
+  expect volume.changes_since(first.cursor, "app") == :rescan(:overwritten)
+  expect answer(volume, second, "app") == "edited a.js"
 }
 
 test "a smaller size reaches back exactly that many bytes" {
@@ -80,9 +65,13 @@ test "a smaller size reaches back exactly that many bytes" {
   for _ in 0..100 { volume.write("app/a.js", "") }
   expect volume.cursor().position - seen.cursor.position == 700
 
-  (capacity, expected) = each((700, "edited a.js"), (699, overwritten))
+  capacity = each(700, 699)
   volume.set_capacity(capacity)
-  expect answer(volume, seen) == expected
+  if capacity == 700 {
+    expect answer(volume, seen, "app") == "edited a.js"
+  } else {
+    expect volume.changes_since(seen.cursor, "app") == :rescan(:overwritten)
+  }
 }
 
 test "a change of size records nothing, even down to one byte" {
@@ -92,7 +81,7 @@ test "a change of size records nothing, even down to one byte" {
   expect volume.cursor() == seen.cursor and volume.scan("app") == seen
   expect volume.changes_since(seen.cursor, "app") == :changes([], seen.cursor)
   volume.write("app/a.js", "")
-  expect answer(volume, seen) == overwritten
+  expect volume.changes_since(seen.cursor, "app") == :rescan(:overwritten)
 }
 
 test "an image has the size that its volume had" {
@@ -104,21 +93,22 @@ test "an image has the size that its volume had" {
   var after = Volume.from_image(volume.to_image())
   write_the_thousand(edit after)
 
-  expect after.capacity() == 65_536 and answer(after, seen) == thousand_and_edit()
-  expect before.capacity() == 1024 and answer(before, seen) == "edited a.js"
+  expect after.capacity() == 65_536 and answer(after, seen, "app") == thousand_and_edit()
+  expect before.capacity() == 1024 and answer(before, seen, "app") == "edited a.js"
 }
 
 test "an install that's ignored fits in a larger record" {
   set_time_limit(120s)
   var volume = app_volume(1 << 20)
-  seen = volume.scan("app", Patterns.parse("node_modules/"))
+  ignoring = Patterns.parse("node_modules/")
+  seen = volume.scan("app", ignoring)
   volume.write("app/a.js", "")
   volume.set_capacity(8 << 20)
   volume.make_folders("app/node_modules")
   for n in 0..75_000 { volume.write("app/node_modules/m{n}.js", "") }
 
   expect volume.cursor().position - seen.cursor.position > 1 << 20
-  expect answer(volume, seen, "node_modules/") == "edited a.js"
+  expect answer(volume, seen, "app", ignoring) == "edited a.js"
 }
 
 test "what writes or a smaller size have overwritten stays so in a larger record, and its image" {
@@ -131,10 +121,10 @@ test "what writes or a smaller size have overwritten stays so in a larger record
   volume.set_capacity(65_536)
   if each(false, true) { volume = Volume.from_image(volume.to_image()) }
 
-  expect answer(volume, lost) == overwritten
+  expect volume.changes_since(lost.cursor, "app") == :rescan(:overwritten)
   write_the_thousand(edit volume)
-  expect answer(volume, lost) == overwritten
-  expect answer(volume, kept) == thousand_and_edit()
+  expect volume.changes_since(lost.cursor, "app") == :rescan(:overwritten)
+  expect answer(volume, kept, "app") == thousand_and_edit()
 }
 
 test "an image from before sizes could change keeps its cursors, and takes a new size" {
