@@ -35,3 +35,9 @@ pub fn reported_in(
   run(edit volume, script, prefix)
   answer(volume, seen, folder, ignoring)
 }
+
+pub const project = "mkdir p/src/lib; write p/src/app; write p/src/main; write p/src/lib/util; "
+  + "mkdir out/kit/bin; write out/kit/bin/tool; write out/note"
+
+// What a tool that watches p/src in that project is told of the script.
+pub fn reported(script: Str) -> Text { reported_in("p/src", volume_after(project), script) }
