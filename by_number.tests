@@ -1,6 +1,6 @@
 import random
 
-test "it agrees with a Map, for numbers in runs or at any stride" (seed: Int) {
+test "a ByNumber agrees with a Map, for numbers in runs or at any stride" (seed: Int) {
   var rng = random.new(seed), expected = Map<Number, Int>()
   var map = ByNumber<Int>.new(rng.below(20))
   stride = 1 << rng.below(40)

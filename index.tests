@@ -1,6 +1,6 @@
 import random
 
-test "it finds what a list holds, though hashes crowd both ends of the table" (seed: Int) {
+test "an index finds what a list holds, though hashes crowd both ends of the table" (seed: Int) {
   var rng = random.new(seed), index = Index.new(), hashes = List<u64>()
   for _ in 0..80 {
     if hashes.is_empty() or rng.chance(0.6) {
@@ -27,7 +27,7 @@ test "names that differ in a digit or two are spread over the table" {
   expect homes.size > 1400
 }
 
-test "it's crowded by hashes with one home, or by a removal from a long run, but not by chance" {
+test "an index is crowded by hashes with one home, or a removal from a long run, not by chance" {
   var same = Index.new(), run = Index.new(), ordinary = Index.new()
   for n in 0..100 {
     same.add(0, n)

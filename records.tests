@@ -9,7 +9,7 @@ fn first_in(bytes: [u8]) -> Record? {
   decode(edit input)
 }
 
-test "the format, worked by hand" {
+test "a record's bytes are the ones that were worked by hand" {
   expect encoded(Record { number: 300, parent: 7, kind: :folder, event: :moved_from("ab") })
     == [5, 0xac, 0x02, 7, 2, 'a', 'b']
   expect encoded(Record { number: 1, parent: 0, kind: :file, event: :written(0x0403_0201) })

@@ -30,7 +30,7 @@ test "a new size keeps the newest bytes that fit, wherever the area had wrapped"
 
 type SmallCapacity = Int where 1 <= it <= 12
 
-test "it agrees with a list that forgets nothing" (
+test "a ring agrees with a list that forgets nothing" (
   capacity: SmallCapacity,
   pieces: List<List<u8>>,
 ) {

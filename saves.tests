@@ -1,7 +1,7 @@
 import random
 import ./records { Event }
 
-test "no records make it panic or hang, though they can't be true" (seed: Int) {
+test "following saves never panics or hangs, even on records that can't be true" (seed: Int) {
   var rng = random.new(seed), bytes = List<u8>()
   for _ in 0..200 {
     name = ["a", "b", "c"][rng.below(3)]

@@ -132,14 +132,14 @@ fn forged(rows: [u8], area: [u8] = [0], start: [u8] = "WCV1") -> List<u8> {
   image
 }
 
-test "the format, worked by hand" {
+test "an image that was worked by hand is mounted, and written again the same" {
   image = forged([2, 0, 0, 0, 1, 3, 1, 'f', 5, 2, 'h', 'i', 2, 0, 1, 'd'])
   volume = Volume.from_image(image)
   expect volume.read("d/f") == "hi".bytes and volume.cursor().position == 5
   expect volume.to_image() == image
 }
 
-test "the format for an area that has grown, worked by hand" {
+test "an image of a grown area, worked by hand, keeps its bytes and its oldest record" {
   // The area reaches back to position 1, and has the records from 3 on.
   image = forged([2, 0, 0], area: [0, 0, 7, 7], start: "WCV2\u{3}")
   volume = Volume.from_image(image)

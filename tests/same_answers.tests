@@ -120,7 +120,7 @@ fn respelled_step(edit rng: Rng, step: Step) -> Step {
   }
 }
 
-test "histories in which a few names keep meeting" (seed: Int) {
+test "the plain volume agrees on histories in which a few names keep meeting" (seed: Int) {
   var rng = random.new(seed), both = Both.new(rng.between(1, 1500))
   resizes = each(false, true)
   for _ in 0..100 {
@@ -141,7 +141,7 @@ test "histories in which a few names keep meeting" (seed: Int) {
   both.restart()
 }
 
-test "histories of files that trade a few names, as saves do" (seed: Int) {
+test "the plain volume agrees on files that trade a few names, as saves do" (seed: Int) {
   var rng = random.new(seed), both = Both.new(4096)
   paths: List<Text> = ["a/1", "a/2", "a/3", "a/4", "b/1", "b/2", "1", "2"]
   for folder in ["a", "b"] { both.perform(:make_folders(folder)) }
@@ -173,7 +173,7 @@ fn odd_name(edit rng: Rng) -> Text {
   name
 }
 
-test "bursts of changes to crowded folders with odd names" (seed: Int) {
+test "the plain volume agrees on bursts of changes to crowded folders with odd names" (seed: Int) {
   var rng = random.new(seed), both = Both.new(rng.between(1000, 20_000))
   var folders: List<Text> = ["top"], files: List<Text> = ["top/a"]
   both.perform(:make_folders("top"))
@@ -224,7 +224,7 @@ fn any_entry(edit rng: Rng) -> Entry {
   }
 }
 
-test "any changes on any listing, whether they fit or not" (seed: Int) {
+test "the plain apply agrees on any changes to any listing, whether they fit or not" (seed: Int) {
   var rng = random.new(seed), listing = Listing.new(), paths = List<Text>()
   for _ in 0..30 {
     path = random_path(edit rng, paths)
@@ -247,7 +247,7 @@ test "any changes on any listing, whether they fit or not" (seed: Int) {
   }
 }
 
-test "long lists of changes, close together or far apart, and perhaps with a misfit" (seed: Int) {
+test "the plain apply agrees on long lists, dense or sparse, with or without a misfit" (seed: Int) {
   var rng = random.new(seed), listing = Listing.new(), changes = List<Change>()
   stamp = Stamp { size: 0, revision: 0, checksum: 0 }
   for folder in 0..4 {
@@ -277,7 +277,7 @@ test "long lists of changes, close together or far apart, and perhaps with a mis
   _ = compare_applying(listing, changes)
 }
 
-test "an image that's summed in many pieces" {
+test "an image that's summed in many pieces is the plain volume's, and is refused if damaged" {
   var both = Both.new(150_000), rng = random.new(1)
   for n in 0..60 {
     both.perform(:write("{n}", "{n % 10}".repeat(rng.below(2) * 1500 + n * n)))
@@ -303,7 +303,7 @@ test "a creation that's listed already stops a long run of them, wherever it is"
   expect compare_applying(listing, changes) == Mismatch { path: taken }
 }
 
-test "a small folder leaves a large listing" {
+test "the plain apply agrees when a small folder leaves a large listing" {
   var listing = Listing.new()
   for n in 0..9000 { _ = listing.put("{n}", :folder) }
   for path in ["5/a", "5/a/b"] { _ = listing.put(path, :folder) }

@@ -233,7 +233,7 @@ fn any_step(edit rng: Rng, paths: [Text], present: [Text]) -> Step {
   }
 }
 
-test "saves are the ones that the words pick, in long histories that reuse names" (seed: Int) {
+test "saves follow the model in long histories that reuse names" (seed: Int) {
   var rng = random.new(seed)
   all: List<Text> = ["1", "2", "3", "4", "d/1", "5", "e/1", "6", "d/2", "7", "8", "9"]
   for _ in 0..10 {
@@ -251,7 +251,7 @@ test "saves are the ones that the words pick, in long histories that reuse names
   }
 }
 
-test "and where a folder is removed with its files, however it was filled or mounted" (seed: Int) {
+test "saves follow the model when a folder goes, however it was filled or mounted" (seed: Int) {
   var rng = random.new(seed)
   paths: List<Text> = ["1", "2", "d/1", "d/2", "d/3", "d/4"]
   for _ in 0..5 {
@@ -270,7 +270,7 @@ test "and where a folder is removed with its files, however it was filled or mou
   }
 }
 
-test "and where files that have traded many names are removed together, and come back" (seed: Int) {
+test "saves follow the model when files that traded many names go, and come back" (seed: Int) {
   var rng = random.new(seed)
   paths = List.filled_by(9, n => "{n + 1}")
   for _ in 0..20 {
@@ -295,7 +295,7 @@ test "and where files that have traded many names are removed together, and come
   }
 }
 
-test "and where a file's latest taking is of a name that turns out to be a temporary one" {
+test "saves follow the model when the last name that a file took turns out to be temporary" {
   var both = Both.new()
   save: List<Step> = [:write("t", ""), :move("1", "aside"), :move("t", "1"), :move("1", "saved")]
   taker: List<Step> = [:write("1", ""), :move("1", "t")]
@@ -329,7 +329,7 @@ fn explore(both: Both, depth: Int) -> Int {
   count
 }
 
-test "and in every history of up to six steps on three names" {
+test "saves follow the model in every history of up to six steps on three names" {
   set_time_limit(120s)
   expect explore(Both.new(), 6) > 10_000
 }

@@ -89,7 +89,7 @@ test "a record that's larger than the area leaves no room taken" {
   expect_no_room_taken([:write(name, ""), :remove(name)])
 }
 
-test "nor does an area that has been made smaller" {
+test "an area that has been made smaller gives back its room" {
   tasks.isolated(limits: tasks.Limits { memory: 2 << 20 }, () => {
     var volumes = List.filled(100, Volume.new(1024))
     for edit volume in volumes {
@@ -101,7 +101,7 @@ test "nor does an area that has been made smaller" {
   })
 }
 
-test "nor does any history, with names of any size" (seed: Int) {
+test "a history that ends with no files leaves no room taken, with names of any size" (seed: Int) {
   var rng = random.new(seed), steps: List<Step> = [:make_folders("a")]
   paths = List.filled_by(3, _ => "a/{"x".repeat(1 << rng.below(16))}")
   for _ in 0..10 { steps.push(random_step(edit rng, paths)) }
