@@ -46,3 +46,7 @@ test "a swap of two folders fits twice, and so is accepted twice" {
     expect listing == expected
   }
 }
+
+test "a mismatch prints with its path" {
+  expect "{Mismatch { path: "d/x" }}" == "the changes don't fit the listing at d/x"
+}

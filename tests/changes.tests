@@ -1,5 +1,6 @@
 // What a poll says, in cases that were worked out by hand. save_cases.tests has those about saves.
-import whatchanged { Refused, Volume }
+import whatchanged { Refused, Rescan, Volume }
+import ./polling { answer }
 import ./scripts { project, reported, reported_in, run, volume_after }
 
 test "files are created, edited, moved and deleted" {
@@ -97,4 +98,50 @@ test "changes far down a deep tree are found, and those beside it aren't" {
   setup = "mkdir p/{deep}a; mkdir p/{deep}b; mkdir q/{deep}a; mkdir q/{deep}b"
   script = ["p", "q"].map(top => "write {top}/{deep}a/x; write {top}/{deep}b/y").join(";")
   expect reported_in("p", volume_after(setup), script) == "created {deep}a/x, created {deep}b/y"
+}
+
+test "two files that swap names are two edits, and each has the other's stamp" {
+  var volume = Volume.new(4096)
+  volume.write("a", "one")
+  volume.write("b", "two")
+  seen = volume.scan("")
+  run(edit volume, "mv a t; mv b a; mv t b")
+  expect answer(volume, seen) == "edited a, edited b"
+  expect volume.entry("a") == seen.listing.get("b") and volume.entry("b") == seen.listing.get("a")
+}
+
+test "changes of one sort come in the byte order of their paths" {
+  script = "blank é; blank a0; mkdir a; blank a/b; blank a.js; blank a-; blank B"
+  expect reported_in("", Volume.new(4096), script)
+    == "created B, created a/, created a-, created a.js, created a/b, created a0, created é"
+}
+
+test "names that differ only in case, or in how an accent is spelled, are different names" {
+  var volume = volume_after("blank a; blank \u{e9}")
+  seen = volume.scan("")
+  run(edit volume, "mv a A; blank e\u{301}")
+  expect answer(volume, seen) == "moved a -> A, created e\u{301}"
+  expect volume.scan("").listing.keys() == ["A", "e\u{301}", "\u{e9}"]
+}
+
+test "a watched path can be spelled in several ways, and its .. is refused before a rescan" {
+  var volume = Volume.new(64)
+  run(edit volume, "mkdir app; blank app/a")
+  seen = volume.scan("app")
+  folder = each("./app//", "/app/.")
+  volume.write("b", "")
+  expect answer(volume, seen, folder) == ""
+  volume.write("app/a", "")
+  expect answer(volume, seen, folder) == "edited a"
+
+  for _ in 0..10 { volume.write("b", "") }
+  expect volume.changes_since(seen.cursor, "app") == :rescan(:overwritten)
+  path = "app/../app"
+  expect volume.changes_since(seen.cursor, path) fails Refused { reason: :parent_in_path, path }
+}
+
+test "a rescan's reason prints as words" {
+  expect "{Rescan.overwritten}" == "the records since the cursor have been overwritten"
+  expect "{Rescan.unknown_cursor}" == "the cursor isn't from this volume's history"
+  expect "{Rescan.damaged}" == "the records since the cursor are damaged"
 }

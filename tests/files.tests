@@ -1,5 +1,7 @@
 // The volume as a file system.
 import whatchanged { Refused, Stamp, Volume }
+import ./polling { exact_changes }
+import ./scripts { volume_after }
 
 fn sample() -> Volume {
   var volume = Volume.new(1024)
@@ -33,12 +35,28 @@ test "a write replaces the contents, and raises the revision even if they're the
   expect after.size == contents.size and after.revision > before.revision
 }
 
+test "a stamp has the size, the XXH32 and the record's position after the write" {
+  var volume = Volume.new(1024)
+  volume.write("a", "")
+  seen = volume.scan("")
+  first = Stamp { size: 0, revision: 12, checksum: 0x02cc5d05 }
+  expect seen.listing.get("a") == :file(first)
+  volume.write("a", "")
+  expect exact_changes(volume, seen) == [:edited("a", Stamp { ..first, revision: 19 })]
+}
+
 test "a path can be spelled in several ways, but not with .." {
   volume = sample()
   expect volume.read(each("/src/app.js", "./src//app.js", "src/./app.js")) == "app".bytes
   expect volume.entry(each("", "/", ".", "src/")) == :folder
   expect volume.entry("src/nothing") is none
   expect volume.scan("src/..") fails Refused { reason: :parent_in_path, .. }
+}
+
+test "a .. is the reason for a refusal, even after a name that's missing or isn't a folder" {
+  var volume = volume_after("mkdir app; blank app/a")
+  path = each("missing/../x", "app/a/../x", "missing/b/../x", "app/a/b/../x")
+  expect volume.write(path, "") fails Refused { reason: :parent_in_path, path }
 }
 
 test "a refusal gives its reason and the path" {

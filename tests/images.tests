@@ -125,6 +125,13 @@ test "an image that's cut short, or has a bit flipped, is refused" {
   }
 }
 
+test "a refused mount says whether the bytes are no image or a damaged one" {
+  expect Volume.from_image("nope") fails :not_an_image
+  expect "{BadImage.not_an_image}" == "this isn't a volume's image"
+  expect Volume.from_image("WCV1") fails :damaged
+  expect "{BadImage.damaged}" == "the volume's image is damaged"
+}
+
 // An image with a good checksum, a position of 5 and these rows.
 fn forged(rows: [u8], area: [u8] = [0], start: [u8] = "WCV1") -> List<u8> {
   var image = concat([start, [5], [0; 8], [u8(area.size)], area, rows])

@@ -127,6 +127,12 @@ test "which of a removed folder's files goes first doesn't depend on how they we
     == "deleted a.js, deleted lib, moved c.js -> z, edited z"
 }
 
+test "the deeper of a removed folder's files goes first, and so gets the save" {
+  script = "mkdir lib/a; mv a lib/a/a; mv c lib/c; blank a; mv a c; mv c z; rm lib"
+  expect reported_in("", volume_after("blank a; blank c"), script)
+    == "deleted c, moved a -> z, edited z"
+}
+
 test "of several new files that have taken a file's names, the latest that's still there counts" {
   three = "mv a.js 1; mv 1 2; mv 2 3; mv 3 4; write 1; write 2; write 3"
   expect reported_in_app("{three}; rm 1; rm 4") == "moved a.js -> 3, created 2, edited 3"

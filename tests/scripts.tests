@@ -3,12 +3,14 @@ import whatchanged { Patterns, Volume }
 import ./polling { answer, no_patterns }
 
 // Runs commands such as "write a; mv a b". A path gets the prefix unless it begins with a slash.
+// `write` uses the command as the contents, and `blank` writes no bytes.
 pub fn run(edit volume: Volume, script: Str, prefix: Str = "") {
   for command in script.split(';') {
     words = command.words().list()
     paths = words[1..].map(path => if path.starts_with("/") { "{path}" } else { "{prefix}{path}" })
     match (words[0], paths[..]) {
       ("write", [path]) => volume.write(path, command)
+      ("blank", [path]) => volume.write(path, "")
       ("mkdir", [path]) => volume.make_folders(path)
       ("mv", [from, to]) => volume.move(from, to)
       ("rm", [path]) => volume.remove_all(path)

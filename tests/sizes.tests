@@ -127,6 +127,19 @@ test "what writes or a smaller size have overwritten stays so in a larger record
   expect answer(volume, kept, "app") == thousand_and_edit()
 }
 
+test "an image has the newer format from when a full record grows until it fills again" {
+  var volume = Volume.new(20)
+  for _ in 0..4 { volume.write("a", "") }
+  expect volume.to_image().starts_with("WCV1")
+  volume.set_capacity(40)
+  for _ in 0..3 {
+    expect volume.to_image().starts_with("WCV2")
+    volume.write("a", "")
+  }
+
+  expect volume.to_image().starts_with("WCV1")
+}
+
 test "an image from before sizes could change keeps its cursors, and takes a new size" {
   // Its area has 20 bytes. The file a was written four times, and then b was.
   hex = "574356312d5b0a5d19c695efc51402020100055dcc020002000162020200055dcc02020000010001612100"
