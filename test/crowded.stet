@@ -1,9 +1,7 @@
 // Times a folder of names that were chosen for their hashes, with a thousand files and with a
 // hundred thousand. It fails if a write, a poll or a mount is much slower in the large one.
 import whatchanged { Cursor, Volume }
-
-// Going through all the names would take 100 times as long.
-const allowed_ratio = 10
+import ./timing { best_of, changes_of, has_grown, nanoseconds_each, nanoseconds_per_call }
 
 // The names' hashes all have a top byte of zero, or are all the same.
 type Craft = same_top_byte | same_hash
@@ -40,18 +38,6 @@ fn Craft.paths(self, count: Int) -> List<Text> {
   paths
 }
 
-// The best of several rounds, so that a busy machine doesn't decide the result.
-fn nanoseconds<E>(rounds: Int, count: Int, work: fn() fails E) -> Int {
-  var best = Int.max_value()
-  for _ in 0..rounds {
-    start = Clock.monotonic()
-    work()
-    best = min(best, (Clock.monotonic() - start).micros() * 1000 / count)
-  }
-
-  best
-}
-
 fn volume_of(paths: [Text]) -> Volume {
   var volume = Volume.new(1 << 14)
   volume.make_folders("app")
@@ -59,15 +45,17 @@ fn volume_of(paths: [Text]) -> Volume {
   volume
 }
 
+fn poll_the_saves(volume: Volume, cursor: Cursor) {
+  count = changes_of(volume.changes_since(cursor, "app")).size
+  if count != 100 { panic("{count} changes, not 100") }
+}
+
 fn poll_time(volume: Volume, cursor: Cursor) -> Int {
-  nanoseconds(
-    10,
-    20,
-    () => for _ in 0..20 {
-      :changes(changes, _) = volume.changes_since(cursor, "app") else panic("a rescan")
-      if changes.size != 100 { panic("{changes.size} changes, not 100") }
-    },
-  )
+  nanoseconds_per_call(() => poll_the_saves(volume, cursor), calls_per_round: 20)
+}
+
+fn time_per_file<E>(paths: [Text], work: fn() fails E) -> Int {
+  best_of(5, () => nanoseconds_each(paths.size, work))
 }
 
 fn measure(paths: [Text]) -> List<(Text, Int)> {
@@ -80,8 +68,8 @@ fn measure(paths: [Text]) -> List<(Text, Int)> {
 
   image = volume.to_image()
   [
-    ("writing a file", nanoseconds(5, paths.size, () => { _ = volume_of(paths) })),
-    ("mounting a file", nanoseconds(5, paths.size, () => { _ = Volume.from_image(image) })),
+    ("writing a file", time_per_file(paths, () => { _ = volume_of(paths) })),
+    ("mounting a file", time_per_file(paths, () => { _ = Volume.from_image(image) })),
     ("polling 100 saves", poll_time(volume, cursor)),
     ("the same, mounted", poll_time(Volume.from_image(image), cursor)),
   ]
@@ -94,7 +82,7 @@ fn main() -> u8 {
     large = measure(paths)
     for at, (task, small) in measure(paths[..1000]) {
       Console.print("{craft.name}, {task}: {small} ns, and then {large[at].1} ns")
-      if large[at].1 > allowed_ratio * small + 1000 { is_flat = false }
+      if has_grown(small, large[at].1) { is_flat = false }
     }
   }
 

@@ -1,9 +1,7 @@
 // Times scans and polls with patterns, where one folder holds a thousand files and then a hundred
 // thousand. It fails if any takes much longer with the large one, which none has to look through.
-import whatchanged { Patterns, Refused, Volume }
-
-// A call that looked through the folder would take 100 times as long.
-const allowed_ratio = 10
+import whatchanged { Patterns, Volume }
+import ./timing { changes_of, has_grown, nanoseconds_per_call }
 
 // `bulk` is the large folder, with an index.js beside it. The patterns have spaces between them.
 table Case     | lines: Str                  | bulk: Str              | from: Str | to: Str {
@@ -32,18 +30,6 @@ table answer(case: Case) -> Str {
   :one_level                                => "deleted src/index.js, moved src -> lib"
 }
 
-// The best of several rounds, so that a busy machine doesn't decide the result.
-fn nanoseconds_per_call(call: fn() fails Refused) -> Int {
-  var best = Int.max_value()
-  for _ in 0..10 {
-    start = Clock.monotonic()
-    for _ in 0..100 { call() }
-    best = min(best, (Clock.monotonic() - start).micros() * 10)
-  }
-
-  best
-}
-
 // Returns the time for a poll after the move, and then any for a scan.
 fn Case.measure(self, file_count: Int) -> List<Int> {
   var volume = Volume.new(1024)
@@ -55,7 +41,7 @@ fn Case.measure(self, file_count: Int) -> List<Int> {
   var seen = volume.scan("app", ignoring)
   volume.move(@from, @to)
   poll = volume.changes_since(seen.cursor, "app", ignoring)
-  :changes(changes, _) = poll else panic("a rescan")
+  changes = changes_of(poll)
   said = changes.map(change => "{change}").join(", ")
   if said != answer(self) { panic("{@name}: {said}") }
   whatchanged.apply(edit seen.listing, changes)
@@ -81,10 +67,8 @@ fn main() -> u8 {
   for case in Case.all {
     (small, large) = (case.measure(1000), case.measure(100_000))
     Console.print("{case.name.pad_end(16)} {small} ns, and then {large} ns")
-
-    // The microsecond allows for calls that are too quick for the clock.
     for index, time in small {
-      if large[index] > allowed_ratio * time + 1000 { is_flat = false }
+      if has_grown(time, large[index]) { is_flat = false }
     }
   }
 

@@ -1,9 +1,7 @@
 // Times polls after one short routine has been repeated, and then another, for every such pair. It
 // fails if a repeat takes much longer to poll among 3,000 than among 30.
 import whatchanged { Volume }
-
-// A poll that went over the earlier repeats for each later one would take 100 times as long.
-const allowed_ratio = 10
+import ./timing { allowance, best_of, changes_of, has_grown, nanoseconds_each }
 
 // A routine starts and ends with these files. The first is from before the cursor.
 const files: List<Text> = ["a", "b"]
@@ -52,8 +50,7 @@ fn all_routines(max_steps: Int) -> List<List<Step>> {
   routines
 }
 
-// The best of several polls, so that a busy machine doesn't decide the result. It stops at one
-// that's quick `enough`.
+// It stops at a poll that's quick `enough`.
 fn nanoseconds_per_repeat(first: [Step], second: [Step], repeats: Int, enough: Int = 0) -> Int {
   // A poll only follows saves if one file seems deleted and another created.
   var volume = Volume.new(1 << 19)
@@ -67,15 +64,11 @@ fn nanoseconds_per_repeat(first: [Step], second: [Step], repeats: Int, enough: I
     }
   }
 
-  var best = Int.max_value()
-  for _ in 0..5 {
-    start = Clock.monotonic()
-    if volume.changes_since(cursor, "") is :rescan(_) { panic("a rescan") }
-    best = min(best, (Clock.monotonic() - start).micros() * 1000 / repeats)
-    if best <= enough { break }
-  }
-
-  best
+  best_of(
+    5,
+    () => nanoseconds_each(repeats, () => { _ = changes_of(volume.changes_since(cursor, "")) }),
+    enough,
+  )
 }
 
 fn main() -> u8 {
@@ -84,11 +77,8 @@ fn main() -> u8 {
   for first in all_routines(3) {
     for second in seconds {
       few = nanoseconds_per_repeat(first, second, 30)
-
-      // The microsecond allows for polls that are too quick for the clock.
-      limit = allowed_ratio * few + 1000
-      many = nanoseconds_per_repeat(first, second, 3000, enough: limit)
-      if many > limit {
+      many = nanoseconds_per_repeat(first, second, 3000, enough: allowance(few))
+      if has_grown(few, many) {
         Console.print("{first} and {second}: {few} ns, and then {many} ns")
         is_flat = false
       }

@@ -3,11 +3,9 @@
 // one.
 import random { Rng }
 import whatchanged { Cursor, Refused, Volume }
+import ./timing { changes_of, has_grown, nanoseconds_per_call }
 
 const small_size = 1000
-
-// A poll that looked at the whole tree would take 100 times as long.
-const allowed_ratio = 10
 
 // Half the files are directly in one folder, and the rest are spread over 100 packages.
 fn project(file_count: Int) -> Volume {
@@ -96,20 +94,11 @@ fn Workload.run(self, edit volume: Volume) {
   }
 }
 
-// The best of several rounds, so that a busy machine doesn't decide the result.
 fn nanoseconds_per_poll(volume: Volume, cursor: Cursor, folder: Str, change_count: Int) -> Int {
-  var best = Int.max_value()
-  for _ in 0..10 {
-    start = Clock.monotonic()
-    for _ in 0..100 {
-      :changes(changes, _) = volume.changes_since(cursor, folder) else panic("a rescan")
-      if changes.size != change_count { panic("{changes.size} changes, not {change_count}") }
-    }
-
-    best = min(best, (Clock.monotonic() - start).micros() * 10)
-  }
-
-  best
+  nanoseconds_per_call(() => {
+    count = changes_of(volume.changes_since(cursor, folder)).size
+    if count != change_count { panic("{count} changes, not {change_count}") }
+  })
 }
 
 // Returns the time for each workload, and checks that its changes keep a full listing exact.
@@ -127,7 +116,8 @@ fn measure(file_count: Int) -> List<Int> {
     workload.run(edit volume)
     times.push(nanoseconds_per_poll(volume, seen.cursor, "app", workload.change_count))
 
-    :changes(changes, next) = volume.changes_since(seen.cursor, "app") else panic("a rescan")
+    :changes(changes, next) =
+      volume.changes_since(seen.cursor, "app") else panic("a rescan after {workload.name}")
     whatchanged.apply(edit seen.listing, changes)
     seen.cursor = next
     if seen.listing != volume.scan("app").listing { panic("inexact after {workload.name}") }
@@ -138,19 +128,12 @@ fn measure(file_count: Int) -> List<Int> {
 
 // Times applying a few changes, each of which needs its folder looked up, and then undoing them.
 fn nanoseconds_to_apply(file_count: Int) -> Int {
-  var listing = project(file_count).scan("app").listing, best = Int.max_value()
+  var listing = project(file_count).scan("app").listing
   (from, to) = ("assets/0.png", "modules/package0/0.png")
-  for _ in 0..10 {
-    start = Clock.monotonic()
-    for _ in 0..100 {
-      whatchanged.apply(edit listing, [:moved(from, to), :created("assets/new", :folder)])
-      whatchanged.apply(edit listing, [:deleted("assets/new"), :moved(to, from)])
-    }
-
-    best = min(best, (Clock.monotonic() - start).micros() * 10)
-  }
-
-  best
+  nanoseconds_per_call(() => {
+    whatchanged.apply(edit listing, [:moved(from, to), :created("assets/new", :folder)])
+    whatchanged.apply(edit listing, [:deleted("assets/new"), :moved(to, from)])
+  })
 }
 
 // Names in the root and in the largest folder, few enough that steps often meet.
@@ -183,15 +166,12 @@ fn measure_histories(file_count: Int) -> List<Int> {
       random_step(edit volume, edit rng) catch Refused(_) {}
     }
 
-    :changes(changes, _) = volume.changes_since(cursor, folder) else panic("a rescan")
+    changes = changes_of(volume.changes_since(cursor, folder))
     times.push(nanoseconds_per_poll(volume, cursor, folder, changes.size))
   }
 
   times
 }
-
-// The microsecond allows for polls that are too quick for the clock.
-fn has_grown(small: Int, large: Int) -> Bool { large > allowed_ratio * small + 1000 }
 
 fn main() -> u8 {
   large_size = match Env.args() {
