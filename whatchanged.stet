@@ -6,6 +6,7 @@
 pub module
 
 import xxh
+import ./applying
 import ./change
 import ./fold
 import ./image
@@ -17,7 +18,7 @@ import ./records { Event, Kind, Number, Record, root }
 import ./ring
 import ./tree { Row, Tree, is_name }
 
-pub type Mismatch = change.Mismatch
+pub type Mismatch = applying.Mismatch
 pub type Position = ring.Position
 
 pub type BadImage = image.BadImage
@@ -301,12 +302,12 @@ pub fn Volume.changes_since(
 // would end up in a folder that isn't listed, it fails and leaves the listing as it was.
 pub fn apply(edit entries: Listing, changes: [Change]) fails Mismatch {
   // SortedMap's claims are about a map that `is_valid`, as any is that its calls have made.
-  claim if fails and (old entries).is_valid() { change.lists_the_same(entries, old entries) }
-  claim if change.has_no_orphans(old entries) and change.has_no_edits(changes) {
-    change.has_no_orphans(entries)
+  claim if fails and (old entries).is_valid() { applying.lists_the_same(entries, old entries) }
+  claim if applying.has_no_orphans(old entries) and applying.has_no_edits(changes) {
+    applying.has_no_orphans(entries)
   }
 
-  change.apply(edit entries, changes)
+  applying.apply(edit entries, changes)
 }
 
 // Says what's at a path, if anything is.
