@@ -23,6 +23,10 @@ data Departure { path: Text, from_size: Size, to: Str?, entry: Entry }
 // A path that's to be put in. It's `to` and then `rest`.
 data Arrival { to: Str, rest: Str, entry: Entry }
 
+// Removing or splitting off a range takes a little time for every few hundred paths in the whole
+// listing. So it only pays if the listing has at most about this many for each one that changes.
+const range_call_ratio = 4096
+
 pub fn apply(edit listing: Listing, changes: [Change]) fails Mismatch {
   claim if fails and (old listing).is_valid() { lists_the_same(listing, old listing) }
   claim if has_no_orphans(old listing) and has_no_edits(changes) { has_no_orphans(listing) }
@@ -83,18 +87,27 @@ fn apply_all(edit listing: Listing, changes: [Change]) fails Mismatch {
   }
 
   arrived = put_in(edit listing, arrivals)
-  misfit = if arrived < arrivals.size {
-    arrivals[arrived].path()
-  } else if find_edits(listing, edit edits) is some(at) {
-    edits[at].path.text()
-  } else {
-    // Edits can't be undone, so none is made until all the changes are known to fit.
-    first_orphan(listing, arrivals) else return make_edits(edit listing, edits)
+  if first_misfit(listing, arrivals, arrived, edit edits) is some(path) {
+    take_back(edit listing, arrivals[..arrived])
+    put_back(edit listing, departures)
+    fail Mismatch { path }
   }
 
-  take_back(edit listing, arrivals[..arrived])
-  put_back(edit listing, departures)
-  fail Mismatch { path: misfit }
+  // Edits can't be undone, so none is made until all the changes are known to fit.
+  make_edits(edit listing, edits)
+}
+
+// Returns the path of an arrival that couldn't be put in, or else of an edit that has no file, or
+// else of an arrival that has no folder. If there's none, the edits are ready to be made.
+inline fn first_misfit(
+  listing: Listing,
+  arrivals: [Arrival],
+  arrived: Size,
+  edit edits: [Edit],
+) -> Text? {
+  if arrived < arrivals.size { return arrivals[arrived].path() }
+  if find_edits(listing, edit edits) is some(at) { return edits[at].path }
+  first_orphan(listing, arrivals)
 }
 
 // Takes out a path and all that's listed beneath it. Returns false if the path itself isn't there.
@@ -163,8 +176,7 @@ fn take_beneath(edit listing: Listing, from: Str, to: Str?, edit departures: Lis
     }
   }
 
-  // Removing a range takes a little time for every few hundred paths in the whole listing.
-  if (departures.size - start) * 4096 > listing.size {
+  if (departures.size - start) * range_call_ratio > listing.size {
     listing.remove_range(low, high)
     proof if (old listing).is_valid() { range_is_removed(old listing, listing, low, high) }
   } else {

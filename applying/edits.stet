@@ -17,6 +17,10 @@ fn set_stamp(edit listing: Listing, path: Str, stamp: Stamp) -> Bool {
 // Passing over this many paths takes about as long as the searches that start a new walk.
 const widest_gap = 64
 
+// Making a run of edits takes two searches, just as making two lone edits does. So a walk isn't
+// worth trying unless at least this many are left.
+const shortest_walk = 3
+
 // A poll's edits are in the listing's order, so this walks on from each for as long as the next may
 // be near, and notes the gaps. It returns the position of the first edit that has no file.
 fn find_edits(listing: Listing, edit edits: [Edit]) -> Size? {
@@ -28,7 +32,7 @@ fn find_edits(listing: Listing, edit edits: [Edit]) -> Size? {
       if listed.key == edits[done].path and listed.value is :file(_) {
         if done > start { edits[done].gap = gap }
         (done, gap) = (done + 1, 0)
-        if done == edits.size or edits.size - start <= 2 { break }
+        if done == edits.size or edits.size - start < shortest_walk { break }
       } else {
         if done == start or gap == widest_gap { break }
         gap += 1

@@ -2,6 +2,12 @@
 
 part of applying
 
+// Fewer arrivals than this save too little to be worth splitting the listing for.
+const shortest_merge = 256
+
+// The time that each arrival saves pays for writing this many of the listing's paths again.
+const rewrites_per_arrival = 2
+
 // Adding to a listing's end is several times as fast as adding to its middle. So if a long run of
 // arrivals is in order, and few paths come after its first, this writes the end again. It returns
 // how many it put in.
@@ -20,8 +26,8 @@ fn merge_in(edit listing: Listing, arrivals: [Arrival]) -> Size {
     count += 1
   }
 
-  if count < 256 or listing.size > 4096 * count { return 0 }
-  if listing.iter().at_least(arrivals[0].to).count() > 2 * count { return 0 }
+  if count < shortest_merge or listing.size > range_call_ratio * count { return 0 }
+  if listing.iter().at_least(arrivals[0].to).count() > rewrites_per_arrival * count { return 0 }
 
   run = arrivals[..count]
   later = listing.split_off(run[0].to)
