@@ -51,15 +51,15 @@ pub fn Tree.is_quiet_since(self, path: Str, position: Int) -> Bool {
   var at = root
   spec names = path.parts('/')
   spec var done = 0
-  for name in path.split('/') {
+  for piece in path.split('/') {
     invariant 0 <= done <= names.size and _rest.remaining() == names[done..]
     invariant every earlier: Tree {
       if @marks_changes_from(earlier, position) { earlier.leads(root, names[..done], at) }
     }
 
     spec done += 1
-    if name == "" or name == "." { continue }
-    at = @child(at, name) else return false
+    if is_skipped(piece) { continue }
+    at = @child(at, piece) else return false
     if @nodes[at].use != :folder or @folder(at).placed_at > position { return false }
   }
 

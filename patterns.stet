@@ -5,8 +5,8 @@
 
 part disputes
 
+import ./paths { is_name }
 import ./records { Kind }
-import ./tree { is_name }
 import ./wildcard { Wildcard }
 
 // The first line that isn't a good pattern, counted from 1.

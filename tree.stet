@@ -8,6 +8,7 @@ import ./contents { Contents, Extent }
 import ./index { hash_of }
 import ./journal { Journal }
 import ./past
+import ./paths { is_name, is_skipped }
 import ./records { Event, Kind, Number, Record, root }
 
 // Most names are no longer than this, and so fit in their rows.
@@ -482,8 +483,6 @@ pub fn Loader.finish(take self) -> Tree? {
 
   if tree.has_loop(folders) { none } else { tree }
 }
-
-pub inline fn is_name(name: Str) -> Bool { name is not "" | "." | ".." and not name.has('/') }
 
 // Whether any of the folders hold each other, and so can't be reached from the root.
 fn Tree.has_loop(self, folders: [Number]) -> Bool {

@@ -9,6 +9,7 @@ import cursor
 import ./by_number { ByNumber, Id }
 import ./journal { Rescan }
 import ./past { Halves, Life, Origin, Past, Run }
+import ./paths { is_skipped }
 import ./records { Kind, Number, Record, bytes_of, root }
 import ./tree { Tree }
 
@@ -306,8 +307,8 @@ fn View.has_stayed(self, number: Number) -> Bool {
 // Returns the folder that had this path, if one did.
 pub fn View.folder_at(self, path: Str) -> Number? {
   var at = root
-  for name in path.split('/') {
-    if name != "" and name != "." { at = try @folder_in(at, name) }
+  for piece in path.split('/') {
+    if not is_skipped(piece) { at = try @folder_in(at, piece) }
   }
 
   at

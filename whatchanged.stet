@@ -5,6 +5,8 @@
 
 pub module
 
+part lookup
+
 import xxh
 import ./applying
 import ./change
@@ -13,10 +15,11 @@ import ./image
 import ./journal { Journal }
 import ./listing
 import ./past { Past }
+import ./paths { check_path, goes_down, is_name, names_in }
 import ./patterns { no_patterns }
 import ./records { Event, Kind, Number, Record, root }
 import ./ring
-import ./tree { Row, Tree, is_name }
+import ./tree { Row, Tree }
 
 pub type Mismatch = applying.Mismatch
 pub type Position = ring.Position
@@ -54,16 +57,6 @@ pub data Snapshot { listing: Listing, cursor: Cursor }
 
 // Either the net changes, with the cursor for the next poll, or the reason why they can't be known.
 pub type Poll = changes(List<Change>, Cursor) | rescan(Rescan)
-
-// Calls tend to come in runs about one folder. This is the folder of the last change, and a way to
-// spell its path, with a slash on the end unless it's empty.
-type Recent { prefix: Text = "", folder: Number = root }
-
-// The room for a prefix is used again, unless it took more bytes than this.
-const long_prefix = 1024
-
-// A name in a folder, which may or may not be there, and what came before it in its path.
-data Place { prefix: Str, folder: Number, name: Str }
 
 pub type Volume {
   tree: Tree,
@@ -251,7 +244,7 @@ pub fn Volume.changes_since(
   // It only fails for a path that it doesn't accept.
   claim fails == folder.split('/').has("..")
 
-  if folder.split('/').has("..") { fail Refused { reason: :parent_in_path, path: folder } }
+  check_path(folder)
   prove every earlier: Volume {
     if @comes_after(earlier) and earlier.is_at(cursor) and not @has_overwritten(cursor) {
       @journal.accepts(cursor)
@@ -318,7 +311,7 @@ pub fn Volume.entry(self, path: Str) -> Entry? fails Refused {
 pub fn Volume.read(self, path: Str) -> [u8] fails Refused {
   from self
 
-  number = @node_at(@place_of(path) else fail Refused { reason: :is_a_folder, path }, path)
+  number = @node_at(@resolve(path) else fail Refused { reason: :is_a_folder, path }, path)
   if @is_folder(number) { fail Refused { reason: :is_a_folder, path } }
   @tree.read(number)
 }
@@ -330,14 +323,14 @@ pub fn Volume.write(edit self, path: Str, contents: [u8]) fails Refused {
   // Every write leaves a record, even one of the same contents.
   claim if succeeds { @journal.position() > (old @journal).position() }
 
-  place = @place_of(path) else fail Refused { reason: :is_a_folder, path }
-  found = @tree.child(place.folder, place.name)
+  target = @resolve(path) else fail Refused { reason: :is_a_folder, path }
+  found = @tree.child(target.folder, target.name)
   if found is some(other) and @is_folder(other) { fail Refused { reason: :is_a_folder, path } }
 
-  number = found else @create(place.folder, place.name, :file)
+  number = found else @create(target.folder, target.name, :file)
   prove @has_recorded(old self)
   @fill(number, contents)
-  @note_change(place)
+  @note_change(target.folder, target.prefix)
 }
 
 // Makes a folder and any that are missing above it. It may exist already.
@@ -376,9 +369,8 @@ fn Volume.nest_folders(edit self, top: Number, names: [Str], path: Str) {
   }
 
   spec unmarked = @tree
-  @note_change(Place { prefix: path, folder: parent, name: "" })
+  @note_change(parent, path)
   proof tree.marks_reach(@tree, unmarked, old @tree, top, made, start, @journal.end(), 0)
-  @recent.prefix.push('/')
 }
 
 // Moves or renames a file or a folder, as POSIX's rename does. A file replaces a file that's at
@@ -388,7 +380,7 @@ pub fn Volume.move(edit self, from: Str, to: Str) fails Refused {
   claim identical(self, old self) or @journal.end() > (old @journal).end()
 
   (source, number) = @removable(from)
-  target = @place_near(source.prefix, source.folder, to)
+  target = @resolve_near(source.prefix, source.folder, to)
     else fail Refused { reason: :is_the_root, path: to }
   if @is_folder(number) and @tree.is_within(target.folder, number) {
     fail Refused { reason: :into_itself, path: to }
@@ -403,7 +395,7 @@ pub fn Volume.move(edit self, from: Str, to: Str) fails Refused {
   @relocate(number, target, replaced)
 }
 
-fn Volume.relocate(edit self, number: Number, target: Place, replaced: Number?) {
+fn Volume.relocate(edit self, number: Number, target: Resolved, replaced: Number?) {
   proved require number != root
   proved require not @tree.is_folder(number) or @tree.is_outside(target.folder, number)
   proved require if replaced is some(other) { @tree.is_in(other, target.folder) }
@@ -441,7 +433,7 @@ fn Volume.relocate(edit self, number: Number, target: Place, replaced: Number?) 
   @note_move(number, source, target)
 }
 
-inline fn Volume.note_move(edit self, number: Number, source: Number, target: Place) {
+inline fn Volume.note_move(edit self, number: Number, source: Number, target: Resolved) {
   claim @tree.has_rows_of(old @tree) and identical(@journal, old @journal)
   claim every earlier: Volume {
     if earlier.is_marked()
@@ -453,7 +445,7 @@ inline fn Volume.note_move(edit self, number: Number, source: Number, target: Pl
 
   if @is_folder(number) { @tree.mark_placed(number, @journal.position()) }
   if source != target.folder { @tree.mark_changed(source, @journal.position()) }
-  @note_change(target)
+  @note_change(target.folder, target.prefix)
 }
 
 // Removes a file or an empty folder.
@@ -461,10 +453,10 @@ pub fn Volume.remove(edit self, path: Str) fails Refused {
   claim if fails { identical(self, old self) }
   claim if succeeds { @journal.end() > (old @journal).end() }
 
-  (place, number) = @removable(path)
+  (target, number) = @removable(path)
   if @has_children(number) { fail Refused { reason: :not_empty, path } }
   @tree.remove(number, edit @journal)
-  @note_change(place)
+  @note_change(target.folder, target.prefix)
 }
 
 // Removes a file, or a folder and all that's beneath it.
@@ -472,9 +464,9 @@ pub fn Volume.remove_all(edit self, path: Str) fails Refused {
   claim if fails { identical(self, old self) }
   claim if succeeds { @journal.end() > (old @journal).end() }
 
-  (place, number) = @removable(path)
+  (target, number) = @removable(path)
   @tree.remove(number, edit @journal)
-  @note_change(place)
+  @note_change(target.folder, target.prefix)
 }
 
 fn Volume.refusal_to_replace(self, target: Number, source: Number) -> Reason? {
@@ -533,82 +525,10 @@ fn Volume.has_children(self, number: Number) -> Bool {
 
 // Every call that changes the tree ends with this. The folder that a change is made in is neither
 // moved nor removed by it, so `recent` is always true.
-inline fn Volume.note_change(edit self, place: Place) {
-  claim @tree.has_rows_of(old @tree)
-    and @tree.adds_marks_to(old @tree, place.folder, @journal.end())
+inline fn Volume.note_change(edit self, folder: Number, folder_path: Str) {
+  claim @tree.has_rows_of(old @tree) and @tree.adds_marks_to(old @tree, folder, @journal.end())
   claim identical(@journal, old @journal)
 
-  @tree.mark_changed(place.folder, @journal.position())
-  if place.folder == @recent.folder and place.prefix == @recent.prefix { return }
-  @recent.folder = place.folder
-  if @recent.prefix.size > long_prefix { @recent.prefix = "" } else { @recent.prefix.clear() }
-  @recent.prefix.add(place.prefix)
-}
-
-fn Volume.find(self, path: Str) -> Number? fails Refused {
-  var at = root
-  for name in names_in(path) { at = try @tree.child(at, name) }
-  at
-}
-
-inline fn Volume.node_at(self, place: Place, path: Str) -> Number fails Refused {
-  @tree.child(place.folder, place.name) else fail Refused { reason: :missing, path }
-}
-
-inline fn Volume.removable(self, path: Str) -> (Place, Number) fails Refused {
-  from path
-
-  place = @place_of(path) else fail Refused { reason: :is_the_root, path }
-  (place, @node_at(place, path))
-}
-
-// Returns none for the root.
-inline fn Volume.place_of(self, path: Str) -> Place? fails Refused {
-  from path
-
-  @place_near(@recent.prefix, @recent.folder, path)
-}
-
-// `prefix` is known to lead to `folder`, which saves the walk if the path only adds a name to it.
-inline fn Volume.place_near(self, prefix: Str, folder: Number, path: Str) -> Place? fails Refused {
-  from path
-
-  if path.strip_prefix(prefix) is some(name) and is_name(name) {
-    return Place { prefix: path[..prefix.size], folder, name }
-  }
-
-  @walk_to(path)
-}
-
-fn Volume.walk_to(self, path: Str) -> Place? fails Refused {
-  from path
-
-  var place: Place? = none, at = 0
-  for name in path.split('/') {
-    if name == ".." { fail Refused { reason: :parent_in_path, path } }
-    if name != "" and name != "." {
-      var folder = root
-      if place is some(above) {
-        folder = @tree.child(above.folder, above.name) else fail refusal(:missing, path)
-        if not @is_folder(folder) { fail refusal(:not_a_folder, path) }
-      }
-
-      place = Place { prefix: path[..at], folder, name }
-    }
-
-    at += name.size + 1
-  }
-
-  place
-}
-
-// A ".." anywhere in a path comes before any other reason.
-fn refusal(reason: Reason, path: Str) -> Refused {
-  Refused { reason: if path.split('/').has("..") { :parent_in_path } else { reason }, path }
-}
-
-fn names_in(path: Str) -> List<Str> fails Refused {
-  names = path.split('/').filter(name => name != "" and name != ".")
-  if names.has("..") { fail Refused { reason: :parent_in_path, path } }
-  names
+  @tree.mark_changed(folder, @journal.position())
+  @recent.remember(folder, folder_path)
 }
