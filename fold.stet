@@ -21,7 +21,7 @@ import ./change { Change }
 import ./crossings { Shift }
 import ./journal { Rescan }
 import ./listing { entry_of, stamp_of }
-import ./past
+import ./proofs/past
 import ./patterns { Patterns, no_patterns }
 import ./records { Number }
 import ./region { Region, Wanted }

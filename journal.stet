@@ -1,7 +1,7 @@
 // The volume's change record, and the cursors that mark a moment in it.
 
 import crc
-import ./past { Past }
+import ./proofs/past { Past }
 import ./proofs/sums { sum_in_pieces, sums_stay_apart }
 import ./records { Number, Record, bytes_of }
 import ./ring { Capacity, Position, Ring }

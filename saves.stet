@@ -7,7 +7,7 @@
 import cursor
 import ./by_number { ByNumber, Id }
 import ./journal { Rescan }
-import ./past { Halves, Run }
+import ./proofs/past { Halves, Run }
 import ./records { Number, Record, bytes_of }
 
 // A position in `Saves.files`.

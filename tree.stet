@@ -1,13 +1,13 @@
 // The volume's file table, as it is now. It works by number.
 
-part marks, proofs/loops, proofs/marks, rows
+part marks, proofs/loops, proofs/marks, proofs/rows
 
 import xxh
 import ./children { Children }
 import ./contents { Contents, Extent }
 import ./index { hash_of }
 import ./journal { Journal }
-import ./past
+import ./proofs/past
 import ./paths { is_name, is_skipped }
 import ./records { Event, Kind, Number, Record, root }
 

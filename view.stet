@@ -3,12 +3,12 @@
 // A view keeps what the records since then say of each number that they mention, and reads every
 // other number from the file table. A number in a view means the node that had it at that moment.
 
-part proofs/view, shown
+part proofs/view, proofs/view_terms
 
 import cursor
 import ./by_number { ByNumber, Id }
 import ./journal { Rescan }
-import ./past { Halves, Life, Origin, Past, Run }
+import ./proofs/past { Halves, Life, Origin, Past, Run }
 import ./paths { is_skipped }
 import ./records { Kind, Number, Record, bytes_of, root }
 import ./tree { Tree }

@@ -14,7 +14,7 @@ import ./fold
 import ./image
 import ./journal { Journal }
 import ./listing
-import ./past { Past }
+import ./proofs/past { Past }
 import ./paths { check_path, goes_down, is_name, names_in }
 import ./patterns { no_patterns }
 import ./records { Event, Kind, Number, Record, root }

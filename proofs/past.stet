@@ -1,9 +1,9 @@
 // What a run of records says of each number's past, and what it takes for that to be true.
 // This file is only for proofs.
 
-import ./journal { Journal }
-import ./records { Kind, Number, Record }
-import ./tree { Row, Tree }
+import ../journal { Journal }
+import ../records { Kind, Number, Record }
+import ../tree { Row, Tree }
 
 pub spec data Origin { parent: Number, name: List<u8> }
 
