@@ -21,13 +21,13 @@ import ./change { Change }
 import ./crossings { Shift }
 import ./journal { Rescan }
 import ./listing { entry_of, stamp_of }
-import ./proofs/past
 import ./patterns { Patterns, no_patterns }
+import ./proofs/past
 import ./records { Number }
-import ./region { Region, Wanted }
+import ./region { Region, PlacedNode }
 import ./saves { Saves }
 import ./tree { Tree, lookahead }
-import ./view { View }
+import ./view { Place, View }
 
 // A folder that isn't kept, whose children all have to be looked at, and its match if it has one.
 data Pair { before: Number?, after: Number? }
@@ -44,8 +44,8 @@ type Fold {
   arrivals: List<Number> = [],
   // Each has the old path and the new one.
   moved: List<(Text, Text)> = [],
-  created: List<Wanted> = [],
-  edited: List<Wanted> = [],
+  created: List<PlacedNode> = [],
+  edited: List<PlacedNode> = [],
   // For proofs, the new side of each pair there has been.
   opened: ProofOnly<List<Number?>> = proof_only([]),
 }
@@ -295,7 +295,7 @@ inline fn Fold.visit_old(edit self, id: Id, successor: Number?) -> Number? {
     if kind == :folder {
       @open(Pair { before: number, after: next })
     } else if next != number or @before.view.fate(id).state != :unwritten {
-      @edited.push(wanted(tree, next))
+      @edited.push(placed_now(tree, next))
     }
 
     return next
@@ -327,7 +327,7 @@ inline fn Fold.visit_arrival(edit self, number: Number) {
   if @after.view.tree.node(number).kind() == :file {
     @arrivals.push(number)
   } else {
-    @created.push(wanted(@after.view.tree, number))
+    @created.push(placed_now(@after.view.tree, number))
     @open(Pair { before: none, after: number })
   }
 }
@@ -386,9 +386,11 @@ fn Fold.settle_arrivals(edit self, pieces: [[u8]]) {
         and not @before.ignores(original, :file)
         and @take_as_match(original) {
       @report_moved(original, number)
-      if @before.view.state(number) != :unwritten { @edited.push(wanted(@after.view.tree, number)) }
+      if @before.view.state(number) != :unwritten {
+        @edited.push(placed_now(@after.view.tree, number))
+      }
     } else {
-      @created.push(wanted(@after.view.tree, number))
+      @created.push(placed_now(@after.view.tree, number))
     }
   }
 }
@@ -410,13 +412,12 @@ fn Fold.report_moved(edit self, original: Number, number: Number) {
   claim identical(@before.view, old @before.view)
   claim @advances(old self) and (succeeds or not @is_real())
 
-  origin = @before.view.place(original)
-  from = @before.path(Wanted { number: original, parent: origin.parent, name: origin.name })
-  @moved.push((from, @after.path(wanted(@after.view.tree, number))))
+  from = @before.path(PlacedNode { number: original, place: @before.view.place(original) })
+  @moved.push((from, @after.path(placed_now(@after.view.tree, number))))
 }
 
-inline fn wanted(tree: Tree, number: Number) -> Wanted {
-  Wanted { number, parent: tree.node(number).parent, name: tree.name(number) }
+inline fn placed_now(tree: Tree, number: Number) -> PlacedNode {
+  PlacedNode { number, place: Place { parent: tree.node(number).parent, name: tree.name(number) } }
 }
 
 // Lists the deletions, moves, creations and edits, each in the order of their paths.
@@ -430,11 +431,11 @@ fn Fold.changes(edit self) -> List<Change> {
 
   claim @extends(old self) and (succeeds or not @is_real())
 
-  var deleted = List<Wanted>(), changes = List<Change>()
+  var deleted = List<PlacedNode>(), changes = List<Change>()
   for id in @departures {
     if @before.view.fate(id).old_is_matched { continue }
     place = @before.view.place_by_id(id)
-    deleted.push(Wanted { number: @before.view.number(id), parent: place.parent, name: place.name })
+    deleted.push(PlacedNode { number: @before.view.number(id), place })
   }
 
   count = deleted.size + @moved.size + @created.size + @edited.size

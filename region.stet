@@ -4,7 +4,7 @@ import ./by_number { ByNumber, Id }
 import ./journal { Rescan }
 import ./patterns { Patterns, Scope }
 import ./records { Kind, Number, root }
-import ./view { View }
+import ./view { Place, View }
 import ./walk { Line }
 
 // A climb of more steps than this is remembered, so that a deep tree isn't climbed again and again.
@@ -145,11 +145,11 @@ fn Region.find_scope(edit self, folder: Number) -> Id fails Rescan {
 }
 
 // Returns the path from the top to a node that's beneath it.
-pub fn Region.path(self, node: Wanted) -> Text fails Rescan {
+pub fn Region.path(self, node: PlacedNode) -> Text fails Rescan {
   proved require node.is_in(@view)
   claim if @view.is_real() { succeeds }
 
-  (folder, name) = (node.parent, node.name)
+  (folder, name) = (node.place.parent, node.place.name)
   proof view.real_is_whole(@view)
   var size = name.size, at = folder
   while @top != at {
@@ -175,16 +175,19 @@ pub fn Region.path(self, node: Wanted) -> Text fails Rescan {
   bytes.into_text() else panic("names and slashes are text")
 }
 
-// A node whose path is wanted.
-pub data Wanted { number: Number, parent: Number, name: Str }
+// A node, with its place in some view.
+pub data PlacedNode { number: Number, place: Place }
 
-pub spec fn Wanted.is_in(self, seen: View) -> Bool { seen.has_at(@number, @parent, @name) }
+pub spec fn PlacedNode.is_in(self, seen: View) -> Bool {
+  seen.has_at(@number, @place.parent, @place.name)
+}
 
 // Up to this many paths are quicker to make one by one.
 const few = 6
 
 // Calls `visit` with the path and the number of each node, in the order of their paths.
-pub inline fn Region.each_path(self, nodes: [Wanted], visit: fn(take Text, Number)) fails Rescan {
+pub inline fn Region.each_path(self, nodes: [PlacedNode], visit: fn(take Text, Number))
+    fails Rescan {
   proved require every node in nodes { node.is_in(@view) }
   claim if @view.is_real() { succeeds }
 
@@ -200,7 +203,7 @@ pub inline fn Region.each_path(self, nodes: [Wanted], visit: fn(take Text, Numbe
   walk.in_order(outline.top, (folder, edit lines) => outline.list(nodes, folder, edit lines), visit)
 }
 
-// Some wanted nodes and the folders above them, as a tree of their own.
+// Some nodes and the folders above them, as a tree of their own.
 type Outline { top: Size = 0, folders: ByNumber<Branch> = ByNumber.new(), runs: List<Run> = [] }
 
 // Its runs, and the branches in it, are each linked from the last one to the first.
@@ -214,7 +217,7 @@ type Branch {
 // Nodes that are in one folder often come together. These are those from `start` to `end`.
 data Run { start: Size, end: Size, before: Size? }
 
-fn Region.outline(self, nodes: [Wanted]) -> Outline fails Rescan {
+fn Region.outline(self, nodes: [PlacedNode]) -> Outline fails Rescan {
   proved require every node in nodes { node.is_in(@view) }
   claim if @view.is_real() { succeeds }
 
@@ -223,8 +226,8 @@ fn Region.outline(self, nodes: [Wanted]) -> Outline fails Rescan {
   outline.top = outline.branch(@top else panic("a region with nodes has a top"))
   while start < nodes.size {
     var end = start + 1
-    while end < nodes.size and nodes[end].parent == nodes[start].parent { end += 1 }
-    edit branch = outline.folders.at(outline.branch(nodes[start].parent))
+    while end < nodes.size and nodes[end].place.parent == nodes[start].place.parent { end += 1 }
+    edit branch = outline.folders.at(outline.branch(nodes[start].place.parent))
     outline.runs.push(Run { start, end, before: replace(edit branch.last_run, outline.runs.size) })
     start = end
   }
@@ -259,13 +262,13 @@ inline fn Outline.branch(edit self, folder: Number) -> Size {
   @folders.find(folder) else @folders.add(folder, Branch {})
 }
 
-inline fn Outline.list(self, nodes: [Wanted], folder: Size, edit lines: List<Line>) {
+inline fn Outline.list(self, nodes: [PlacedNode], folder: Size, edit lines: List<Line>) {
   from self, nodes
 
   var run = @folders.at(folder).last_run, child = @folders.at(folder).last_child
   while run is some(at) {
     for node in nodes[@runs[at].start..@runs[at].end] {
-      lines.push(Line { name: node.name, id: node.number })
+      lines.push(Line { name: node.place.name, id: node.number })
     }
 
     run = @runs[at].before

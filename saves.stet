@@ -7,7 +7,7 @@
 import cursor
 import ./by_number { ByNumber, Id }
 import ./journal { Rescan }
-import ./proofs/past { Halves, Run }
+import ./proofs/past { Halves, Stretch }
 import ./records { Number, Record, bytes_of }
 
 // A position in `Saves.files`.
@@ -92,16 +92,16 @@ pub fn Saves.follow(pieces: [[u8]], expected: Size) -> Saves fails Rescan {
 inline fn Saves.read(edit self, bytes: [u8]) fails Rescan {
   from bytes
 
-  claim every run: Run {
-    if bytes == bytes_of(run.records) { succeeds }
+  claim every stretch: Stretch {
+    if bytes == bytes_of(stretch.records) { succeeds }
   }
 
   var input = cursor.new(bytes)
   spec var done = 0
   while not input.is_at_end() {
-    invariant every run: Run {
-      if bytes == bytes_of(run.records) {
-        0 <= done <= run.records.size and input.rest == bytes_of(run.records[done..])
+    invariant every stretch: Stretch {
+      if bytes == bytes_of(stretch.records) {
+        0 <= done <= stretch.records.size and input.rest == bytes_of(stretch.records[done..])
       }
     }
 

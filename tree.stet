@@ -7,8 +7,8 @@ import ./children { Children }
 import ./contents { Contents, Extent }
 import ./index { hash_of }
 import ./journal { Journal }
-import ./proofs/past
 import ./paths { is_name, is_skipped }
+import ./proofs/past
 import ./records { Event, Kind, Number, Record, root }
 
 // Most names are no longer than this, and so fit in their rows.

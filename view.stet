@@ -8,8 +8,8 @@ part proofs/view, proofs/view_terms
 import cursor
 import ./by_number { ByNumber, Id }
 import ./journal { Rescan }
-import ./proofs/past { Halves, Life, Origin, Past, Run }
 import ./paths { is_skipped }
+import ./proofs/past { Halves, Life, Origin, Past, Stretch }
 import ./records { Kind, Number, Record, bytes_of, root }
 import ./tree { Tree }
 
@@ -102,8 +102,10 @@ inline fn View.read(edit self, bytes: [u8]) fails Rescan {
 
   proved require @is_all_told()
   claim identical(@tree, old @tree) and @is_all_told()
-  claim every run: Run {
-    if past.is_piece_of(bytes, run.records) { succeeds and @told.adds(old @told, run.records) }
+  claim every stretch: Stretch {
+    if past.is_piece_of(bytes, stretch.records) {
+      succeeds and @told.adds(old @told, stretch.records)
+    }
   }
 
   var input = cursor.new(bytes), superseded = root
@@ -112,19 +114,20 @@ inline fn View.read(edit self, bytes: [u8]) fails Rescan {
     invariant identical(@tree, old @tree) and @is_all_told() and @told.adds(old @told, seen)
     invariant superseded == root
       or (old @told).of(superseded).then(Past.of(seen, superseded)) is not :unmentioned | :alive(_)
-    invariant every run: Run {
-      if past.is_piece_of(bytes, run.records) {
-        seen.is_prefix_of(run.records) and input.rest == bytes_of(run.records[seen.size..])
+    invariant every stretch: Stretch {
+      if past.is_piece_of(bytes, stretch.records) {
+        seen.is_prefix_of(stretch.records) and input.rest == bytes_of(stretch.records[seen.size..])
       }
     }
 
-    prove every run: Run {
-      if past.is_piece_of(bytes, run.records) {
-        seen.size < run.records.size
-          and input.rest == run.records[seen.size].bytes() + bytes_of(run.records[seen.size + 1..])
+    prove every stretch: Stretch {
+      if past.is_piece_of(bytes, stretch.records) {
+        seen.size < stretch.records.size
+          and input.rest
+            == stretch.records[seen.size].bytes() + bytes_of(stretch.records[seen.size + 1..])
       }
     } by {
-      records.first_comes_first(run.records, seen.size)
+      records.first_comes_first(stretch.records, seen.size)
     }
 
     record = records.decode(edit input) else fail :damaged
@@ -141,8 +144,8 @@ inline fn View.read(edit self, bytes: [u8]) fails Rescan {
     spec seen += [record]
   }
 
-  prove every run: Run {
-    if past.is_piece_of(bytes, run.records) { seen == run.records }
+  prove every stretch: Stretch {
+    if past.is_piece_of(bytes, stretch.records) { seen == stretch.records }
   }
 }
 

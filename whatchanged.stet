@@ -14,9 +14,9 @@ import ./fold
 import ./image
 import ./journal { Journal }
 import ./listing
-import ./proofs/past { Past }
 import ./paths { check_path, goes_down, is_name, names_in }
 import ./patterns { no_patterns }
+import ./proofs/past { Past }
 import ./records { Event, Kind, Number, Record, root }
 import ./ring
 import ./tree { Row, Tree }

@@ -93,11 +93,11 @@ pub spec fn pieces_tell(pieces: [[u8]], before: Tree, after: Tree) -> Bool {
   }
 }
 
-// Unlike a List that code could hold, it can be of any length.
-pub spec data Run { records: List<Record> }
+// Some records in a row. Unlike a List that code could hold, it can be of any length.
+pub spec data Stretch { records: List<Record> }
 
 // The records that a poll reads from the area, and from the batch.
-pub spec data Halves { first: Run, second: Run }
+pub spec data Halves { first: Stretch, second: Stretch }
 
 pub spec fn Halves.are_in(self, pieces: [[u8]]) -> Bool {
   pieces.size == 2
@@ -105,7 +105,7 @@ pub spec fn Halves.are_in(self, pieces: [[u8]]) -> Bool {
     and is_piece_of(pieces[1], @second.records)
 }
 
-pub spec fn Halves.half(self, at: Int) -> Run {
+pub spec fn Halves.half(self, at: Int) -> Stretch {
   if at == 0 { @first } else { @second }
 }
 
@@ -163,8 +163,8 @@ pub proof fn halves_tell(history: [Record], cut: Int, pieces: [[u8]], before: Tr
   claim pieces_tell(pieces, before, after)
 
   halves = Halves {
-    first: Run { records: history[..cut] },
-    second: Run { records: history[cut..] },
+    first: Stretch { records: history[..cut] },
+    second: Stretch { records: history[cut..] },
   }
 
   prove every number: Number { halves.past_after(2, number) == Past.of(history, number) } by {
