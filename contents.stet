@@ -81,10 +81,10 @@ pub inline fn Contents.remove(edit self, extent: Extent) {
 }
 
 // A gap only fits contents of its own size, so gaps pile up if files grow or shrink. This says
-// whether they outweigh the contents, and the `row_size` bytes of rows that compacting goes
+// whether they outweigh the contents, and the `table_size` bytes of rows that compacting goes
 // through, and the list is about to grow all the same.
-pub inline fn Contents.should_compact(self, next_size: Size, row_size: Size) -> Bool {
-  @gap_size > @small.size - @gap_size + row_size
+pub inline fn Contents.should_compact(self, next_size: Size, table_size: Size) -> Bool {
+  @gap_size > @small.size - @gap_size + table_size
     and 0 < next_size <= largest_small
     and (@gaps.get(units(next_size))?.is_empty() else true)
 }

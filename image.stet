@@ -57,7 +57,7 @@ pub spec fn head_of(journal: Journal) -> [u8] {
     magic.bytes
   })
     + leb128.encoding(journal.end())
-    + journal.sum().le_bytes()
+    + journal.digest().le_bytes()
     + leb128.encoding(journal.ring.capacity())
     + journal.newest()
 }

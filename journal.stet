@@ -1,8 +1,8 @@
 // The volume's change record, and the cursors that mark a moment in it.
 
 import crc
+import ./proofs/digests { digest_in_pieces, digests_stay_apart }
 import ./proofs/past { Past }
-import ./proofs/sums { sum_in_pieces, sums_stay_apart }
 import ./records { Number, Record, bytes_of }
 import ./ring { Capacity, Position, Ring }
 
@@ -45,18 +45,18 @@ Rescan is Shown {
   }
 }
 
-// The checksum and the copy into the area cost far less for this many bytes at once than for each
-// record by itself. It's no larger because each poll has to checksum the batch, even an idle one.
+// The digest and the copy into the area cost far less for this many bytes at once than for each
+// record by itself. It's no larger because each poll has to digest the batch, even an idle one.
 const batch_size = 256
 
 // The newest records wait in `pending` until there's a batch of them. They count against the area's
-// capacity as if they were in it. `digest` covers all that came before them.
+// capacity as if they were in it. `flushed_digest` covers all that came before them.
 //
 // What came before `kept_from` had been overwritten when the area last changed size. A larger area
 // reaches back past that, but doesn't have those records.
 pub type Journal {
   pub readonly ring: Ring,
-  digest: u64 = 0,
+  flushed_digest: u64 = 0,
   pub readonly pending: List<u8> = [],
   pub readonly kept_from: Position = 0,
   // For proofs, the records since it was made or restored: those that have reached the area, and
@@ -78,14 +78,14 @@ pub fn Journal.new(capacity: Capacity) -> Journal {
 pub fn Journal.restore(take ring: Ring, digest: u64, kept_from: Position) -> Journal {
   proved require kept_from <= ring.end
 
-  Journal { ring, digest, kept_from }
+  Journal { ring, flushed_digest: digest, kept_from }
 }
 
 // As many of the newest bytes as the area holds, whether or not they have reached it.
 pub spec fn Journal.newest(self) -> [u8] { (@ring.in_order() + @pending)[@pending.size..] }
 
 // The digest of every record so far.
-pub spec fn Journal.sum(self) -> u64 { crc.crc64_of(@digest, @pending) }
+pub spec fn Journal.digest(self) -> u64 { crc.crc64_of(@flushed_digest, @pending) }
 
 pub spec fn Journal.end(self) -> Int { @ring.end + @pending.size }
 
@@ -105,7 +105,7 @@ pub spec fn Journal.follows(self, earlier: Journal, added: [u8]) -> Bool {
     and @end() == earlier.end() + added.size
     and @start() == max(earlier.start(), @end() - @ring.capacity())
     and @newest() == (earlier.newest() + added)[added.size..]
-    and @sum() == crc.crc64_of(earlier.sum(), added)
+    and @digest() == crc.crc64_of(earlier.digest(), added)
 }
 
 // The same, if its size may also have changed. It has only lost the oldest bytes, and got none
@@ -114,7 +114,7 @@ pub spec fn Journal.carries_on(self, earlier: Journal, added: [u8]) -> Bool {
   @end() == earlier.end() + added.size
     and @start() >= earlier.start()
     and @held() == (earlier.held() + added)[@start() - earlier.start()..]
-    and @sum() == crc.crc64_of(earlier.sum(), added)
+    and @digest() == crc.crc64_of(earlier.digest(), added)
 }
 
 pub spec fn Journal.history(self) -> [Record] { @stored + @waiting }
@@ -138,7 +138,7 @@ pub spec fn Journal.continues(self, earlier: Journal) -> Bool {
 
 // Whether the bytes since a cursor are all there, and lead from its digest to the present one.
 pub spec fn Journal.accepts(self, cursor: Cursor) -> Bool {
-  @start() <= cursor.position <= @end() and crc.crc64_of(cursor.digest, @after(cursor)) == @sum()
+  @start() <= cursor.position <= @end() and crc.crc64_of(cursor.digest, @after(cursor)) == @digest()
 }
 
 pub spec fn Journal.after(self, cursor: Cursor) -> [u8] {
@@ -146,7 +146,7 @@ pub spec fn Journal.after(self, cursor: Cursor) -> [u8] {
 }
 
 pub spec fn Journal.is_at(self, cursor: Cursor) -> Bool {
-  cursor.position == @end() and cursor.digest == @sum()
+  cursor.position == @end() and cursor.digest == @digest()
 }
 
 pub fn Journal.position(self) -> Position { @ring.end + @pending.size }
@@ -157,7 +157,7 @@ pub fn Journal.oldest(self) -> Position { max(@kept_from, @position() - @ring.ca
 // Whether the area has grown, and still reaches back to records that had been overwritten by then.
 pub fn Journal.has_gap(self) -> Bool { @kept_from > max(0, @position() - @ring.capacity()) }
 
-pub fn Journal.whole_digest(self) -> u64 { crc.crc64(@digest, @pending) }
+pub fn Journal.whole_digest(self) -> u64 { crc.crc64(@flushed_digest, @pending) }
 
 pub fn Journal.cursor(self) -> Cursor {
   claim @is_at(result)
@@ -181,7 +181,7 @@ pub inline fn Journal.append(edit self, record: Record) {
 
   record.encode(edit @pending)
   @waiting = proof_only(@waiting + [record])
-  proof sum_in_pieces(@digest, old @pending, record.bytes())
+  proof digest_in_pieces(@flushed_digest, old @pending, record.bytes())
   if @pending.size >= min(batch_size, @ring.capacity()) { @flush() }
   prove @added_since(old self) == [record] and @follows(old self, record.bytes())
   prove @continues(old self)
@@ -206,10 +206,12 @@ fn Journal.flush(edit self) {
 
   // The area gets the batch, and drops just as many of its oldest bytes.
   claim @ring.in_order() == ((old @ring).in_order() + old @pending)[(old @pending).size..]
-  claim @pending.is_empty() and @sum() == (old self).sum() and @history() == (old self).history()
+  claim @pending.is_empty()
+    and @digest() == (old self).digest()
+    and @history() == (old self).history()
 
   @ring.append(@pending)
-  @digest = @whole_digest()
+  @flushed_digest = @whole_digest()
 
   // A name can be of any size, and the room that a long one took mustn't be kept.
   if @pending.size > 2 * batch_size { @pending = [] } else { @pending.clear() }
@@ -218,7 +220,9 @@ fn Journal.flush(edit self) {
 
 // Gives the area a new size, and keeps as many of the newest records as fit.
 pub fn Journal.set_capacity(edit self, capacity: Capacity) {
-  claim @ring.capacity() == capacity and @end() == (old self).end() and @sum() == (old self).sum()
+  claim @ring.capacity() == capacity
+    and @end() == (old self).end()
+    and @digest() == (old self).digest()
   claim if capacity == (old @ring).capacity() { identical(self, old self) }
 
   // It only loses what the new size doesn't reach, and gets nothing back.
@@ -307,19 +311,23 @@ pub fn Journal.since(self, cursor: Cursor) -> Recorded fails Rescan {
   if cursor.position >= @ring.end {
     seen = cursor.position - @ring.end
     proof {
-      sum_in_pieces(@digest, @pending[..seen], @pending[seen..])
-      sums_stay_apart(crc.crc64_of(@digest, @pending[..seen]), cursor.digest, @pending[seen..])
+      digest_in_pieces(@flushed_digest, @pending[..seen], @pending[seen..])
+      digests_stay_apart(
+        crc.crc64_of(@flushed_digest, @pending[..seen]),
+        cursor.digest,
+        @pending[seen..],
+      )
     }
 
-    if crc.crc64(@digest, @pending[..seen]) != cursor.digest { fail :unknown_cursor }
+    if crc.crc64(@flushed_digest, @pending[..seen]) != cursor.digest { fail :unknown_cursor }
     return Recorded { older: @pending[..0], newer: @pending[..0], pending: @pending[seen..] }
   }
 
   (older, newer) = @ring.since(cursor.position) else fail :overwritten
   proof {
-    sums_stay_apart(crc.crc64_of(cursor.digest, older + newer), @digest, @pending)
+    digests_stay_apart(crc.crc64_of(cursor.digest, older + newer), @flushed_digest, @pending)
   }
 
-  if crc.crc64(crc.crc64(cursor.digest, older), newer) != @digest { fail :unknown_cursor }
+  if crc.crc64(crc.crc64(cursor.digest, older), newer) != @flushed_digest { fail :unknown_cursor }
   Recorded { older, newer, pending: @pending }
 }

@@ -13,6 +13,9 @@ import ./records { Event, Kind, Number, Record, root }
 
 // Most names are no longer than this, and so fit in their rows.
 const max_letters = 30
+
+// The bytes that a Node takes: its letters, 38 for the rest, and padding to a multiple of 8.
+// It's only used to weigh the cost of compacting, so it needn't be exact.
 const row_size = 72
 
 // The `name_size` of a name that's too long for its row, or isn't ASCII.
@@ -191,6 +194,10 @@ fn Tree.by_name(self, children: Children) -> List<Number> {
   numbers
 }
 
+// Vacant rows are used again from the end of their list, and may lie anywhere in memory. So each
+// addition asks for the row that will be needed this many additions later.
+const vacant_lookahead = 4
+
 // Adds an empty file or folder.
 pub fn Tree.add(edit self, parent: Number, name: Str, kind: Kind) -> Number {
   require @nodes[parent].use == :folder
@@ -203,7 +210,7 @@ pub fn Tree.add(edit self, parent: Number, name: Str, kind: Kind) -> Number {
   claim @has_marks_of(old self)
 
   number = @vacant.pop() else @add_row()
-  if @vacant.get(@vacant.size - 4) is some(later) { @prefetch(later) }
+  if @vacant.get(@vacant.size - vacant_lookahead) is some(later) { @prefetch(later) }
   @fill_row(number, parent, name, kind)
   @link(number, parent, hash_of(name))
   proof if (old self).is_rooted() {

@@ -132,8 +132,8 @@ pub fn Volume.from_image(bytes: [u8]) -> Volume fails BadImage {
     result.is_marked() and result.mounted_at == result.journal.end()
   }
 
-  (files, changes) = image.decode(bytes)
-  Volume { tree: files, mounted_at: changes.position(), journal: changes }
+  (tree, journal) = image.decode(bytes)
+  Volume { tree, mounted_at: journal.position(), journal }
 }
 
 // Returns the whole volume, with its change record, as bytes to keep in a file.

@@ -2,15 +2,15 @@
 
 import crc
 
-pub proof fn sum_in_pieces(sum: u64, first: [u8], second: [u8]) {
+pub proof fn digest_in_pieces(digest: u64, first: [u8], second: [u8]) {
   decreases second.size
-  claim crc.crc64_of(crc.crc64_of(sum, first), second) == crc.crc64_of(sum, first + second)
+  claim crc.crc64_of(crc.crc64_of(digest, first), second) == crc.crc64_of(digest, first + second)
 
-  if second.size > 0 { sum_in_pieces(sum, first, second[..second.size - 1]) }
+  if second.size > 0 { digest_in_pieces(digest, first, second[..second.size - 1]) }
 }
 
 // The same bytes never take two digests to one.
-pub proof fn sums_stay_apart(a: u64, b: u64, bytes: [u8]) {
+pub proof fn digests_stay_apart(a: u64, b: u64, bytes: [u8]) {
   claim (crc.crc64_of(a, bytes) == crc.crc64_of(b, bytes)) == (a == b)
 
   registers_stay_apart(~a, ~b, bytes)
