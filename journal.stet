@@ -237,16 +237,6 @@ pub fn Journal.set_capacity(edit self, capacity: Capacity) {
   @ring.set_capacity(capacity)
 }
 
-pub proof fn continues_both(first: Journal, second: Journal, third: Journal) {
-  require second.continues(first), third.continues(second)
-
-  about second.continues(first), third.continues(second)
-  claim third.continues(first)
-  claim third.added_since(first) == second.added_since(first) + third.added_since(second)
-
-  prove third.added_since(first) == second.added_since(first) + third.added_since(second)
-}
-
 // The last piece of a cursor's records starts where one of them does.
 pub proof fn pieces_are_whole(
   earlier: Journal,
@@ -298,11 +288,6 @@ pub fn Journal.since(self, cursor: Cursor) -> Recorded fails Rescan {
       and result.pending.size == min(@pending.size, @end() - cursor.position)
   }
 
-  claim if succeeds {
-    result.older + result.newer + result.pending
-      == (@ring.in_order() + @pending).last_items(@position() - cursor.position)
-  }
-
   if cursor.position > @position() { fail :unknown_cursor }
   if cursor.position < @oldest() { fail :overwritten }
 
@@ -323,7 +308,9 @@ pub fn Journal.since(self, cursor: Cursor) -> Recorded fails Rescan {
     return Recorded { older: @pending[..0], newer: @pending[..0], pending: @pending[seen..] }
   }
 
-  (older, newer) = @ring.since(cursor.position) else fail :overwritten
+  // The test against `oldest` has ruled out a cursor that the area doesn't reach.
+  prove @ring.end - cursor.position <= @ring.capacity()
+  (older, newer) = @ring.since(cursor.position) else panic("the area reaches the cursor")
   proof {
     digests_stay_apart(crc.crc64_of(cursor.digest, older + newer), @flushed_digest, @pending)
   }

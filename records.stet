@@ -58,7 +58,6 @@ pub spec fn head_bytes(tag: u8, first: Size, second: Size) -> [u8] {
 pub spec fn sized_bytes(bytes: [u8]) -> [u8] { leb128.encoding(bytes.size) + bytes }
 
 pub inline fn Record.encode(self, edit out: List<u8>) {
-  claim out.size > old out.size
   claim out == old out + @bytes()
 
   put_head(edit out, 2 * code(@event) + u8(Int(@kind)), @number, @parent)
@@ -74,7 +73,6 @@ type Short = Int where 0 <= it < 1 << 21
 
 // Appends a byte and two varints, as one word if they fit.
 pub inline fn put_head(edit out: List<u8>, tag: u8, first: Size, second: Size) {
-  claim out.size > old out.size
   claim out == old out + head_bytes(tag, first, second)
 
   if first >= 1 << 21 or second >= 1 << 21 {
@@ -105,7 +103,6 @@ inline fn short_varint(number: Short) -> (u64, Size) {
 
 // Appends bytes after a varint of their size.
 pub inline fn put_sized(edit out: List<u8>, bytes: [u8]) {
-  claim out.size > old out.size
   claim out == old out + sized_bytes(bytes)
 
   if bytes.size < 0x80 { out.push(u8(bytes.size)) } else { leb128.put(edit out, u64(bytes.size)) }

@@ -96,12 +96,6 @@ pub spec fn Volume.comes_after(self, earlier: Volume) -> Bool {
     and @tree.marks_changes_from(earlier.tree, earlier.journal.end())
 }
 
-pub proof fn comes_after_itself(volume: Volume) {
-  require volume.is_marked()
-
-  claim volume.comes_after(volume)
-}
-
 pub proof fn comes_after_both(first: Volume, second: Volume, third: Volume) {
   require second.comes_after(first), third.comes_after(second)
 

@@ -193,7 +193,3 @@ pub proof fn histories_join(first: [Record], second: [Record], number: Number) {
     histories_join(first, most, number)
   }
 }
-
-pub proof fn steps_regroup(a: Past, b: Past, c: Past) {
-  claim a.then(b).then(c) == a.then(b.then(c))
-}

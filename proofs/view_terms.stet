@@ -116,6 +116,9 @@ pub spec fn View.extends(self, other: View) -> Bool {
 }
 
 // A view has just the nodes of the tree that it shows, each in its place.
+//
+// No proof calls this, but README.md rests on it. The fold's claims are about what its view has,
+// and this is what makes them claims about the files that were there at the cursor.
 pub proof fn has_what_it_shows(view: View, earlier: Tree) {
   require view.shows(earlier)
 
