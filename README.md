@@ -1,9 +1,26 @@
 # whatchanged
-A simulated volume that tells a build tool what has changed beneath a folder, without a rescan. Each
-operation appends a few bytes to a circular area whose size you choose. A poll reads the records since
-your cursor, and folds them into net creations, edits, moves and deletions.
+This package tells a build tool what has changed beneath a folder, so that the tool doesn't have to
+look through a hundred thousand files again. It reports net changes: a file that an editor saved
+through a temporary file is one edit, and a file that came and went isn't mentioned. The work depends
+on how much has changed, and not on how many files there are.
 
-Add it with `stet add DIR local/whatchanged`, where DIR is this folder.
+The files are on a *volume*, which is a file system that's simulated in memory. The package touches
+no real disk, but it can give you the whole volume as bytes, called an *image*, and mount that later.
+
+## How to watch a folder
+The volume notes each operation in its *change record*. That's kept in a circular *area* of a size
+that you choose, so the newest records overwrite the oldest. A tool uses it in three steps:
+
+1. It *scans* the folder once. That gives a *listing*, which has every path beneath the folder, and a
+   *cursor*, which marks that moment in the record.
+2. Later it *polls*, which means asking for the changes since its cursor. It applies them to its
+   listing, and keeps the new cursor that came with them for the next poll.
+3. If the records since its cursor have been overwritten, the poll asks for a *rescan* instead, and
+   the tool goes back to the first step.
+
+To try it, make a project with `stet new watcher tool empty`. In that project, run
+`stet add DIR local/whatchanged`, where DIR is this package's folder. Put this program in
+src/main.stet, and run it with `stet run src/main.stet`. It prints `edited index.js`.
 
 ```stet
 import local/whatchanged { Volume }
@@ -28,7 +45,35 @@ fn main() {
 }
 ```
 
-demo/main.stet is a longer story. Build it with `stet build demo/main.stet -o tmp/demo`.
+For a longer story, run `stet run demo/main.stet` in this package's folder.
+
+## What you can rely on
+SPEC.md makes three promises. One is proved, one is proved in part, and one is only tested.
+
+| Promise | How it's checked |
+|-|-|
+| Applying the reported changes to the old listing gives exactly the current listing. | **This is only tested,** on random histories and on every short one in a small tree. |
+| A file created and deleted between two polls is never reported. | **This is proved in part.** A poll never picks out such a file, if there has been no mount since its cursor was given. Polls across a mount, and turning what was picked out into the list that you get, are only tested. |
+| A cursor whose records have been overwritten always gets a request to rescan. | **This is proved.** |
+
+The last section, "What's proved and what's only tested", has the details.
+
+## Limits
+- **Files that trade many names can make a poll take many seconds in a large record.** In the worst
+  case that's known, each of many new files takes a name that each of as many old files has left, and
+  then all are removed and written again many times. That poll took 60 ms for 1 MiB of records and
+  0.5 s for 4 MiB. It took 1.5 s for 8 MB, with 300 files of each sort, and 54 s for 68 MB, with 840.
+  No everyday routine that was tried came near that.
+- **Very long texts of patterns cost memory as well as time.** Patterns say which paths to ignore.
+  These were tried on 100,000 files in 10,000 folders beneath `src`. With 50,000 lines like
+  `/src/d12/f3.js`, a scan took 7 s, and the poll after moving `src` took 14 s. With 20,000 lines
+  like `src/*/g12`, a scan took 18 s, and memory peaked at 2.5 GB. With 1,000 lines, no call took much
+  over a second.
+- **A size that's too large for memory ends the program.** `set_capacity(1 << 50)` stops with "The
+  program ran out of memory". That can't be caught, so a volume that wasn't saved is lost.
+- **An image holds the whole area,** so an empty volume with a record of 1 GiB writes 1 GiB.
+
+The sections below give the limits of applying changes, of checksums and of recognizing saves.
 
 ## Calls
 | Call | What it does |
@@ -36,7 +81,7 @@ demo/main.stet is a longer story. Build it with `stet build demo/main.stet -o tm
 | `Volume.new(capacity)` | Makes an empty volume whose change record has that many bytes. |
 | `capacity()`, `set_capacity(capacity)` | Report the change record's size, and give it a new one. |
 | `write`, `read`, `entry`, `make_folders`, `move`, `remove`, `remove_all` | Work on paths, and fail with `Refused`. `move` replaces its target as POSIX's rename does. |
-| `scan(folder)` | Returns a cursor, and a sorted map from each path beneath the folder to `:folder` or `:file(stamp)`. A stamp has a size, a revision and a checksum. |
+| `scan(folder)` | Returns a cursor and a listing, which is a sorted map from each path beneath the folder to `:folder` or `:file(stamp)`. A *stamp* tells a file's versions apart, by a size, a revision and a checksum. |
 | `changes_since(cursor, folder)` | Returns `:changes(list, next_cursor)` or `:rescan(reason)`. It keeps no state, so any number of tools can poll any folders. |
 | `Patterns.parse(text)` | Reads patterns of paths to ignore, which `scan` and `changes_since` take as a last argument. It fails with `BadPattern`. |
 | `whatchanged.apply(edit listing, changes)` | Brings a listing up to date. If the changes don't fit it, it fails with `Mismatch` and changes nothing. |
@@ -49,11 +94,14 @@ demo/main.stet is a longer story. Build it with `stet build demo/main.stet -o tm
 | `:deleted(old_path)` | It's gone, or has left the watched folder, with all that was beneath it. |
 | `:moved(old_path, new_path)` | It moved, with all that was beneath it. |
 | `:created(new_path, entry)` | This one path is new, or came from outside. |
-| `:edited(new_path, stamp)` | The file was written, or another took its place, as in a save through a temporary file. |
+| `:edited(new_path, stamp)` | The file was written, even with the same contents, or another took its place, as in a save through a temporary file. |
 
-Paths start from the watched folder. **The changes in a list happen all at once,** and not in order,
-since two folders may have swapped names. What has its own `deleted` or `moved` doesn't go along with
-its folder. `apply` takes care of that.
+Paths start from the watched folder. A folder that's renamed or moved out is one change, whatever it
+holds, but each path in a folder that's moved in from outside is a change of its own.
+
+**The changes in a list happen all at once,** and not in order, since two folders may have swapped
+names. What has its own `deleted` or `moved` doesn't go along with its folder. `apply` takes care of
+that.
 
 `apply` refuses a list, and names a path, if what's deleted, moved or edited isn't there, or a new
 path is taken. It also does if a created or moved path would end up in a folder that isn't listed as
@@ -103,7 +151,7 @@ fn main() {
 
 - A smaller size overwrites at once what it doesn't reach, and gives back the room.
 - **A larger size doesn't bring back what has been overwritten,** so grow the record before you need
-  the room. A cursor that was already lost still gets `:rescan(:overwritten)`.
+  the room. A cursor that was already lost still gets `:rescan(:overwritten)`, even after a mount.
 - The records that are kept are copied to a new area, so both areas are in memory during the call.
   Going from 1 MiB to 8 MiB takes 1 to 10 ms, however many files there are.
 - An image keeps the size, and older images still mount. If a record grows after it has lost
@@ -214,9 +262,7 @@ test/scale.stet:
 | For comparison, a full scan | 0.1 ms | 8 ms | 93 ms |
 
 Names that were chosen for their hashes don't change that, since a folder that they crowd goes over
-to a seeded hash. test/crowded.stet times those. Following saves can take more than its share of time
-if many files all trade names with each other. The worst that's known is 60 ms for 1 MiB of records,
-and 0.5 s for 4 MiB.
+to a seeded hash. test/crowded.stet times those.
 
 bench/days.stet times working days in a project of 100,000 small files that three tools watch, with
 saves, branch switches, builds, an install and a restart. A day takes about 130 ms. Memory peaks at
@@ -245,86 +291,92 @@ These were timed by hand, with 100,000 files in 10,000 folders beneath `src`, an
 What's left of the patterns is compared as it's written. So `src/**/debug.log` has the folder looked
 through even if `*.log` already covers it.
 
-## What's proved
-Unless a line says otherwise, this is about calls that return, and doesn't rule out a panic or a hang.
-A *good* cursor is one that this volume has given since it was made or mounted.
+## What's proved and what's only tested
+`stet prove --thorough` checks the proofs, and `stet test --thorough --scripts` runs the tests. Unless
+a line says otherwise, a proof is about calls that return, and doesn't rule out a panic or a hang. A
+*good* cursor is one that this volume has given since it was made or mounted.
 
-**Cursors and the record**
+### The changes are exact
+It isn't proved that a poll's list of changes is right, even when it's empty. The tests compare polls
+with whole listings after random histories, with and without mounts, and after every history of up
+to four steps in one small tree. They also check that each change is needed.
+
+These steps toward it are proved:
+- A call that changes a file or a folder leaves a record, and a good cursor reads back exactly the
+  records that came after it.
+- Those records tell the truth about that moment: which files and folders there were, each one's
+  name and parent, and which files still have the stamp that they had.
+- A poll takes its shortcut, of answering "no changes" without going through the records, only if
+  nothing beneath the watched folder has changed since a good cursor.
+- Without patterns, once a poll has found the watched folder, it picks out every file beneath it
+  that has been written since a good cursor, including new ones.
+- A folder holds just the files and folders that name it as their parent, and no folders hold each
+  other, even after mounting a forged image.
+
+No proof covers a scan's listing, or finding a folder or a file by its name. None covers picking out
+all the deletions, moves, new folders and files that come from outside, telling a creation from an
+edit, or turning what was picked out into the list that you get.
+
+### What came and went isn't reported
+It's proved that a poll picks out only files and folders that were there at a good cursor or are
+there now. It's only tested that the list you get has no others, and that files which come and go
+make no difference to the rest of the answer, unless they take a name that another file has left.
+
+### An overwritten cursor gets a rescan
+All of this is proved:
 - A poll answers `:rescan(:overwritten)` exactly when more bytes have been recorded since its cursor
   than the area holds, or held at the time.
 - Until then, a good cursor gets changes, and never `:unknown_cursor` or `:damaged`, with any
   patterns and after any calls (proved.stet). The cursor that comes with them is good, and marks the
   present.
 - A poll fails only if the folder's path has `..` in it.
-- A call that changes a file or a folder leaves a record. A good cursor reads back exactly the
-  records that came after it.
-- Only `set_capacity` changes the area's size. It gives the size that you ask for, and changes no
-  file, folder or stamp, nor the present cursor. Giving the present size changes nothing at all.
-- If an image mounts, it has the same records as the volume that wrote it, the same size of area and
-  the same cursors overwritten.
 
-**The changes**
+It's only tested that a cursor from another history is refused. That rests on a CRC-64 of the records
+and an XXH32 of each write, with the limit that's given under "Stamps".
 
-It isn't proved that a poll's list of changes is right, even when it's empty. Only these steps
-toward it are:
-- The records since a good cursor tell the truth about that moment: which files and folders there
-  were, each one's name and parent, and which files still have the stamp that they had.
-- A poll takes its shortcut, of answering "no changes" without going through the records, only if
-  nothing beneath the watched folder has changed since a good cursor.
-- A poll picks out only files and folders that were there at a good cursor or are there now, and so
-  none that came and went.
-- Without patterns, once a poll has found the watched folder, it picks out every file beneath it
-  that has been written since a good cursor, including new ones.
-- A folder holds just the files and folders that name it as their parent, and no folders hold each
-  other, even after mounting a forged image.
+### The other rules
+**File operations.** It's proved that a write, move, removal or `make_folders` that's refused leaves
+the volume as it was. What they do, and which they refuse, is only tested, against a plain map of
+paths. Answers, cursors and images are also compared with those of the untuned version in
+tests/plain, on random histories and over three of the benchmark's days.
 
-**Refusals**
-- A write, move, removal or `make_folders` that's refused leaves the volume as it was.
-- An `apply` that's refused leaves the listing with the same paths and entries.
-- If each path in a listing has its folder listed, that's still so after any list's deletions, moves
-  and creations. That its edits keep it so, and that a list which fits is accepted, is only tested.
-- No input makes `Cursor.parse`, or the reader of one record, panic.
+**Applying changes.** It's proved that an `apply` that's refused leaves the listing with the same
+paths and entries. It's also proved that if each path in a listing has its folder listed, that's still
+so after any list's deletions, moves and creations. That its edits keep it so, that a list which fits
+is accepted, and the listing that results are only tested, against a plain version.
 
-**Patterns**
-- No text makes `Patterns.parse` panic or loop forever. It fails just when some line is bad, and
-  names the first. Which lines are bad is only tested.
-- Testing a name against the patterns always ends, and so does choosing which names to look at in a
-  moved folder. How soon, and that a whole scan or poll ends, is only tested.
+**Saves.** It's only tested that saves are recognized. Polls are compared with a model of the words
+under "Saves", after random histories that reuse names and every history of up to six steps on three
+names. Random histories are also run with saves and with direct writes, and the polls have to agree.
+That a save's original was there at the cursor is checked on every poll that follows one.
 
-## What's only tested
-- **That the changes are exact.** No proof covers finding a folder or a file by its name; picking
-  out all the deletions, moves, new folders and files that come from outside; telling a creation
-  from an edit; or turning what was picked out into the list that you get. Nor does any cover a
-  scan's listing. Polls are compared with whole listings after random histories, with and without
-  mounts, and after every history of up to four steps in one small tree. That also checks that each
-  change is needed.
-- **That patterns leave out just what they ignore, and that polls with them are exact.** Scans are
-  compared with a model of the words under "Ignoring paths". The histories above, and those with
-  saves and direct writes, are also run with patterns.
-- That a folder which stays ignored costs nothing, and that a moved one isn't looked into needlessly.
-  test/ignored.stet times those with 1,000 files and with 100,000.
-- That files which come and go make no difference to the rest of the answer, unless they take a name
-  that another file has left.
-- That saves are recognized. Polls are compared with a model of the words under "Saves", after
-  random histories that reuse names and every history of up to six steps on three names. Random
-  histories are also run with saves and with direct writes, and the polls have to agree. That a
-  save's original was there at the cursor is checked on every poll that follows one.
-- That a poll's changes are the ones that an ample record would have given. Random histories with
-  changes of size, mounts and patterns are run beside a volume that loses nothing.
-- That a change of size takes no longer with more files, which test/sizes.stet times, and that a
-  smaller one gives back the room.
-- That answers, cursors and images are the same as from the untuned version in tests/plain, on random
-  histories and over three of the benchmark's days.
-- That a poll's time and memory don't grow with the tree. It's timed for files that are saved, for
-  folders that are made, moved or replaced, for random histories, and for names with crowded hashes.
-  That its time is in proportion to the records is timed for long repeats of short routines.
-- That the time to apply a few changes doesn't grow with the listing, which test/scale.stet times.
-- That a long name leaves no memory taken once it has gone.
-- What the file operations do, and which they refuse, against a plain map of paths. Likewise for
-  `apply`, against a plain version.
-- That a cursor reads back from its text.
-- That an image mounts at all and keeps the files, that a cursor from before a mount still gets its
-  changes, and that damaged or forged images cause no panic.
-- That equal stamps have equal contents, in random histories that go back to older images.
-- That a cursor from another history is refused. That rests on a CRC-64 of the records and an XXH32
-  of each write, with the limit that's given under "Stamps".
+**Patterns.** It's proved that no text makes `Patterns.parse` panic or loop forever, and that it fails
+just when some line is bad, and names the first. It's proved that testing a name against the patterns
+always ends, and so does choosing which names to look at in a moved folder. The rest is only tested:
+which lines are bad, how soon a test ends, that a whole scan or poll ends, that patterns leave out
+just what they ignore, and that polls with them are exact. Scans are compared with a model of the
+words under "Ignoring paths". The histories that check exactness, and those with saves and direct
+writes, are also run with patterns.
+
+**The record's size.** It's proved that only `set_capacity` changes the area's size, that it gives the
+size that you ask for, and that it changes no file, folder or stamp, nor the present cursor. Giving
+the present size is proved to change nothing at all. It's only tested that a smaller size gives back
+the room, and that a poll's changes are the ones that an ample record would have given. For that,
+random histories with changes of size, mounts and patterns are run beside a volume that loses nothing.
+
+**Images and saved cursors.** It's proved that if an image mounts, it has the same records as the
+volume that wrote it, the same size of area and the same cursors overwritten. It's also proved that no
+input makes `Cursor.parse`, or the reader of one record, panic. It's only tested that an image mounts
+at all and keeps the files, that a cursor reads back from its text and still gets its changes after a
+mount, and that damaged or forged images cause no panic.
+
+**Stamps.** It's only tested that equal stamps have equal contents, in random histories that go back
+to older images.
+
+**Time and memory.** Nothing about these is proved. The tests, and the scripts in test/, check that:
+- A poll's time and memory don't grow with the tree. It's timed for files that are saved, for folders
+  that are made, moved or replaced, for random histories, and for names with crowded hashes.
+- A poll's time is in proportion to the records, for long repeats of short routines.
+- A folder that stays ignored costs nothing, and a moved one isn't looked into needlessly.
+- Applying a few changes, or changing the record's size, takes no longer with more files.
+- A long name leaves no memory taken once it has gone.
