@@ -4,7 +4,8 @@
 None.
 
 ## Rules that must always hold
-1. Applying the reported changes to my old listing gives exactly the current listing.
+1. With any patterns or none, my old listing accepts the changes that a poll reports, and then is
+   exactly what a scan with those patterns gives now.
 2. I'm never told about a file that was created and deleted between two polls.
 3. If my cursor's records have been overwritten, I'm always asked to rescan. If they're all still
    there, I never am.
@@ -13,60 +14,42 @@ None.
    The exception is any new file, temporary or unrelated, that takes a name which another file has
    left since the cursor, as the steps can't tell that from a save of the other file. So removing a
    stale `t`, saving `a` through `t` and renaming it reads "deleted a, moved t -> b, edited b".
-5. A poll costs the same on a huge tree as on a small one, for the same changes. The exception is a
-   moved folder, which is looked into as far as my patterns could treat its old and new paths
-   differently. That's judged by what's left of each pattern as it's written, since an exact answer
-   can take exponential time. So with `*.log` and a needless `src/**/debug.log`, a moved `src` is
-   looked through.
+5. A poll costs the same on a huge tree as on a small one, for the same changes, and neither a scan
+   nor a poll costs more for untouched files in folders that stay ignored. The exception is a moved
+   folder, which is looked into as far as my patterns could treat its old and new paths differently.
+   That's judged by what's left of each pattern as it's written, since an exact answer can take
+   exponential time.
 6. The change record never takes more room than it was last given.
 7. A call that's refused changes nothing.
 8. Nothing that my patterns ignore is ever in my listing or reported to me, and nothing else is left
    out of my listing.
-9. With any patterns, applying the reported changes to my old listing gives exactly what a scan with
-   those patterns gives now.
-10. A scan or a poll costs the same however many untouched files lie in folders that stay ignored.
-11. No pattern makes a call hang.
-12. Changing the record's size never changes a file, a folder or a stamp, and is never reported as a
-    change.
-13. When a poll gives me changes, they're the ones that I'd have got if the record had always been
-    large enough.
-14. If two stamps are equal, so are the contents, within the checksum's limit, whatever images were
+9. No pattern makes a call hang.
+10. The record's size only decides whether I get a rescan. Changing it never changes a file, a folder
+    or a stamp, and a poll's changes are the ones that I'd have got if it had always been large enough.
+11. If two stamps are equal, so are the contents, within the checksum's limit, whatever images were
     mounted in between.
-15. If each path in my listing has its folder listed, that's still so after applying any changes, and
-    a poll's changes are never refused by the listing that they're for.
+12. If each path in my listing has its folder listed, that's still so after applying any changes.
 
 ## Other rules that a user would notice
-- "On-disk" means that the records are bytes in an area of the size that I gave, and that the whole
-  volume can be written as an image and mounted again. The package touches no real disk. Up to 255
-  bytes of the newest records wait in a buffer on their way to the area, and count as being in it.
-- The record can be given any size that a new volume can have, at any time. That records nothing, and
-  its time doesn't depend on the number of files. Cursors carry over, and an image keeps the size.
-- A smaller size overwrites at once what it doesn't reach. A larger one brings nothing back, by rule
-  3: a cursor that was overwritten stays so, even after a mount, though the new size would reach it.
-- Each path in a folder that's moved in from outside counts as a change, since an exact listing needs
-  them all. A folder that's renamed within the watched one, or moved out of it, is one change,
-  whatever it holds.
+- Up to 255 bytes of the newest records wait in a buffer on their way to the area, and count as being
+  in it.
 - The watched folder is a path, and not one particular folder, since build tools often replace a
   folder with a new one of the same name.
 - A watched path with no folder at it has an empty listing. So a folder can be watched before it
   exists, and when it goes, what it held is reported as deleted.
-- Every write is an edit, even of the same contents.
 - A file that ends up where another was at the cursor is an edit there, and never a move. So moving
   `a` over `b` is "deleted a, edited b", two files that swap names are two edits, and a backup that's
   left by a save of a file that hasn't moved is a creation.
-- A file that's moved and written is reported as moved, and as edited at its new path.
 - A folder that's deleted or moved out, and replaced by a new one of the same name, isn't reported
   itself. What the two hold is compared by name, and each difference is a change. So moving out a
   folder of 100,000 files and making an empty one is 100,000 deletions.
-- Once a new file has become a save, its temporary name doesn't count as one that the saved file has
-  left. So the next file to use that name isn't taken for another save.
 - If a folder moves away, and something in it is put back at its old path, that's reported as a move
   to the same path, since it would otherwise go along with the folder.
 - A poll lists deletions, then moves, creations and edits, each in the byte order of their paths.
 - `apply` looks for missing folders last, so it names any other misfit first. A path that goes along
   with a moved folder needs its own folder listed too. One that stays where it is isn't looked at.
 - Names are compared byte for byte, and have no limit on size. There are no links. In a path, empty
-  names and `.` are skipped, and `..` is refused.
+  names and `.` are skipped, and `..` is refused, before any other fault of that path or a rescan.
 - `remove_all` goes a level at a time from the deepest, and through each level's folders in the same
   order as it does their files, from the last name to the first.
 - A record that's larger than the whole area is allowed. Every earlier cursor then gets a rescan.
