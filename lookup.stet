@@ -19,7 +19,7 @@ inline fn Recent.remember(edit self, folder: Number, path: Str) {
   @folder = folder
   if @prefix.size > long_prefix { @prefix = "" } else { @prefix.clear() }
   @prefix.add(path)
-  if not path.is_empty() and not path.ends_with("/") { @prefix.push('/') }
+  if path.bytes.last() is some(last) and last != '/' { @prefix.push('/') }
 }
 
 // Returns none if nothing is at the path.
@@ -63,22 +63,23 @@ inline fn Volume.resolve_near(self, prefix: Str, folder: Number, path: Str) -> R
 fn Volume.walk_to(self, path: Str) -> Resolved? fails Refused {
   from path
 
-  var reached: Resolved? = none, at = 0
+  // A name is only looked up once another follows it. Until the first, `name` is empty.
+  var folder = root, name = path[..0], name_at = 0, at = 0
   for piece in path.split('/') {
     if goes_down(piece, path) {
-      folder = if reached is some(above) { @folder_at(above, path) } else { root }
-      reached = Resolved { prefix: path[..at], folder, name: piece }
+      if not name.is_empty() { folder = @enter(folder, name, path) }
+      (name, name_at) = (piece, at)
     }
 
     at += piece.size + 1
   }
 
-  reached
+  if name.is_empty() { none } else { Resolved { prefix: path[..name_at], folder, name } }
 }
 
 // Returns a folder that the path goes through.
-inline fn Volume.folder_at(self, above: Resolved, path: Str) -> Number fails Refused {
-  found = @tree.child(above.folder, above.name)
+inline fn Volume.enter(self, parent: Number, name: Str, path: Str) -> Number fails Refused {
+  found = @tree.child(parent, name)
   if found is some(number) and @is_folder(number) { return number }
 
   // A ".." anywhere in a path comes before any other reason.
