@@ -25,7 +25,8 @@ None.
    out of my listing.
 9. No pattern makes a call hang.
 10. The record's size only decides whether I get a rescan. Changing it never changes a file, a folder
-    or a stamp, and a poll's changes are the ones that I'd have got if it had always been large enough.
+    or a stamp, and a poll's changes are the ones that I'd have got if it had always been large
+    enough.
 11. If two stamps are equal, so are the contents, within the checksum's limit, whatever images were
     mounted in between.
 12. If each path in my listing has its folder listed, that's still so after applying any changes.
