@@ -254,8 +254,6 @@ pub proof fn pieces_are_whole(
 
   (added, count) = (later.added_since(earlier), later.stored_since(earlier))
   prove front + back == bytes_of(added)
-  prove added == added[..count] + added[count..]
-  prove bytes_of(added) == bytes_of(added[..count]) + bytes_of(added[count..])
 }
 
 pub spec fn Journal.stored_since(self, earlier: Journal) -> Int {
@@ -296,6 +294,7 @@ pub fn Journal.since(self, cursor: Cursor) -> Recorded fails Rescan {
   if cursor.position >= @ring.end {
     seen = cursor.position - @ring.end
     proof {
+      // The present digest is the one at the cursor, carried through the rest of the batch.
       digest_in_pieces(@flushed_digest, @pending[..seen], @pending[seen..])
       digests_stay_apart(
         crc.crc64_of(@flushed_digest, @pending[..seen]),

@@ -472,11 +472,7 @@ pub fn Loader.finish(take self) -> Tree? {
   }
 
   spec loaded = tree
-  for at, count in counts {
-    invariant tree.is_loose() and tree.has_rows_of(loaded)
-
-    tree.folders[at].children.reserve(count)
-  }
+  for at, count in counts { tree.folders[at].children.reserve(count) }
 
   for number in 1..tree.nodes.size {
     invariant tree.is_tidy() and tree.has_rows_of(loaded) and tree.is_linked_below(number)

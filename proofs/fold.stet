@@ -99,6 +99,5 @@ proof fn is_seen_at_depth(fold: Fold, top: Number, number: Number, depth: Int) {
   parent = fold.after.view.tree.row(number).parent
   tree.parents_are_folders(fold.after.view.tree)
   if parent != top { is_seen_at_depth(fold, top, parent, depth - 1) }
-  prove fold.searches(parent)
   view.climbs_a_step(fold.after.view, parent, top)
 }

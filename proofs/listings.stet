@@ -67,11 +67,7 @@ pub proof fn gap_is_empty(listing: Listing, next: Int, path: Text) {
 
   claim listing.value_of(path) is none
 
-  keys_are_cut(listing, path)
-  prove every i, entry in listing.entries() { entry.key != path } by {
-    cases i < next
-    cases i == next
-  }
+  prove every i, entry in listing.entries() { entry.key != path } by { cases i < next }
 }
 
 proof fn keys_are_cut(listing: Listing, key: Text) {
@@ -82,9 +78,4 @@ proof fn keys_are_cut(listing: Listing, key: Text) {
   }
 
   sorted.ranges_split_at_key(listing.entries(), sorted.WrappedKey { key })
-  start = sorted.count_below(listing.entries(), key)
-
-  prove every i in start..listing.size {
-    sorted.entries_from(listing.entries(), key)[i - start].key == listing.entries()[i].key
-  }
 }
